@@ -1,0 +1,19 @@
+// Short ways to write the shapes that tests use.
+import ./geometry { Point }
+import ./outline { Corner, Outline, Tone }
+import ./ring { Ring }
+
+pub fn point(x: Int, y: Int) -> Point { Point { x, y } }
+
+pub fn path(pairs: [(Int, Int)]) -> List<Point> { pairs.map(((x, y)) => point(x, y)) }
+
+pub fn ring_of(pairs: [(Int, Int)]) -> Ring { Ring { points: path(pairs) } }
+
+pub fn polygon(pairs: [(Int, Int)], tone: Tone = :solid) -> Outline {
+  Outline { corners: pairs.map(((x, y)) => Corner { x, y }), tone }
+}
+
+// Its corners run clockwise from the top left.
+pub fn square(x: Int, y: Int, side: Int, tone: Tone = :solid) -> Outline {
+  polygon([(x, y), (x + side, y), (x + side, y + side), (x, y + side)], tone: tone)
+}

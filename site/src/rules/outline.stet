@@ -1,0 +1,97 @@
+// An outline as it's drawn: a loop of corners, joined by straight edges or arcs.
+import json { Json }
+import ./geometry { Point, board_size, distance, on_board, signed_area }
+import ./ring { Ring }
+
+pub const max_corners = 60
+
+// An edge that's bent this much is a half circle.
+pub const full_bend = 1000
+
+// How far an arc's straight pieces may stray from the true circle, in board units.
+const arc_tolerance = 0.8
+
+pub type Coordinate = Int where 0 <= it <= board_size
+
+// How far the middle of an edge stands out to its left, in thousandths of half the edge's length.
+pub type Bend = Int where -full_bend <= it <= full_bend
+
+pub type PinNumber = Int where 1 <= it <= 9999
+
+// `bend` belongs to the edge that leaves this corner. Corners of two icons are pinned together by
+// having a number in common, so a pin follows its corner through every edit.
+pub data Corner is Json { x: Coordinate, y: Coordinate, bend: Bend = 0, pins: List<PinNumber> = [] }
+
+// Tones are painted in this order. An outline only melts into one of its own tone, so nothing has
+// to jump from behind another outline to in front of it.
+pub table Tone | label: Str {
+  soft         | "Soft"
+  solid        | "Solid"
+  white        | "White"
+}
+
+Tone is Json
+
+pub data Outline is Json { corners: List<Corner>, tone: Tone = :solid }
+  where 3 <= corners.size <= max_corners
+
+// An outline with its arcs cut into straight pieces. `corners` says which of the ring's points each
+// drawn corner became.
+pub type Trace { pub readonly ring: Ring, pub readonly corners: List<Int>, pub readonly tone: Tone }
+  claim every index in @corners { 0 <= index < @ring.points.size }
+
+pub fn Corner.point(self) -> Point { Point { x: @x, y: @y } }
+
+pub fn Outline.after(self, index: Int) -> Corner { @corners[(index + 1) % @corners.size] }
+
+// Every trace runs clockwise, whichever way it was drawn. Matching a clockwise outline with a
+// counterclockwise one is what would turn it inside out.
+pub fn Outline.trace(self) -> Trace {
+  claim result.tone == @tone and result.corners.size == @corners.size
+  claim every i, corner in @corners { result.ring.points[result.corners[i]] == corner.point() }
+
+  var points = List<Point>(), corners = List<Int>()
+  for i, corner in @corners {
+    invariant corners.size == i and points.size >= i
+    invariant every j in 0..i {
+      0 <= corners[j] < points.size and points[corners[j]] == @corners[j].point()
+    }
+
+    corners.push(points.size)
+    points.push(corner.point())
+    points.extend(arc(corner.point(), @after(i).point(), corner.bend))
+  }
+
+  if signed_area(points) < 0.0 {
+    last = points.size - 1
+    points = points.reversed()
+    corners = corners.map(index => last - index)
+  }
+
+  Trace { ring: Ring { points }, corners, tone: @tone }
+}
+
+// The point that's `part` of the way along a bent edge, where `part` is from 0 to 1.
+pub fn along_arc(start: Point, end: Point, bend: Bend, part: F64) -> Point {
+  // The chord to that point is the whole edge's chord, shortened and turned.
+  half_angle = half_angle_of(bend)
+  scale = if bend == 0 { part } else { (half_angle * part).sin() / half_angle.sin() }
+  angle = half_angle * (part - 1.0)
+  (dx, dy) = (F64(end.x - start.x) * scale, F64(end.y - start.y) * scale)
+  on_board(
+    F64(start.x) + dx * angle.cos() - dy * angle.sin(),
+    F64(start.y) + dx * angle.sin() + dy * angle.cos(),
+  )
+}
+
+// Half of the angle that an arc turns through.
+fn half_angle_of(bend: Bend) -> F64 { 2.0 * (F64(bend) / F64(full_bend)).atan() }
+
+// The points between the two ends of an edge. A straight one has none.
+fn arc(start: Point, end: Point, bend: Bend) -> List<Point> {
+  if bend == 0 { return [] }
+  half_angle = half_angle_of(bend).abs()
+  radius = distance(start, end) / 2.0 / half_angle.sin()
+  pieces = (half_angle * (radius / (2.0 * arc_tolerance)).sqrt()).ceil().to_int_clamped(1, 64)
+  List.filled_by(pieces - 1, i => along_arc(start, end, bend, F64(i + 1) / F64(pieces)))
+}

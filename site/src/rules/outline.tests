@@ -1,0 +1,42 @@
+import ./helpers { path, point, polygon, square }
+
+test "straight edges are traced with no extra points" {
+  traced = square(100, 100, 200).trace()
+  expect traced.ring.points == path([(100, 100), (300, 100), (300, 300), (100, 300)])
+  expect traced.corners == [0, 1, 2, 3]
+}
+
+test "an outline that was drawn counterclockwise is traced clockwise" {
+  traced = polygon([(0, 0), (0, 100), (100, 100)]).trace()
+  expect traced.ring.points == path([(100, 100), (0, 100), (0, 0)])
+  expect traced.corners == [2, 1, 0]
+}
+
+test "no trace runs counterclockwise" (outline: Outline) {
+  expect signed_area(outline.trace().ring.points) >= 0.0
+}
+
+test "a bend stands out to the left of its edge" {
+  expect along_arc(point(200, 500), point(600, 500), 1000, 0.5) == point(400, 300)
+  expect along_arc(point(200, 500), point(600, 500), -250, 0.5) == point(400, 550)
+  expect along_arc(point(200, 500), point(600, 500), 0, 0.25) == point(300, 500)
+}
+
+test "four quarter bends make a circle" {
+  var circle = polygon([(480, 180), (780, 480), (480, 780), (180, 480)])
+  for edit corner in circle.corners { corner.bend = 414 }
+  points = circle.trace().ring.points
+  expect points.size == 44
+  expect points.all(it => distance(it, point(480, 480)).is_near(300.0, 1.0))
+}
+
+test "an arc stops at the edge of the board" (outline: Outline) {
+  expect outline.trace().ring.points.all(it => 0 <= it.x <= 960 and 0 <= it.y <= 960)
+}
+
+test "a place is found along its edge, in either lap" {
+  ring = square(100, 100, 200).trace().ring
+  expect ring.at(125) == point(30000, 15000)
+  expect ring.at(525) == point(30000, 15000)
+  expect ring.at(799) == point(10000, 10200)
+}
