@@ -15,6 +15,8 @@ pub fn Point.times(self, factor: Int) -> Point { Point { x: @x * factor, y: @y *
 
 pub fn distance(a: Point, b: Point) -> F64 { F64(b.x - a.x).hypot(F64(b.y - a.y)) }
 
+pub fn Point.is_on_board(self) -> Bool { 0 <= @x <= board_size and 0 <= @y <= board_size }
+
 // The nearest whole point that's on the board.
 pub fn on_board(x: F64, y: F64) -> Point {
   Point { x: x.round().to_int_clamped(0, board_size), y: y.round().to_int_clamped(0, board_size) }

@@ -5,7 +5,8 @@ import ./geometry { Point, blend }
 // halfway from point 2 to point 3. Places go on into a second lap, for a walk that starts partway.
 pub const grain = 100
 
-pub data Ring { points: List<Point> } where not points.is_empty()
+pub data Ring { points: List<Point> }
+  where not points.is_empty() and points.all(it => it.is_on_board())
 
 // The ring that an outline without a partner grows from, or shrinks to.
 pub fn dot(point: Point) -> Ring { Ring { points: [point] } }
