@@ -22,6 +22,16 @@ pub fn Ring.point(self, index: Int) -> Point {
   @points[if index < @points.size { index } else { index - @points.size }]
 }
 
+// The index of the highest point, or the leftmost of several.
+pub fn Ring.top_index(self) -> Int {
+  var top = 0
+  for index, point in @points {
+    if (point.y, point.x) < (@points[top].y, @points[top].x) { top = index }
+  }
+
+  top
+}
+
 // Where a place is, magnified `grain` times.
 pub fn Ring.at(self, place: Int) -> Point {
   require 0 <= place < 2 * @lap()

@@ -1,0 +1,69 @@
+import ./geometry { distance }
+import ./helpers { polygon, ring_of, square }
+import ./library { Starter }
+import ./matching { magnification }
+import ./outline { Outline }
+
+// How far each point goes, in board units.
+fn journeys(matching: Matching) -> List<F64> {
+  (starts, ends) = (matching.points_at(0), matching.points_at(complete))
+  List.filled_by(starts.size, i => distance(starts[i], ends[i]) / F64(magnification))
+}
+
+fn body(starter: Starter) -> Ring {
+  outline = starter.icon().outlines.first_where(it => it.tone == :solid) else panic("no body")
+  outline.trace().ring
+}
+
+test "nothing moves between two drawings of a shape that began at different corners" (
+  starter: Starter,
+  shift: u8,
+) {
+  ring = body(starter)
+  at = Int(shift) % ring.points.size
+  matching = best_matching(ring, Ring { points: ring.points[at..] + ring.points[..at] }, [])
+  expect matching.links.size == ring.points.size
+  expect journeys(matching).all(it => it == 0.0)
+}
+
+test "a square that was drawn backward slides across without flipping" {
+  backward = polygon([(700, 300), (700, 100), (500, 100), (500, 300)])
+  matching = best_matching(square(100, 100, 200).trace().ring, backward.trace().ring, [])
+  expect journeys(matching) == [400.0, 400.0, 400.0, 400.0]
+}
+
+test "a square gains just the one point that it needs to become a house" {
+  box = ring_of([(100, 300), (500, 300), (500, 700), (100, 700)])
+  house = ring_of([(300, 100), (500, 300), (500, 700), (100, 700), (100, 300)])
+  expect journeys(best_matching(box, house, [])).map(it => it.round().to_int_clamped()).sorted()
+    == [0, 0, 0, 0, 200]
+}
+
+test "a pin sends its corner a long way, and leaves the far side of the shape alone" {
+  box = square(100, 100, 200).trace().ring
+  lengths = journeys(best_matching(box, box, [Tie { from: 0, to: 1 }]))
+  expect lengths[0] == 200.0
+  expect lengths[1..].all(it => it < 20.0)
+}
+
+test "any two outlines can be matched, with no more points than both have" (
+  a: Outline,
+  b: Outline,
+) {
+  (from, to) = (a.trace().ring, b.trace().ring)
+  expect best_matching(from, to, []).links.size <= from.points.size + to.points.size
+}
+
+test "no ready-made icon's body twists on the way to another's" {
+  var twisted = List<Text>()
+  for a in Starter.all {
+    for b in Starter.all {
+      matching = best_matching(body(a), body(b), [])
+      if List.filled_by(51, i => i * 10).any(it => is_twisted(matching.points_at(it))) {
+        twisted.push("{a.name} to {b.name}")
+      }
+    }
+  }
+
+  expect twisted == []
+}
