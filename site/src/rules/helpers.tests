@@ -1,6 +1,7 @@
 // Short ways to write the shapes that tests use.
 import ./geometry { Point }
-import ./outline { Corner, Outline, Tone }
+import ./outline { Corner, Outline, Tone, Trace }
+import ./pins { Pin, Spot }
 import ./ring { Ring }
 
 pub fn point(x: Int, y: Int) -> Point { Point { x, y } }
@@ -16,4 +17,15 @@ pub fn polygon(pairs: [(Int, Int)], tone: Tone = :solid) -> Outline {
 // Its corners run clockwise from the top left.
 pub fn square(x: Int, y: Int, side: Int, tone: Tone = :solid) -> Outline {
   polygon([(x, y), (x + side, y), (x + side, y + side), (x, y + side)], tone: tone)
+}
+
+pub fn traces(outlines: [Outline]) -> List<Trace> { outlines.map(it => it.trace()) }
+
+// Each end is an outline's index and a corner's.
+pub fn pin(from: (Size, Size), to: (Size, Size)) -> Pin {
+  Pin {
+    number: 1,
+    from: Spot { outline: from.0, corner: from.1 },
+    to: Spot { outline: to.0, corner: to.1 },
+  }
 }
