@@ -1,0 +1,51 @@
+import ./helpers { pin, square, traces }
+
+fn paired(from: [Trace], to: [Trace], wanted: [Pin] = []) -> List<Int> {
+  partners(from, to, pins.fitting(from, to, wanted)).map(partner => partner else -1)
+}
+
+test "outlines pair with their neighbors, whatever order they were drawn in" {
+  from = traces([square(0, 0, 100), square(800, 0, 100)])
+  to = traces([square(700, 0, 100), square(100, 0, 100)])
+  expect paired(from, to) == [1, 0]
+}
+
+test "a row shuffles along, though the nearest pair would leave one outline a long way to go" {
+  from = traces([square(0, 0, 100), square(300, 0, 100)])
+  to = traces([square(310, 0, 100), square(600, 0, 100)])
+  expect paired(from, to) == [0, 1]
+}
+
+test "a large outline gets the large partner, and a small one goes without" {
+  from = traces([square(440, 440, 40), square(100, 100, 600)])
+  expect paired(from, traces([square(160, 160, 600)])) == [-1, 0]
+}
+
+test "only outlines of one tone are paired" {
+  from = traces([square(0, 0, 100, tone: :white), square(800, 800, 100)])
+  expect paired(from, traces([square(0, 0, 100)])) == [-1, 0]
+}
+
+test "a pin pairs its outlines, and the rest make do" {
+  both = traces([square(0, 0, 100), square(800, 0, 100)])
+  expect paired(both, both, wanted: [pin((0, 0), (1, 0))]) == [1, 0]
+}
+
+fn most_by_trying_all(rows: [List<F64?>], taken: [Int]) -> F64 {
+  row = rows.first() else return 0.0
+  var most = most_by_trying_all(rows[1..], taken)
+  for j, cell in row {
+    if cell is some(value) and not taken.has(j) {
+      most = max(most, value + most_by_trying_all(rows[1..], taken + [j]))
+    }
+  }
+
+  most
+}
+
+test "no other choice of pairs is worth more" (cells: [[u8?; 3]; 4]) {
+  rows = cells.map(row => row.map(cell => cell.map(it => F64(it))))
+  var total = 0.0
+  for (i, j) in best_pairs(rows, 3) { total += rows[i][j] else panic("that pair isn't open") }
+  expect total == most_by_trying_all(rows, [])
+}
