@@ -72,8 +72,7 @@ fn agree(a: Pin, b: Pin) -> Bool {
 pub fn all_fit(from: [Trace], to: [Trace], pins: [Pin]) -> Bool {
   pins.all(pin => joins_one_tone(pin, from, to))
     and pins.all(a => pins.all(b => agree(a, b)))
-    and (pins.is_empty()
-      or List.filled_by(from.size, i => i).all(i => are_in_order(ties_on(i, from, to, pins))))
+    and every outline in 0..from.size { are_in_order(ties_on(outline, from, to, pins)) }
 }
 
 // Why a new pin can't be added to these, or none if it can.
