@@ -1,8 +1,10 @@
 // Short ways to write the shapes that tests use.
 import ./geometry { Point }
+import ./icon { Icon, Swatch }
 import ./outline { Corner, Outline, Tone, Trace }
 import ./pins { Pin, Spot }
 import ./ring { Ring }
+import ./story { Story }
 
 pub fn point(x: Int, y: Int) -> Point { Point { x, y } }
 
@@ -28,4 +30,15 @@ pub fn pin(from: (Size, Size), to: (Size, Size)) -> Pin {
     from: Spot { outline: from.0, corner: from.1 },
     to: Spot { outline: to.0, corner: to.1 },
   }
+}
+
+pub fn spot(outline: Size, corner: Size) -> Spot { Spot { outline, corner } }
+
+// A story with one icon for each list of outlines, named A, B and so on.
+pub fn story_of(drawings: [List<Outline>]) -> Story {
+  Story.of(List.filled_by(drawings.size, i => Icon {
+    name: "ABCDEFGH"[i..i + 1],
+    color: Swatch.all[i % Swatch.all.size].color,
+    outlines: drawings[i],
+  }))
 }

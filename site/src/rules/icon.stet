@@ -1,6 +1,6 @@
 // An icon is a few outlines in one color.
 import json { Json }
-import ./outline { Outline, Tone }
+import ./outline { Outline, Tone, Trace }
 
 pub const max_outlines = 12
 
@@ -20,6 +20,8 @@ pub table Swatch | label: Str  | color: Color {
   honey          | "Honey"     | Color { red: 228, green: 160, blue: 8 }
   ink            | "Ink"       | Color { red: 44, green: 48, blue: 66 }
 }
+
+pub fn Icon.traces(self) -> List<Trace> { @outlines.map(outline => outline.trace()) }
 
 // The color that's `part` out of `whole` of the way to another.
 pub fn Color.toward(self, other: Color, part: Int, whole: Int) -> Color {
