@@ -2,6 +2,7 @@
 import ./geometry { Point }
 import ./icon { Icon, Swatch }
 import ./outline { Corner, Outline, Tone, Trace }
+import ./pinboard { add_pin }
 import ./pins { Pin, Spot }
 import ./ring { Ring }
 import ./story { Story }
@@ -41,4 +42,16 @@ pub fn story_of(drawings: [List<Outline>]) -> Story {
     color: Swatch.all[i % Swatch.all.size].color,
     outlines: drawings[i],
   }))
+}
+
+// A square is pinned to a wide box so that it has to spin right round. Its width passes through
+// zero a fifth of the way along and its height at two thirds, and in between it is inside out.
+pub fn twisting_story() -> Story {
+  box = polygon([(100, 400), (900, 400), (900, 500), (100, 500)])
+  var story = story_of([[square(300, 300, 200)], [box]])
+  for corner in 0..4 {
+    add_pin(edit story, 0, spot(0, corner), spot(0, (corner + 2) % 4))
+  }
+
+  story
 }

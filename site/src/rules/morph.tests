@@ -39,11 +39,12 @@ test "pinned corners meet" (a: Outline, b: Outline, corners: List<(Index, Index)
 }
 
 test "no ready-made icon twists on the way to another" {
+  set_time_limit(120s)
   var twisted = List<Text>()
   for a in Starter.all {
     for b in Starter.all {
       for strand in morph_of(a.icon().outlines, b.icon().outlines).strands {
-        if List.filled_by(51, i => i * 10).any(it => is_twisted(strand.matching.points_at(it))) {
+        if any at in 0..complete + 1 { is_twisted(strand.matching.points_at(at)) } {
           twisted.push("{a.name} to {b.name}")
         }
       }
@@ -51,4 +52,9 @@ test "no ready-made icon twists on the way to another" {
   }
 
   expect twisted == []
+}
+
+test "the bowl's body becomes the scooter's, though a wheel is as near" {
+  morph = morph_of(Starter.bowl.icon().outlines, Starter.scooter.icon().outlines)
+  expect morph.strands[1].to == 1
 }

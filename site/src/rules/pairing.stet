@@ -1,5 +1,5 @@
 // Chooses which outline of one icon melts into which outline of the next.
-import ./geometry { bounds, distance, signed_area }
+import ./geometry { bounds, distance }
 import ./outline { Trace }
 import ./pins { Pin, all_fit }
 
@@ -59,11 +59,12 @@ fn worths(from: [Trace], to: [Trace], chosen: [Size?]) -> List<List<F64?>> {
 }
 
 // A pair saves the travel of one outline shrinking and the other growing, which is most when both
-// are large, and costs the travel between them.
+// are large, and costs the travel between them. Size counts double, since the eye follows an icon's
+// main shape.
 fn worth(a: Trace, b: Trace) -> F64 {
-  apart = distance(bounds(a.ring.points).center(), bounds(b.ring.points).center())
-  saved = 2.0 * (signed_area(a.ring.points) * signed_area(b.ring.points)).abs().sqrt()
-  worth_of_a_pair + saved - apart * apart
+  (from, to) = (bounds(a.ring.points), bounds(b.ring.points))
+  apart = distance(from.center(), to.center())
+  worth_of_a_pair + 2.0 * from.diagonal() * to.diagonal() - apart * apart
 }
 
 // The pairs of a row and a column whose worths add up to the most, using none of either twice. An

@@ -4,6 +4,7 @@ import ./pins { Pin, Spot, between, conflict, fitting, pinned_corners }
 import ./story { Story }
 
 // Pins a corner of a step's first icon to one of its second, or fails with the Conflict.
+// allow(slow-guard): There are at most eight keyframes.
 pub fn add_pin(edit story: Story, step: Size, from: Spot, to: Spot) {
   (first, second) = (story.keyframes[step].icon, story.keyframes[step + 1].icon)
   pin = Pin { number: unused_number(story), from, to }

@@ -1,5 +1,6 @@
 // Searches for a matching in which points travel a short way and the outline doesn't twist. Nothing
 // here has to be trusted, since matching.stet keeps the rules whatever route it's given.
+import math
 import ./crossings { is_twisted }
 import ./matching { Link, Matching, Tie, are_in_order, complete, place_of }
 import ./ring { Ring, grain }
@@ -13,7 +14,7 @@ const stiffnesses = [0.6, 0.15, 2.0, 0.03, 8.0]
 const start_count = 6
 
 // How many frames of a candidate are looked at for twists.
-const trial_frames = 15
+const trial_frames = 27
 
 // Two points that are less than this part of a lap from lining up are paired, to save adding two.
 const near_enough = 0.012
@@ -46,7 +47,10 @@ pub fn best_matching(from: Ring, to: Ring, ties: [Tie]) -> Matching {
 fn count_twists(matching: Matching, enough: Int) -> Int {
   var twists = 0
   for frame in 1..=trial_frames {
-    if is_twisted(matching.points_at(complete * frame / (trial_frames + 1))) { twists += 1 }
+    // The trials are closer together near the ends, where points that start in a bunch can tangle.
+    part = (1.0 - (math.pi * F64(frame) / F64(trial_frames + 1)).cos()) / 2.0
+    progress = (part * F64(complete)).round().to_int_clamped(0, complete)
+    if is_twisted(matching.points_at(progress)) { twists += 1 }
     if twists == enough { break }
   }
 

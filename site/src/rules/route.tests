@@ -53,17 +53,3 @@ test "any two outlines can be matched, with no more points than both have" (
   (from, to) = (a.trace().ring, b.trace().ring)
   expect best_matching(from, to, []).links.size <= from.points.size + to.points.size
 }
-
-test "no ready-made icon's body twists on the way to another's" {
-  var twisted = List<Text>()
-  for a in Starter.all {
-    for b in Starter.all {
-      matching = best_matching(body(a), body(b), [])
-      if List.filled_by(51, i => i * 10).any(it => is_twisted(matching.points_at(it))) {
-        twisted.push("{a.name} to {b.name}")
-      }
-    }
-  }
-
-  expect twisted == []
-}

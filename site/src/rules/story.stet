@@ -119,12 +119,11 @@ fn Story.without(self, index: Size) -> List<Keyframe> {
   @keyframes[..index] + @keyframes[index + 1..]
 }
 
+// allow(slow-guard): There are at most eight keyframes.
 fn Story.put(edit self, take others: List<Keyframe>, take keyframe: Keyframe, wanted: Int) -> Size {
   keyframe.frame = free_frame(others, wanted)
   index = others.count(it => it.frame < keyframe.frame)
   others.insert(index, keyframe)
-
-  // allow(slow-guard): There are at most eight keyframes.
   @keyframes = others
   index
 }

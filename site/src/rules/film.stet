@@ -1,0 +1,95 @@
+// A story with all of its morphs worked out, and every frame checked for twists.
+import ./crossings { is_twisted }
+import ./icon { Color, Icon }
+import ./matching { complete }
+import ./morph { Morph }
+import ./pins { all_fit, between, fitting }
+import ./story { Phase, Story }
+
+// A run of frames in one step, in each of which some outline crosses itself or is inside out.
+pub data Twist { step: Size, first: Int, last: Int }
+
+// `verdicts` remembers, for each morph, whether it's twisted at each progress that's been checked.
+pub type Film {
+  pub readonly story: Story,
+  pub readonly morphs: List<Morph>,
+  pub readonly twists: List<Twist>,
+  verdicts: List<Map<Int, Bool>>,
+}
+  claim @morphs.size == @story.step_count()
+  claim every step, morph in @morphs {
+    is_made_from(morph, @story.keyframes[step].icon, @story.keyframes[step + 1].icon)
+  }
+
+spec fn is_made_from(morph: Morph, from: Icon, to: Icon) -> Bool {
+  morph.from == from.traces()
+    and morph.to == to.traces()
+    and if all_fit(morph.from, morph.to, between(from, to)) { morph.pins == between(from, to) }
+}
+
+// Most edits change only a step or two, so the rest are taken from the `earlier` film.
+pub fn Film.new(story: Story, earlier: read Film? = none) -> Film {
+  claim result.story == story
+
+  var morphs = List<Morph>(), verdicts = List<Map<Int, Bool>>()
+  for step in 0..story.step_count() {
+    invariant morphs.size == step
+    invariant every done, morph in morphs {
+      is_made_from(morph, story.keyframes[done].icon, story.keyframes[done + 1].icon)
+    }
+
+    (morph, known) =
+      reuse_or_make(story.keyframes[step].icon, story.keyframes[step + 1].icon, earlier)
+    morphs.push(morph)
+    verdicts.push(known)
+  }
+
+  twists = find_twists(story, morphs, edit verdicts)
+  Film { story, morphs, twists, verdicts }
+}
+
+fn reuse_or_make(first: Icon, second: Icon, earlier: read Film?) -> (Morph, Map<Int, Bool>) {
+  claim is_made_from(result.0, first, second)
+
+  (from, to) = (first.traces(), second.traces())
+  pins = fitting(from, to, between(first, second))
+  if earlier is some(film)
+      and film.morphs.find_where(it => it.from == from and it.to == to and it.pins == pins)
+        is some(step) {
+    return (film.morphs[step], film.verdicts[step])
+  }
+
+  (Morph(from, to, pins), Map())
+}
+
+fn find_twists(story: Story, morphs: [Morph], edit verdicts: List<Map<Int, Bool>>) -> List<Twist> {
+  var twists = List<Twist>()
+  for frame in 0..=story.length() {
+    Phase { step, progress } = story.phase_at(frame)
+    is_bad = verdicts[step].get(progress)
+      else morphs[step].strands.any(strand => is_twisted(strand.matching.points_at(progress)))
+    verdicts[step][progress] = is_bad
+    if not is_bad { continue }
+    if twists.last() is some(twist) and twist.step == step and twist.last == frame - 1 {
+      twists[twists.size - 1].last = frame
+    } else {
+      twists.push(Twist { step, first: frame, last: frame })
+    }
+  }
+
+  twists
+}
+
+pub fn Film.color_at(self, phase: Phase) -> Color {
+  (from, to) = (@story.keyframes[phase.step].icon, @story.keyframes[phase.step + 1].icon)
+  from.color.toward(to.color, phase.progress, complete)
+}
+
+pub fn Film.is_twisted_at(self, frame: Int) -> Bool {
+  @twists.any(it => it.first <= frame <= it.last)
+}
+
+// Such as "Bowl → Scooter".
+pub fn Film.step_name(self, step: Size) -> Text {
+  "{@story.keyframes[step].icon.name} → {@story.keyframes[step + 1].icon.name}"
+}

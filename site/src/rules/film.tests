@@ -1,0 +1,30 @@
+import ./helpers { polygon, spot, square, story_of, twisting_story }
+import ./pinboard { add_pin }
+
+test "the sample never twists" { expect Film(Story.sample()).twists == [] }
+
+test "just the frames that are inside out are reported" {
+  var story = twisting_story()
+  story.keyframes[0].rest = 20
+  story.keyframes[0].easing = :steady
+  expect Film(story).twists == [Twist { step: 0, first: 40, last: 86 }]
+}
+
+test "an outline that's drawn crossing itself is reported while its icon rests" {
+  bow_tie = polygon([(0, 0), (300, 300), (300, 100), (0, 100)])
+  film = Film(story_of([[], [bow_tie], []]))
+  expect film.twists.map(it => it.step) == [0, 1]
+  expect film.is_twisted_at(120) and film.is_twisted_at(150)
+  expect not film.is_twisted_at(0) and not film.is_twisted_at(240)
+}
+
+test "a film that reuses an earlier one is the same as a fresh one" {
+  var story = twisting_story()
+  earlier = Film(story)
+  story.keyframes[0].easing = :ease_in
+  _ = story.add(Icon { ..story.keyframes[0].icon, outlines: [square(0, 0, 50)] })
+  add_pin(edit story, 1, spot(0, 0), spot(0, 1))
+  (reused, fresh) = (Film(story, earlier: earlier), Film(story))
+  expect reused.morphs == fresh.morphs
+  expect reused.twists == fresh.twists and reused.twists != earlier.twists
+}
