@@ -11,4 +11,21 @@ header {
 
 h1 { margin: 0; font-size: 1.1rem; letter-spacing: -0.01em; }
 
-.stage { width: 480px; margin: auto; }
+.desk { display: grid; grid-template: minmax(0, 1fr) / minmax(0, 1fr) 300px; }
+main { min-width: 0; padding: 12px 20px; overflow: auto; }
+
+aside {
+  display: flex;
+  flex-direction: column;
+  gap: 18px;
+  padding: 16px;
+  overflow: auto;
+  border-inline-start: 1px solid var(--border);
+  background: var(--card);
+}
+
+@media (max-width: 900px) {
+  .desk { display: block; overflow: auto; }
+  main { padding: 12px; overflow: visible; }
+  aside { border: 0; overflow: visible; }
+}

@@ -1,9 +1,7 @@
 // The frame of the page.
 import site
-import ./art { Thumbnail }
-import ./player
-import ./rules/picture
-import ./studio
+import ./matcher { Matcher }
+import ./sidebar { Preview }
 import ./timeline { Timeline }
 
 const config = site.Config { base: "./" }
@@ -11,7 +9,10 @@ const config = site.Config { base: "./" }
 view Page() {
   <div class="studio">
     <header><h1>"Order Status Icon Morpher"</h1></header>
-    <main class="stage"><Thumbnail fills={picture.of_frame(studio.film, player.phase)}/></main>
+    <div class="desk">
+      <main><Matcher/></main>
+      <aside><Preview/></aside>
+    </div>
     <Timeline/>
   </div>
 }

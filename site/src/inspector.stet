@@ -1,0 +1,57 @@
+// The frame under the playhead, with its points and where they travel.
+import extra/zoomable { Zoomable }
+import ./art { Fills }
+import ./player
+import ./rules/geometry { Point, board_size }
+import ./rules/matching { complete, magnification }
+import ./rules/morph { Strand }
+import ./rules/picture { on_paper }
+import ./studio
+
+var shows_points = true
+var shows_travel = false
+
+live strands = studio.film.morphs[player.phase.step].strands
+
+pub view Inspector() {
+  <figure class="inspector">
+    <figcaption>
+      <strong class="progress">"{player.phase.progress * 100 / complete}%"</strong>
+      <label><input type="checkbox" checked={edit @shows_points}/>"Points"</label>
+      <label><input type="checkbox" checked={edit @shows_travel}/>"Travel"</label>
+    </figcaption>
+    <Zoomable label="The current frame">
+      <svg
+        id="frame"
+        class="paper"
+        viewBox="0 0 {board_size} {board_size}"
+        role="img"
+        aria-label="Frame {player.frame}"
+      >
+        <g class.faded={@shows_travel}>
+          <Fills fills={picture.of_frame(studio.film, player.phase)}/>
+        </g>
+        if @shows_travel {
+          <path class="travel" d={@strands.map(travel_lines).join("")}/>
+        }
+        if @shows_points { <Points/> }
+      </svg>
+    </Zoomable>
+  </figure>
+}
+
+// Each dot is a line of no length with round ends, so that one path can draw hundreds.
+view Points() {
+  points = @strands.flat_map(strand => strand.matching.points_at(player.phase.progress))
+
+  <path class="points" d={points.map(point => "M{pair(point)}h0").join("")}/>
+}
+
+fn travel_lines(strand: Strand) -> Text {
+  (starts, ends) = (strand.matching.points_at(0), strand.matching.points_at(complete))
+  List.filled_by(starts.size, i => "M{pair(starts[i])}L{pair(ends[i])}").join("")
+}
+
+fn pair(point: Point) -> Text {
+  "{on_paper(point.x, magnification)} {on_paper(point.y, magnification)}"
+}

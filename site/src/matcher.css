@@ -1,0 +1,38 @@
+.matcher { display: grid; grid-template-columns: minmax(0, 1fr); gap: 12px; align-content: start; }
+
+.boards { display: grid; grid-template-columns: repeat(3, minmax(0, 1fr)); gap: 12px; }
+.boards :global(figure) { margin: 0; }
+
+.boards :global(figcaption) {
+  display: flex;
+  align-items: center;
+  gap: 12px;
+  height: 30px;
+  margin: 0;
+  color: var(--foreground);
+  font-size: 1rem;
+  white-space: nowrap;
+}
+
+.filmstrip { display: grid; grid-auto-flow: column; grid-auto-columns: minmax(0, 1fr); gap: 6px; }
+
+.pairs {
+  display: grid;
+  grid-template-columns: repeat(auto-fill, minmax(270px, 1fr));
+  gap: 8px 12px;
+  margin: 8px 0 0;
+  padding: 0;
+  list-style: none;
+}
+
+.pairs li { display: grid; grid-template-columns: 38px auto 38px 1fr; align-items: center; gap: 4px; margin: 0; }
+.pairs :global(.paper) { border-radius: 6px; }
+.pairs p { display: grid; margin: 0 0 0 6px; line-height: 1.3; }
+.pairs strong { font-weight: 550; }
+.pairs small { color: var(--muted-foreground); }
+
+@media (max-width: 700px) {
+  .boards { grid-template-columns: repeat(2, minmax(0, 1fr)); gap: 4px 8px; }
+  .boards > :global(:nth-child(2)) { order: 1; grid-column: 1 / -1; }
+  .filmstrip > :nth-child(even) { display: none; }
+}

@@ -1,0 +1,96 @@
+// The Match screen, which shows the step under the playhead: its two icons, and what's between.
+import icons { Icon }
+import ./art { Thumbnail }
+import ./inspector { Inspector }
+import ./player
+import ./rules/matching { complete }
+import ./rules/morph { Strand }
+import ./rules/picture { Fill, path_at }
+import ./rules/story { Phase }
+import ./rules/timing { clock_time }
+import ./studio
+
+const strip_length = 11
+
+live step = player.phase.step
+
+pub view Matcher() {
+  <div class="matcher">
+    <div class="boards">
+      for index in [@step] {
+        <figure>
+          <figcaption>{studio.story.keyframes[index].icon.name}</figcaption>
+          <Thumbnail fills={picture.of_icon(studio.story.keyframes[index].icon)}/>
+        </figure>
+      }
+      <Inspector/>
+      for index in [@step + 1] {
+        <figure>
+          <figcaption>{studio.story.keyframes[index].icon.name}</figcaption>
+          <Thumbnail fills={picture.of_icon(studio.story.keyframes[index].icon)}/>
+        </figure>
+      }
+    </div>
+    <Filmstrip/>
+    <Pairs/>
+  </div>
+}
+
+view Filmstrip() {
+  (start, end) = (studio.story.melts_at(@step), studio.story.keyframes[@step + 1].frame)
+
+  <div class="filmstrip" role="group" aria-label="Frames of this step">
+    // It stops short of the next keyframe, since that belongs to the next step.
+    for i in 0..strip_length {
+      <Still frame={min(start + (end - start) * i / (strip_length - 1), end - 1)}/>
+    }
+  </div>
+}
+
+view Still(frame: Int) {
+  <button class="plain" aria-label="Go to {clock_time(frame)}" on.click={player.seek(frame)}>
+    <Thumbnail fills={picture.of_frame(studio.film, studio.story.phase_at(frame))}/>
+  </button>
+}
+
+view Pairs() {
+  strands = studio.film.morphs[@step].strands
+
+  <section aria-labelledby="pairs">
+    <h2 id="pairs">"How the outlines are paired"</h2>
+    if strands.is_empty() {
+      <p class="muted">"Both icons are empty. Go to Draw, and give them some outlines."</p>
+    }
+    <ul class="pairs">
+      for i, strand in strands key i {
+        <li>
+          <Thumbnail fills={alone(strand, Phase { step: @step, progress: 0 })}/>
+          <Icon name={icons.arrow_right}/>
+          <Thumbnail fills={alone(strand, Phase { step: @step, progress: complete })}/>
+          <p><strong>{fate(strand)}</strong>" "<small>{point_count(strand)}</small></p>
+        </li>
+      }
+    </ul>
+  </section>
+}
+
+// It's in the solid tone, since a white outline wouldn't show by itself.
+fn alone(strand: Strand, phase: Phase) -> List<Fill> {
+  [Fill { path: path_at(strand, phase.progress), color: studio.film.color_at(phase) }]
+}
+
+fn fate(strand: Strand) -> Str {
+  if strand.from is none {
+    "Grows in"
+  } else if strand.to is none {
+    "Shrinks away"
+  } else {
+    "Melts"
+  }
+}
+
+fn point_count(strand: Strand) -> Text {
+  matching = strand.matching
+  if strand.from is none or strand.to is none { return "{matching.links.size} points" }
+  "{matching.from.points.size} and {matching.to.points.size} points, now {matching.links.size} each"
+}

@@ -1,0 +1,25 @@
+.preview {
+  display: grid;
+  grid-template-columns: 72px minmax(0, 1fr);
+  align-items: center;
+  gap: 14px;
+  padding: 14px;
+  border-radius: 20px;
+  background: white;
+  box-shadow: 0 0 0 1px rgb(0 0 0 / 6%), 0 8px 24px -8px rgb(60 40 10 / 28%);
+}
+
+.preview small { color: #666a7a; }
+
+.preview strong {
+  display: block;
+  overflow: hidden;
+  color: var(--paper-ink);
+  font-size: 1.2rem;
+  white-space: nowrap;
+  text-overflow: ellipsis;
+}
+
+.stages { display: flex; gap: 4px; margin-top: 6px; }
+.stages > span { flex: 1; overflow: hidden; border-radius: 3px; background: #ececf1; }
+.stages span span { display: block; height: 6px; background: currentColor; }

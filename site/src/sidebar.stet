@@ -1,0 +1,34 @@
+// The column beside the boards.
+import ./art { Fills }
+import ./player
+import ./rules/geometry { board_size }
+import ./rules/matching { complete }
+import ./rules/picture
+import ./studio
+
+// The animation as a customer would see it, at the size that they would.
+pub view Preview() {
+  phase = player.phase
+  color = studio.film.color_at(phase)
+  index = studio.story.nearest_icon(player.frame)
+
+  <section
+    class="preview"
+    aria-label="Preview in an app"
+    style.color="rgb({color.red} {color.green} {color.blue})"
+  >
+    <svg viewBox="0 0 {board_size} {board_size}" aria-hidden="true">
+      <Fills fills={picture.of_frame(studio.film, phase)}/>
+    </svg>
+    <div>
+      <small>"Your order · {index + 1} of {studio.story.keyframes.size}"</small>
+      <strong>{studio.story.keyframes[index].icon.name}</strong>
+      <div class="stages">
+        for stage in 0..studio.story.keyframes.size {
+          filled = ((phase.step + 1 - stage) * complete + phase.progress).clamp(0, complete)
+          <span><span style.width="{filled * 100 / complete}%"></span></span>
+        }
+      </div>
+    </div>
+  </section>
+}
