@@ -10,6 +10,8 @@ header {
 }
 
 h1 { margin: 0; font-size: 1.1rem; letter-spacing: -0.01em; }
+.actions { display: flex; align-items: center; gap: 4px; margin-inline-start: auto; }
+.alert { margin-bottom: 12px; }
 
 .desk { display: grid; grid-template: minmax(0, 1fr) / minmax(0, 1fr) 300px; }
 main { min-width: 0; padding: 12px 20px; overflow: auto; }

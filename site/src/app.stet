@@ -1,18 +1,58 @@
 // The frame of the page.
+import icons { Icon }
 import site
+import widgets/toasts
+import widgets/tooltips
 import ./matcher { Matcher }
-import ./sidebar { Preview }
+import ./player
+import ./sidebar { Preview, Timing }
+import ./studio
 import ./timeline { Timeline }
 
 const config = site.Config { base: "./" }
 
 view Page() {
   <div class="studio">
-    <header><h1>"Order Status Icon Morpher"</h1></header>
+    <Header/>
     <div class="desk">
-      <main><Matcher/></main>
-      <aside><Preview/></aside>
+      <main>
+        if studio.is_save_unreadable {
+          <p class="alert warning" role="alert">
+            "The work saved in this browser couldn't be read, so this is the sample."
+          </p>
+        }
+        <Matcher/>
+      </main>
+      <aside><Preview/><Timing index={player.phase.step}/></aside>
     </div>
     <Timeline/>
+    <toasts.ToastList/>
+    <tooltips.Tooltips/>
   </div>
+}
+
+view Header() {
+  <header>
+    <h1>"Order Status Icon Morpher"</h1>
+    <div class="actions">
+      <button
+        class="ghost icon"
+        aria-label="Undo"
+        data-tip="Undo"
+        disabled={not studio.can_undo}
+        on.click={studio.undo_change()}
+      >
+        <Icon name={icons.undo_2}/>
+      </button>
+      <button
+        class="ghost icon"
+        aria-label="Redo"
+        data-tip="Redo"
+        disabled={not studio.can_redo}
+        on.click={studio.redo_change()}
+      >
+        <Icon name={icons.redo_2}/>
+      </button>
+    </div>
+  </header>
 }

@@ -1,4 +1,6 @@
 import test_tabs { css, open_tab }
+import ./driver { open_with, paths }
+import ./rules/helpers { polygon, square, story_of }
 
 with test_tabs
 
@@ -13,4 +15,20 @@ test "the screen follows the playhead from one step to the next" {
   expect tab.texts(css(".progress")) == ["100%"]
   expect tab.texts(css(".pairs strong")).count(it => it == "Shrinks away") == 3
   expect tab.texts(css(".preview small")) == ["Your order · 3 of 3"]
+}
+
+test "a square melts into a house by gaining one point, while a spare outline shrinks" {
+  house = polygon([(300, 100), (500, 300), (500, 700), (100, 700), (100, 300)])
+  tab = open_with(story_of([[square(100, 300, 400), square(700, 700, 80, tone: :soft)], [house]]))
+  expect tab.texts(css(".pairs p")) == ["Melts 4 and 5 points, now 5 each", "Shrinks away 4 points"]
+  tab.type("Playhead", "78")
+  [spare, body] = paths(tab, "#frame") else panic("there should be two outlines")
+  expect spare == "M720 720L760 720L760 760L720 760Z"
+  for corner in ["100 300", "500 300", "500 700", "100 700", " 200"] {
+    expect body.contains(corner)
+  }
+
+  expect (tab.attribute(css(".points"), "d") else "").split('M').list().size == 1 + 9
+  tab.click("Travel")
+  expect (tab.attribute(css(".travel"), "d") else "").contains("M700 700L740 740M780 700L740 740")
 }

@@ -23,3 +23,8 @@
 .stages { display: flex; gap: 4px; margin-top: 6px; }
 .stages > span { flex: 1; overflow: hidden; border-radius: 3px; background: #ececf1; }
 .stages span span { display: block; height: 6px; background: currentColor; }
+
+section:not(.preview) { display: grid; grid-template-columns: minmax(0, 1fr); gap: 8px; }
+.fields { display: grid; grid-template-columns: 84px minmax(0, 1fr); gap: 8px; }
+.fields label { font-size: 0.85rem; }
+.fields input, .fields select { width: 100%; min-width: 0; }

@@ -1,7 +1,62 @@
-// The story that's being worked on, and its film.
+// The story that's being worked on, and its film. Every change comes through here, so that it's
+// saved and can be undone.
+import storage
+import extra/undo
+import widgets/toasts
 import ./rules/film { Film }
+import ./rules/pinboard { remove_broken_pins }
 import ./rules/story { Story }
 
-pub var film = Film(Story.sample())
+live saved = storage.slot("story", Story.sample(), on.outside_change: follow_other_tab())
+
+pub var film = Film(tidied(@saved.value))
+var history = undo.History<Story>.new(max_steps: 200)
 
 pub live story = @film.story
+pub live can_undo = @history.can_undo()
+pub live can_redo = @history.can_redo()
+pub live is_save_unreadable = @saved.is_unreadable
+
+// Makes a change as one step of the history. If it fails, nothing changes.
+pub fn change<R: Owned, E>(make_change: fn(edit Story) -> R fails E) -> R fails E {
+  var changed = copy @story
+  answer = make_change(edit changed)
+  broken = remove_broken_pins(edit changed)
+  if broken > 0 {
+    toasts.show("That removed {broken.with_noun("pin", "pins")}, which no longer fit.")
+  }
+
+  if changed != @story {
+    @history.record(@story)
+    save(changed)
+  }
+
+  answer
+}
+
+pub fn undo_change() {
+  var earlier = copy @story
+  if @history.undo(edit earlier) { save(earlier) }
+}
+
+pub fn redo_change() {
+  var later = copy @story
+  if @history.redo(edit later) { save(later) }
+}
+
+fn save(next: Story) {
+  @film = Film(next, earlier: @film)
+  @saved.set(next)
+}
+
+// The history is forgotten, since undoing from here would erase the other tab's work.
+fn follow_other_tab() {
+  @film = Film(tidied(@saved.value), earlier: @film)
+  @history.clear()
+}
+
+// A story that comes from outside may have been edited by hand.
+fn tidied(take loaded: Story) -> Story {
+  _ = remove_broken_pins(edit loaded)
+  loaded
+}

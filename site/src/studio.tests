@@ -1,0 +1,61 @@
+import test_tabs { BrowserTab, css, open_tab }
+
+with test_tabs
+
+fn set_rest(tab: BrowserTab, time: Str) {
+  tab.type("Rests (s)", time)
+  tab.press("enter")
+}
+
+fn first_melt(tab: BrowserTab) -> Text { tab.texts(css(".melt"))[0] }
+
+test "a change can be undone and redone, and outlasts a reload" {
+  tab = open_tab("/")
+  expect tab.is_disabled("Undo") and tab.is_disabled("Redo")
+  set_rest(tab, "1.5")
+  expect first_melt(tab) == "melts for 0.50 s"
+  tab.click("Undo")
+  expect first_melt(tab) == "melts for 1.40 s" and tab.value("Rests (s)") == "0.6"
+  tab.click("Redo")
+  tab.reload()
+  expect first_melt(tab) == "melts for 0.50 s"
+}
+
+test "a rest that's out of range is brought back into it" {
+  tab = open_tab("/")
+  set_rest(tab, "-3")
+  expect tab.value("Rests (s)") == "0" and first_melt(tab) == "melts for 2.00 s"
+  set_rest(tab, "1e300")
+  expect tab.value("Rests (s)") == "5" and first_melt(tab) == "melts for 0.20 s"
+}
+
+test "easing changes how far a morph has got" {
+  tab = open_tab("/")
+  tab.type("Playhead", "78")
+  tab.type("Easing", "Ease in")
+  expect tab.texts(css(".progress")) == ["25%"]
+}
+
+test "two tabs take turns without erasing each other's work" {
+  (first, second) = (open_tab("/"), open_tab("/"))
+  set_rest(first, "1")
+  second.type("Easing", "Steady")
+  expect first_melt(second) == "melts for 1.00 s"
+  expect first.value("Easing") == "steady" and first.is_disabled("Undo")
+}
+
+test "work goes on if the browser won't save it" {
+  tab = open_tab("/")
+  tab.set_storage_full(true)
+  set_rest(tab, "1")
+  expect first_melt(tab) == "melts for 1.00 s"
+  expect tab.screen().contains("save")
+}
+
+test "a damaged save gives the sample, and says so" {
+  tab = open_tab("/")
+  tab.store(:local, "story", `{"keyframes":[]}`)
+  tab.reload()
+  expect tab.is_visible("The work saved in this browser couldn't be read, so this is the sample.")
+  expect tab.texts(css(".keyframe")) == ["Bowl", "Scooter", "House"]
+}
