@@ -16,3 +16,9 @@ pub fn paths(tab: BrowserTab, drawing: Str) -> List<Text> {
     tab.attribute(css("{drawing} .fill:nth-of-type({i + 1})"), "d") else ""
   })
 }
+
+pub fn click_at(tab: BrowserTab, board: Str, x: Int, y: Int) {
+  tab.point_at(css(board), F64(x), F64(y))
+  tab.pointer_down()
+  tab.pointer_up()
+}

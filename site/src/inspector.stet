@@ -1,17 +1,18 @@
 // The frame under the playhead, with its points and where they travel.
 import extra/zoomable { Zoomable }
-import ./art { Fills }
+import ./art { Fills, PinBadge }
 import ./player
-import ./rules/geometry { Point, board_size }
+import ./rules/geometry { Point, blend, board_size }
 import ./rules/matching { complete, magnification }
-import ./rules/morph { Strand }
+import ./rules/morph { Strand, position }
 import ./rules/picture { on_paper }
 import ./studio
 
 var shows_points = true
 var shows_travel = false
 
-live strands = studio.film.morphs[player.phase.step].strands
+live morph = studio.film.morphs[player.phase.step]
+live strands = @morph.strands
 
 pub view Inspector() {
   <figure class="inspector">
@@ -35,6 +36,7 @@ pub view Inspector() {
           <path class="travel" d={@strands.map(travel_lines).join("")}/>
         }
         if @shows_points { <Points/> }
+        <TravelingPins/>
       </svg>
     </Zoomable>
   </figure>
@@ -45,6 +47,14 @@ view Points() {
   points = @strands.flat_map(strand => strand.matching.points_at(player.phase.progress))
 
   <path class="points" d={points.map(point => "M{pair(point)}h0").join("")}/>
+}
+
+view TravelingPins() {
+  for index, pin in @morph.pins key index {
+    (start, end) = (position(@morph.from, pin.from), position(@morph.to, pin.to))
+    at = blend(start, end, player.phase.progress, complete)
+    <PinBadge index={index} x={on_paper(at.x, complete)} y={on_paper(at.y, complete)}/>
+  }
 }
 
 fn travel_lines(strand: Strand) -> Text {

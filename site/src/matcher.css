@@ -1,5 +1,9 @@
 .matcher { display: grid; grid-template-columns: minmax(0, 1fr); gap: 12px; align-content: start; }
 
+.hint { display: flex; align-items: center; gap: 8px; min-height: 30px; margin-bottom: -10px; color: var(--muted-foreground); }
+.hint p { flex: 1; margin: 0; }
+.hint.refused { color: light-dark(var(--alarm), #ff8c9e); font-weight: 550; }
+
 .boards { display: grid; grid-template-columns: repeat(3, minmax(0, 1fr)); gap: 12px; }
 .boards :global(figure) { margin: 0; }
 

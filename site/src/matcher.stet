@@ -2,6 +2,8 @@
 import icons { Icon }
 import ./art { Thumbnail }
 import ./inspector { Inspector }
+import ./pin_board { PinBoard }
+import ./pinning
 import ./player
 import ./rules/matching { complete }
 import ./rules/morph { Strand }
@@ -16,24 +18,41 @@ live step = player.phase.step
 
 pub view Matcher() {
   <div class="matcher">
+    <PinHint/>
     <div class="boards">
-      for index in [@step] {
-        <figure>
-          <figcaption>{studio.story.keyframes[index].icon.name}</figcaption>
-          <Thumbnail fills={picture.of_icon(studio.story.keyframes[index].icon)}/>
-        </figure>
-      }
+      <PinBoard side={:first}/>
       <Inspector/>
-      for index in [@step + 1] {
-        <figure>
-          <figcaption>{studio.story.keyframes[index].icon.name}</figcaption>
-          <Thumbnail fills={picture.of_icon(studio.story.keyframes[index].icon)}/>
-        </figure>
-      }
+      <PinBoard side={:second}/>
     </div>
     <Filmstrip/>
     <Pairs/>
   </div>
+}
+
+view PinHint() {
+  pins = pinning.morph.pins
+
+  <div class="hint" class.refused={pinning.refusal is not none}>
+    <Icon name={icons.pin}/>
+    <p role="status">{advice()}</p>
+    if pinning.picked_side is not none {
+      <button class="small" on.click={pinning.cancel()}>"Cancel"</button>
+    } else if not pins.is_empty() {
+      <button class="small" on.click={pinning.unpin(pins.map(pin => pin.number))}>
+        "Remove {pins.size.with_noun("pin", "pins")}"
+      </button>
+    }
+  </div>
+}
+
+fn advice() -> Text {
+  if pinning.refusal is some(refusal) { return refusal.message }
+  if pinning.picked_side is some(side) {
+    return "Now click the corner of {pinning.icon_on(side.other()).name} that it should meet."
+  }
+
+  start = "Click a corner of {pinning.icon_on(:first).name} and one of {pinning.icon_on(:second).name} to pin them together."
+  if pinning.morph.pins.is_empty() { start } else { "{start} Click a pin to remove it." }
 }
 
 view Filmstrip() {

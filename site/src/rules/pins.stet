@@ -1,4 +1,5 @@
 // Pins between the corners of two icons, and which of them can hold together.
+import ./geometry { Point }
 import ./icon { Icon }
 import ./matching { Tie, are_in_order }
 import ./outline { PinNumber, Trace }
@@ -26,6 +27,15 @@ pub fn between(from: Icon, to: Icon) -> List<Pin> {
   }
 
   pins.sorted_by(pin => pin.number)
+}
+
+pub fn corners_of(icon: Icon) -> List<(Spot, Point)> {
+  var found = List<(Spot, Point)>()
+  for outline, drawn in icon.outlines {
+    for corner, at in drawn.corners { found.push((Spot { outline, corner }, at.point())) }
+  }
+
+  found
 }
 
 pub fn pinned_corners(icon: Icon) -> List<(PinNumber, Spot)> {

@@ -1,0 +1,61 @@
+// One of the two icons on the Match screen, with a dot to click at each of its corners.
+import ./art { Fills, PinBadge, pointer_position }
+import ./pinning { Side }
+import ./rules/geometry { Point, board_size, distance }
+import ./rules/picture
+import ./rules/pins { Spot, corners_of }
+
+// How far from a corner a click may be, in board units.
+const reach = 70.0
+
+pub view PinBoard(side: Side) {
+  live icon = pinning.icon_on(side)
+  live corners = corners_of(@icon)
+
+  // Where corners coincide, one that can be pinned comes first.
+  fn choose_near(point: Point) {
+    nearest = @corners
+      .filter(((_, at)) => distance(at, point) <= reach)
+      .min_by(
+        ((spot, at)) => (distance(at, point).ordered_bits(), pinning.is_ruled_out(side, spot))
+      )
+    if nearest is some((spot, _)) { pinning.choose(side, spot) } else { pinning.cancel() }
+  }
+
+  <figure>
+    <figcaption><span>{@icon.name}</span></figcaption>
+    <svg
+      id="icon-{side.name}"
+      class="paper"
+      viewBox="0 0 {board_size} {board_size}"
+      role="group"
+      aria-label="Corners of {@icon.name}"
+      on.click={choose_near(pointer_position(event))}
+    >
+      <g><Fills fills={picture.of_icon(@icon)}/></g>
+      for (spot, at) in @corners key spot {
+        <CornerDot side={side} spot={spot} at={at} icon_name={@icon.name}/>
+      }
+    </svg>
+  </figure>
+}
+
+view CornerDot(side: Side, spot: Spot, at: Point, icon_name: Str) {
+  pin = pinning.morph.pins.find_where(it => pinning.end_of(it, side) == spot)
+
+  <g
+    class="corner"
+    class.ruled-out={pin is none and pinning.is_ruled_out(side, spot)}
+    role="button"
+    tabindex="0"
+    aria-label="{icon_name}, outline {spot.outline + 1}, corner {spot.corner + 1}{if pin is some(i) { ", pin {i + 1}" } else { "" }}"
+    aria-pressed={pinning.is_picked(side, spot)}
+    on.keydown.enter={pinning.choose(side, spot)}
+  >
+    if pin is some(index) {
+      <PinBadge index={index} x={F64(at.x)} y={F64(at.y)}/>
+    } else {
+      <circle cx={at.x} cy={at.y} r="13"/>
+    }
+  </g>
+}

@@ -1,0 +1,89 @@
+// Pinning takes two clicks, one on each of a step's icons. This is what's known between them.
+import ./player
+import ./rules/icon { Icon }
+import ./rules/outline { PinNumber }
+import ./rules/pinboard { add_pin, remove_pins }
+import ./rules/pins { Conflict, Pin, Spot, conflict }
+import ./studio
+
+pub type Side = first | second
+
+// `icon` is what the corner's icon was like then, so that a pick can't outlive its corner.
+data Pick { step: Size, side: Side, spot: Spot, icon: Icon, refusal: Conflict? = none }
+
+var last_pick: Pick? = none
+
+live step = player.phase.step
+
+live pick: Pick? = if @last_pick is some(last)
+    and last.step == @step
+    and last.icon == icon_on(last.side) {
+  last
+} else {
+  none
+}
+
+pub live morph = studio.film.morphs[@step]
+pub live picked_side = @pick.map(it => it.side)
+pub live refusal: Conflict? = @pick?.refusal
+
+pub fn Side.other(self) -> Side {
+  if self == :first { :second } else { :first }
+}
+
+pub fn index_on(side: Side) -> Size {
+  if side == :first { @step } else { @step + 1 }
+}
+
+pub fn icon_on(side: Side) -> Icon { studio.story.keyframes[index_on(side)].icon }
+
+pub fn end_of(pin: Pin, side: Side) -> Spot {
+  if side == :first { pin.from } else { pin.to }
+}
+
+pub fn is_picked(side: Side, spot: Spot) -> Bool {
+  @pick is some(picked) and picked.side == side and picked.spot == spot
+}
+
+// Whether pinning this corner to the one that's been picked would be refused.
+pub fn is_ruled_out(side: Side, spot: Spot) -> Bool {
+  (from, to) = ends_with(side, spot) else return false
+  conflict(@morph.from, @morph.to, @morph.pins, Pin { number: 1, from, to }) is not none
+}
+
+// The two ends of the pin that a click on this corner would finish.
+fn ends_with(side: Side, spot: Spot) -> (Spot, Spot)? {
+  picked = try @pick
+  if picked.side == side { return none }
+  if side == :second { (picked.spot, spot) } else { (spot, picked.spot) }
+}
+
+pub fn choose(side: Side, spot: Spot) {
+  player.pause()
+  if ends_with(side, spot) is some((from, to)) {
+    finish(from, to)
+  } else if is_picked(side, spot) {
+    cancel()
+  } else if @morph.pins.first_where(it => end_of(it, side) == spot) is some(pin) {
+    unpin([pin.number])
+  } else {
+    @last_pick = Pick { step: @step, side, spot, icon: icon_on(side) }
+  }
+}
+
+// After a refusal the first corner stays picked, so that another partner can be tried.
+fn finish(from: Spot, to: Spot) {
+  studio.change(story => add_pin(edit story, @step, from, to)) catch reason {
+    if edit @last_pick is some(last) { last.refusal = reason }
+    return
+  }
+
+  cancel()
+}
+
+pub fn cancel() { @last_pick = none }
+
+pub fn unpin(numbers: [PinNumber]) {
+  studio.change(story => remove_pins(edit story, numbers))
+  cancel()
+}

@@ -1,0 +1,81 @@
+import test_tabs { BrowserTab, css }
+import ./driver { click_at, open_with, paths }
+import ./rules/helpers { square, story_of }
+
+with test_tabs
+
+// The playhead is halfway from A to B.
+fn open_squares() -> BrowserTab {
+  second = [square(500, 100, 200), square(500, 600, 200, tone: :soft)]
+  tab = open_with(story_of([[square(100, 100, 200)], second, [square(100, 500, 200)]]))
+  tab.type("Playhead", "78")
+  tab
+}
+
+fn press_corner(tab: BrowserTab, icon: Str, corner: Int, outline: Int = 1) {
+  tab.press_in("{icon}, outline {outline}, corner {corner}", "enter")
+}
+
+fn hint(tab: BrowserTab) -> Text { tab.texts(css(".hint p"))[0] }
+
+fn pin_count(tab: BrowserTab) -> Int { tab.count(css("#frame .pin")) }
+
+test "two clicks near corners pin them, and the outline then passes through the pin" {
+  tab = open_squares()
+  expect not paths(tab, "#frame")[1].contains("400 200")
+  click_at(tab, "#icon-first", 115, 90)
+  expect hint(tab) == "Now click the corner of B that it should meet."
+  click_at(tab, "#icon-second", 720, 320)
+  expect tab.attribute(css("#frame .pin"), "transform") == "translate(400 200)"
+  expect tab.attribute(css("#icon-second .pin"), "transform") == "translate(700 300)"
+  expect paths(tab, "#frame")[1].contains("400 200")
+  tab.type("Playhead", "57")
+  expect tab.attribute(css("#frame .pin"), "transform") == "translate(193.6 131.2)"
+  click_at(tab, "#icon-second", 700, 300)
+  expect pin_count(tab) == 0
+}
+
+test "a pin can be made from either side, undone, and kept over a reload" {
+  tab = open_squares()
+  press_corner(tab, "B", 2)
+  press_corner(tab, "A", 1)
+  tab.click("Undo")
+  expect pin_count(tab) == 0
+  tab.click("Redo")
+  tab.reload()
+  expect tab.is_visible("A, outline 1, corner 1, pin 1")
+    and tab.is_visible("B, outline 1, corner 2, pin 1")
+  tab.click("Remove 1 pin")
+  expect pin_count(tab) == 0
+}
+
+test "a pin that can't be kept is refused with the reason, and another corner can be tried" {
+  tab = open_squares()
+  for corner in [1, 3] {
+    press_corner(tab, "A", corner)
+    press_corner(tab, "B", corner)
+  }
+
+  press_corner(tab, "A", 2)
+  expect tab.count(css(".ruled-out")) == 5
+  press_corner(tab, "B", 4)
+  expect hint(tab) == "That pin would cross the others, and turn the outline inside out."
+  press_corner(tab, "B", 1, outline: 2)
+  expect hint(tab).starts_with("Those outlines have different tones.") and pin_count(tab) == 2
+  press_corner(tab, "B", 2)
+  expect tab.texts(css("#icon-first .pin")) == ["1", "3", "2"]
+}
+
+test "half a pin is dropped by a second click or by Cancel, and doesn't carry into the next step" {
+  tab = open_squares()
+  press_corner(tab, "A", 1)
+  press_corner(tab, "A", 1)
+  expect hint(tab) == "Click a corner of A and one of B to pin them together."
+  press_corner(tab, "A", 1)
+  tab.click("Cancel")
+  press_corner(tab, "B", 1)
+  expect hint(tab) == "Now click the corner of A that it should meet."
+  tab.type("Playhead", "200")
+  press_corner(tab, "B", 1)
+  expect hint(tab) == "Now click the corner of C that it should meet." and tab.is_disabled("Undo")
+}
