@@ -5,7 +5,7 @@ import widgets/toasts
 import widgets/tooltips
 import ./matcher { Matcher }
 import ./player
-import ./sidebar { Preview, Timing }
+import ./sidebar { Preview, Timing, Twists }
 import ./studio
 import ./timeline { Timeline }
 
@@ -23,7 +23,7 @@ view Page() {
         }
         <Matcher/>
       </main>
-      <aside><Preview/><Timing index={player.phase.step}/></aside>
+      <aside><Preview/><Twists/><Timing index={player.phase.step}/></aside>
     </div>
     <Timeline/>
     <toasts.ToastList/>

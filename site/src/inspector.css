@@ -5,3 +5,21 @@ label { display: flex; align-items: center; gap: 5px; font-weight: 400; }
 .faded { opacity: 0.45; }
 .travel { stroke: var(--paper-ink); stroke-width: 2; opacity: 0.55; }
 .points { stroke: var(--paper-ink); stroke-width: 9; stroke-linecap: round; }
+
+.twisted { fill: none; stroke: var(--alarm); stroke-width: 7; stroke-linejoin: round; }
+.crossing { fill: rgb(255 220 60 / 35%); stroke: var(--alarm); stroke-width: 7; }
+
+.inspector { position: relative; }
+
+.verdict {
+  position: absolute;
+  inset: 38px auto auto 8px;
+  margin: 0;
+  padding: 2px 10px;
+  border-radius: 12px;
+  background: var(--alarm);
+  color: white;
+  font-size: 0.85rem;
+  font-weight: 600;
+  pointer-events: none;
+}

@@ -2,6 +2,7 @@
 import extra/zoomable { Zoomable }
 import ./art { Fills, PinBadge }
 import ./player
+import ./rules/crossings { crossings, is_twisted, most_spots }
 import ./rules/geometry { Point, blend, board_size }
 import ./rules/matching { complete, magnification }
 import ./rules/morph { Strand, position }
@@ -13,6 +14,15 @@ var shows_travel = false
 
 live morph = studio.film.morphs[player.phase.step]
 live strands = @morph.strands
+
+// The outlines that are twisted in this frame, and the spots where they cross.
+live twisted: List<List<Point>> = if studio.film.is_twisted_at(player.frame) {
+  @strands.map(it => it.matching.points_at(player.phase.progress)).filter(it => is_twisted(it))
+} else {
+  []
+}
+
+live spots = @twisted.flat_map(points => crossings(points))
 
 pub view Inspector() {
   <figure class="inspector">
@@ -36,9 +46,11 @@ pub view Inspector() {
           <path class="travel" d={@strands.map(travel_lines).join("")}/>
         }
         if @shows_points { <Points/> }
+        <TwistMarks/>
         <TravelingPins/>
       </svg>
     </Zoomable>
+    if not @twisted.is_empty() { <p class="verdict">{verdict()}</p> }
   </figure>
 }
 
@@ -47,6 +59,26 @@ view Points() {
   points = @strands.flat_map(strand => strand.matching.points_at(player.phase.progress))
 
   <path class="points" d={points.map(point => "M{pair(point)}h0").join("")}/>
+}
+
+fn verdict() -> Text {
+  if @spots.is_empty() { return "Turned inside out" }
+  if @spots.size >= most_spots { return "Crosses itself at many spots" }
+  "Crosses itself at {@spots.size.with_noun("spot", "spots")}"
+}
+
+view TwistMarks() {
+  for i, points in @twisted key i {
+    <path class="twisted" d={picture.path_of(points, scale: magnification)}/>
+  }
+  for i, spot in @spots key i {
+    <circle
+      class="crossing"
+      cx={on_paper(spot.x, magnification)}
+      cy={on_paper(spot.y, magnification)}
+      r="46"
+    />
+  }
 }
 
 view TravelingPins() {

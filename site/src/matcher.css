@@ -20,6 +20,8 @@
 
 .filmstrip { display: grid; grid-auto-flow: column; grid-auto-columns: minmax(0, 1fr); gap: 6px; }
 
+.filmstrip .twisted :global(.paper) { box-shadow: 0 0 0 2px var(--alarm); }
+
 .pairs {
   display: grid;
   grid-template-columns: repeat(auto-fill, minmax(270px, 1fr));

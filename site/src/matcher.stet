@@ -67,7 +67,12 @@ view Filmstrip() {
 }
 
 view Still(frame: Int) {
-  <button class="plain" aria-label="Go to {clock_time(frame)}" on.click={player.seek(frame)}>
+  <button
+    class="plain"
+    class.twisted={studio.film.is_twisted_at(frame)}
+    aria-label="Go to {clock_time(frame)}"
+    on.click={player.seek(frame)}
+  >
     <Thumbnail fills={picture.of_frame(studio.film, studio.story.phase_at(frame))}/>
   </button>
 }

@@ -28,3 +28,21 @@ section:not(.preview) { display: grid; grid-template-columns: minmax(0, 1fr); ga
 .fields { display: grid; grid-template-columns: 84px minmax(0, 1fr); gap: 8px; }
 .fields label { font-size: 0.85rem; }
 .fields input, .fields select { width: 100%; min-width: 0; }
+
+.all-clear { display: flex; gap: 8px; margin: 0; }
+.all-clear :global(svg) { flex: none; margin-top: 3px; color: light-dark(#0b7d5e, #4fd6ac); }
+
+.twist {
+  display: flex;
+  align-items: center;
+  justify-content: start;
+  gap: 10px;
+  padding: 6px 10px;
+  border-radius: var(--radius);
+  background: color-mix(in srgb, var(--alarm) 10%, var(--card));
+  text-align: start;
+}
+
+.twist[aria-current="true"] { box-shadow: inset 0 0 0 2px var(--alarm); }
+.twist :global(svg) { color: var(--alarm); }
+.twist span { display: grid; overflow-wrap: anywhere; }

@@ -1,6 +1,8 @@
 // The column beside the boards.
+import icons { Icon }
 import ./art { Fills }
 import ./player
+import ./rules/film { Twist }
 import ./rules/geometry { board_size }
 import ./rules/matching { complete }
 import ./rules/picture
@@ -33,6 +35,46 @@ pub view Preview() {
       </div>
     </div>
   </section>
+}
+
+pub view Twists() {
+  twists = studio.film.twists
+
+  <section>
+    <h2>"Crossings"</h2>
+    if twists.is_empty() {
+      <p class="all-clear">
+        <Icon name={icons.circle_check}/>
+        "No outline crosses itself in any of the {studio.story.length() + 1} frames."
+      </p>
+    } else {
+      for twist in twists key twist.first { <TwistButton twist={twist}/> }
+      <small class="muted">
+        "To untangle one, pin two corners beside it that belong together, or remove a pin that pulls it round."
+      </small>
+    }
+  </section>
+}
+
+view TwistButton(twist: Twist) {
+  <button
+    class="twist plain"
+    aria-current={twist.first <= player.frame <= twist.last}
+    on.click={player.seek((twist.first + twist.last) / 2)}
+  >
+    <Icon name={icons.triangle_alert}/>
+    <span>
+      <strong>{studio.film.step_name(twist.step)}</strong>
+      " "
+      <small>
+        if twist.first == twist.last {
+          "Frame {twist.first}"
+        } else {
+          "Frames {twist.first} to {twist.last}"
+        }
+      </small>
+    </span>
+  </button>
 }
 
 // How long an icon stays still, and how it then gets under way.

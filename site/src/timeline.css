@@ -34,6 +34,8 @@
 
 .scrubber { position: absolute; top: 23px; height: 8px; border-radius: 4px; background: var(--border); }
 
+.twist { position: absolute; z-index: 1; top: 21px; min-width: 4px; height: 12px; border-radius: 3px; background: var(--alarm); }
+
 /* The slider overhangs by half of its thumb, so that the thumb's middle lines up with the track. */
 .scrubber input {
   position: absolute;

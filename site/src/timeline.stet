@@ -56,6 +56,13 @@ view Ruler() {
     for second in 0..=@seconds_shown by @seconds_shown / 12 + 1 {
       <span style.left="{percent(second * frames_per_second)}%">"{second}s"</span>
     }
+    for twist in studio.film.twists key twist.first {
+      <div
+        class="twist"
+        style.left="{percent(twist.first)}%"
+        style.width="{percent(twist.last - twist.first)}%"
+      ></div>
+    }
     <div class="scrubber" style.width="{percent(studio.story.length())}%">
       <input
         type="range"

@@ -2,6 +2,9 @@
 // itself exactly at one of its points, as a symmetrical one often does.
 import ./geometry { Point, signed_area, turn }
 
+// Marking more crossings than this on one outline would only hide it.
+pub const most_spots = 24
+
 data Edge { index: Int, start: Point, end: Point, left: Int, right: Int }
 
 // Whether a path that should run clockwise has twisted, either through itself or right over.
@@ -10,7 +13,7 @@ pub fn is_twisted(path: [Point]) -> Bool {
 }
 
 // The spots where the path meets itself, up to `most` of them.
-pub fn crossings(path: [Point], most: Int = 24) -> List<Point> {
+pub fn crossings(path: [Point], most: Int = most_spots) -> List<Point> {
   // Sweeping from left to right, each edge is only compared with those that start within its width.
   edges = edges_of(path).sorted_by(edge => edge.left)
   var spots = List<Point>()

@@ -1,0 +1,40 @@
+import test_tabs { css, open_tab }
+import ./driver { open_with }
+import ./rules/helpers { polygon, story_of, twisting_story }
+
+with test_tabs
+
+test "the sample is given the all-clear" {
+  tab = open_tab("/")
+  expect tab.texts(css(".all-clear")) == ["No outline crosses itself in any of the 277 frames."]
+  expect tab.count(css(".twist")) == 0 and tab.count(css(".verdict")) == 0
+}
+
+test "frames that are inside out are listed and marked, until the pins that cause it go" {
+  var story = twisting_story()
+  story.keyframes[0].rest = 20
+  story.keyframes[0].easing = :steady
+  tab = open_with(story)
+  expect tab.texts(css("aside .twist")) == ["A → B Frames 40 to 86"]
+  expect tab.count(css(".filmstrip .twisted")) == 5
+
+  // The track is three seconds long, so frame 40 is two ninths of the way along it.
+  expect (tab.attribute(css(".ruler .twist"), "style") else "").contains("left: 22.222%")
+  tab.click(css("aside .twist"))
+  expect tab.value("Playhead") == "63" and tab.texts(css(".verdict")) == ["Turned inside out"]
+  tab.type("Playhead", "87")
+  expect tab.count(css(".verdict")) == 0
+  tab.click("Remove 4 pins")
+  expect tab.count(css(".twist")) == 0 and tab.count(css(".all-clear")) == 1
+}
+
+test "a crossing is ringed where it is" {
+  bow_tie = polygon([(0, 0), (300, 300), (300, 100), (0, 100)])
+  tab = open_with(story_of([[bow_tie], []]))
+  tab.type("Playhead", "78")
+  expect tab.texts(css(".verdict")) == ["Crosses itself at 1 spot"]
+
+  // The knot is drawn at 100, and has shrunk halfway to the outline's middle, at 150.
+  expect tab.attribute(css(".crossing"), "cx") == "125"
+    and tab.attribute(css(".crossing"), "cy") == "125"
+}
