@@ -1,9 +1,8 @@
 // Ready-made icons to start from. Each corner is written as its x, its y and its edge's bend.
 import ./icon { Icon, Swatch }
-import ./outline { Corner, Outline, Tone }
+import ./outline { Corner, Outline, Tone, quarter_bend }
 
-// The bend of a quarter circle.
-const round = 414
+const round = quarter_bend
 
 pub type Starter = bowl | scooter | house | bag | receipt | marker | bell | tick | heart | star
 

@@ -1,12 +1,13 @@
 // An outline as it's drawn: a loop of corners, joined by straight edges or arcs.
 import json { Json }
-import ./geometry { Point, board_size, distance, on_board, signed_area }
+import ./geometry { Point, board_size, distance, on_board, signed_area, turn }
 import ./ring { Ring }
 
 pub const max_corners = 60
 
-// An edge that's bent this much is a half circle.
+// An edge that's bent this much is a half circle, or a quarter of one.
 pub const full_bend = 1000
+pub const quarter_bend = 414
 
 // How far an arc's straight pieces may stray from the true circle, in board units.
 const arc_tolerance = 0.8
@@ -84,6 +85,13 @@ pub fn along_arc(start: Point, end: Point, bend: Bend, part: F64) -> Point {
   )
 }
 
+// The bend that makes an edge stand out as far as this point does, or as near to that as it can.
+pub fn bend_through(start: Point, end: Point, point: Point) -> Bend {
+  if start == end { return 0 }
+  bend = -2.0 * F64(full_bend * turn(start, end, point)) / distance(start, end).powi(2)
+  bend.round().to_int_clamped(-full_bend, full_bend)
+}
+
 // Half of the angle that an arc turns through.
 fn half_angle_of(bend: Bend) -> F64 { 2.0 * (F64(bend) / F64(full_bend)).atan() }
 
@@ -92,6 +100,9 @@ fn arc(start: Point, end: Point, bend: Bend) -> List<Point> {
   if bend == 0 { return [] }
   half_angle = half_angle_of(bend).abs()
   radius = distance(start, end) / 2.0 / half_angle.sin()
-  pieces = (half_angle * (radius / (2.0 * arc_tolerance)).sqrt()).ceil().to_int_clamped(1, 64)
+  needed = half_angle * (radius / (2.0 * arc_tolerance)).sqrt()
+
+  // With an even number of pieces, the very middle of the arc is one of its points.
+  pieces = 2 * (needed / 2.0).ceil().to_int_clamped(1, 32)
   List.filled_by(pieces - 1, i => along_arc(start, end, bend, F64(i + 1) / F64(pieces)))
 }

@@ -26,7 +26,7 @@ test "four quarter bends make a circle" {
   var circle = polygon([(480, 180), (780, 480), (480, 780), (180, 480)])
   for edit corner in circle.corners { corner.bend = 414 }
   points = circle.trace().ring.points
-  expect points.size == 44
+  expect points.size == 48
   expect points.all(it => distance(it, point(480, 480)).is_near(300.0, 1.0))
 }
 

@@ -1,0 +1,95 @@
+// The changes that can be made to an outline. Each returns a new one, and keeps it on the board.
+import ./geometry { Bounds, Point, board_size, bounds, on_board }
+import ./outline { Corner, Outline, along_arc, bend_through, full_bend, max_corners, quarter_bend }
+
+// A bend that's this near to straight, or to a quarter circle, is taken to be that.
+const bend_snap = 24
+
+// An outline can't be resized to less than this across.
+const least_size = 20.0
+
+pub fn box_round(outline: Outline) -> Bounds { bounds(outline.trace().ring.points) }
+
+pub fn edge_middle(outline: Outline, edge: Size) -> Point {
+  along_arc(
+    outline.corners[edge].point(),
+    outline.after(edge).point(),
+    outline.corners[edge].bend,
+    0.5,
+  )
+}
+
+pub fn move_corner(take outline: Outline, index: Size, to: Point) -> Outline {
+  outline.corners[index] = moved(outline.corners[index], F64(to.x), F64(to.y))
+  outline
+}
+
+pub fn bend_edge(take outline: Outline, edge: Size, through: Point) -> Outline {
+  bend = bend_through(outline.corners[edge].point(), outline.after(edge).point(), through)
+  outline.corners[edge].bend =
+    [0, quarter_bend, -quarter_bend].first_where(it => (it - bend).abs() <= bend_snap) else bend
+  outline
+}
+
+// Adds a corner in the middle of an edge, if there's room, and leaves the curve as it was.
+pub fn split_edge(take outline: Outline, edge: Size) -> Outline? {
+  if outline.corners.size == max_corners { return none }
+  middle = edge_middle(outline, edge)
+  half = ((F64(outline.corners[edge].bend) / F64(full_bend)).atan() / 2.0).tan()
+  bend = (half * F64(full_bend)).round().to_int_clamped(-full_bend, full_bend)
+  outline.corners[edge].bend = bend
+  outline.corners.insert(edge + 1, Corner { x: middle.x, y: middle.y, bend })
+  outline
+}
+
+// A straight edge closes the gap. This is none if only three corners are left.
+pub fn remove_corner(take outline: Outline, index: Size) -> Outline? {
+  size = outline.corners.size
+  if size == 3 { return none }
+  outline.corners[(index + size - 1) % size].bend = 0
+  _ = outline.corners.remove(index)
+  outline
+}
+
+// The outline stops at the edge of the board, and isn't squashed against it.
+pub fn shift(outline: Outline, dx: Int, dy: Int) -> Outline {
+  box = box_round(outline)
+  (x, y) =
+    (dx.clamp(-box.left, board_size - box.right), dy.clamp(-box.top, board_size - box.bottom))
+  Outline { ..outline, corners: outline.corners.map(it => moved(it, F64(it.x + x), F64(it.y + y))) }
+}
+
+// Scales it from its top left, as if its bottom right had been pulled by this much.
+pub fn resize(outline: Outline, dx: Int, dy: Int) -> Outline {
+  box = box_round(outline)
+  (width, height) = (F64(max(box.right - box.left, 1)), F64(max(box.bottom - box.top, 1)))
+  wanted = 1.0 + (F64(dx) * width + F64(dy) * height) / (width * width + height * height)
+  most = min(F64(board_size - box.left) / width, F64(board_size - box.top) / height)
+  scale = min(max(wanted, least_size / max(width, height)), max(most, 1.0))
+  corners = outline.corners.map(it => {
+    moved(
+      it,
+      F64(box.left) + F64(it.x - box.left) * scale,
+      F64(box.top) + F64(it.y - box.top) * scale,
+    )
+  })
+
+  Outline { ..outline, corners }
+}
+
+pub fn mirror(outline: Outline) -> Outline {
+  box = box_round(outline)
+  corners =
+    outline.corners.map(it => Corner { ..it, x: box.left + box.right - it.x, bend: -it.bend })
+  Outline { ..outline, corners }
+}
+
+// A copy can't share its original's pins.
+pub fn unpinned(outline: Outline) -> Outline {
+  Outline { ..outline, corners: outline.corners.map(it => Corner { ..it, pins: [] }) }
+}
+
+fn moved(corner: Corner, x: F64, y: F64) -> Corner {
+  point = on_board(x, y)
+  Corner { ..corner, x: point.x, y: point.y }
+}
