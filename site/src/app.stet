@@ -1,8 +1,11 @@
 // The frame of the page.
 import icons { Icon }
 import site
+import widgets/tabs
 import widgets/toasts
 import widgets/tooltips
+import ./drawer { Drawer }
+import ./editor { Screen }
 import ./matcher { Matcher }
 import ./player
 import ./sidebar { Preview, Timing, Twists }
@@ -21,9 +24,18 @@ view Page() {
             "The work saved in this browser couldn't be read, so this is the sample."
           </p>
         }
-        <Matcher/>
+        <tabs.Panel id="screens">
+          match editor.screen {
+            :draw => <Drawer/>
+            :morph => <Matcher/>
+          }
+        </tabs.Panel>
       </main>
-      <aside><Preview/><Twists/><Timing index={player.phase.step}/></aside>
+      <aside>
+        <Preview/>
+        <Twists/>
+        <Timing index={if editor.screen == :draw { editor.index } else { player.phase.step }}/>
+      </aside>
     </div>
     <Timeline/>
     <toasts.ToastList/>
@@ -34,6 +46,15 @@ view Page() {
 view Header() {
   <header>
     <h1>"Order Status Icon Morpher"</h1>
+    <tabs.Tabs
+      id="screens"
+      aria-label="Screens"
+      items={Screen.all}
+      selected={editor.screen}
+      on.select={editor.show(value)}
+    >
+      view label(screen) { {screen.label} }
+    </tabs.Tabs>
     <div class="actions">
       <button
         class="ghost icon"

@@ -22,3 +22,25 @@ pub fn click_at(tab: BrowserTab, board: Str, x: Int, y: Int) {
   tab.pointer_down()
   tab.pointer_up()
 }
+
+// Presses at the first point and moves through the rest, without letting go.
+pub fn hold_through(tab: BrowserTab, points: [(Int, Int)]) {
+  for i, (x, y) in points {
+    tab.point_at(css("#board"), F64(x), F64(y))
+    if i == 0 { tab.pointer_down() }
+  }
+}
+
+pub fn drag_through(tab: BrowserTab, points: [(Int, Int)]) {
+  hold_through(tab, points)
+  tab.pointer_up()
+}
+
+// Opens the Draw screen on the story's first icon.
+pub fn open_drawing(story: Story) -> BrowserTab {
+  tab = open_with(story)
+  tab.resize(1280, 800)
+  tab.type("Playhead", "0")
+  tab.click("Draw")
+  tab
+}

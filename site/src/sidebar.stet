@@ -1,6 +1,7 @@
 // The column beside the boards.
 import icons { Icon }
 import ./art { Fills }
+import ./editor
 import ./player
 import ./rules/film { Twist }
 import ./rules/geometry { board_size }
@@ -60,7 +61,7 @@ view TwistButton(twist: Twist) {
   <button
     class="twist plain"
     aria-current={twist.first <= player.frame <= twist.last}
-    on.click={player.seek((twist.first + twist.last) / 2)}
+    on.click={editor.inspect((twist.first + twist.last) / 2)}
   >
     <Icon name={icons.triangle_alert}/>
     <span>

@@ -114,6 +114,7 @@
   font-size: 0.8rem;
 }
 
+.keyframe[aria-current="true"] :global(.paper) { box-shadow: 0 0 0 3px var(--primary); }
 .keyframe span { max-width: 84px; overflow: hidden; white-space: nowrap; text-overflow: ellipsis; }
 
 @media (max-width: 700px) {

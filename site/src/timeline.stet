@@ -1,6 +1,7 @@
 // The timeline along the bottom of the page.
 import icons { Icon }
 import ./art { Thumbnail }
+import ./editor
 import ./player
 import ./rules/picture
 import ./rules/timing { clock_time, frames_per_second }
@@ -88,7 +89,7 @@ view MeltBar(step: Size) {
     aria-current={player.phase.step == step}
     style.left="{percent(start)}%"
     style.width="{percent(end - start)}%"
-    on.click={player.seek(studio.story.middle_of(step))}
+    on.click={editor.inspect(studio.story.middle_of(step))}
   >
     "melts for {clock_time(end - start)}"
   </button>
@@ -101,7 +102,8 @@ view KeyframeChip(index: Size) {
     class="keyframe plain"
     aria-label="{keyframe.icon.name} at {clock_time(keyframe.frame)}"
     style.left="{percent(keyframe.frame)}%"
-    on.click={player.seek(keyframe.frame)}
+    aria-current={editor.screen == :draw and editor.index == index}
+    on.click={editor.open_icon(index)}
   >
     <Thumbnail fills={picture.of_icon(keyframe.icon)}/>
     <span>{keyframe.icon.name}</span>

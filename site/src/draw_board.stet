@@ -1,0 +1,92 @@
+// The board on which an icon is drawn.
+import ./art { Fills, pointer_position }
+import ./dragging
+import ./editor
+import ./rules/geometry { board_size }
+import ./rules/gesture { grid, handles }
+import ./rules/outline { Outline }
+import ./rules/picture { path_of }
+import ./studio
+
+pub view DrawBoard() {
+  <svg
+    id="board"
+    class="paper"
+    viewBox="0 0 {board_size} {board_size}"
+    role="application"
+    aria-label="Drawing of {editor.icon.name}"
+    tabindex="0"
+    on.pointerdown={press(event)}
+    on.pointermove={dragging.move(event.id, pointer_position(event))}
+    on.pointerup={dragging.finish(event.id)}
+    on.pointercancel={dragging.cancel()}
+    on.keydown={nudge(event)}
+  >
+    <path class="grid" d={grid_lines(2 * grid)}/>
+    <path class="grid major" d={grid_lines(board_size / 2)}/>
+    <Neighbor/>
+    <g><Fills fills={picture.of_icon(dragging.draft)}/></g>
+
+    // Without an edge, a white outline couldn't be seen against the paper.
+    for i, outline in dragging.draft.outlines key i {
+      if outline.tone == :white {
+        <path class="edge" d={path_of(outline.trace().ring.points)}/>
+      }
+    }
+    if editor.selected is some(index) and dragging.draft.outlines.get(index) is some(outline) {
+      <Handles outline={outline}/>
+    }
+  </svg>
+}
+
+fn press(event: PointerEvent) {
+  if event.button != 0 { return }
+  pixels = if event.touch { 22.0 } else { 12.0 }
+  dragging.begin(
+    event.id,
+    pointer_position(event),
+    pixels * F64(board_size) / max(event.width, 1.0),
+  )
+}
+
+fn nudge(event: KeyEvent) {
+  match event.key {
+    "ArrowLeft" => editor.nudge(-1, 0)
+    "ArrowRight" => editor.nudge(1, 0)
+    "ArrowUp" => editor.nudge(0, -1)
+    "ArrowDown" => editor.nudge(0, 1)
+    else => return
+  }
+
+  event.prevent_default()
+}
+
+fn grid_lines(gap: Int) -> Text {
+  var lines = ""
+  for at in gap..board_size by gap { lines.add("M{at} 0V{board_size}M0 {at}H{board_size}") }
+  lines
+}
+
+// The icon before this one shows through faintly, to draw against.
+view Neighbor() {
+  before = studio.story.keyframes.get(editor.index - 1) else return
+
+  <path class="neighbor" d={picture.of_icon(before.icon).map(fill => fill.path).join("")}/>
+}
+
+view Handles(outline: Outline) {
+  <path class="selection" d={path_of(outline.trace().ring.points)}/>
+  for (grip, at) in handles(outline) key grip {
+    match grip {
+      :corner(index) => <circle
+        class="corner"
+        class.chosen={editor.corner == index}
+        cx={at.x}
+        cy={at.y}
+        r="11"
+      />
+      :edge(_) => <circle class="bend" cx={at.x} cy={at.y} r="7"/>
+      else => <path class="size" d="M{at.x + 11} {at.y - 15}v26h-26z"/>
+    }
+  }
+}

@@ -1,0 +1,124 @@
+// Which icon is open for drawing, what's selected in it, and the commands that change those.
+import widgets/toasts
+import ./player
+import ./rules/geometry { Point }
+import ./rules/gesture { grid }
+import ./rules/icon { Icon }
+import ./rules/outline { Outline, max_corners }
+import ./rules/reshape
+import ./studio
+
+pub table Screen | label: Str {
+  draw           | "Draw"
+  morph          | "Match"
+}
+
+pub var screen = Screen.morph
+pub var is_snapping = true
+
+// Undo or another tab may take away what these refer to, so they're only read by the lives below.
+var wanted_icon: Size = 0
+var wanted_outline: Size? = none
+var wanted_corner: Size? = none
+
+pub live index: Size = min(@wanted_icon, studio.story.keyframes.size - 1)
+pub live icon = studio.story.keyframes[@index].icon
+
+pub live selected: Size? = if @wanted_outline is some(i) and i < @icon.outlines.size {
+  i
+} else {
+  none
+}
+
+pub live outline: Outline? = @selected.map(i => @icon.outlines[i])
+
+pub live corner: Size? = if @wanted_corner is some(i) and i < (@outline?.corners.size else 0) {
+  i
+} else {
+  none
+}
+
+pub live spacing = if @is_snapping { grid } else { 1 }
+
+// Draw opens on the icon that's showing, and Match opens where there's something to see.
+pub fn show(next: Screen) {
+  if next == @screen { return }
+  @screen = next
+  match next {
+    :draw => open_icon(studio.story.nearest_icon(player.frame))
+    :morph => player.seek(studio.story.middle_of(min(@index, studio.story.step_count() - 1)))
+  }
+}
+
+// Shows a frame on the Match screen.
+pub fn inspect(frame: Int) {
+  @screen = :morph
+  player.seek(frame)
+}
+
+pub fn open_icon(next: Size) {
+  if next != @index { select(none) }
+  @wanted_icon = next
+  player.seek(studio.story.keyframes[next].frame)
+}
+
+pub fn set_snapping(is_on: Bool) { @is_snapping = is_on }
+
+pub fn select(outline_index: Size?, corner_index: Size? = none) {
+  (@wanted_outline, @wanted_corner) = (outline_index, corner_index)
+}
+
+// Selects the next corner of the selected outline, or with -1 the one before.
+pub fn step_corner(by: Int) {
+  count = @outline?.corners.size else return
+  @wanted_corner = if @corner is some(current) { (current + by).floor_mod(count) } else { 0 }
+}
+
+pub fn change_icon(make_change: fn(edit Icon)) {
+  studio.change(story => make_change(edit story.keyframes[@index].icon))
+}
+
+pub fn replace_outline(next: Outline) {
+  at = @selected else return
+  change_icon(it => it.outlines[at] = next)
+}
+
+// Moves the selected corner, or else the whole outline, by one step of the grid.
+pub fn nudge(right: Int, down: Int) {
+  current = @outline else return
+  (dx, dy) = (right * @spacing, down * @spacing)
+  replace_outline(
+    if @corner is some(at) {
+      reshape.move_corner(current, at, Point {
+        x: current.corners[at].x + dx,
+        y: current.corners[at].y + dy,
+      })
+    } else {
+      reshape.shift(current, dx, dy)
+    }
+  )
+}
+
+pub fn add_corner(edge: Size) {
+  if reshape.split_edge(@outline else return, edge) is some(split) {
+    replace_outline(split)
+    @wanted_corner = edge + 1
+  } else {
+    toasts.show("An outline can have up to {max_corners} corners.", kind: :warning)
+  }
+}
+
+pub fn delete_corner() {
+  if reshape.remove_corner(@outline else return, @corner else return) is some(rest) {
+    replace_outline(rest)
+    @wanted_corner = none
+  } else {
+    toasts.show("An outline needs at least three corners.", kind: :warning)
+  }
+}
+
+pub fn delete_outline() {
+  at = @selected else return
+  change_icon(it => _ = it.outlines.remove(at))
+  select(none)
+}
