@@ -1,12 +1,14 @@
 #board { --handle: #1667d9; overflow: visible; touch-action: none; }
 #board :global(.fill) { cursor: move; }
+#board.sketching, #board.sketching :global(*) { cursor: crosshair; }
 
 .grid { stroke: var(--paper-line); stroke-width: 1; }
 .grid.major { stroke-width: 3; }
 .neighbor, .edge, .selection { fill: none; stroke-linejoin: round; pointer-events: none; }
 .neighbor { stroke: #b9ab94; stroke-width: 2; stroke-dasharray: 7 7; }
 .edge { stroke: #d5c8b2; stroke-width: 2; }
-.selection { stroke: var(--handle); stroke-width: 3; }
+.sketch { fill: rgb(22 103 217 / 14%); stroke-linejoin: round; }
+.selection, .sketch { stroke: var(--handle); stroke-width: 3; }
 
 .corner { fill: white; stroke: var(--handle); stroke-width: 4; cursor: grab; }
 .corner.chosen { r: 14px; fill: var(--paper-ink); stroke: white; }

@@ -6,6 +6,7 @@ import ./rules/geometry { board_size }
 import ./rules/gesture { grid, handles }
 import ./rules/outline { Outline }
 import ./rules/picture { path_of }
+import ./sketching
 import ./studio
 
 pub view DrawBoard() {
@@ -16,10 +17,12 @@ pub view DrawBoard() {
     role="application"
     aria-label="Drawing of {editor.icon.name}"
     tabindex="0"
+    class.sketching={sketching.tool != :select}
     on.pointerdown={press(event)}
-    on.pointermove={dragging.move(event.id, pointer_position(event))}
-    on.pointerup={dragging.finish(event.id)}
-    on.pointercancel={dragging.cancel()}
+    on.pointermove={move(event)}
+    on.pointerup={release(event)}
+    on.pointercancel={interrupt()}
+    on.pointerleave={sketching.leave()}
     on.keydown={nudge(event)}
   >
     <path class="grid" d={grid_lines(2 * grid)}/>
@@ -36,17 +39,35 @@ pub view DrawBoard() {
     if editor.selected is some(index) and dragging.draft.outlines.get(index) is some(outline) {
       <Handles outline={outline}/>
     }
+    <Sketch/>
   </svg>
 }
 
 fn press(event: PointerEvent) {
   if event.button != 0 { return }
   pixels = if event.touch { 22.0 } else { 12.0 }
-  dragging.begin(
-    event.id,
-    pointer_position(event),
-    pixels * F64(board_size) / max(event.width, 1.0),
-  )
+  reach = pixels * F64(board_size) / max(event.width, 1.0)
+  if sketching.tool == :select {
+    dragging.begin(event.id, pointer_position(event), reach)
+  } else {
+    sketching.press(event.id, pointer_position(event), reach)
+  }
+}
+
+fn move(event: PointerEvent) {
+  dragging.move(event.id, pointer_position(event))
+  sketching.move(event.id, pointer_position(event))
+}
+
+fn release(event: PointerEvent) {
+  dragging.finish(event.id)
+  sketching.release(event.id)
+}
+
+// The pen's corners are kept, since they weren't part of the press.
+fn interrupt() {
+  dragging.cancel()
+  if sketching.tool != :pen { sketching.cancel() }
 }
 
 fn nudge(event: KeyEvent) {
@@ -87,6 +108,22 @@ view Handles(outline: Outline) {
       />
       :edge(_) => <circle class="bend" cx={at.x} cy={at.y} r="7"/>
       else => <path class="size" d="M{at.x + 11} {at.y - 15}v26h-26z"/>
+    }
+  }
+}
+
+view Sketch() {
+  if sketching.trail.size > 1 { <path class="sketch" d={path_of(sketching.trail)}/> }
+  if sketching.tool == :pen {
+    if sketching.cursor is some(next) { <circle class="bend" cx={next.x} cy={next.y} r="7"/> }
+    for i, corner in sketching.points key i {
+      <circle
+        class="corner"
+        class.chosen={i == 0 and sketching.can_close}
+        cx={corner.x}
+        cy={corner.y}
+        r="11"
+      />
     }
   }
 }

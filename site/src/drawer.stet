@@ -1,11 +1,55 @@
 // The Draw screen.
+import icons { Icon }
 import ./draw_board { DrawBoard }
+import ./editor
+import ./sketching { Tool }
 
 pub view Drawer() {
   <div class="drawer">
-    <p class="hint">
-      "Click an outline, then drag its corners. Drag a blue dot to bend an edge, or click it to add a corner."
-    </p>
-    <div class="easel"><DrawBoard/></div>
+    <div class="hint">
+      <p role="status">{sketching.tool.advice}</p>
+      if sketching.tool == :pen and not sketching.points.is_empty() {
+        <button class="small" disabled={not sketching.can_close} on.click={sketching.finish()}>
+          "Close outline"
+        </button>
+        <button class="small" on.click={sketching.cancel()}>"Cancel"</button>
+      }
+    </div>
+    <Tools/>
+    <div class="easel">
+      <DrawBoard/>
+      if editor.icon.outlines.is_empty() and sketching.points.is_empty() {
+        <p class="blank">"This icon is empty. Choose a tool, and draw its first outline."</p>
+      }
+    </div>
+  </div>
+}
+
+view Tools() {
+  <div class="tools" role="group" aria-label="Tools">
+    for tool in Tool.all {
+      <button
+        class="plain"
+        aria-pressed={sketching.tool == tool}
+        on.click={sketching.choose_tool(tool)}
+      >
+        match tool {
+          :select => <Icon name={icons.mouse_pointer_2}/>
+          :pen => <Icon name={icons.pen_tool}/>
+          :freehand => <Icon name={icons.pencil}/>
+          :box => <Icon name={icons.square}/>
+          :circle => <Icon name={icons.circle}/>
+        }
+        {tool.label}
+      </button>
+    }
+    <button
+      class="plain snap"
+      aria-pressed={editor.is_snapping}
+      on.click={editor.toggle_snapping()}
+    >
+      <Icon name={icons.magnet}/>
+      "Snap"
+    </button>
   </div>
 }

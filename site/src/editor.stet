@@ -3,7 +3,7 @@ import widgets/toasts
 import ./player
 import ./rules/geometry { Point }
 import ./rules/gesture { grid }
-import ./rules/icon { Icon }
+import ./rules/icon { Icon, max_outlines }
 import ./rules/outline { Outline, max_corners }
 import ./rules/reshape
 import ./studio
@@ -62,7 +62,7 @@ pub fn open_icon(next: Size) {
   player.seek(studio.story.keyframes[next].frame)
 }
 
-pub fn set_snapping(is_on: Bool) { @is_snapping = is_on }
+pub fn toggle_snapping() { @is_snapping = not @is_snapping }
 
 pub fn select(outline_index: Size?, corner_index: Size? = none) {
   (@wanted_outline, @wanted_corner) = (outline_index, corner_index)
@@ -76,6 +76,18 @@ pub fn step_corner(by: Int) {
 
 pub fn change_icon(make_change: fn(edit Icon)) {
   studio.change(story => make_change(edit story.keyframes[@index].icon))
+}
+
+// Selects the new outline, or returns false if there's no room for it.
+pub fn add_outline(new: Outline) -> Bool {
+  if @icon.outlines.size == max_outlines {
+    toasts.show("An icon can have up to {max_outlines} outlines.", kind: :warning)
+    return false
+  }
+
+  change_icon(it => it.outlines.push(new))
+  select(@icon.outlines.size - 1)
+  true
 }
 
 pub fn replace_outline(next: Outline) {

@@ -1,0 +1,72 @@
+import test_tabs { BrowserTab, css }
+import ./driver { click_at, drag_through, hold_through, open_drawing, paths }
+import ./rules/helpers { square, story_of }
+
+with test_tabs
+
+fn open_blank(tool_name: Str) -> BrowserTab {
+  tab = open_drawing(story_of([[], []]))
+  tab.click(tool_name)
+  tab
+}
+
+test "the pen closes an outline at its first corner, and a double click is only one corner" {
+  tab = open_blank("Pen")
+  expect tab.count(css(".blank")) == 1
+  for (x, y) in [(203, 198), (600, 200), (600, 200)] { click_at(tab, "#board", x, y) }
+  expect tab.is_disabled("Close outline")
+  for (x, y) in [(400, 600), (212, 210)] { click_at(tab, "#board", x, y) }
+  expect paths(tab, "#board") == ["M200 200L600 200L400 600Z"]
+  expect tab.attribute("Select", "aria-pressed") == "true" and tab.count(css(".corner")) == 3
+}
+
+test "a half-drawn outline doesn't follow to another icon" {
+  tab = open_blank("Pen")
+  for (x, y) in [(200, 200), (600, 200), (400, 600)] { click_at(tab, "#board", x, y) }
+  expect tab.is_visible("Close outline")
+  tab.click("B at 2.00 s")
+  expect not tab.is_visible("Close outline") and tab.count(css(".sketch")) == 0
+}
+
+test "a box snaps to the grid unless that's turned off, and a mere click draws nothing" {
+  tab = open_blank("Box")
+  click_at(tab, "#board", 500, 500)
+  expect tab.is_disabled("Undo")
+  drag_through(tab, [(507, 395), (104, 206)])
+  tab.click("Snap")
+  tab.click("Box")
+  drag_through(tab, [(607, 605), (704, 706)])
+  expect paths(tab, "#board")
+    == ["M100 200L500 200L500 400L100 400Z", "M607 605L704 605L704 706L607 706Z"]
+}
+
+test "a circle is dragged out from its middle" {
+  tab = open_blank("Circle")
+  drag_through(tab, [(400, 400), (520, 560)])
+  for point in ["M400 200L", "L600 400L", "L400 600L", "L200 400L"] {
+    expect paths(tab, "#board")[0].contains(point)
+  }
+}
+
+test "a freehand stroke is closed when it's let go" {
+  tab = open_blank("Freehand")
+  hold_through(tab, [(200, 200), (400, 200), (600, 200), (600, 400), (600, 600), (400, 400)])
+  expect paths(tab, "#board") == [] and tab.count(css(".sketch")) == 1
+  tab.pointer_up()
+  expect paths(tab, "#board") == ["M200 200L600 200L600 600Z"]
+}
+
+test "an interrupted stroke is dropped" {
+  tab = open_blank("Box")
+  tab.finger_down(css("#board"), 200.0, 200.0)
+  tab.finger_move(css("#board"), 500.0, 400.0)
+  tab.cancel_touch()
+  expect tab.count(css(".sketch")) == 0 and tab.is_disabled("Undo")
+}
+
+test "a thirteenth outline is refused, with the reason" {
+  tab = open_drawing(story_of([List.filled_by(12, i => square(i * 60, 0, 40)), []]))
+  tab.click("Box")
+  drag_through(tab, [(200, 200), (500, 500)])
+  expect paths(tab, "#board").size == 12 and tab.is_visible("An icon can have up to 12 outlines.")
+}
