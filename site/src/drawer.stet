@@ -2,6 +2,7 @@
 import icons { Icon }
 import ./draw_board { DrawBoard }
 import ./editor
+import ./properties { Properties }
 import ./sketching { Tool }
 
 pub view Drawer() {
@@ -22,6 +23,7 @@ pub view Drawer() {
         <p class="blank">"This icon is empty. Choose a tool, and draw its first outline."</p>
       }
     </div>
+    <Properties/>
   </div>
 }
 

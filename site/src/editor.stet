@@ -3,7 +3,7 @@ import widgets/toasts
 import ./player
 import ./rules/geometry { Point }
 import ./rules/gesture { grid }
-import ./rules/icon { Icon, max_outlines }
+import ./rules/icon { Color, Icon, max_outlines }
 import ./rules/outline { Outline, max_corners }
 import ./rules/reshape
 import ./studio
@@ -78,6 +78,13 @@ pub fn change_icon(make_change: fn(edit Icon)) {
   studio.change(story => make_change(edit story.keyframes[@index].icon))
 }
 
+// An icon needs a name for the page to call it by, so a blank one is ignored.
+pub fn rename(name: Str) {
+  if not name.is_blank() { change_icon(it => it.name = name.trim()) }
+}
+
+pub fn recolor(color: Color) { change_icon(it => it.color = color) }
+
 // Selects the new outline, or returns false if there's no room for it.
 pub fn add_outline(new: Outline) -> Bool {
   if @icon.outlines.size == max_outlines {
@@ -127,6 +134,12 @@ pub fn delete_corner() {
   } else {
     toasts.show("An outline needs at least three corners.", kind: :warning)
   }
+}
+
+// The copy is put a little to one side, so that it can be seen.
+pub fn duplicate_outline() {
+  twin = reshape.unpinned(@outline else return)
+  _ = add_outline(reshape.shift(twin, 2 * grid, 2 * grid))
 }
 
 pub fn delete_outline() {

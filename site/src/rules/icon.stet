@@ -1,4 +1,5 @@
 // An icon is a few outlines in one color.
+import codec
 import json { Json }
 import ./outline { Outline, Tone, Trace }
 
@@ -43,6 +44,17 @@ pub fn Color.in_tone(self, tone: Tone) -> Color {
 }
 
 pub fn Color.hex(self) -> Text { "#{@red.hex(2)}{@green.hex(2)}{@blue.hex(2)}" }
+
+// Reads six hex digits after a #.
+pub fn Color.from_hex(text: Str) -> Color? {
+  bytes = try codec.from_hex(try text.strip_prefix("#"))
+  [red, green, blue] = bytes else return none
+  Color { red, green, blue }
+}
+
+test "a color reads back from its hex" (color: Color) {
+  expect Color.from_hex(color.hex()) == color
+}
 
 expect Swatch.sky.color.hex() == "#1c7ee0"
 expect Swatch.sky.color.in_tone(:soft).hex() == "#afd1f4"

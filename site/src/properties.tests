@@ -1,0 +1,63 @@
+import test_tabs { BrowserTab, css }
+import ./driver { open_drawing, paths }
+import ./rules/helpers { polygon, spot, story_of }
+import ./rules/pinboard { add_pin }
+
+with test_tabs
+
+// Two triangles, pinned at every corner. The first is selected.
+fn open_triangle() -> BrowserTab {
+  triangle = polygon([(100, 100), (500, 100), (100, 400)])
+  var story = story_of([[triangle], [triangle]])
+  for corner in 0..3 { add_pin(edit story, 0, spot(0, corner), spot(0, corner)) }
+  tab = open_drawing(story)
+  tab.click("Outline 1")
+  tab
+}
+
+test "an icon can be renamed, but not to nothing" {
+  tab = open_triangle()
+  tab.type("Name", " Cooking ")
+  tab.press("enter")
+  tab.type("Name", "  ")
+  tab.press("enter")
+  expect tab.texts(css(".keyframe")) == ["Cooking", "B"] and tab.value("Name") == "Cooking"
+}
+
+test "an outline is painted in its icon's color and its own tone" {
+  tab = open_triangle()
+  tab.click("Sky")
+  expect tab.attribute(css("#board .fill"), "fill") == "rgb(28 126 224)"
+  tab.click("Soft")
+  expect tab.attribute(css("#board .fill"), "fill") == "rgb(175 209 244)"
+  expect tab.is_visible("That removed 3 pins, which no longer fit.")
+}
+
+test "mirroring removes the pin that would turn an outline inside out, and Undo brings it back" {
+  tab = open_triangle()
+  tab.click("Mirror")
+  expect paths(tab, "#board") == ["M500 400L100 100L500 100Z"]
+  expect tab.is_visible("That removed 1 pin, which no longer fit.")
+  tab.click("Match")
+  expect tab.is_visible("Remove 2 pins")
+  tab.click("Undo")
+  expect tab.is_visible("Remove 3 pins")
+}
+
+test "a duplicate leaves the pins with its original" {
+  tab = open_triangle()
+  tab.click("Duplicate")
+  expect paths(tab, "#board") == ["M100 100L500 100L100 400Z", "M140 140L540 140L140 440Z"]
+  tab.click("Delete outline")
+  expect paths(tab, "#board") == ["M100 100L500 100L100 400Z"]
+  tab.click("Match")
+  expect tab.is_visible("Remove 3 pins")
+}
+
+test "undoing a new outline drops its selection" {
+  tab = open_triangle()
+  tab.click("Duplicate")
+  expect tab.is_visible("Mirror")
+  tab.click("Undo")
+  expect not tab.is_visible("Mirror")
+}
