@@ -35,3 +35,6 @@ h2 {
   box-shadow: 0 0 0 1px var(--border);
   user-select: none;
 }
+
+.add-menu:popover-open { display: grid; grid-template-columns: 1fr 1fr; }
+.add-menu .paper { width: 32px; height: 32px; border-radius: 6px; }

@@ -9,7 +9,7 @@ header {
   background: var(--card);
 }
 
-h1 { margin: 0; font-size: 1.1rem; letter-spacing: -0.01em; }
+h1 { margin: 0 24px 0 0; font-size: 1.1rem; letter-spacing: -0.01em; }
 .actions { display: flex; align-items: center; gap: 4px; margin-inline-start: auto; }
 .alert { margin-bottom: 12px; }
 

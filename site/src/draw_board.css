@@ -4,7 +4,8 @@
 
 .grid { stroke: var(--paper-line); stroke-width: 1; }
 .grid.major { stroke-width: 3; }
-.neighbor, .edge, .selection { fill: none; stroke-linejoin: round; pointer-events: none; }
+.bounds { stroke: var(--handle); stroke-width: 1.5; opacity: 0.4; }
+.bounds, .neighbor, .edge, .selection { fill: none; stroke-linejoin: round; pointer-events: none; }
 .neighbor { stroke: #b9ab94; stroke-width: 2; stroke-dasharray: 7 7; }
 .edge { stroke: #d5c8b2; stroke-width: 2; }
 .sketch { fill: rgb(22 103 217 / 14%); stroke-linejoin: round; }

@@ -6,6 +6,7 @@ import ./rules/geometry { board_size }
 import ./rules/gesture { grid, handles }
 import ./rules/outline { Outline }
 import ./rules/picture { path_of }
+import ./rules/reshape { box_round }
 import ./sketching
 import ./studio
 
@@ -96,6 +97,9 @@ view Neighbor() {
 }
 
 view Handles(outline: Outline) {
+  box = box_round(outline)
+
+  <path class="bounds" d="M{box.left} {box.top}H{box.right}V{box.bottom}H{box.left}Z"/>
   <path class="selection" d={path_of(outline.trace().ring.points)}/>
   for (grip, at) in handles(outline) key grip {
     match grip {

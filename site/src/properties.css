@@ -14,3 +14,4 @@ section { display: grid; grid-template-columns: minmax(0, 1fr); gap: 8px; }
 .segmented button { flex: 1; }
 .commands { display: grid; grid-template-columns: 1fr 1fr; gap: 6px; }
 .commands button { background: var(--card); box-shadow: 0 0 0 1px var(--border); }
+.remove { justify-self: start; }

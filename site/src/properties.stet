@@ -2,17 +2,24 @@
 import icons { Icon }
 import ./art { Thumbnail }
 import ./editor
+import ./keyframes
 import ./rules/icon { Color, Swatch }
 import ./rules/outline { Outline, Tone }
 import ./rules/picture { Fill, path_of }
 import ./rules/reshape
 import ./sketching
+import ./studio
 
 pub view Properties() {
   <div class="properties">
     <IconFields/>
     <OutlineList/>
     if editor.outline is some(outline) { <OutlineFields outline={outline}/> }
+    if studio.story.can_remove() {
+      <button class="ghost small danger remove" on.click={keyframes.remove(editor.index)}>
+        <Icon name={icons.trash_2}/>"Remove this icon"
+      </button>
+    }
   </div>
 }
 

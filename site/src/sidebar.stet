@@ -2,6 +2,7 @@
 import icons { Icon }
 import ./art { Fills }
 import ./editor
+import ./keyframes
 import ./player
 import ./rules/film { Twist }
 import ./rules/geometry { board_size }
@@ -91,6 +92,16 @@ pub view Timing(index: Size) {
     <h2>"Timing of {keyframe.icon.name}"</h2>
     <div class="fields">
       <label>
+        "At (s)"
+        <input
+          type="number"
+          key={index}
+          step="any"
+          value={seconds(keyframe.frame).round_to(2)}
+          on.change={_ = keyframes.move(index, frames_in(value))}
+        />
+      </label>
+      <label>
         "Rests (s)"
         <input
           type="number"
@@ -101,7 +112,7 @@ pub view Timing(index: Size) {
         />
       </label>
       if index < studio.story.step_count() {
-        <label>
+        <label class="whole-row">
           "Easing"
           <select
             value={keyframe.easing}

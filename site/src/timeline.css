@@ -112,6 +112,8 @@
   width: 52px;
   translate: -50% 0;
   font-size: 0.8rem;
+  cursor: grab;
+  touch-action: none;
 }
 
 .keyframe[aria-current="true"] :global(.paper) { box-shadow: 0 0 0 3px var(--primary); }

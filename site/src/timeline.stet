@@ -2,10 +2,20 @@
 import icons { Icon }
 import ./art { Thumbnail }
 import ./editor
+import ./keyframes { AddMenu }
 import ./player
 import ./rules/picture
+import ./rules/story { Story, tick }
 import ./rules/timing { clock_time, frames_per_second }
 import ./studio
+
+// A keyframe that's held, in the story as it was then. `pixels` is how far it has been dragged.
+data Drag { story: Story, index: Size, pointer: Int, pixels: F64 = 0.0, frame: Int? = none }
+
+var last_drag: Drag? = none
+
+// Undo, or another tab, may change the story under a drag, which ends it.
+live drag: Drag? = if @last_drag is some(last) and last.story == studio.story { last } else { none }
 
 // The track shows whole seconds, with some room to spare after the end.
 live seconds_shown = studio.story.length() / frames_per_second + 1
@@ -13,17 +23,40 @@ live frames_shown = @seconds_shown * frames_per_second
 
 fn percent(frames: Int) -> F64 { (F64(frames) * 100.0 / F64(@frames_shown)).round_to(3) }
 
+fn grab(index: Size, event: PointerEvent) {
+  if event.button == 0 {
+    @last_drag = Drag { story: studio.story, index, pointer: event.id }
+  }
+}
+
+// A press isn't a drag until it has gone a few pixels.
+fn pull(event: PointerEvent) {
+  if edit @last_drag is some(held) and held.pointer == event.id {
+    held.pixels += event.dx
+    if held.frame is none and held.pixels.abs() < 4.0 { return }
+    frames = (held.pixels * F64(@frames_shown) / max(event.width, 1.0)).round().to_int_clamped()
+    held.frame = held.story.landing(held.index, held.story.keyframes[held.index].frame + frames)
+  }
+}
+
+fn let_go() {
+  held = @drag
+  @last_drag = none
+  if held is some(moved) and moved.frame is some(frame) { _ = keyframes.move(moved.index, frame) }
+}
+
 pub view Timeline() {
   <section class="timeline" aria-label="Timeline">
     <Transport/>
     <div class="track">
       <Ruler/>
-      <div class="lane">
+      <div class="lane" on.pointermove={pull(event)} on.pointercancel={@last_drag = none}>
         for step in 0..studio.story.step_count() { <MeltBar step={step}/> }
         for index in 0..studio.story.keyframes.size { <KeyframeChip index={index}/> }
       </div>
       <div class="playhead" style.left="{percent(player.frame)}%"></div>
     </div>
+    <AddMenu/>
   </section>
 }
 
@@ -96,16 +129,37 @@ view MeltBar(step: Size) {
 }
 
 view KeyframeChip(index: Size) {
+  // The click that ends a drag isn't a choice of this chip, which may be another icon's by then.
+  var was_dragged = false
+
+  fn nudge(frames: Int) {
+    moved = keyframes.move(index, studio.story.keyframes[index].frame + frames)
+    Window.focus("keyframe-{moved}")
+  }
+
   keyframe = studio.story.keyframes.get(index) else return
+  dragged_to = if @drag is some(held) and held.index == index { held.frame } else { none }
 
   <button
+    id="keyframe-{index}"
     class="keyframe plain"
     aria-label="{keyframe.icon.name} at {clock_time(keyframe.frame)}"
-    style.left="{percent(keyframe.frame)}%"
     aria-current={editor.screen == :draw and editor.index == index}
-    on.click={editor.open_icon(index)}
+    style.left="{percent(min(dragged_to else keyframe.frame, @frames_shown))}%"
+    on.pointerdown={grab(index, event)}
+    on.pointermove={}
+    on.pointerup={
+      @was_dragged = dragged_to is not none
+      let_go()
+    }
+    on.click={if not (@was_dragged and event.click_count > 0) { editor.open_icon(index) }}
+    on.dblclick={editor.show(:draw)}
+    on.keydown.left={nudge(-tick)}
+    on.keydown.right={nudge(tick)}
   >
     <Thumbnail fills={picture.of_icon(keyframe.icon)}/>
-    <span>{keyframe.icon.name}</span>
+    <span>
+      if dragged_to is some(frame) { {clock_time(frame)} } else { {keyframe.icon.name} }
+    </span>
   </button>
 }

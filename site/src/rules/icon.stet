@@ -22,6 +22,11 @@ pub table Swatch | label: Str  | color: Color {
   ink            | "Ink"       | Color { red: 44, green: 48, blue: 66 }
 }
 
+// The empty icon that's this far along the timeline, counting from 1.
+pub fn blank(number: Size) -> Icon {
+  Icon { name: "Icon {number}", color: Swatch.all[(number - 1).floor_mod(Swatch.all.size)].color }
+}
+
 pub fn Icon.traces(self) -> List<Trace> { @outlines.map(outline => outline.trace()) }
 
 // The color that's `part` out of `whole` of the way to another.

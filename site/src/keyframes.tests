@@ -1,0 +1,67 @@
+import test_tabs { BrowserTab, css, open_tab, role }
+import ./driver { paths }
+
+with test_tabs
+
+fn names(tab: BrowserTab) -> List<Text> { tab.texts(css(".keyframe")) }
+
+fn add_icon(tab: BrowserTab, item: Str) {
+  tab.click("Add icon")
+  tab.click(role(:menuitem, item))
+}
+
+// Holds the bowl, and moves it this many seconds along the sample's five-second track.
+fn hold_bowl(time: F64) -> BrowserTab {
+  tab = open_tab("/")
+  tab.resize(1280, 800)
+  tab.point_at(css(".lane"), 10.0, 30.0)
+  tab.pointer_down()
+  tab.point_at(css(".lane"), 10.0 + tab.bounding_box(css(".lane")).width * time / 5.0, 30.0)
+  tab
+}
+
+test "an icon can be dragged past another, and the steps follow" {
+  tab = hold_bowl(3.0)
+  expect names(tab) == ["3.00 s", "Scooter", "House"]
+  tab.pointer_up()
+  expect tab.is_visible("Bowl at 3.00 s") and tab.is_visible("Scooter → Bowl")
+  expect tab.texts(css(".melt")) == ["melts for 0.40 s", "melts for 0.40 s"]
+  expect tab.value("Playhead") == "180"
+  tab.click("Undo")
+  expect names(tab) == ["Bowl", "Scooter", "House"]
+}
+
+test "an icon that's dropped on another lands beside it" {
+  tab = hold_bowl(1.95)
+  tab.pointer_up()
+  expect tab.is_visible("Bowl at 1.70 s")
+}
+
+test "an icon can be moved by the arrow keys, or by typing its time" {
+  tab = open_tab("/")
+  tab.press_in("Scooter at 2.00 s", "right")
+  expect tab.is_focused("Scooter at 2.10 s")
+  tab.type("At (s)", "99")
+  tab.press("enter")
+  expect names(tab) == ["Bowl", "House", "Scooter"] and tab.is_visible("Scooter at 30.00 s")
+}
+
+test "icons are added at the end, up to eight" {
+  tab = open_tab("/")
+  add_icon(tab, "Tick")
+  expect tab.is_visible("Tick at 6.00 s") and tab.texts(css(".progress")) == ["50%"]
+  add_icon(tab, "Copy of the last")
+  expect tab.value("Name") == "Tick copy" and paths(tab, "#board").size == 2
+  for _ in 0..3 { add_icon(tab, "Blank") }
+  expect tab.value("Name") == "Icon 8" and tab.is_disabled("Add icon")
+  tab.click("Undo")
+  expect tab.value("Name") == "Icon 7"
+}
+
+test "an icon can be removed while there are more than two" {
+  tab = open_tab("/")
+  tab.double_click("Scooter at 2.00 s")
+  tab.click("Remove this icon")
+  expect names(tab) == ["Bowl", "House"] and tab.value("Name") == "Bowl"
+  expect not tab.is_visible("Remove this icon")
+}
