@@ -17,7 +17,7 @@
 
 body { background: var(--desk); }
 
-h2 {
+:is(main, aside) h2 {
   margin: 0;
   font-size: 0.8rem;
   font-weight: 650;
@@ -36,5 +36,8 @@ h2 {
   user-select: none;
 }
 
-.add-menu:popover-open { display: grid; grid-template-columns: 1fr 1fr; }
-.add-menu .paper { width: 32px; height: 32px; border-radius: 6px; }
+.add-menu .paper { width: 24px; height: 24px; margin-inline: -4px 2px; background: none; box-shadow: none; }
+
+.project-menu { --popover-width: 15rem; padding: 6px; }
+.project-menu:popover-open { display: grid; gap: 0; }
+.project-menu button { justify-content: start; margin: 0; }

@@ -6,13 +6,17 @@ import widgets/toasts
 import widgets/tooltips
 import ./drawer { Drawer }
 import ./editor { Screen }
+import ./exporter { ExportDialog }
 import ./matcher { Matcher }
 import ./player
+import ./project { ProjectMenu }
 import ./sidebar { Preview, Timing, Twists }
 import ./studio
 import ./timeline { Timeline }
 
 const config = site.Config { base: "./" }
+
+var is_exporting = false
 
 view Page() {
   <div class="studio">
@@ -38,6 +42,7 @@ view Page() {
       </aside>
     </div>
     <Timeline/>
+    if @is_exporting { <ExportDialog on.close={@is_exporting = false}/> }
     <toasts.ToastList/>
     <tooltips.Tooltips/>
   </div>
@@ -74,6 +79,8 @@ view Header() {
       >
         <Icon name={icons.redo_2}/>
       </button>
+      <ProjectMenu/>
+      <button class="primary" on.click={@is_exporting = true}>"Export"</button>
     </div>
   </header>
 }

@@ -1,5 +1,6 @@
 // Adding, removing and moving the icons on the timeline.
 import icons { Icon }
+import widgets/floating
 import widgets/menus
 import ./art { Thumbnail }
 import ./editor
@@ -49,6 +50,7 @@ pub view AddMenu() {
     title={
       if studio.story.can_add() { none } else { some("There can be up to {max_keyframes} icons.") }
     }
+    placement={floating.Placement { side: :top, align: :end }}
     popup_class="add-menu"
   >
     view label() { <Icon name={icons.plus}/>"Add icon" }

@@ -84,6 +84,6 @@ fn finish(from: Spot, to: Spot) {
 pub fn cancel() { @last_pick = none }
 
 pub fn unpin(numbers: [PinNumber]) {
-  studio.change(story => remove_pins(edit story, numbers))
+  studio.change(story => remove_pins(edit story, Set.of(numbers)))
   cancel()
 }

@@ -16,7 +16,7 @@ pub fn add_pin(edit story: Story, step: Size, from: Spot, to: Spot) {
   story.keyframes[step + 1].icon.outlines[to.outline].corners[to.corner].pins.push(pin.number)
 }
 
-pub fn remove_pins(edit story: Story, numbers: [PinNumber]) {
+pub fn remove_pins(edit story: Story, numbers: Set<PinNumber>) {
   for index in 0..story.keyframes.size {
     for edit outline in story.keyframes[index].icon.outlines {
       for edit corner in outline.corners { corner.pins.retain(number => not numbers.has(number)) }
@@ -27,18 +27,20 @@ pub fn remove_pins(edit story: Story, numbers: [PinNumber]) {
 // Removes each pin that has lost one of its corners or can no longer be kept, and returns how many
 // there were. A pin between icons that aren't neighbors stays, in case they're put together again.
 pub fn remove_broken_pins(edit story: Story) -> Size {
-  used = numbers_in(story)
-  var broken = Set.of(used.filter(number => used.count(other => other == number) != 2))
+  var ends = Map<PinNumber, Int>()
+  for number in numbers_in(story) { ends.get_or_insert(number, 0) += 1 }
+  var broken = Set.of(ends.keys().filter(number => ends.get(number) != 2))
+  remove_pins(edit story, broken)
   for step in 0..story.step_count() {
     (first, second) = (story.keyframes[step].icon, story.keyframes[step + 1].icon)
-    wanted = between(first, second).filter(pin => not broken.has(pin.number))
+    wanted = between(first, second)
     kept = fitting(first.traces(), second.traces(), wanted)
     for pin in wanted {
       if not kept.has(pin) { broken.add(pin.number) }
     }
   }
 
-  remove_pins(edit story, broken.keys())
+  remove_pins(edit story, broken)
   broken.size
 }
 

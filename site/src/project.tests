@@ -1,0 +1,36 @@
+import test_tabs { BrowserTab, css, open_tab }
+import ./driver { open_with }
+import ./rules/helpers { twisting_story }
+
+with test_tabs
+
+fn choose(tab: BrowserTab, item: Str) {
+  tab.click("Project")
+  tab.click(item)
+}
+
+fn open_named(tab: BrowserTab, name: Str, contents: [u8]) {
+  tab.add_file(name, "application/json", contents)
+  tab.click("Project")
+  tab.type(css("input[type=file]"), name)
+}
+
+test "a saved project opens again with its pins, and starting afresh can be undone" {
+  tab = open_with(twisting_story())
+  choose(tab, "Save the project")
+  choose(tab, "Start from blank")
+  expect tab.texts(css(".keyframe")) == ["Icon 1", "Icon 2"] and tab.value("Name") == "Icon 1"
+  choose(tab, "Start from the sample")
+  open_named(tab, "mine.json", tab.downloads()[0].body)
+  expect tab.texts(css(".keyframe")) == ["A", "B"] and tab.is_visible("Remove 4 pins")
+  tab.click("Undo")
+  expect tab.texts(css(".keyframe")) == ["Bowl", "Scooter", "House"]
+}
+
+test "a file that breaks the rules is refused, and nothing changes" {
+  tab = open_tab("/")
+  crowded = json.encode(Story.sample()).replace(`"frame":120`, `"frame":1`)
+  open_named(tab, "crowded.json", crowded)
+  expect tab.is_visible("crowded.json isn't a project that was saved from this page.")
+  expect tab.is_disabled("Undo")
+}
