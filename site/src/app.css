@@ -31,3 +31,9 @@ aside {
   main { padding: 12px; overflow: visible; }
   aside { border: 0; overflow: visible; }
 }
+
+@media (max-width: 700px) {
+  header { flex-wrap: wrap; gap: 0 8px; padding: 6px 12px; }
+  h1 { flex-basis: 100%; margin: 0; font-size: 1rem; }
+  .actions { gap: 0; }
+}

@@ -7,6 +7,7 @@ import widgets/tooltips
 import ./drawer { Drawer }
 import ./editor { Screen }
 import ./exporter { ExportDialog }
+import ./keys
 import ./matcher { Matcher }
 import ./player
 import ./project { ProjectMenu }
@@ -19,7 +20,7 @@ const config = site.Config { base: "./" }
 var is_exporting = false
 
 view Page() {
-  <div class="studio">
+  <div class="studio" on.keydown={keys.press(event)}>
     <Header/>
     <div class="desk">
       <main>
@@ -43,6 +44,7 @@ view Page() {
     </div>
     <Timeline/>
     if @is_exporting { <ExportDialog on.close={@is_exporting = false}/> }
+    if keys.is_help_open { <keys.Help/> }
     <toasts.ToastList/>
     <tooltips.Tooltips/>
   </div>
@@ -78,6 +80,9 @@ view Header() {
         on.click={studio.redo_change()}
       >
         <Icon name={icons.redo_2}/>
+      </button>
+      <button class="ghost icon" aria-label="Help" data-tip="Help" on.click={keys.open_help()}>
+        <Icon name={icons.circle_question_mark}/>
       </button>
       <ProjectMenu/>
       <button class="primary" on.click={@is_exporting = true}>"Export"</button>

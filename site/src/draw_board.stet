@@ -2,6 +2,7 @@
 import ./art { Fills, pointer_position }
 import ./dragging
 import ./editor
+import ./player
 import ./rules/geometry { board_size }
 import ./rules/gesture { grid, handles }
 import ./rules/outline { Outline }
@@ -24,7 +25,7 @@ pub view DrawBoard() {
     on.pointerup={release(event)}
     on.pointercancel={interrupt()}
     on.pointerleave={sketching.leave()}
-    on.keydown={nudge(event)}
+    on.keydown={press_key(event)}
   >
     <path class="grid" d={grid_lines(2 * grid)}/>
     <path class="grid major" d={grid_lines(board_size / 2)}/>
@@ -71,8 +72,9 @@ fn interrupt() {
   if sketching.tool != :pen { sketching.cancel() }
 }
 
-fn nudge(event: KeyEvent) {
+fn press_key(event: KeyEvent) {
   match event.key {
+    " " => player.toggle()
     "ArrowLeft" => editor.nudge(-1, 0)
     "ArrowRight" => editor.nudge(1, 0)
     "ArrowUp" => editor.nudge(0, -1)

@@ -106,6 +106,7 @@ view Ruler() {
         max={studio.story.length()}
         value={player.frame}
         on.input={player.seek(value)}
+        on.keydown.space.prevent={player.toggle()}
       />
     </div>
   </div>

@@ -1,0 +1,130 @@
+// Keyboard shortcuts, and the help that lists them.
+import widgets/dialog
+import widgets/shortcuts
+import ./dragging
+import ./editor
+import ./pinning
+import ./player
+import ./sketching { Tool }
+import ./studio
+
+type Action =
+  | play
+  | step(Int)
+  | show(editor.Screen)
+  | undo
+  | redo
+  | cancel
+  | help
+  | tool(Tool)
+  | corner(Int)
+  | delete
+  | close
+
+pub var is_help_open = false
+var listener = shortcuts.Listener()
+
+fn command(id: Action, label: Str, keys: shortcuts.Keys) -> shortcuts.Command<Action> {
+  shortcuts.Command { id, label, keys }
+}
+
+live everywhere: List<shortcuts.Command<Action>> = [
+  command(:play, "Play or pause", "k"),
+  command(:step(-1), "Previous frame", ","),
+  command(:step(1), "Next frame", "."),
+  command(:show(:draw), "Go to Draw", "d"),
+  command(:show(:morph), "Go to Match", "m"),
+  command(:undo, "Undo", "mod+z"),
+  command(:redo, "Redo", "mod+shift+z"),
+  command(:cancel, "Cancel, or deselect", "escape"),
+  command(:help, "Help", "?"),
+]
+
+live while_drawing: List<shortcuts.Command<Action>> = [
+  command(:tool(:select), "Select", "v"),
+  command(:tool(:pen), "Pen", "p"),
+  command(:tool(:freehand), "Freehand", "f"),
+  command(:tool(:box), "Box", "b"),
+  command(:tool(:circle), "Circle", "c"),
+  command(:corner(-1), "Previous corner", "["),
+  command(:corner(1), "Next corner", "]"),
+  command(:delete, "Delete what's selected", "backspace"),
+]
+
+// Enter is only taken while it has something to do, since buttons need it too.
+live commands: List<shortcuts.Command<Action>> = {
+  var all = @everywhere
+  if editor.screen == :draw {
+    all.extend(@while_drawing + [command(:delete, "Delete", "delete")])
+  }
+
+  if sketching.can_close { all.push(command(:close, "Close the outline", "enter")) }
+  all
+}
+
+pub fn press(event: KeyEvent) {
+  // Space plays too, unless it's on its way to a button.
+  if event.key == " " and event.target_is_self {
+    event.prevent_default()
+    return player.toggle()
+  }
+
+  chosen = @listener.press(event, @commands) else return
+  match chosen {
+    :play => player.toggle()
+    :step(frames) => player.seek(player.frame + frames)
+    :show(screen) => editor.show(screen)
+    :undo => if sketching.points.is_empty() {
+      studio.undo_change()
+    } else {
+      sketching.take_back_corner()
+    }
+    :redo => studio.redo_change()
+    :cancel => back_out()
+    :help => open_help()
+    :tool(tool) => sketching.choose_tool(tool)
+    :corner(by) => editor.step_corner(by)
+    :delete => delete_selection()
+    :close => sketching.finish()
+  }
+}
+
+fn back_out() {
+  pinning.cancel()
+  dragging.cancel()
+  if sketching.points.is_empty() { sketching.choose_tool(:select) } else { sketching.cancel() }
+  editor.select(none)
+}
+
+fn delete_selection() {
+  if not sketching.points.is_empty() { return sketching.take_back_corner() }
+  if editor.corner is none { editor.delete_outline() } else { editor.delete_corner() }
+}
+
+pub fn open_help() { @is_help_open = true }
+
+pub view Help() {
+  <dialog.Dialog class="help" aria-label="Help" on.close={@is_help_open = false}>
+    <h2>"Melt one icon into the next"</h2>
+    <ol>
+      <li>
+        <strong>"Draw"</strong>" each icon as a few closed outlines, or add a ready-made one."
+      </li>
+      <li><strong>"Space"</strong>" the icons by dragging them along the timeline."</li>
+      <li><strong>"Pin"</strong>" corners that belong together. The page matches all the rest."</li>
+      <li>
+        <strong>"Inspect"</strong>" any frames that turn red, where an outline crosses itself."
+      </li>
+      <li><strong>"Export"</strong>" an animated SVG, or the matched paths for your app."</li>
+    </ol>
+    <div class="sheets">
+      <section><h3>"Anywhere"</h3><shortcuts.Sheet commands={@everywhere}/></section>
+      <section>
+        <h3>"While drawing"</h3>
+        <shortcuts.Sheet commands={@while_drawing}/>
+        <small class="muted">"The arrow keys move what's selected."</small>
+      </section>
+    </div>
+    <footer><button on.click={@is_help_open = false}>"Close"</button></footer>
+  </dialog.Dialog>
+}

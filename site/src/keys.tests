@@ -1,0 +1,53 @@
+import test_tabs { css, open_tab }
+import ./driver { click_at, hold_through, open_drawing, paths }
+import ./rules/helpers { square, story_of }
+
+with test_tabs
+
+test "an outline can be reshaped with the keyboard alone" {
+  tab = open_drawing(story_of([[square(200, 200, 400)], []]))
+  tab.click("Outline 1")
+  for key in ["]", "[", "down", "]", "delete"] { tab.press(key) }
+  expect paths(tab, "#board") == ["M600 200L600 600L200 620Z"]
+  for key in ["]", "backspace"] { tab.press(key) }
+  expect tab.is_visible("An outline needs at least three corners.")
+  tab.press("ctrl+z")
+  expect paths(tab, "#board") == ["M200 200L600 200L600 600L200 620Z"]
+}
+
+test "the pen takes back a corner at Undo, and closes at Enter" {
+  tab = open_drawing(story_of([[], []]))
+  tab.press("p")
+  for (x, y) in [(200, 200), (600, 200), (400, 600), (100, 100)] { click_at(tab, "#board", x, y) }
+  tab.press("ctrl+z")
+  tab.press("enter")
+  expect paths(tab, "#board") == ["M200 200L600 200L400 600Z"]
+}
+
+test "Escape abandons a drag" {
+  tab = open_drawing(story_of([[square(200, 200, 400)], []]))
+  hold_through(tab, [(400, 400), (500, 500)])
+  tab.press("escape")
+  tab.pointer_up()
+  expect paths(tab, "#board") == ["M200 200L600 200L600 600L200 600Z"] and tab.is_disabled("Undo")
+}
+
+test "letters that are typed in a name aren't shortcuts, and Delete does nothing on Match" {
+  tab = open_tab("/")
+  tab.press("d")
+  tab.click("Outline 1")
+  tab.type("Name", "mpk")
+  expect tab.is_visible("Mirror") and tab.is_visible("Play")
+  tab.click("Match")
+  tab.press("delete")
+  expect tab.count(css(".pairs li")) == 6 and tab.texts(css(".pairs strong"))[0] == "Melts"
+}
+
+test "Space plays when nothing has the focus, and the help opens with a question mark" {
+  tab = open_tab("/")
+  tab.press("space")
+  expect tab.is_visible("Pause")
+  tab.press("k")
+  tab.press("?")
+  expect tab.is_visible("Melt one icon into the next")
+}
