@@ -1,4 +1,6 @@
-import test_tabs { css, open_tab }
+import test_tabs { css, open_tab, wait }
+import ./driver { open_drawing }
+import ./rules/helpers { largest_story }
 
 with test_tabs
 
@@ -20,4 +22,19 @@ test "both screens fit a phone" {
       expect not tab.overflows_horizontally(css(part))
     }
   }
+}
+
+test "the largest story can be opened, edited, played and exported" {
+  set_time_limit(120s)
+  tab = open_drawing(largest_story())
+  expect tab.count(css(".keyframe")) == 8
+  tab.click("Outline 5")
+  tab.press("down")
+  tab.click("Match")
+  expect tab.count(css(".pairs li")) == 12
+  tab.click("Play")
+  wait(200ms)
+  tab.click("Export")
+  tab.click("Download")
+  expect tab.downloads()[0].text().split_text("<path").list().size == 1 + 7 * 12
 }

@@ -1,5 +1,6 @@
 // Short ways to write the shapes that tests use.
-import ./geometry { Point }
+import math
+import ./geometry { Point, on_board }
 import ./icon { Icon, Swatch }
 import ./outline { Corner, Outline, Tone, Trace }
 import ./pinboard { add_pin }
@@ -54,4 +55,24 @@ pub fn twisting_story() -> Story {
   }
 
   story
+}
+
+// The most icons, outlines and corners that a story can have, with every edge bent.
+pub fn largest_story() -> Story {
+  story_of(
+    List.filled_by(
+      8,
+      icon => List.filled_by(12, i => flower(120 + i % 4 * 240, 160 + i / 4 * 320, icon + i)),
+    )
+  )
+}
+
+fn flower(x: Int, y: Int, seed: Int) -> Outline {
+  corners = List.filled_by(60, i => {
+    (angle, radius) = (math.tau * F64(i) / 60.0, F64(70 + (i * (seed + 3) * 7) % 40))
+    at = on_board(F64(x) + radius * angle.cos(), F64(y) + radius * angle.sin())
+    Corner { x: at.x, y: at.y, bend: 200 }
+  })
+
+  Outline { corners }
 }
