@@ -36,8 +36,11 @@ body { background: var(--desk); }
   user-select: none;
 }
 
-.add-menu .paper { width: 24px; height: 24px; margin-inline: -4px 2px; background: none; box-shadow: none; }
+.add-menu .paper { width: 24px; height: 24px; margin-inline: -5px; background: none; box-shadow: none; }
 
 .project-menu { --popover-width: 15rem; padding: 6px; }
 .project-menu:popover-open { display: grid; gap: 0; }
 .project-menu button { justify-content: start; margin: 0; }
+
+/* Toasts stay clear of the timeline. */
+.toasts { --toasts-inset: auto 16px 150px auto; }

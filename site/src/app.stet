@@ -19,6 +19,12 @@ const config = site.Config { base: "./" }
 
 var is_exporting = false
 
+// Timing is shown for the icon that's open, or else for the last one that the playhead has reached.
+live timed_icon: Size = match editor.screen {
+  :draw => editor.index
+  :morph => studio.story.keyframes.find_last_where(it => it.frame <= player.frame) else 0
+}
+
 view Page() {
   <div class="studio" on.keydown={keys.press(event)}>
     <Header/>
@@ -39,7 +45,7 @@ view Page() {
       <aside>
         <Preview/>
         <Twists/>
-        <Timing index={if editor.screen == :draw { editor.index } else { player.phase.step }}/>
+        <Timing index={@timed_icon}/>
       </aside>
     </div>
     <Timeline/>

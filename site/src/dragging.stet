@@ -38,6 +38,13 @@ pub live draft: Icon = {
   icon
 }
 
+// Once the board has gone, it won't hear the pointer being let go.
+task drop_when_left {
+  restart on editor.index, editor.screen
+
+  cancel()
+}
+
 // `reach` is how far from a handle still counts as on it.
 pub fn begin(pointer: Int, point: Point, reach: F64) {
   if @press is some(held) and held.pointer != pointer { return }

@@ -74,3 +74,13 @@ test "a drag ends if another tab replaces the icon under it" {
   tab.pointer_up()
   expect paths(tab, "#board") == ["M0 0L40 0L40 40L0 40Z"]
 }
+
+test "a drag ends if its screen is left before it's let go" {
+  tab = open_square()
+  hold_through(tab, [(400, 400), (500, 500)])
+  tab.press("m")
+  tab.pointer_up()
+  tab.press("d")
+  tab.point_at(css("#board"), 700.0, 700.0)
+  expect paths(tab, "#board") == [untouched]
+}

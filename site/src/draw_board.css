@@ -1,4 +1,6 @@
 #board { --handle: #1667d9; overflow: visible; touch-action: none; }
+#board:focus { outline: none; }
+#board:focus-visible { outline: 2px solid var(--handle); }
 #board :global(.fill) { cursor: move; }
 #board.sketching, #board.sketching :global(*) { cursor: crosshair; }
 

@@ -3,12 +3,13 @@ import icons { Icon }
 import ./draw_board { DrawBoard }
 import ./editor
 import ./properties { Properties }
+import ./rules/icon { max_outlines }
 import ./sketching { Tool }
 
 pub view Drawer() {
   <div class="drawer">
     <div class="hint">
-      <p role="status">{sketching.tool.advice}</p>
+      <p role="status">{advice()}</p>
       if sketching.tool == :pen and not sketching.points.is_empty() {
         <button class="small" disabled={not sketching.can_close} on.click={sketching.finish()}>
           "Close outline"
@@ -25,6 +26,15 @@ pub view Drawer() {
     </div>
     <Properties/>
   </div>
+}
+
+fn advice() -> Text {
+  is_full = editor.icon.outlines.size == max_outlines
+  if is_full and sketching.tool != :select {
+    return "This icon is full. Delete an outline to make room for another."
+  }
+
+  sketching.tool.advice
 }
 
 view Tools() {

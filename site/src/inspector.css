@@ -1,4 +1,5 @@
-label { display: flex; align-items: center; gap: 5px; font-weight: 400; }
+label { display: flex; align-items: center; gap: 5px; font-size: 0.85rem; font-weight: 400; color: var(--muted-foreground); }
+label input { margin: 0; }
 .progress { margin-inline-end: auto; font-variant-numeric: tabular-nums; }
 .inspector :global(.zoomable-frame) { border-radius: var(--radius); box-shadow: 0 0 0 1px var(--border); }
 

@@ -4,7 +4,7 @@
 .hint p { flex: 1; margin: 0; }
 .hint.refused { color: light-dark(var(--alarm), #ff8c9e); font-weight: 550; }
 
-.boards { display: grid; grid-template-columns: repeat(3, minmax(0, 1fr)); gap: 12px; }
+.boards { display: grid; grid-template-columns: repeat(3, minmax(0, 1fr)); gap: 14px; }
 .boards :global(figure) { margin: 0; }
 
 .boards :global(figcaption) {
@@ -39,6 +39,7 @@
 
 @media (max-width: 700px) {
   .boards { grid-template-columns: repeat(2, minmax(0, 1fr)); gap: 4px 8px; }
-  .boards > :global(:nth-child(2)) { order: 1; grid-column: 1 / -1; }
+  .boards > :global(:nth-child(2)) { order: 1; grid-column: 1 / -1; width: 230px; margin-inline: auto; }
+  .hint { min-height: 44px; }
   .filmstrip > :nth-child(even) { display: none; }
 }

@@ -24,6 +24,7 @@ pub view PinBoard(side: Side) {
 
   <figure>
     <figcaption><span>{@icon.name}</span></figcaption>
+    // allow(a11y): This only widens the corners' targets. Each corner is a button for the keyboard.
     <svg
       id="icon-{side.name}"
       class="paper"

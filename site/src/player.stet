@@ -3,7 +3,7 @@ import ./rules/timing { frames_per_second }
 import ./studio
 
 // The page opens partway through a morph, so that even a still shows what it's for.
-var wanted_frame = studio.story.middle_of(0)
+var wanted_frame = (studio.story.melts_at(0) + 2 * studio.story.keyframes[1].frame) / 3
 pub var is_playing = false
 
 // An edit may have made the story too short for the frame that was asked for.

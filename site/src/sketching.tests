@@ -67,6 +67,7 @@ test "an interrupted stroke is dropped" {
 test "a thirteenth outline is refused, with the reason" {
   tab = open_drawing(story_of([List.filled_by(12, i => square(i * 60, 0, 40)), []]))
   tab.click("Box")
+  expect tab.is_visible("This icon is full. Delete an outline to make room for another.")
   drag_through(tab, [(200, 200), (500, 500)])
   expect paths(tab, "#board").size == 12 and tab.is_visible("An icon can have up to 12 outlines.")
 }

@@ -59,3 +59,10 @@ test "a damaged save gives the sample, and says so" {
   expect tab.is_visible("The work saved in this browser couldn't be read, so this is the sample.")
   expect tab.texts(css(".keyframe")) == ["Bowl", "Scooter", "House"]
 }
+
+test "the last icon's rest sets how long the story is" {
+  tab = open_tab("/")
+  tab.click("House at 4.00 s")
+  set_rest(tab, "2")
+  expect tab.attribute("Playhead", "max") == "360" and not tab.is_visible("Easing")
+}

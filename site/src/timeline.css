@@ -54,24 +54,15 @@
 .scrubber input::-webkit-slider-runnable-track { height: 16px; background: none; box-shadow: none; }
 .scrubber input::-moz-range-track { background: none; }
 
-.scrubber input::-webkit-slider-thumb {
-  appearance: none;
-  width: 16px;
-  height: 16px;
-  margin: 0;
-  border: 0;
-  border-radius: 50%;
-  background: var(--foreground);
-}
-
-.scrubber input::-moz-range-thumb { width: 16px; height: 16px; border: 0; background: var(--foreground); }
+.scrubber input::-webkit-slider-thumb { width: 16px; height: 16px; border: 0; background: var(--primary); }
+.scrubber input::-moz-range-thumb { width: 16px; height: 16px; border: 0; background: var(--primary); }
 
 .playhead {
   position: absolute;
   inset-block: 27px 22px;
   width: 2px;
   translate: -50% 0;
-  background: var(--foreground);
+  background: var(--primary);
   pointer-events: none;
 }
 

@@ -125,7 +125,7 @@ view MeltBar(step: Size) {
     style.width="{percent(end - start)}%"
     on.click={editor.inspect(studio.story.middle_of(step))}
   >
-    "melts for {clock_time(end - start)}"
+    <span class="wide-only">"melts for "</span>{clock_time(end - start)}
   </button>
 }
 
