@@ -32,3 +32,22 @@ test "a square melts into a house by gaining one point, while a spare outline sh
   tab.click("Travel")
   expect (tab.attribute(css(".travel"), "d") else "").contains("M700 700L740 740M780 700L740 740")
 }
+
+test "every drawing on the screen is of the step under the playhead" {
+  tab = open_with(story_of([[square(0, 0, 100)], [square(200, 0, 100)], [square(200, 400, 100)]]))
+  (second, third) = ("M200 0L300 0L300 100L200 100Z", "M200 400L300 400L300 500L200 500Z")
+  halfway = "M200 200L300 200L300 300L200 300Z"
+  tab.click("B → C")
+  expect paths(tab, "#icon-first") == [second] and paths(tab, "#icon-second") == [third]
+  expect paths(tab, "#frame") == [halfway] and paths(tab, ".preview") == [halfway]
+  expect paths(tab, ".filmstrip > :nth-child(6)") == [halfway]
+  expect paths(tab, ".pairs .paper:first-child") == [second]
+  expect paths(tab, ".pairs .paper:last-of-type") == [third]
+  expect paths(tab, "#keyframe-2") == [third]
+  widths = [1, 2, 3].map(i => tab.attribute(css(".stages > :nth-child({i}) span"), "style") else "")
+  expect widths == ["width: 100%;", "width: 100%;", "width: 50%;"]
+  tab.click("B at 2.00 s")
+  expect paths(tab, "#frame") == [second]
+  tab.click("C at 4.00 s")
+  expect paths(tab, "#frame") == [third]
+}

@@ -61,3 +61,10 @@ test "undoing a new outline drops its selection" {
   tab.click("Undo")
   expect not tab.is_visible("Mirror")
 }
+
+test "any color can be chosen" {
+  tab = open_triangle()
+  tab.type("Another color", "#102030")
+  tab.focus("Name")
+  expect tab.attribute(css("#board .fill"), "fill") == "rgb(16 32 48)"
+}

@@ -1,5 +1,8 @@
-import ./helpers { spot, square, story_of }
-import ./outline { Corner }
+import ./film { Film }
+import ./helpers { point, spot, square, story_of }
+import ./icon { Icon }
+import ./outline { Coordinate, Corner }
+import ./reshape
 import ./pins { Conflict }
 
 // Three squares, of which the first two are pinned at their first three corners.
@@ -61,4 +64,40 @@ test "there's still a number for a pin once the highest has been used" {
   var story = pinned_story()
   story.keyframes[2].icon.outlines[0].corners[0].pins.push(9999)
   expect unused_number(story) == 4
+}
+
+type Few = Int where 0 <= it <= 3
+
+type Edit =
+  | pin(Few, Few, Few)
+  | drag(Few, Few, Coordinate, Coordinate)
+  | mirror(Few)
+  | reorder(Few, Few)
+
+fn apply(edit story: Story, change: Edit) {
+  match change {
+    :pin(step, from, to) => add_pin(edit story, step % 3, spot(0, from), spot(0, to)) catch _ {}
+    :drag(icon, corner, x, y) => {
+      outline = story.keyframes[icon].icon.outlines[0]
+      story.keyframes[icon].icon.outlines[0] = reshape.move_corner(outline, corner, point(x, y))
+    }
+    :mirror(icon) => story.keyframes[icon].icon.outlines[0] =
+      reshape.mirror(story.keyframes[icon].icon.outlines[0])
+    :reorder(icon, slot) => _ = story.move(icon, 60 + slot * 120)
+  }
+}
+
+test "after any edits, the film keeps every pin that neighboring icons still have" (
+  edits: List<Edit>,
+) {
+  var story = pinned_story()
+  _ = story.add(Icon { ..story.keyframes[2].icon, name: "D" })
+  for change in edits {
+    apply(edit story, change)
+    _ = remove_broken_pins(edit story)
+  }
+
+  for step, morph in Film(story).morphs {
+    expect morph.pins == between(story.keyframes[step].icon, story.keyframes[step + 1].icon)
+  }
 }

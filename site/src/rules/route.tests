@@ -1,4 +1,4 @@
-import ./geometry { distance }
+import ./geometry { Point, distance }
 import ./helpers { polygon, ring_of, square }
 import ./library { Starter }
 import ./matching { magnification }
@@ -52,4 +52,47 @@ test "any two outlines can be matched, with no more points than both have" (
 ) {
   (from, to) = (a.trace().ring, b.trace().ring)
   expect best_matching(from, to, []).links.size <= from.points.size + to.points.size
+}
+
+// The average distance that the outline's edge goes, with each stretch counted by its length.
+fn mean_travel(starts: [Point], ends: [Point]) -> F64 {
+  var total = 0.0, length = 0.0
+  for i in 0..starts.size {
+    j = (i + 1) % starts.size
+    stretch = distance(starts[i], starts[j]) + distance(ends[i], ends[j])
+    total += stretch * (distance(starts[i], ends[i]) + distance(starts[j], ends[j])) / 2.0
+    length += stretch
+  }
+
+  total / length
+}
+
+// The plain way to morph: space points evenly round both rings, and try every way to line them up.
+fn least_even_travel(from: Ring, to: Ring) -> F64 {
+  (starts, ends) = (evenly_round(from), evenly_round(to))
+  var least = F64.infinity()
+  for shift in 0..ends.size {
+    least = min(least, mean_travel(starts, ends[shift..] + ends[..shift]))
+  }
+
+  least / F64(grain)
+}
+
+fn evenly_round(ring: Ring) -> List<Point> {
+  survey = Survey(ring, [])
+  List.filled_by(120, i => ring.at(survey.place_at(F64(i) / 120.0)))
+}
+
+test "over the ready-made icons, travel is shorter than with evenly spaced points" {
+  var searched = 0.0, even = 0.0
+  for a in Starter.all {
+    for b in Starter.all {
+      matching = best_matching(body(a), body(b), [])
+      searched += mean_travel(matching.points_at(0), matching.points_at(complete))
+        / F64(magnification)
+      even += least_even_travel(body(a), body(b))
+    }
+  }
+
+  expect searched < even
 }
