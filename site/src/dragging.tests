@@ -84,3 +84,10 @@ test "a drag ends if its screen is left before it's let go" {
   tab.point_at(css("#board"), 700.0, 700.0)
   expect paths(tab, "#board") == [untouched]
 }
+
+test "the icon before this one shows through" {
+  tab = open_drawing(story_of([[square(200, 200, 400)], [], [square(0, 0, 40)]]))
+  expect tab.count(css(".neighbor")) == 0
+  tab.click("B at 2.00 s")
+  expect tab.attribute(css(".neighbor"), "d") == untouched
+}

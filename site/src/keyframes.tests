@@ -1,5 +1,6 @@
 import test_tabs { BrowserTab, css, open_tab, role }
-import ./driver { paths }
+import ./driver { open_with, paths }
+import ./rules/helpers { twisting_story }
 
 with test_tabs
 
@@ -64,4 +65,13 @@ test "an icon can be removed while there are more than two" {
   tab.click("Remove this icon")
   expect names(tab) == ["Bowl", "House"] and tab.value("Name") == "Bowl"
   expect not tab.is_visible("Remove this icon")
+}
+
+test "a copy of an icon leaves the pins with its original" {
+  tab = open_with(twisting_story())
+  add_icon(tab, "Copy of the last")
+  tab.click("A → B")
+  expect tab.is_visible("Remove 4 pins")
+  tab.click("B → B copy")
+  expect tab.count(css(".pin")) == 0
 }

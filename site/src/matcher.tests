@@ -29,6 +29,9 @@ test "a square melts into a house by gaining one point, while a spare outline sh
   }
 
   expect (tab.attribute(css(".points"), "d") else "").split('M').list().size == 1 + 9
+  expect (tab.attribute(css(".points"), "d") else "").ends_with(
+    "M720 720h0M760 720h0M760 760h0M720 760h0"
+  )
   tab.click("Travel")
   expect (tab.attribute(css(".travel"), "d") else "").contains("M700 700L740 740M780 700L740 740")
 }

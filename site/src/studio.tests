@@ -1,4 +1,6 @@
 import test_tabs { BrowserTab, css, open_tab }
+import ./driver { open_with }
+import ./rules/helpers { square, story_of }
 
 with test_tabs
 
@@ -65,4 +67,15 @@ test "the last icon's rest sets how long the story is" {
   tab.click("House at 4.00 s")
   set_rest(tab, "2")
   expect tab.attribute("Playhead", "max") == "360" and not tab.is_visible("Easing")
+}
+
+test "a pin that can't be kept is dropped as a save is read, and doesn't block the corner" {
+  var by_hand =
+    story_of([[square(0, 0, 100)], [square(0, 0, 100), square(200, 0, 100, tone: :soft)]])
+  by_hand.keyframes[0].icon.outlines[0].corners[0].pins.push(1)
+  by_hand.keyframes[1].icon.outlines[1].corners[0].pins.push(1)
+  tab = open_with(by_hand)
+  tab.press_in("A, outline 1, corner 1", "enter")
+  tab.press_in("B, outline 1, corner 1", "enter")
+  expect tab.is_visible("Remove 1 pin")
 }

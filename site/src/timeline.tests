@@ -34,3 +34,13 @@ test "stepping stops at each end" {
   tab.click("Next frame")
   expect tab.texts(css(".clock")) == ["4.60 s · frame 276"]
 }
+
+test "everything is placed to scale on the sample's five-second track" {
+  tab = open_tab("/")
+  tab.type("Playhead", "75")
+  expect tab.attribute(css(".playhead"), "style") == "left: 25%;"
+  expect tab.attribute(css(".scrubber"), "style") == "width: 92%;"
+  expect tab.attribute("Scooter → House", "style") == "left: 52%; width: 28%;"
+  expect tab.attribute("House at 4.00 s", "style") == "left: 80%;"
+  expect tab.attribute(css(".ruler span", text: "3s"), "style") == "left: 60%;"
+}

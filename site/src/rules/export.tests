@@ -70,3 +70,21 @@ test "an icon's name can't add markup to the SVG" {
   expect animated_svg(Film(story))
     .contains("<title>&lt;/title&gt;&lt;script&gt;&amp;, B, C</title>")
 }
+
+test "a step in the middle is shown and hidden again, and each step has its own easing" {
+  var story = sliding()
+  _ = story.add(Starter.star.icon())
+  story.keyframes[0].easing = :ease_in
+  story.keyframes[3].rest = 120
+  svg = animated_svg(Film(story))
+  expect animations(svg, "visibility")[1] == "0;0.25;0.5 hidden;visible;hidden"
+  expect svg.split_text("<g ")
+    .list()[1]
+    .contains(`keySplines="0 0 1 1;0.3333 0 0.6667 0.3333;0 0 1 1"`)
+}
+
+test "outlines are exported from the back to the front" {
+  drawing = [square(0, 0, 10, tone: :white), square(0, 0, 20), square(0, 0, 30, tone: :soft)]
+  paths = json.decode<Paths>(matched_paths(Film(story_of([drawing, drawing]))))
+  expect paths.steps[0].outlines.map(it => it.from.fill) == ["#f9cab4", "#f06a2a", "#ffffff"]
+}

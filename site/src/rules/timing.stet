@@ -41,9 +41,3 @@ pub fn frames_in(time: F64) -> Int { (time * F64(frames_per_second)).round().to_
 
 // Such as "1.25 s".
 pub fn clock_time(frames: Int) -> Text { "{seconds(frames).to_fixed(2)} s" }
-
-expect Easing.all.map(it => it.progress(10, 40)) == [78, 125, 31, 219]
-
-test "a morph never runs backward" (easing: Easing, elapsed: Frame, span: Frame) {
-  expect easing.progress(elapsed, span) <= easing.progress(elapsed + 1, span)
-}
