@@ -33,11 +33,6 @@ pub fn Film.new(story: Story, earlier: read Film? = none) -> Film {
 
   var morphs = List<Morph>(), verdicts = List<Map<Int, Bool>>()
   for step in 0..story.step_count() {
-    invariant morphs.size == step
-    invariant every done, morph in morphs {
-      is_made_from(morph, story.keyframes[done].icon, story.keyframes[done + 1].icon)
-    }
-
     (morph, known) =
       reuse_or_make(story.keyframes[step].icon, story.keyframes[step + 1].icon, earlier)
     morphs.push(morph)

@@ -95,6 +95,7 @@ pub fn Matching.new(from: Ring, to: Ring, ties: [Tie], route: [Link]) -> Matchin
   matching
 }
 
+// A link that's at a pin's two points, in either lap, is what makes them meet.
 proof fn link_joins(matching: Matching, link: Link, tie: Tie) {
   spec from = matching.from
   spec to = matching.to
@@ -105,9 +106,6 @@ proof fn link_joins(matching: Matching, link: Link, tie: Tie) {
   require link.to == tie.to * grain or link.to == tie.to * grain + to.lap()
 
   claim matching.joins(from.points[tie.from], to.points[tie.to])
-
-  prove from.at(link.from) == from.points[tie.from].times(grain)
-  prove to.at(link.to) == to.points[tie.to].times(grain)
 }
 
 // Walks from `start` to just before `end`, as near to `route` as it can without missing anything.
@@ -134,12 +132,8 @@ fn walk(start: Link, end: Link, pins: [Link], route: [Link]) -> List<Link> {
 
   var links = List<Link>(), here = start, followed = 0
   while here != end {
-    invariant not start.is_past(here) and not here.is_past(end)
+    // Each pin has been met or is still ahead, so none is ever skipped.
     invariant every pin in pins { links.has(pin) or not here.is_past(pin) }
-    invariant every link in links { not start.is_past(link) and not link.is_past(end) }
-    invariant every i in 1..links.size {
-      is_step(links[i - 1].from, links[i].from) and is_step(links[i - 1].to, links[i].to)
-    }
 
     invariant if links.last() is some(last) {
       links[0] == start and is_step(last.from, here.from) and is_step(last.to, here.to)

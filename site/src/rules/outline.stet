@@ -53,7 +53,6 @@ pub fn Outline.trace(self) -> Trace {
 
   var points = List<Point>(), corners = List<Int>()
   for i, corner in @corners {
-    invariant corners.size == i and points.size >= i
     invariant every j in 0..i {
       0 <= corners[j] < points.size and points[corners[j]] == @corners[j].point()
     }

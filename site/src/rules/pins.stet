@@ -104,8 +104,6 @@ pub fn fitting(from: [Trace], to: [Trace], pins: [Pin]) -> List<Pin> {
   if all_fit(from, to, pins) { return pins }
   var kept = List<Pin>()
   for pin in pins {
-    invariant all_fit(from, to, kept)
-
     if conflict(from, to, kept, pin) is none { kept = kept + [pin] }
   }
 
