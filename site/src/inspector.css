@@ -4,11 +4,11 @@ label input { margin: 0; }
 .inspector :global(.zoomable-frame) { border-radius: var(--radius); box-shadow: 0 0 0 1px var(--border); }
 
 .faded { opacity: 0.45; }
-.travel { stroke: var(--paper-ink); stroke-width: 2; opacity: 0.55; }
-.points { stroke: var(--paper-ink); stroke-width: 9; stroke-linecap: round; }
+.travel { stroke: var(--paper-ink); opacity: 0.55; }
+.points { stroke: var(--paper-ink); stroke-linecap: round; }
 
-.twisted { fill: none; stroke: var(--alarm); stroke-width: 7; stroke-linejoin: round; }
-.crossing { fill: rgb(255 220 60 / 35%); stroke: var(--alarm); stroke-width: 7; }
+.twisted { fill: none; stroke: var(--alarm); stroke-linejoin: round; }
+.crossing { fill: rgb(255 220 60 / 35%); stroke: var(--alarm); }
 
 .inspector { position: relative; }
 

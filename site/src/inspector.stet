@@ -1,5 +1,5 @@
 // The frame under the playhead, with its points and where they travel.
-import extra/zoomable { Zoomable }
+import extra/zoomable { Zoom, Zoomable }
 import ./art { Fills, PinBadge }
 import ./player
 import ./rules/crossings { crossings, is_twisted, most_spots }
@@ -11,6 +11,10 @@ import ./studio
 
 var shows_points = true
 var shows_travel = false
+var zoom = Zoom()
+
+// Marks keep their size on the screen, so that zooming in uncovers what's beneath them.
+live mark_scale = 1.0 / @zoom.scale
 
 live morph = studio.film.morphs[player.phase.step]
 live strands = @morph.strands
@@ -31,7 +35,7 @@ pub view Inspector() {
       <label><input type="checkbox" checked={edit @shows_points}/>"Points"</label>
       <label><input type="checkbox" checked={edit @shows_travel}/>"Travel"</label>
     </figcaption>
-    <Zoomable label="The current frame">
+    <Zoomable label="The current frame" zoom={edit @zoom} most={16.0}>
       <svg
         id="frame"
         class="paper"
@@ -43,7 +47,11 @@ pub view Inspector() {
           <Fills fills={picture.of_frame(studio.film, player.phase)}/>
         </g>
         if @shows_travel {
-          <path class="travel" d={@strands.map(travel_lines).join("")}/>
+          <path
+            class="travel"
+            stroke-width={2.0 * @mark_scale}
+            d={@strands.map(travel_lines).join("")}
+          />
         }
         if @shows_points { <Points/> }
         <TwistMarks/>
@@ -58,7 +66,11 @@ pub view Inspector() {
 view Points() {
   points = @strands.flat_map(strand => strand.matching.points_at(player.phase.progress))
 
-  <path class="points" d={points.map(point => "M{pair(point)}h0").join("")}/>
+  <path
+    class="points"
+    stroke-width={9.0 * @mark_scale}
+    d={points.map(point => "M{pair(point)}h0").join("")}
+  />
 }
 
 fn verdict() -> Text {
@@ -69,14 +81,19 @@ fn verdict() -> Text {
 
 view TwistMarks() {
   for i, points in @twisted key i {
-    <path class="twisted" d={picture.path_of(points, scale: magnification)}/>
+    <path
+      class="twisted"
+      stroke-width={7.0 * @mark_scale}
+      d={picture.path_of(points, scale: magnification)}
+    />
   }
   for i, spot in @spots key i {
     <circle
       class="crossing"
       cx={on_paper(spot.x, magnification)}
       cy={on_paper(spot.y, magnification)}
-      r="46"
+      r={46.0 * @mark_scale}
+      stroke-width={7.0 * @mark_scale}
     />
   }
 }
@@ -85,7 +102,12 @@ view TravelingPins() {
   for index, pin in @morph.pins key index {
     (start, end) = (position(@morph.from, pin.from), position(@morph.to, pin.to))
     at = blend(start, end, player.phase.progress, complete)
-    <PinBadge index={index} x={on_paper(at.x, complete)} y={on_paper(at.y, complete)}/>
+    <PinBadge
+      index={index}
+      scale={@mark_scale}
+      x={on_paper(at.x, complete)}
+      y={on_paper(at.y, complete)}
+    />
   }
 }
 

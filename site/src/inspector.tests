@@ -1,4 +1,4 @@
-import test_tabs { css, open_tab }
+import test_tabs { css, open_tab, wait }
 import ./driver { open_with }
 import ./rules/helpers { polygon, story_of, twisting_story }
 
@@ -37,4 +37,12 @@ test "a crossing is ringed where it is" {
   // The knot is drawn at 100, and has shrunk halfway to the outline's middle, at 150.
   expect tab.attribute(css(".crossing"), "cx") == "125"
     and tab.attribute(css(".crossing"), "cy") == "125"
+}
+
+test "a crossing's ring keeps its size on the screen when zoomed in" {
+  tab = open_with(story_of([[polygon([(0, 0), (300, 300), (300, 100), (0, 100)])], []]))
+  expect tab.attribute(css(".crossing"), "r") == "46"
+  tab.click("Zoom in")
+  wait(1s)
+  expect tab.attribute(css(".crossing"), "r") == "23"
 }

@@ -26,11 +26,11 @@ test "two clicks near corners pin them, and the outline then passes through the 
   click_at(tab, "#icon-first", 115, 90)
   expect hint(tab) == "Now click the corner of B that it should meet."
   click_at(tab, "#icon-second", 720, 320)
-  expect tab.attribute(css("#frame .pin"), "transform") == "translate(400 200)"
-  expect tab.attribute(css("#icon-second .pin"), "transform") == "translate(700 300)"
+  expect tab.attribute(css("#frame .pin"), "transform") == "translate(400 200) scale(1)"
+  expect tab.attribute(css("#icon-second .pin"), "transform") == "translate(700 300) scale(1)"
   expect paths(tab, "#frame")[1].contains("400 200")
   tab.type("Playhead", "57")
-  expect tab.attribute(css("#frame .pin"), "transform") == "translate(193.6 131.2)"
+  expect tab.attribute(css("#frame .pin"), "transform") == "translate(193.6 131.2) scale(1)"
   click_at(tab, "#icon-second", 700, 300)
   expect pin_count(tab) == 0
 }
