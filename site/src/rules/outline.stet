@@ -50,11 +50,13 @@ pub fn Outline.after(self, index: Int) -> Corner { @corners[(index + 1) % @corne
 pub fn Outline.trace(self) -> Trace {
   claim result.tone == @tone and result.corners.size == @corners.size
   claim every i, corner in @corners { result.ring.points[result.corners[i]] == corner.point() }
+  claim result.is_true_to(self)
 
   var points = List<Point>(), corners = List<Int>()
   for i, corner in @corners {
+    invariant corners.size == i and (corners.first() else points.size) == 0
     invariant every j in 0..i {
-      0 <= corners[j] < points.size and points[corners[j]] == @corners[j].point()
+      @has_edge(j, points, corners[j], corners.get(j + 1) else points.size)
     }
 
     corners.push(points.size)
@@ -69,6 +71,34 @@ pub fn Outline.trace(self) -> Trace {
   }
 
   Trace { ring: Ring { points }, corners, tone: @tone }
+}
+
+// The ring is the drawing, read forward or backward, and has nothing else in it.
+pub spec fn Trace.is_true_to(self, outline: Outline) -> Bool {
+  last = @ring.points.size - 1
+  outline.is_followed_by(@ring.points, @corners)
+    or outline.is_followed_by(@ring.points.reversed(), @corners.map(index => last - index))
+}
+
+// The points are one edge after another, in the order that they were drawn. `starts` says where
+// each edge begins.
+spec fn Outline.is_followed_by(self, points: [Point], starts: [Int]) -> Bool {
+  starts.size == @corners.size and starts[0] == 0 and every i, start in starts {
+    @has_edge(i, points, start, starts.get(i + 1) else points.size)
+  }
+}
+
+// A straight edge is its first corner alone. An arc goes on through points at even steps along it.
+spec fn Outline.has_edge(self, edge: Int, points: [Point], start: Int, end: Int) -> Bool {
+  corner = @corners.get(edge) else return false
+  next = @corners.get(edge + 1) else @corners[0]
+  0 <= start < end <= points.size
+    and points[start] == Point { x: corner.x, y: corner.y }
+    and (end == start + 1) == (corner.bend == 0)
+    and every at in start + 1..end {
+      points[at]
+        == along_arc(corner.point(), next.point(), corner.bend, F64(at - start) / F64(end - start))
+    }
 }
 
 // The point that's `part` of the way along a bent edge, where `part` is from 0 to 1.
@@ -96,6 +126,11 @@ fn half_angle_of(bend: Bend) -> F64 { 2.0 * (F64(bend) / F64(full_bend)).atan() 
 
 // The points between the two ends of an edge. A straight one has none.
 fn arc(start: Point, end: Point, bend: Bend) -> List<Point> {
+  claim result.is_empty() == (bend == 0)
+  claim every i, point in result {
+    point == along_arc(start, end, bend, F64(i + 1) / F64(result.size + 1))
+  }
+
   if bend == 0 { return [] }
   half_angle = half_angle_of(bend).abs()
   radius = distance(start, end) / 2.0 / half_angle.sin()
