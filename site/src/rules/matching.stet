@@ -45,11 +45,26 @@ spec fn is_step(place: Int, next: Int) -> Bool { place <= next <= (place / grain
 
 // Whether pins come in the same order round both rings. Otherwise no lap could meet them all.
 pub fn are_in_order(ties: [Tie]) -> Bool {
+  claim result == every a in ties {
+    every b in ties {
+      every c in ties { go_round_alike(a, b, c) }
+    }
+  }
+
   first = ties.first() else return true
   ties.all(a => ties.all(b => {
     comes_before(a.from, b.from, first.from) == comes_before(a.to, b.to, first.to)
   }))
 }
+
+// Pins that share a point on one ring share one on the other, and any three are clockwise on both
+// rings or on neither.
+spec fn go_round_alike(a: Tie, b: Tie, c: Tie) -> Bool {
+  (a.from == b.from) == (a.to == b.to)
+    and are_clockwise(a.from, b.from, c.from) == are_clockwise(a.to, b.to, c.to)
+}
+
+spec fn are_clockwise(a: Int, b: Int, c: Int) -> Bool { a < b < c or b < c < a or c < a < b }
 
 // Whether a walk round a ring from `start` gets to a before b.
 fn comes_before(a: Int, b: Int, start: Int) -> Bool {

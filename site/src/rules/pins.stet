@@ -16,12 +16,36 @@ pub table Conflict | message: Str {
   out_of_order     | "That pin would cross the others, and turn the outline inside out."
 }
 
+// Whether the icon has such a corner, and it carries this number.
+pub spec fn is_pinned(icon: Icon, spot: Spot, number: PinNumber) -> Bool {
+  outline = icon.outlines.get(spot.outline) else return false
+  corner = outline.corners.get(spot.corner) else return false
+  corner.pins.has(number)
+}
+
+pub spec fn Pin.is_between(self, from: Icon, to: Icon) -> Bool {
+  is_pinned(from, @from, @number) and is_pinned(to, @to, @number)
+}
+
 // The pins that two icons share, in order of their numbers.
 pub fn between(from: Icon, to: Icon) -> List<Pin> {
+  claim every pin: Pin { result.has(pin) == pin.is_between(from, to) }
+
   var pins = List<Pin>()
-  ends = pinned_corners(to)
-  for (number, start) in pinned_corners(from) {
-    for (other, end) in ends {
+  (starts, ends) = (pinned_corners(from), pinned_corners(to))
+  for i, (number, start) in starts {
+    invariant every pin: Pin {
+      pins.has(pin) == (starts[..i].has((pin.number, pin.from)) and ends.has((pin.number, pin.to)))
+    }
+
+    spec earlier = pins
+    for j, (other, end) in ends {
+      invariant every pin: Pin {
+        pins.has(pin)
+          == (earlier.has(pin)
+            or (pin.number == number and pin.from == start and ends[..j].has((number, pin.to))))
+      }
+
       if other == number { pins.push(Pin { number, from: start, to: end }) }
     }
   }
@@ -39,14 +63,34 @@ pub fn corners_of(icon: Icon) -> List<(Spot, Point)> {
 }
 
 pub fn pinned_corners(icon: Icon) -> List<(PinNumber, Spot)> {
+  claim every end: (PinNumber, Spot) { result.has(end) == is_pinned(icon, end.1, end.0) }
+
   var found = List<(PinNumber, Spot)>()
   for outline, drawn in icon.outlines {
+    invariant lists_pins_before(found, icon, outline, 0)
+
     for corner, point in drawn.corners {
-      for number in point.pins { found.push((number, Spot { outline, corner })) }
+      invariant lists_pins_before(found, icon, outline, corner)
+
+      spot = Spot { outline, corner }
+      found.extend(point.pins.map(number => (number, spot)))
     }
   }
 
   found
+}
+
+spec fn lists_pins_before(
+  found: [(PinNumber, Spot)],
+  icon: Icon,
+  outline: Int,
+  corner: Int,
+) -> Bool {
+  every end: (PinNumber, Spot) {
+    (number, spot) = end
+    is_before = spot.outline < outline or (spot.outline == outline and spot.corner < corner)
+    found.has(end) == (is_before and is_pinned(icon, spot, number))
+  }
 }
 
 pub fn Spot.is_in(self, traces: [Trace]) -> Bool {
@@ -85,9 +129,29 @@ pub fn all_fit(from: [Trace], to: [Trace], pins: [Pin]) -> Bool {
     and every outline in 0..from.size { are_in_order(ties_on(outline, from, to, pins)) }
 }
 
+// Taking pins away never stops the rest from fitting, and nor does their order.
+pub proof fn fewer_fit(from: [Trace], to: [Trace], pins: [Pin], fewer: [Pin]) {
+  require all_fit(from, to, pins) and every pin in fewer { pins.has(pin) }
+  claim all_fit(from, to, fewer)
+
+  prove every outline in 0..from.size { are_in_order(ties_on(outline, from, to, fewer)) } by {
+    prove every tie in ties_on(outline, from, to, fewer) {
+      ties_on(outline, from, to, pins).has(tie)
+    }
+
+    prove are_in_order(ties_on(outline, from, to, pins))
+  }
+}
+
 // Why a new pin can't be added to these, or none if it can.
 pub fn conflict(from: [Trace], to: [Trace], pins: [Pin], new: Pin) -> Conflict? {
-  claim if result is none { all_fit(from, to, pins + [new]) }
+  spec is_taken = any pin in pins { pin.from == new.from or pin.to == new.to }
+  claim if result is none { not is_taken and all_fit(from, to, pins + [new]) }
+
+  // A pin is only refused if a corner is taken, or no morph could keep it with the others.
+  claim every both: List<Pin> {
+    if both == pins + [new] and all_fit(from, to, both) and not is_taken { result is none }
+  }
 
   if pins.any(pin => pin.from == new.from or pin.to == new.to) { return :corner_taken }
   if not joins_one_tone(new, from, to) { return :other_tone }
@@ -100,6 +164,7 @@ pub fn conflict(from: [Trace], to: [Trace], pins: [Pin], new: Pin) -> Conflict? 
 pub fn fitting(from: [Trace], to: [Trace], pins: [Pin]) -> List<Pin> {
   claim all_fit(from, to, result)
   claim if all_fit(from, to, pins) { result == pins }
+  claim every pin in result { pins.has(pin) }
 
   if all_fit(from, to, pins) { return pins }
   var kept = List<Pin>()
