@@ -138,7 +138,7 @@ pub fn delete_corner() {
 
 // The copy is put a little to one side, so that it can be seen.
 pub fn duplicate_outline() {
-  twin = reshape.unpinned(@outline else return)
+  twin = (@outline else return).unpinned()
   _ = add_outline(reshape.shift(twin, 2 * grid, 2 * grid))
 }
 

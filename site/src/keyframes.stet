@@ -7,7 +7,6 @@ import ./editor
 import ./rules/icon as drawn
 import ./rules/library { Starter }
 import ./rules/picture
-import ./rules/reshape
 import ./rules/story { max_keyframes }
 import ./studio
 
@@ -38,7 +37,7 @@ fn add_blank() {
 }
 
 fn add_copy(original: drawn.Icon) {
-  outlines = original.outlines.map(reshape.unpinned)
+  outlines = original.outlines.map(it => it.unpinned())
   add(drawn.Icon { ..original, name: "{original.name} copy", outlines }, true)
 }
 

@@ -11,6 +11,7 @@ pub const quarter_bend = 414
 
 // How far an arc's straight pieces may stray from the true circle, in board units.
 const arc_tolerance = 0.8
+const most_pieces = 64
 
 pub type Coordinate = Int where 0 <= it <= board_size
 
@@ -45,15 +46,31 @@ pub fn Corner.point(self) -> Point { Point { x: @x, y: @y } }
 
 pub fn Outline.after(self, index: Int) -> Corner { @corners[(index + 1) % @corners.size] }
 
-// Every trace runs clockwise, whichever way it was drawn. Matching a clockwise outline with a
-// counterclockwise one is what would turn it inside out.
+// The drawing alone. A copy starts from this, since it can't share its original's pins.
+pub fn Outline.unpinned(self) -> Outline {
+  Outline { ..self, corners: @corners.map(it => Corner { ..it, pins: [] }) }
+}
+
+// Tracing never sees the pins, so adding or removing one can't change a shape.
 pub fn Outline.trace(self) -> Trace {
   claim result.tone == @tone and result.corners.size == @corners.size
   claim every i, corner in @corners { result.ring.points[result.corners[i]] == corner.point() }
   claim result.is_true_to(self)
+  claim never panics
+
+  @unpinned().trace_clockwise()
+}
+
+// Every trace runs clockwise, whichever way it was drawn. Matching a clockwise outline with a
+// counterclockwise one is what would turn it inside out.
+fn Outline.trace_clockwise(self) -> Trace {
+  claim result.tone == @tone and result.corners.size == @corners.size
+  claim result.is_true_to(self)
+  claim never panics
 
   var points = List<Point>(), corners = List<Int>()
   for i, corner in @corners {
+    invariant points.size <= i * most_pieces and every point in points { point.is_on_board() }
     invariant corners.size == i and (corners.first() else points.size) == 0
     invariant every j in 0..i {
       @has_edge(j, points, corners[j], corners.get(j + 1) else points.size)
@@ -126,7 +143,7 @@ fn half_angle_of(bend: Bend) -> F64 { 2.0 * (F64(bend) / F64(full_bend)).atan() 
 
 // The points between the two ends of an edge. A straight one has none.
 fn arc(start: Point, end: Point, bend: Bend) -> List<Point> {
-  claim result.is_empty() == (bend == 0)
+  claim result.is_empty() == (bend == 0) and result.size < most_pieces
   claim every i, point in result {
     point == along_arc(start, end, bend, F64(i + 1) / F64(result.size + 1))
   }
@@ -137,6 +154,6 @@ fn arc(start: Point, end: Point, bend: Bend) -> List<Point> {
   needed = half_angle * (radius / (2.0 * arc_tolerance)).sqrt()
 
   // With an even number of pieces, the very middle of the arc is one of its points.
-  pieces = 2 * (needed / 2.0).ceil().to_int_clamped(1, 32)
+  pieces = 2 * (needed / 2.0).ceil().to_int_clamped(1, most_pieces / 2)
   List.filled_by(pieces - 1, i => along_arc(start, end, bend, F64(i + 1) / F64(pieces)))
 }

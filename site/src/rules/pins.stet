@@ -129,6 +129,15 @@ pub fn all_fit(from: [Trace], to: [Trace], pins: [Pin]) -> Bool {
     and every outline in 0..from.size { are_in_order(ties_on(outline, from, to, pins)) }
 }
 
+// Whether one morph can keep all the pins that two icons share, however they're listed.
+pub spec fn can_keep_pins(first: Icon, second: Icon) -> Bool {
+  every pins: List<Pin> {
+    if every pin in pins { pin.is_between(first, second) } {
+      all_fit(first.traces(), second.traces(), pins)
+    }
+  }
+}
+
 // Taking pins away never stops the rest from fitting, and nor does their order.
 pub proof fn fewer_fit(from: [Trace], to: [Trace], pins: [Pin], fewer: [Pin]) {
   require all_fit(from, to, pins) and every pin in fewer { pins.has(pin) }

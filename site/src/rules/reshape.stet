@@ -84,11 +84,6 @@ pub fn mirror(outline: Outline) -> Outline {
   Outline { ..outline, corners }
 }
 
-// A copy can't share its original's pins.
-pub fn unpinned(outline: Outline) -> Outline {
-  Outline { ..outline, corners: outline.corners.map(it => Corner { ..it, pins: [] }) }
-}
-
 fn moved(corner: Corner, x: F64, y: F64) -> Corner {
   point = on_board(x, y)
   Corner { ..corner, x: point.x, y: point.y }
