@@ -4,7 +4,7 @@ import storage
 import extra/undo
 import widgets/toasts
 import ./rules/film { Film }
-import ./rules/pinboard { remove_broken_pins }
+import ./rules/pinboard { pins_fit, remove_broken_pins }
 import ./rules/story { Story }
 
 live saved = storage.slot("story", Story.sample(), on.outside_change: follow_other_tab())
@@ -36,15 +36,17 @@ pub fn change<R: Owned, E>(make_change: fn(edit Story) -> R fails E) -> R fails 
 
 pub fn undo_change() {
   var earlier = copy @story
-  if @history.undo(edit earlier) { save(earlier) }
+  if @history.undo(edit earlier) { save(tidied(earlier)) }
 }
 
 pub fn redo_change() {
   var later = copy @story
-  if @history.redo(edit later) { save(later) }
+  if @history.redo(edit later) { save(tidied(later)) }
 }
 
 fn save(next: Story) {
+  proved require pins_fit(next)
+
   @film = Film(next, earlier: @film)
   @saved.set(next)
 }
@@ -55,8 +57,11 @@ fn follow_other_tab() {
   @history.clear()
 }
 
-// A story that comes from outside may have been edited by hand.
+// A story that comes from outside may have been edited by hand. One from the history has no broken
+// pins, but its type doesn't say so.
 fn tidied(take loaded: Story) -> Story {
+  claim pins_fit(result)
+
   _ = remove_broken_pins(edit loaded)
   loaded
 }

@@ -3,7 +3,8 @@ import ./crossings { is_twisted }
 import ./icon { Color, Icon }
 import ./matching { complete }
 import ./morph { Morph }
-import ./pins { all_fit, between, fitting }
+import ./pinboard { pins_fit }
+import ./pins { Pin, between, can_keep_pins }
 import ./story { Phase, Story }
 
 // A run of frames in one step, in each of which some outline crosses itself or is inside out.
@@ -21,14 +22,16 @@ pub type Film {
     is_made_from(morph, @story.keyframes[step].icon, @story.keyframes[step + 1].icon)
   }
 
+// The morph has both icons' outlines, and exactly the pins that they share.
 spec fn is_made_from(morph: Morph, from: Icon, to: Icon) -> Bool {
   morph.from == from.traces()
     and morph.to == to.traces()
-    and if all_fit(morph.from, morph.to, between(from, to)) { morph.pins == between(from, to) }
+    and every pin: Pin { morph.pins.has(pin) == pin.is_between(from, to) }
 }
 
 // Most edits change only a step or two, so the rest are taken from the `earlier` film.
 pub fn Film.new(story: Story, earlier: read Film? = none) -> Film {
+  proved require pins_fit(story)
   claim result.story == story
 
   var morphs = List<Morph>(), verdicts = List<Map<Int, Bool>>()
@@ -44,10 +47,11 @@ pub fn Film.new(story: Story, earlier: read Film? = none) -> Film {
 }
 
 fn reuse_or_make(first: Icon, second: Icon, earlier: read Film?) -> (Morph, Map<Int, Bool>) {
+  proved require can_keep_pins(first, second)
   claim is_made_from(result.0, first, second)
 
   (from, to) = (first.traces(), second.traces())
-  pins = fitting(from, to, between(first, second))
+  pins = between(first, second)
   if earlier is some(film)
       and film.morphs.find_where(it => it.from == from and it.to == to and it.pins == pins)
         is some(step) {
