@@ -6,7 +6,8 @@ import ./player
 import ./rules/geometry { board_size }
 import ./rules/gesture { grid, handles }
 import ./rules/outline { Outline }
-import ./rules/picture { path_of }
+import ./rules/path_data { path_of }
+import ./rules/picture
 import ./rules/reshape { box_round }
 import ./sketching
 import ./studio

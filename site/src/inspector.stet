@@ -6,6 +6,7 @@ import ./rules/crossings { crossings, is_twisted, most_spots }
 import ./rules/geometry { Point, blend, board_size }
 import ./rules/matching { complete, magnification }
 import ./rules/morph { Strand, position }
+import ./rules/path_data { path_of }
 import ./rules/picture { on_paper }
 import ./studio
 
@@ -84,7 +85,7 @@ view TwistMarks() {
     <path
       class="twisted"
       stroke-width={7.0 * @mark_scale}
-      d={picture.path_of(points, scale: magnification)}
+      d={path_of(points, scale: magnification)}
     />
   }
   for i, spot in @spots key i {

@@ -5,7 +5,8 @@ import ./editor
 import ./keyframes
 import ./rules/icon { Color, Swatch }
 import ./rules/outline { Outline, Tone }
-import ./rules/picture { Fill, path_of }
+import ./rules/path_data { path_of }
+import ./rules/picture { Fill }
 import ./rules/reshape
 import ./sketching
 import ./studio

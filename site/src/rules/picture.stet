@@ -1,9 +1,9 @@
 // Turns icons and frames into the paths that are shown and exported.
 import ./film { Film }
-import ./geometry { Point }
 import ./icon { Color, Icon }
 import ./matching { Progress, magnification }
 import ./morph { Morph, Strand }
+import ./path_data { path_of }
 import ./story { Phase }
 
 // A filled path. A picture is a list of them, from the back to the front.
@@ -29,12 +29,7 @@ pub fn path_at(strand: Strand, progress: Progress) -> Text {
   path_of(strand.matching.points_at(progress), scale: magnification)
 }
 
-// SVG's path data for points that have been magnified `scale` times.
-pub fn path_of(points: [Point], scale: Int = 1) -> Text {
-  "M{points.map(it => "{on_paper(it.x, scale)} {on_paper(it.y, scale)}").join("L")}Z"
-}
-
-// Two decimals are enough to write each end of a morph exactly.
+// A magnified coordinate, for a mark that's drawn over a picture.
 pub fn on_paper(coordinate: Int, scale: Int) -> F64 {
   (F64(coordinate) * 100.0 / F64(scale)).round() / 100.0
 }
