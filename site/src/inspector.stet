@@ -45,7 +45,7 @@ pub view Inspector() {
         aria-label="Frame {player.frame}"
       >
         <g class.faded={@shows_travel}>
-          <Fills fills={picture.of_frame(studio.film, player.phase)}/>
+          <Fills fills={picture.of_frame(studio.film, player.frame)}/>
         </g>
         if @shows_travel {
           <path

@@ -73,7 +73,7 @@ view Still(frame: Int) {
     aria-label="Go to {clock_time(frame)}"
     on.click={player.seek(frame)}
   >
-    <Thumbnail fills={picture.of_frame(studio.film, studio.story.phase_at(frame))}/>
+    <Thumbnail fills={picture.of_frame(studio.film, frame)}/>
   </button>
 }
 

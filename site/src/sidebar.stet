@@ -24,7 +24,7 @@ pub view Preview() {
     style.color="rgb({color.red} {color.green} {color.blue})"
   >
     <svg viewBox="0 0 {board_size} {board_size}" aria-hidden="true">
-      <Fills fills={picture.of_frame(studio.film, phase)}/>
+      <Fills fills={picture.of_frame(studio.film, player.frame)}/>
     </svg>
     <div>
       <small>"Your order · {index + 1} of {studio.story.keyframes.size}"</small>

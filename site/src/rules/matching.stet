@@ -41,7 +41,7 @@ spec fn is_one_lap(links: [Link], from: Ring, to: Ring) -> Bool {
 }
 
 // A step stays on one edge, and doesn't go back along it.
-spec fn is_step(place: Int, next: Int) -> Bool { place <= next <= (place / grain + 1) * grain }
+pub spec fn is_step(place: Int, next: Int) -> Bool { place <= next <= (place / grain + 1) * grain }
 
 // Whether pins come in the same order round both rings. Otherwise no lap could meet them all.
 pub fn are_in_order(ties: [Tie]) -> Bool {

@@ -43,7 +43,7 @@ spec fn Strand.runs_between(self, from: [Trace], to: [Trace]) -> Bool {
   is_end(@matching.from, @tone, from, @from) and is_end(@matching.to, @tone, to, @to)
 }
 
-spec fn is_end(ring: Ring, tone: Tone, traces: [Trace], index: Size?) -> Bool {
+pub spec fn is_end(ring: Ring, tone: Tone, traces: [Trace], index: Size?) -> Bool {
   i = index else return ring.points.size == 1
   i < traces.size and ring == traces[i].ring and tone == traces[i].tone
 }

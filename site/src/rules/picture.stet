@@ -1,32 +1,151 @@
 // Turns icons and frames into the paths that are shown and exported.
 import ./film { Film }
 import ./icon { Color, Icon }
-import ./matching { Progress, magnification }
-import ./morph { Morph, Strand }
+import ./likeness { draws, draws_through, is_a_point, is_outline, shows, shows_from }
+import ./matching { Progress, complete, magnification }
+import ./morph { Morph, Strand, is_end }
 import ./path_data { path_of }
+import ./ring { Ring, grain }
 import ./story { Phase }
 
 // A filled path. A picture is a list of them, from the back to the front.
 pub data Fill { path: Text, color: Color }
 
 pub fn of_icon(icon: Icon) -> List<Fill> {
-  icon.traces()
-    .sorted_by(trace => Int(trace.tone))
-    .map(trace => Fill { path: path_of(trace.ring.points), color: icon.color.in_tone(trace.tone) })
+  claim shows(result, icon)
+
+  order =
+    List<Size>.filled_by(icon.outlines.size, i => i).sorted_by(i => Int(icon.outlines[i].tone))
+  fills = order.map(i => fill_of(icon, i))
+  prove shows_from(fills, icon, order.map(i => some(i)))
+  fills
 }
 
-pub fn of_frame(film: Film, phase: Phase) -> List<Fill> {
+fn fill_of(icon: Icon, index: Size) -> Fill {
+  claim is_outline(result, icon, index)
+
+  trace = icon.outlines[index].trace()
+  path = path_of(trace.ring.points)
+  prove draws_through(path, trace.ring, range_list(0, trace.ring.points.size).map(i => i * grain))
+  Fill { path, color: icon.color.in_tone(trace.tone) }
+}
+
+pub fn of_frame(film: Film, frame: Int) -> List<Fill> {
+  // Each icon keeps its drawn shape at its own keyframe, and for as long as it rests.
+  claim every index, keyframe in film.story.keyframes {
+    if keyframe.frame == frame or film.story.is_resting(index, frame) {
+      shows(result, keyframe.icon)
+    }
+  }
+
+  of_phase(film, film.story.phase_at(frame))
+}
+
+pub fn of_phase(film: Film, phase: Phase) -> List<Fill> {
+  require phase.step < film.story.step_count()
+  spec first = film.story.keyframes[phase.step].icon
+  spec second = film.story.keyframes[phase.step + 1].icon
+  claim if phase.progress == 0 { shows(result, first) }
+  claim if phase.progress == complete { shows(result, second) }
+
   color = film.color_at(phase)
-  back_to_front(film.morphs[phase.step]).map(strand => Fill {
+  morph = film.morphs[phase.step]
+  strands = back_to_front(morph)
+  fills = strands.map(strand => Fill {
     path: path_at(strand, phase.progress),
     color: color.in_tone(strand.tone),
   })
+
+  prove if phase.progress == 0 { shows(fills, first) } by {
+    prove color == first.color
+    prove every k, strand in strands {
+      is_end(strand.matching.from, strand.tone, morph.from, strand.from)
+    }
+
+    ends_show(
+      fills,
+      first,
+      strands,
+      strands.map(it => it.from),
+      strands.map(it => it.matching.from),
+    )
+  }
+
+  prove if phase.progress == complete { shows(fills, second) } by {
+    prove color == second.color
+    prove every k, strand in strands {
+      is_end(strand.matching.to, strand.tone, morph.to, strand.to)
+    }
+
+    ends_show(fills, second, strands, strands.map(it => it.to), strands.map(it => it.matching.to))
+  }
+
+  fills
 }
 
-pub fn back_to_front(morph: Morph) -> List<Strand> { morph.strands.sorted_by(it => Int(it.tone)) }
+pub fn back_to_front(morph: Morph) -> List<Strand> {
+  claim every strand in result { morph.strands.has(strand) }
+  claim every strand in morph.strands { result.has(strand) }
+  claim every later in 0..result.size {
+    every earlier in 0..later { is_behind(result[earlier], result[later]) }
+  }
+
+  morph.strands.sorted_by(it => Int(it.tone))
+}
+
+// The first is painted first, and they have no outline in common.
+spec fn is_behind(a: Strand, b: Strand) -> Bool {
+  Int(a.tone) <= Int(b.tone)
+    and (a.from is none or a.from != b.from)
+    and (a.to is none or a.to != b.to)
+}
+
+// One end of a morph is its icon. `sources` and `rings` are what each strand is at that end.
+proof fn ends_show(fills: [Fill], icon: Icon, strands: [Strand], sources: [Size?], rings: [Ring]) {
+  require fills.size == strands.size == sources.size == rings.size
+  require every i in 0..icon.outlines.size { sources.has(i) }
+  require every k, strand in strands {
+    is_end(rings[k], strand.tone, icon.traces(), sources[k])
+      and draws(fills[k].path, rings[k])
+      and fills[k].color == icon.color.in_tone(strand.tone)
+  }
+
+  require every later in 0..strands.size {
+    every earlier in 0..later {
+      Int(strands[earlier].tone) <= Int(strands[later].tone)
+        and (sources[earlier] is none or sources[earlier] != sources[later])
+    }
+  }
+
+  claim shows(fills, icon)
+
+  prove every k, fill in fills { is_outline(fill, icon, sources[k]) } by {
+    if sources[k] is none { dots_are_points(fill.path, rings[k]) }
+  }
+
+  prove shows_from(fills, icon, sources)
+}
+
+proof fn dots_are_points(path: [u8], ring: Ring) {
+  require ring.points.size == 1 and draws(path, ring)
+  claim is_a_point(path)
+}
 
 pub fn path_at(strand: Strand, progress: Progress) -> Text {
-  path_of(strand.matching.points_at(progress), scale: magnification)
+  spec matching = strand.matching
+  claim if progress == 0 { draws(result, matching.from) }
+  claim if progress == complete { draws(result, matching.to) }
+
+  path = path_of(strand.matching.points_at(progress), scale: magnification)
+  prove if progress == 0 {
+    draws_through(path, matching.from, matching.links.map(it => it.from))
+  }
+
+  prove if progress == complete {
+    draws_through(path, matching.to, matching.links.map(it => it.to))
+  }
+
+  path
 }
 
 // A magnified coordinate, for a mark that's drawn over a picture.

@@ -56,12 +56,21 @@ pub fn Story.melts_at(self, step: Size) -> Int {
   min(@keyframes[step].frame + @keyframes[step].rest, @keyframes[step + 1].frame - 2 * tick)
 }
 
+// Whether an icon should be standing still: from its own keyframe until it melts. The first waits
+// from the very start, and the last stays until the very end.
+pub spec fn Story.is_resting(self, index: Int, frame: Int) -> Bool {
+  keyframe = @keyframes.get(index) else return false
+  has_arrived = index == 0 or keyframe.frame <= frame
+  next = @keyframes.get(index + 1) else return has_arrived
+  has_arrived and frame <= keyframe.frame + keyframe.rest and frame <= next.frame - 2 * tick
+}
+
 pub fn Story.phase_at(self, frame: Int) -> Phase {
   claim result.step < @step_count()
 
-  // At its own keyframe, an icon hasn't begun to change. The last one has finished arriving.
+  // While it rests, an icon hasn't begun to change. The last one has finished arriving.
   claim every index, keyframe in @keyframes {
-    if keyframe.frame == frame {
+    if keyframe.frame == frame or @is_resting(index, frame) {
       if index < @step_count() {
         result == Phase { step: index, progress: 0 }
       } else {
