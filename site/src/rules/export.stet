@@ -3,8 +3,11 @@ import json { Json }
 import markup
 import ./film { Film }
 import ./geometry { board_size }
-import ./matching { complete }
-import ./picture { back_to_front, path_at }
+import ./icon { Icon }
+import ./likeness { carries, shows }
+import ./path_data { points_in }
+import ./picture { Fill, journeys }
+import ./pins { Pin, drawn_at }
 import ./timing { seconds }
 
 // Times are in seconds, and the outlines are from the back to the front.
@@ -18,7 +21,14 @@ data Pair is Json { points: Int, from: End, to: End }
 data End is Json { d: Text, fill: Text }
 
 // Each outline's two paths, as JSON. Any tool that blends one number into another can play them.
-pub fn matched_paths(film: Film) -> Text {
+pub fn matched_paths(film: Film) -> Text { json.pretty(json.encode(paths_of(film))) }
+
+fn paths_of(film: Film) -> Paths {
+  claim result.steps.size == film.story.step_count()
+  claim every i, step in result.steps {
+    are_matched(step.outlines, film.story.keyframes[i].icon, film.story.keyframes[i + 1].icon)
+  }
+
   story = film.story
   steps = List.filled_by(story.step_count(), step => Step {
     from: story.keyframes[step].icon.name,
@@ -29,18 +39,51 @@ pub fn matched_paths(film: Film) -> Text {
     outlines: pairs(film, step),
   })
 
-  json.pretty(json.encode(Paths { view_box, duration: seconds(story.length()).round_to(4), steps }))
+  Paths { view_box, duration: seconds(story.length()).round_to(4), steps }
 }
 
 const view_box = "0 0 {board_size} {board_size}"
 
+// Both formats take their paths from here.
 fn pairs(film: Film, step: Size) -> List<Pair> {
-  (from, to) = (film.story.keyframes[step].icon, film.story.keyframes[step + 1].icon)
-  back_to_front(film.morphs[step]).map(strand => Pair {
-    points: strand.matching.links.size,
-    from: End { d: path_at(strand, 0), fill: from.color.in_tone(strand.tone).hex() },
-    to: End { d: path_at(strand, complete), fill: to.color.in_tone(strand.tone).hex() },
-  })
+  require step < film.story.step_count()
+  spec first = film.story.keyframes[step].icon
+  spec second = film.story.keyframes[step + 1].icon
+  claim are_matched(result, first, second)
+
+  all = journeys(film, step)
+  written = all.map(it => Pair { points: it.points, from: end_of(it.from), to: end_of(it.to) })
+  prove are_written(written.map(it => it.from), all.map(it => it.from))
+  prove are_written(written.map(it => it.to), all.map(it => it.to))
+  written
+}
+
+fn end_of(fill: Fill) -> End { End { d: fill.path, fill: fill.color.hex() } }
+
+// The brief's rules, as they apply to the text that's shipped: one end is each icon, the two paths
+// of a pair have the same number of points, and some point travels between each pin's corners.
+spec fn are_matched(outlines: [Pair], first: Icon, second: Icon) -> Bool {
+  is_icon(outlines.map(it => it.from), first)
+    and is_icon(outlines.map(it => it.to), second)
+    and (every pair in outlines {
+      points_in(pair.from.d).size == pair.points == points_in(pair.to.d).size
+    })
+    and every pin: Pin {
+      if pin.is_between(first, second) {
+        any pair in outlines {
+          carries(pair.from.d, pair.to.d, drawn_at(first, pin.from), drawn_at(second, pin.to))
+        }
+      }
+    }
+}
+
+spec fn is_icon(ends: [End], icon: Icon) -> Bool {
+  any fills: List<Fill> { are_written(ends, fills) and shows(fills, icon) }
+}
+
+spec fn are_written(ends: [End], fills: [Fill]) -> Bool {
+  ends.size == fills.size
+    and every i, fill in fills { ends[i].d == fill.path and ends[i].fill == fill.color.hex() }
 }
 
 // An SVG that plays by itself, with no script. Each step has its own points, so it has its own

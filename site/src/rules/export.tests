@@ -38,18 +38,16 @@ test "paired paths have the same number of points, and include every drawn corne
   pairs_out =
     json.decode<Paths>(matched_paths(Film(Story.of([a.icon(), b.icon()])))).steps[0].outlines
   for pair in pairs_out {
-    expect points_in(pair.from).size == pair.points and points_in(pair.to).size == pair.points
+    expect stops_in(pair.from).size == pair.points and stops_in(pair.to).size == pair.points
   }
 
   (starts, ends) =
-    (pairs_out.flat_map(it => points_in(it.from)), pairs_out.flat_map(it => points_in(it.to)))
+    (pairs_out.flat_map(it => stops_in(it.from)), pairs_out.flat_map(it => stops_in(it.to)))
   expect a.icon().outlines.all(outline => outline.corners.all(it => starts.has("{it.x} {it.y}")))
   expect b.icon().outlines.all(outline => outline.corners.all(it => ends.has("{it.x} {it.y}")))
 }
 
-fn points_in(end: End) -> List<Text> {
-  end.d[1..end.d.size - 1].split('L').list().map(it => "{it}")
-}
+fn stops_in(end: End) -> List<Text> { end.d[1..end.d.size - 1].split('L').list().map(it => "{it}") }
 
 test "the animated SVG shows one step at a time, and rests between them" {
   var story = sliding()

@@ -2,9 +2,9 @@
 import ./crossings { is_twisted }
 import ./icon { Color, Icon }
 import ./matching { complete }
-import ./morph { Morph }
+import ./morph { Morph, position }
 import ./pinboard { pins_fit }
-import ./pins { Pin, between, can_keep_pins }
+import ./pins { Pin, between, can_keep_pins, drawn_at }
 import ./story { Phase, Story }
 
 // A run of frames in one step, in each of which some outline crosses itself or is inside out.
@@ -27,6 +27,29 @@ spec fn is_made_from(morph: Morph, from: Icon, to: Icon) -> Bool {
   morph.from == from.traces()
     and morph.to == to.traces()
     and every pin: Pin { morph.pins.has(pin) == pin.is_between(from, to) }
+}
+
+// Pinned corners meet, right where they were drawn.
+pub proof fn keeps_pin(film: Film, step: Size, pin: Pin) {
+  require step < film.story.step_count()
+
+  spec first = film.story.keyframes[step].icon
+  spec second = film.story.keyframes[step + 1].icon
+
+  require pin.is_between(first, second)
+
+  claim any strand in film.morphs[step].strands {
+    strand.matching.joins(drawn_at(first, pin.from), drawn_at(second, pin.to))
+  }
+
+  morph = film.morphs[step]
+  prove morph.pins.has(pin)
+  prove position(morph.from, pin.from) == drawn_at(first, pin.from)
+  prove position(morph.to, pin.to) == drawn_at(second, pin.to)
+  prove morph.strands[pin.from.outline].matching.joins(
+    drawn_at(first, pin.from),
+    drawn_at(second, pin.to),
+  )
 }
 
 // Most edits change only a step or two, so the rest are taken from the `earlier` film.

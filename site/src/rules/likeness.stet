@@ -1,5 +1,6 @@
 // What it means for a picture to be an icon. It's said of the paths' text, since that's what a
 // browser or an app is given.
+import ./geometry { Point }
 import ./icon { Icon }
 import ./matching { is_step }
 import ./path_data { points_in }
@@ -62,4 +63,12 @@ pub spec fn is_at(point: (Int, Int)?, ring: Ring, place: Int) -> Bool {
   place >= 0
     and point
       == some((start.x * (100 - part) + end.x * part, start.y * (100 - part) + end.y * part))
+}
+
+// One point of the first path is on this corner, and the same point of the second is on that one.
+pub spec fn carries(from: [u8], to: [u8], start: Point, end: Point) -> Bool {
+  any i, point in points_in(from) {
+    point == some((start.x * 100, start.y * 100))
+      and points_in(to).get(i) == some(some((end.x * 100, end.y * 100)))
+  }
 }

@@ -1,10 +1,12 @@
 // Turns icons and frames into the paths that are shown and exported.
-import ./film { Film }
+import ./film { Film, keeps_pin }
+import ./geometry { Point }
 import ./icon { Color, Icon }
-import ./likeness { draws, draws_through, is_a_point, is_outline, shows, shows_from }
-import ./matching { Progress, complete, magnification }
+import ./likeness { carries, draws, draws_through, is_a_point, is_outline, shows, shows_from }
+import ./matching { Matching, Progress, complete, magnification }
 import ./morph { Morph, Strand, is_end }
-import ./path_data { path_of }
+import ./path_data { path_of, points_in }
+import ./pins { Pin, drawn_at }
 import ./ring { Ring, grain }
 import ./story { Phase }
 
@@ -45,6 +47,9 @@ pub fn of_phase(film: Film, phase: Phase) -> List<Fill> {
   require phase.step < film.story.step_count()
   spec first = film.story.keyframes[phase.step].icon
   spec second = film.story.keyframes[phase.step + 1].icon
+  spec painted = back_to_front(film.morphs[phase.step])
+  claim result.size == painted.size
+  claim every k, strand in painted { spells(result[k].path, strand.matching, phase.progress) }
   claim if phase.progress == 0 { shows(result, first) }
   claim if phase.progress == complete { shows(result, second) }
 
@@ -83,7 +88,65 @@ pub fn of_phase(film: Film, phase: Phase) -> List<Fill> {
   fills
 }
 
-pub fn back_to_front(morph: Morph) -> List<Strand> {
+// One outline's two ends, for something else to blend.
+pub data Journey { points: Size, from: Fill, to: Fill }
+
+// From the back to the front.
+pub fn journeys(film: Film, step: Size) -> List<Journey> {
+  require step < film.story.step_count()
+  spec first = film.story.keyframes[step].icon
+  spec second = film.story.keyframes[step + 1].icon
+  claim shows(result.map(it => it.from), first) and shows(result.map(it => it.to), second)
+  claim every journey in result {
+    points_in(journey.from.path).size == journey.points
+      and points_in(journey.to.path).size == journey.points
+  }
+
+  claim every pin: Pin {
+    if pin.is_between(first, second) {
+      any journey in result {
+        carries(
+          journey.from.path,
+          journey.to.path,
+          drawn_at(first, pin.from),
+          drawn_at(second, pin.to),
+        )
+      }
+    }
+  }
+
+  starts = of_phase(film, Phase { step, progress: 0 })
+  ends = of_phase(film, Phase { step, progress: complete })
+  strands = back_to_front(film.morphs[step])
+  found = List.filled_by(strands.size, i => Journey {
+    points: strands[i].matching.links.size,
+    from: starts[i],
+    to: ends[i],
+  })
+
+  prove every pin: Pin {
+    if pin.is_between(first, second) {
+      any journey in found {
+        carries(
+          journey.from.path,
+          journey.to.path,
+          drawn_at(first, pin.from),
+          drawn_at(second, pin.to),
+        )
+      }
+    }
+  } by {
+    keeps_pin(film, step, pin)
+    (start, end) = (drawn_at(first, pin.from), drawn_at(second, pin.to))
+    if strands.find_where(it => it.matching.joins(start, end)) is some(k) {
+      joins_on_paper(strands[k].matching, found[k].from.path, found[k].to.path, start, end)
+    }
+  }
+
+  found
+}
+
+fn back_to_front(morph: Morph) -> List<Strand> {
   claim every strand in result { morph.strands.has(strand) }
   claim every strand in morph.strands { result.has(strand) }
   claim every later in 0..result.size {
@@ -126,6 +189,13 @@ proof fn ends_show(fills: [Fill], icon: Icon, strands: [Strand], sources: [Size?
   prove shows_from(fills, icon, sources)
 }
 
+proof fn joins_on_paper(matching: Matching, from: [u8], to: [u8], start: Point, end: Point) {
+  require matching.joins(start, end)
+    and spells(from, matching, 0)
+    and spells(to, matching, complete)
+  claim carries(from, to, start, end)
+}
+
 proof fn dots_are_points(path: [u8], ring: Ring) {
   require ring.points.size == 1 and draws(path, ring)
   claim is_a_point(path)
@@ -133,6 +203,7 @@ proof fn dots_are_points(path: [u8], ring: Ring) {
 
 pub fn path_at(strand: Strand, progress: Progress) -> Text {
   spec matching = strand.matching
+  claim spells(result, matching, progress)
   claim if progress == 0 { draws(result, matching.from) }
   claim if progress == complete { draws(result, matching.to) }
 
@@ -146,6 +217,19 @@ pub fn path_at(strand: Strand, progress: Progress) -> Text {
   }
 
   path
+}
+
+// The path has each of the matching's points, to the nearest hundredth.
+pub spec fn spells(path: [u8], matching: Matching, progress: Progress) -> Bool {
+  points_in(path).size == matching.links.size and every i, link in matching.links {
+    (start, end) = (matching.from.at(link.from), matching.to.at(link.to))
+    points_in(path)[i]
+      == some((part_way(start.x, end.x, progress), part_way(start.y, end.y, progress)))
+  }
+}
+
+spec fn part_way(start: Int, end: Int, progress: Progress) -> Int {
+  (start * (complete - progress) + end * progress + complete / 2) / complete
 }
 
 // A magnified coordinate, for a mark that's drawn over a picture.

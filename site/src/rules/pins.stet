@@ -23,6 +23,13 @@ pub spec fn is_pinned(icon: Icon, spot: Spot, number: PinNumber) -> Bool {
   corner.pins.has(number)
 }
 
+// Where the corner was drawn.
+pub spec fn drawn_at(icon: Icon, spot: Spot) -> Point {
+  corner = icon.outlines.get(spot.outline)?.corners.get(spot.corner)
+    else return Point { x: -1, y: -1 }
+  Point { x: corner.x, y: corner.y }
+}
+
 pub spec fn Pin.is_between(self, from: Icon, to: Icon) -> Bool {
   is_pinned(from, @from, @number) and is_pinned(to, @to, @number)
 }
