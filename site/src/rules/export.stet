@@ -8,6 +8,7 @@ import ./likeness { carries, shows }
 import ./path_data { points_in }
 import ./picture { Fill, journeys }
 import ./pins { Pin, drawn_at }
+import ./story { Story }
 import ./timing { seconds }
 
 // Times are in seconds, and the outlines are from the back to the front.
@@ -127,15 +128,23 @@ fn melting(film: Film, step: Size, attribute: Str, from: Text, to: Text) -> Text
     (0, from),
     (story.melts_at(step), from),
     (story.keyframes[step + 1].frame, to),
-    (story.length(), to),
+    (loop_length(story), to),
   ]
   splines = "0 0 1 1;{story.keyframes[step].easing.spline};0 0 1 1"
   animate(film, attribute, stops, "calcMode=\"spline\" keySplines=\"{splines}\"")
 }
 
+// The instant at which a loop ends belongs to the next one. So a last icon that has no rest is held
+// for a frame, as it is on the page, or it would never be seen.
+fn loop_length(story: Story) -> Int {
+  claim every keyframe in story.keyframes { keyframe.frame < result }
+
+  max(story.length(), story.keyframes[story.step_count()].frame + 1)
+}
+
 // Each stop is a frame, and the attribute's value there.
 fn animate(film: Film, attribute: Str, stops: [(Int, Text)], mode: Str) -> Text {
-  length = film.story.length()
+  length = loop_length(film.story)
   times = stops.map(stop => "{(F64(stop.0) / F64(length)).round_to(5)}").join(";")
   values = stops.map(stop => stop.1).join(";")
   timing = "dur=\"{seconds(length).round_to(4)}s\" repeatCount=\"indefinite\" keyTimes=\"{times}\""

@@ -1,7 +1,11 @@
 import html
-import ./helpers { square, story_of }
+import ./helpers { polygon, square, story_of }
 import ./library { Starter }
-import ./story { Story }
+import ./matching { complete }
+import ./picture { of_frame, of_phase }
+import ./playback { Playback, Seen, color_numbers, path_numbers }
+import ./story { Keyframe, Phase, Rest, Story }
+import ./timing { Easing }
 
 // A square slides to the right, and then shrinks away.
 fn sliding() -> Story { story_of([[square(0, 0, 100)], [square(200, 0, 100)], []]) }
@@ -85,4 +89,111 @@ test "outlines are exported from the back to the front" {
   drawing = [square(0, 0, 10, tone: :white), square(0, 0, 20), square(0, 0, 30, tone: :soft)]
   paths = json.decode<Paths>(matched_paths(Film(story_of([drawing, drawing]))))
   expect paths.steps[0].outlines.map(it => it.from.fill) == ["#f9cab4", "#f06a2a", "#ffffff"]
+}
+
+// The SVG's times are rounded, by up to this many seconds in the longest story.
+const time_error = 0.00023
+
+// `slack` is a part of the whole way, across the board or from black to white. The page also cuts a
+// color to whole numbers twice, once as it blends and once for a soft tone.
+fn expect_alike(shown: [Seen], fills: [Fill], slack: F64) {
+  expect shown.size == fills.size
+  for i, fill in fills {
+    expect largest_gap(shown[i].numbers, path_numbers(fill.path)) <= 960.0 * slack + 1e-6
+    expect largest_gap(shown[i].color, color_numbers(fill.color.hex()))
+      <= if slack == 0.0 { 0.0 } else { 255.0 * slack + 2.0 }
+  }
+}
+
+fn largest_gap(a: [F64], b: [F64]) -> F64 {
+  expect a.size == b.size
+  var largest = 0.0
+  for i in 0..a.size { largest = max(largest, (a[i] - b[i]).abs()) }
+  largest
+}
+
+// The page rounds progress by up to a thousandth, and a spline's numbers are rounded too. No easing
+// goes more than twice as fast as a steady one.
+fn slack_in(story: Story, step: Size) -> F64 {
+  melt = seconds(story.keyframes[step + 1].frame - story.melts_at(step))
+  0.0011 + 2.0 * (2.0 * time_error) / melt
+}
+
+// Looks just after the frame begins, since a hand-over may have been rounded to be a little late.
+fn expect_same_frame(film: Film, svg: Playback, frame: Int) {
+  step = film.story.phase_at(frame).step
+  is_melting = film.story.melts_at(step) <= frame < film.story.keyframes[step + 1].frame
+  slack = if is_melting { slack_in(film.story, step) } else { 0.0 }
+  expect_alike(svg.at(seconds(frame) + time_error), of_frame(film, frame), slack)
+}
+
+// The SVG begins again as the last icon's rest ends, so that instant is left to its next loop.
+fn expect_same_film(story: Story, every_nth: Int = 1) {
+  film = Film(story)
+  svg = Playback(animated_svg(film))
+  for frame in 0..story.length() by every_nth { expect_same_frame(film, svg, frame) }
+  for step in 0..story.step_count() {
+    (start, end) = (story.melts_at(step), story.keyframes[step + 1].frame)
+    for frame in [story.keyframes[step].frame, start, start + 1, end - 1, end] {
+      expect_same_frame(film, svg, frame)
+    }
+
+    // Right up to a hand-over, the step that's ending is the only one to be seen.
+    arrived = of_phase(film, Phase { step, progress: complete })
+    expect_alike(svg.at(seconds(end) - time_error), arrived, slack_in(story, step))
+  }
+}
+
+test "the SVG plays every frame of the sample as the page does" { expect_same_film(Story.sample()) }
+
+test "the SVG waits for a first icon that's later than 0 s" {
+  var story = sliding()
+  _ = story.move(0, 60)
+  expect_same_film(story)
+  expect Playback(animated_svg(Film(story))).at(1.5)[0].numbers
+    == path_numbers("M0 0L100 0L100 100L0 100Z")
+}
+
+test "with no rests, the SVG still shows each icon at its keyframe, even the last" {
+  var story = story_of([[square(0, 0, 100)], [square(200, 0, 100)], [square(400, 0, 100)]])
+  for i in 0..3 { story.keyframes[i].rest = 0 }
+  expect_same_film(story)
+}
+
+test "the SVG begins again when the last icon has had its rest" {
+  svg = Playback(animated_svg(Film(sliding())))
+  expect svg.at(4.59) == svg.at(4.1) and svg.at(4.61) == svg.at(0.0) and svg.at(4.1) != svg.at(0.0)
+}
+
+type Drawing = empty | corner | far_corner | layers
+
+// `gap` is in ticks beyond the least, after the icon before.
+data Entry { drawing: Drawing, gap: Int where 0 <= it <= 34, rest: Rest, easing: Easing }
+
+type Entries = List<Entry> where 2 <= it.size <= 8
+
+fn story_from(entries: [Entry]) -> Story {
+  plain = story_of(entries.map(entry => match entry.drawing {
+    :empty => []
+    :corner => [square(0, 0, 100)]
+    :far_corner => [polygon([(960, 960), (960, 700), (700, 960)])]
+    :layers => [
+      square(400, 400, 90, tone: :white),
+      square(300, 300, 333),
+      square(0, 0, 960, tone: :soft),
+    ]
+  }))
+
+  Story {
+    keyframes: List.filled_by(entries.size, i => Keyframe {
+      icon: plain.keyframes[i].icon,
+      frame: 18 * i + 6 * entries[..i + 1].sum(it => it.gap),
+      rest: entries[i].rest,
+      easing: entries[i].easing,
+    }),
+  }
+}
+
+test "the SVG plays any timeline as the page does" (entries: Entries) {
+  expect_same_film(story_from(entries), every_nth: 23)
 }

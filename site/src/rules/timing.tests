@@ -1,3 +1,5 @@
+import ./playback { bezier }
+
 expect Easing.all.map(it => it.progress(10, 40)) == [78, 125, 31, 219]
 
 test "a morph never runs backward" (easing: Easing, elapsed: Frame, span: Frame) {
@@ -10,9 +12,4 @@ test "the curve that's exported is the one that the page plays" (easing: Easing,
   t = F64(elapsed) / 255.0
   expect bezier(x1, x2, t).is_near(t, 0.0001)
   expect (bezier(y1, y2, t) * F64(complete)).is_near(F64(easing.progress(elapsed, 255)), 0.55)
-}
-
-// One coordinate of a cubic curve from 0 to 1, with these two control points.
-fn bezier(a: F64, b: F64, t: F64) -> F64 {
-  3.0 * t * (1.0 - t) * ((1.0 - t) * a + t * b) + t * t * t
 }
