@@ -1,7 +1,7 @@
 // A story with all of its morphs worked out, and every frame checked for twists.
 import ./crossings { is_twisted }
 import ./icon { Color, Icon }
-import ./matching { complete }
+import ./matching { Progress, complete }
 import ./morph { Morph, position }
 import ./pinboard { pins_fit }
 import ./pins { Pin, between, can_keep_pins, drawn_at }
@@ -10,17 +10,39 @@ import ./story { Phase, Story }
 // A run of frames in one step, in each of which some outline crosses itself or is inside out.
 pub data Twist { step: Size, first: Int, last: Int }
 
-// `verdicts` remembers, for each morph, whether it's twisted at each progress that's been checked.
+// Whether a morph is twisted, at each progress that's been checked.
+type Verdicts = Map<Progress, Bool>
+
 pub type Film {
   pub readonly story: Story,
   pub readonly morphs: List<Morph>,
   pub readonly twists: List<Twist>,
-  verdicts: List<Map<Int, Bool>>,
+  verdicts: List<Verdicts>,
 }
   claim @morphs.size == @story.step_count()
   claim every step, morph in @morphs {
     is_made_from(morph, @story.keyframes[step].icon, @story.keyframes[step + 1].icon)
   }
+  // The twists cover just the frames that the check finds, however many verdicts were reused.
+  claim are_reported(@twists, @story, @morphs, @story.length() + 1)
+  claim @verdicts.size == @morphs.size
+  claim every step, morph in @morphs { are_true(@verdicts[step], morph) }
+
+spec fn are_reported(twists: [Twist], story: Story, morphs: [Morph], frames: Int) -> Bool {
+  every frame in 0..frames {
+    Phase { step, progress } = story.phase_at(frame)
+    step < morphs.size
+      and twists.any(it => it.first <= frame <= it.last) == has_twist(morphs[step], progress)
+  }
+}
+
+spec fn are_true(verdicts: Verdicts, morph: Morph) -> Bool {
+  every progress, is_bad in verdicts { is_bad == has_twist(morph, progress) }
+}
+
+fn has_twist(morph: Morph, progress: Progress) -> Bool {
+  morph.strands.any(strand => is_twisted(strand.matching.points_at(progress)))
+}
 
 // The morph has both icons' outlines, and exactly the pins that they share.
 spec fn is_made_from(morph: Morph, from: Icon, to: Icon) -> Bool {
@@ -57,7 +79,7 @@ pub fn Film.new(story: Story, earlier: read Film? = none) -> Film {
   proved require pins_fit(story)
   claim result.story == story
 
-  var morphs = List<Morph>(), verdicts = List<Map<Int, Bool>>()
+  var morphs = List<Morph>(), verdicts = List<Verdicts>()
   for step in 0..story.step_count() {
     (morph, known) =
       reuse_or_make(story.keyframes[step].icon, story.keyframes[step + 1].icon, earlier)
@@ -69,9 +91,9 @@ pub fn Film.new(story: Story, earlier: read Film? = none) -> Film {
   Film { story, morphs, twists, verdicts }
 }
 
-fn reuse_or_make(first: Icon, second: Icon, earlier: read Film?) -> (Morph, Map<Int, Bool>) {
+fn reuse_or_make(first: Icon, second: Icon, earlier: read Film?) -> (Morph, Verdicts) {
   proved require can_keep_pins(first, second)
-  claim is_made_from(result.0, first, second)
+  claim is_made_from(result.0, first, second) and are_true(result.1, result.0)
 
   (from, to) = (first.traces(), second.traces())
   pins = between(first, second)
@@ -84,12 +106,22 @@ fn reuse_or_make(first: Icon, second: Icon, earlier: read Film?) -> (Morph, Map<
   (Morph(from, to, pins), Map())
 }
 
-fn find_twists(story: Story, morphs: [Morph], edit verdicts: List<Map<Int, Bool>>) -> List<Twist> {
+fn find_twists(story: Story, morphs: [Morph], edit verdicts: List<Verdicts>) -> List<Twist> {
+  proved require morphs.size == story.step_count() and verdicts.size == morphs.size
+  proved require every step, morph in morphs { are_true(verdicts[step], morph) }
+  claim verdicts.size == morphs.size
+    and every step, morph in morphs { are_true(verdicts[step], morph) }
+  claim are_reported(result, story, morphs, story.length() + 1)
+
   var twists = List<Twist>()
-  for frame in 0..=story.length() {
+  for frame in 0..story.length() + 1 {
+    invariant verdicts.size == morphs.size
+      and every step, morph in morphs { are_true(verdicts[step], morph) }
+    invariant every twist in twists { twist.first <= twist.last < frame }
+    invariant are_reported(twists, story, morphs, frame)
+
     Phase { step, progress } = story.phase_at(frame)
-    is_bad = verdicts[step].get(progress)
-      else morphs[step].strands.any(strand => is_twisted(strand.matching.points_at(progress)))
+    is_bad = verdicts[step].get(progress) else has_twist(morphs[step], progress)
     verdicts[step][progress] = is_bad
     if not is_bad { continue }
     if twists.last() is some(twist) and twist.step == step and twist.last == frame - 1 {

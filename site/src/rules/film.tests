@@ -1,4 +1,5 @@
 import ./helpers { polygon, spot, square, story_of, twisting_story }
+import ./outline { Outline }
 import ./pinboard { add_pin }
 
 test "the sample never twists" { expect Film(Story.sample()).twists == [] }
@@ -27,4 +28,25 @@ test "a film that reuses an earlier one is the same as a fresh one" {
   (reused, fresh) = (Film(story, earlier: earlier), Film(story))
   expect reused.morphs == fresh.morphs
   expect reused.twists == fresh.twists and reused.twists != earlier.twists
+}
+
+// README.md tells of this limit. The square's height passes through zero at 227 of 500 and its
+// width at 238, while the page's frames go from 208 to 250.
+test "a twist that's over between two frames isn't reported" {
+  var story = twisting_story()
+  for edit corner in story.keyframes[1].icon.outlines[0].corners {
+    (corner.x, corner.y) =
+      (if corner.x == 100 { 100 } else { 320 }, if corner.y == 400 { 400 } else { 640 })
+  }
+
+  story.keyframes[0].rest = 108
+  story.keyframes[0].easing = :steady
+  film = Film(story)
+  expect film.twists == [] and has_twist(film.morphs[0], 232)
+}
+
+test "a twist in any one of the outlines is reported" {
+  var outlines: List<Outline> = [square(500, 0, 100), square(700, 0, 100)]
+  outlines.insert(each(0..3), polygon([(0, 0), (300, 300), (300, 100), (0, 100)]))
+  expect Film(story_of([outlines, outlines])).twists.map(it => (it.first, it.last)) == [(0, 156)]
 }
