@@ -1,4 +1,5 @@
 import ./helpers { pin, square, traces }
+import ./outline { Tone }
 
 fn paired(from: [Trace], to: [Trace], wanted: [Pin] = []) -> List<Int> {
   partners(from, to, pins.fitting(from, to, wanted)).map(partner => partner else -1)
@@ -29,6 +30,25 @@ test "only outlines of one tone are paired" {
 test "a pin pairs its outlines, and the rest make do" {
   both = traces([square(0, 0, 100), square(800, 0, 100)])
   expect paired(both, both, wanted: [pin((0, 0), (1, 0))]) == [1, 0]
+}
+
+type Boxes = List<(Tone, u8)> where it.size <= 5
+
+fn boxes(wanted: Boxes) -> List<Trace> {
+  traces(
+    wanted.map(
+      ((tone, at)) => square(Int(at) * 3, 765 - Int(at) * 3, 1 + Int(at) % 190, tone: tone)
+    )
+  )
+}
+
+test "no outline goes without while one of its tone is free" (from: Boxes, to: Boxes) {
+  chosen = paired(boxes(from), boxes(to))
+  for i, (tone, _) in from {
+    if chosen[i] == -1 {
+      expect every j, other in to { other.0 != tone or chosen.has(j) }
+    }
+  }
 }
 
 fn most_by_trying_all(rows: [List<F64?>], taken: [Int]) -> F64 {
