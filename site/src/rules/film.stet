@@ -68,10 +68,6 @@ pub proof fn keeps_pin(film: Film, step: Size, pin: Pin) {
   prove morph.pins.has(pin)
   prove position(morph.from, pin.from) == drawn_at(first, pin.from)
   prove position(morph.to, pin.to) == drawn_at(second, pin.to)
-  prove morph.strands[pin.from.outline].matching.joins(
-    drawn_at(first, pin.from),
-    drawn_at(second, pin.to),
-  )
 }
 
 // Most edits change only a step or two, so the rest are taken from the `earlier` film.

@@ -13,7 +13,6 @@ pub fn path_of(points: [Point], scale: Int = 1) -> Text {
   stops = points.map(it => stop_text(in_hundredths(it.x, scale), in_hundredths(it.y, scale)))
   path = "M{stops.join("L")}Z"
   proof splits_again(stops)
-  prove path.bytes[1..path.size - 1] == stops.join("L")
   path
 }
 

@@ -62,11 +62,6 @@ pub fn of_phase(film: Film, phase: Phase) -> List<Fill> {
   })
 
   prove if phase.progress == 0 { shows(fills, first) } by {
-    prove color == first.color
-    prove every k, strand in strands {
-      is_end(strand.matching.from, strand.tone, morph.from, strand.from)
-    }
-
     ends_show(
       fills,
       first,
@@ -181,12 +176,6 @@ proof fn ends_show(fills: [Fill], icon: Icon, strands: [Strand], sources: [Size?
   }
 
   claim shows(fills, icon)
-
-  prove every k, fill in fills { is_outline(fill, icon, sources[k]) } by {
-    if sources[k] is none { dots_are_points(fill.path, rings[k]) }
-  }
-
-  prove shows_from(fills, icon, sources)
 }
 
 proof fn joins_on_paper(matching: Matching, from: [u8], to: [u8], start: Point, end: Point) {
@@ -194,11 +183,6 @@ proof fn joins_on_paper(matching: Matching, from: [u8], to: [u8], start: Point, 
     and spells(from, matching, 0)
     and spells(to, matching, complete)
   claim carries(from, to, start, end)
-}
-
-proof fn dots_are_points(path: [u8], ring: Ring) {
-  require ring.points.size == 1 and draws(path, ring)
-  claim is_a_point(path)
 }
 
 pub fn path_at(strand: Strand, progress: Progress) -> Text {

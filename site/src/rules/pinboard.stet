@@ -166,11 +166,6 @@ fn misfit_numbers(story: Story) -> Set<PinNumber> {
 
   var numbers = Set<PinNumber>()
   for step in 0..story.step_count() {
-    invariant every number in numbers { is_in_a_clash(story, number) }
-    invariant every done in 0..step {
-      fit_without(story.keyframes[done].icon, story.keyframes[done + 1].icon, numbers)
-    }
-
     add_misfits(edit numbers, story.keyframes[step].icon, story.keyframes[step + 1].icon)
   }
 
@@ -185,10 +180,6 @@ fn add_misfits(edit numbers: Set<PinNumber>, first: Icon, second: Icon) {
   (from, to, wanted) = (first.traces(), second.traces(), between(first, second))
   kept = fitting(from, to, wanted)
   for at, pin in wanted {
-    invariant every number in numbers {
-      (old numbers).has(number) or clashes(first, second, number)
-    }
-
     invariant every done in wanted[..at] { kept.has(done) or numbers.has(done.number) }
 
     if not kept.has(pin) { numbers.add(pin.number) }

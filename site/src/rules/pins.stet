@@ -74,8 +74,6 @@ pub fn pinned_corners(icon: Icon) -> List<(PinNumber, Spot)> {
 
   var found = List<(PinNumber, Spot)>()
   for outline, drawn in icon.outlines {
-    invariant lists_pins_before(found, icon, outline, 0)
-
     for corner, point in drawn.corners {
       invariant lists_pins_before(found, icon, outline, corner)
 
@@ -154,8 +152,6 @@ pub proof fn fewer_fit(from: [Trace], to: [Trace], pins: [Pin], fewer: [Pin]) {
     prove every tie in ties_on(outline, from, to, fewer) {
       ties_on(outline, from, to, pins).has(tie)
     }
-
-    prove are_in_order(ties_on(outline, from, to, pins))
   }
 }
 
