@@ -11,6 +11,7 @@ pub const quarter_bend = 414
 
 // How far an arc's straight pieces may stray from the true circle, in board units.
 const arc_tolerance = 0.8
+
 const most_pieces = 64
 
 pub type Coordinate = Int where 0 <= it <= board_size

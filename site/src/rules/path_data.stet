@@ -24,6 +24,7 @@ pub spec fn hundredths(coordinate: Int, scale: Int) -> Int {
 fn in_hundredths(coordinate: Int, scale: Int) -> Int {
   require coordinate >= 0 and scale > 0
   claim result == hundredths(coordinate, scale) and result >= 0
+  claim 2 * (result * scale - coordinate * 100).abs() <= scale
 
   (coordinate * 200 + scale) / (2 * scale)
 }

@@ -2,13 +2,15 @@
 import ./film { Film, keeps_pin }
 import ./geometry { Point }
 import ./icon { Color, Icon }
-import ./likeness { carries, draws, draws_through, is_a_point, is_outline, shows, shows_from }
+import ./likeness { carries, draws, draws_through, is_outline, shows, shows_from }
 import ./matching { Matching, Progress, complete, magnification }
 import ./morph { Morph, Strand, is_end }
 import ./path_data { path_of, points_in }
 import ./pins { Pin, drawn_at }
 import ./ring { Ring, grain }
 import ./story { Phase }
+
+part proofs/picture
 
 // A filled path. A picture is a list of them, from the back to the front.
 pub data Fill { path: Text, color: Color }
@@ -54,8 +56,7 @@ pub fn of_phase(film: Film, phase: Phase) -> List<Fill> {
   claim if phase.progress == complete { shows(result, second) }
 
   color = film.color_at(phase)
-  morph = film.morphs[phase.step]
-  strands = back_to_front(morph)
+  strands = back_to_front(film.morphs[phase.step])
   fills = strands.map(strand => Fill {
     path: path_at(strand, phase.progress),
     color: color.in_tone(strand.tone),
@@ -72,11 +73,6 @@ pub fn of_phase(film: Film, phase: Phase) -> List<Fill> {
   }
 
   prove if phase.progress == complete { shows(fills, second) } by {
-    prove color == second.color
-    prove every k, strand in strands {
-      is_end(strand.matching.to, strand.tone, morph.to, strand.to)
-    }
-
     ends_show(fills, second, strands, strands.map(it => it.to), strands.map(it => it.matching.to))
   }
 
@@ -85,6 +81,10 @@ pub fn of_phase(film: Film, phase: Phase) -> List<Fill> {
 
 // One outline's two ends, for something else to blend.
 pub data Journey { points: Size, from: Fill, to: Fill }
+
+pub spec fn Journey.carries(self, pin: Pin, first: Icon, second: Icon) -> Bool {
+  carries(@from.path, @to.path, drawn_at(first, pin.from), drawn_at(second, pin.to))
+}
 
 // From the back to the front.
 pub fn journeys(film: Film, step: Size) -> List<Journey> {
@@ -99,14 +99,7 @@ pub fn journeys(film: Film, step: Size) -> List<Journey> {
 
   claim every pin: Pin {
     if pin.is_between(first, second) {
-      any journey in result {
-        carries(
-          journey.from.path,
-          journey.to.path,
-          drawn_at(first, pin.from),
-          drawn_at(second, pin.to),
-        )
-      }
+      any journey in result { journey.carries(pin, first, second) }
     }
   }
 
@@ -121,14 +114,7 @@ pub fn journeys(film: Film, step: Size) -> List<Journey> {
 
   prove every pin: Pin {
     if pin.is_between(first, second) {
-      any journey in found {
-        carries(
-          journey.from.path,
-          journey.to.path,
-          drawn_at(first, pin.from),
-          drawn_at(second, pin.to),
-        )
-      }
+      any journey in found { journey.carries(pin, first, second) }
     }
   } by {
     keeps_pin(film, step, pin)
@@ -149,40 +135,6 @@ fn back_to_front(morph: Morph) -> List<Strand> {
   }
 
   morph.strands.sorted_by(it => Int(it.tone))
-}
-
-// The first is painted first, and they have no outline in common.
-spec fn is_behind(a: Strand, b: Strand) -> Bool {
-  Int(a.tone) <= Int(b.tone)
-    and (a.from is none or a.from != b.from)
-    and (a.to is none or a.to != b.to)
-}
-
-// One end of a morph is its icon. `sources` and `rings` are what each strand is at that end.
-proof fn ends_show(fills: [Fill], icon: Icon, strands: [Strand], sources: [Size?], rings: [Ring]) {
-  require fills.size == strands.size == sources.size == rings.size
-  require every i in 0..icon.outlines.size { sources.has(i) }
-  require every k, strand in strands {
-    is_end(rings[k], strand.tone, icon.traces(), sources[k])
-      and draws(fills[k].path, rings[k])
-      and fills[k].color == icon.color.in_tone(strand.tone)
-  }
-
-  require every later in 0..strands.size {
-    every earlier in 0..later {
-      Int(strands[earlier].tone) <= Int(strands[later].tone)
-        and (sources[earlier] is none or sources[earlier] != sources[later])
-    }
-  }
-
-  claim shows(fills, icon)
-}
-
-proof fn joins_on_paper(matching: Matching, from: [u8], to: [u8], start: Point, end: Point) {
-  require matching.joins(start, end)
-    and spells(from, matching, 0)
-    and spells(to, matching, complete)
-  claim carries(from, to, start, end)
 }
 
 pub fn path_at(strand: Strand, progress: Progress) -> Text {

@@ -7,6 +7,8 @@ import ./pins {
 }
 import ./story { Keyframe, Story }
 
+part proofs/pinboard
+
 // Pins a corner of a step's first icon to one of its second, or fails with the Conflict.
 // allow(slow-guard): There are at most eight keyframes.
 pub fn add_pin(edit story: Story, step: Size, from: Spot, to: Spot) {
@@ -109,16 +111,6 @@ pub fn remove_broken_pins(edit story: Story) -> Size {
   loose.size + misfits.size
 }
 
-// Removing pins never makes a new clash.
-proof fn clash_was_there(story: Story, before: Story, lost: Set<PinNumber>, number: PinNumber) {
-  require differ_only_in_pins(story, before) and is_in_a_clash(story, number)
-  require every i, keyframe in story.keyframes {
-    has_lost(keyframe.icon, before.keyframes[i].icon, lost)
-  }
-
-  claim is_in_a_clash(before, number)
-}
-
 // Whether each step's morph can keep every pin that its two icons share.
 pub spec fn pins_fit(story: Story) -> Bool {
   every step in 0..story.step_count() {
@@ -189,16 +181,6 @@ fn add_misfits(edit numbers: Set<PinNumber>, first: Icon, second: Icon) {
     if every pin in rest { kept.has(pin) } { all_fit(from, to, rest) }
   } by {
     fewer_fit(from, to, kept, rest)
-  }
-}
-
-spec fn fit_without(first: Icon, second: Icon, numbers: Set<PinNumber>) -> Bool {
-  every rest: List<Pin> {
-    if every pin in rest {
-      pin.is_between(first, second) and not numbers.has(pin.number)
-    } {
-      all_fit(first.traces(), second.traces(), rest)
-    }
   }
 }
 
