@@ -7,10 +7,14 @@ import ./rules/film { Film }
 import ./rules/pinboard { pins_fit, remove_broken_pins }
 import ./rules/story { Story }
 
+// A story that's been shown, so that going back to it needn't check its pins again.
+type Snapshot { story: Story }
+  claim pins_fit(@story)
+
 live saved = storage.slot("story", Story.sample(), on.outside_change: follow_other_tab())
 
 pub var film = Film(tidied(@saved.value))
-var history = undo.History<Story>.new(max_steps: 200)
+var history = undo.History<Snapshot>.new(max_steps: 200)
 
 pub live story = @film.story
 pub live can_undo = @history.can_undo()
@@ -27,7 +31,7 @@ pub fn change<R: Owned, E>(make_change: fn(edit Story) -> R fails E) -> R fails 
   }
 
   if changed != @story {
-    @history.record(@story)
+    @history.record(snapshot())
     save(changed)
   }
 
@@ -35,14 +39,16 @@ pub fn change<R: Owned, E>(make_change: fn(edit Story) -> R fails E) -> R fails 
 }
 
 pub fn undo_change() {
-  var earlier = copy @story
-  if @history.undo(edit earlier) { save(tidied(earlier)) }
+  var earlier = snapshot()
+  if @history.undo(edit earlier) { save(earlier.story) }
 }
 
 pub fn redo_change() {
-  var later = copy @story
-  if @history.redo(edit later) { save(tidied(later)) }
+  var later = snapshot()
+  if @history.redo(edit later) { save(later.story) }
 }
+
+fn snapshot() -> Snapshot { Snapshot { story: @film.story } }
 
 fn save(next: Story) {
   proved require pins_fit(next)
@@ -57,8 +63,7 @@ fn follow_other_tab() {
   @history.clear()
 }
 
-// A story that comes from outside may have been edited by hand. One from the history has no broken
-// pins, but its type doesn't say so.
+// A story that comes from outside may have been edited by hand.
 fn tidied(take loaded: Story) -> Story {
   claim pins_fit(result)
 

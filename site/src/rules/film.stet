@@ -19,7 +19,7 @@ pub type Film {
   pub readonly twists: List<Twist>,
   verdicts: List<Verdicts>,
 }
-  claim @morphs.size == @story.step_count()
+  claim pins_fit(@story) and @morphs.size == @story.step_count()
   claim every step, morph in @morphs {
     is_made_from(morph, @story.keyframes[step].icon, @story.keyframes[step + 1].icon)
   }

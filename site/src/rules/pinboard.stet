@@ -38,6 +38,7 @@ pub fn remove_pins(edit story: Story, numbers: Set<PinNumber>) {
     has_lost(keyframe.icon, (old story).keyframes[i].icon, numbers)
   }
 
+  if numbers.is_empty() { return }
   story.keyframes =
     story.keyframes.map(it => Keyframe { ..it, icon: without_pins(it.icon, numbers) })
 }
