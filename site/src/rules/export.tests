@@ -3,7 +3,7 @@ import ./helpers { polygon, square, story_of }
 import ./library { Starter }
 import ./matching { complete }
 import ./picture { of_frame, of_phase }
-import ./playback { Playback, Seen, color_numbers, path_numbers }
+import ./playback { Playback, Seen, color_numbers, eased, path_numbers }
 import ./story { Keyframe, Phase, Rest, Story }
 import ./timing { Easing }
 
@@ -196,4 +196,25 @@ fn story_from(entries: [Entry]) -> Story {
 
 test "the SVG plays any timeline as the page does" (entries: Entries) {
   expect_same_film(story_from(entries), every_nth: 23)
+}
+
+test "an app that follows the matched paths' times and curves keeps up with the page" (
+  entries: Entries,
+) {
+  story = story_from(entries)
+  paths = json.decode<Paths>(matched_paths(Film(story)))
+  expect (paths.duration * 60.0).is_near(F64(story.length()), 0.01)
+  for i, step in paths.steps {
+    (start, end) = (story.melts_at(i), story.keyframes[i + 1].frame)
+    expect (step.start * 60.0).is_near(F64(start), 0.01)
+      and (step.end * 60.0).is_near(F64(end), 0.01)
+
+    // The easings are all far apart a quarter of the way through.
+    frame = start + (end - start) / 4
+    inside =
+      step.easing.strip_prefix("cubic-bezier(")?.strip_suffix(")") else panic("it isn't a curve")
+    curve = inside.split(',').list().filter_map(it => it.trim().to_float())
+    part = eased(curve, F64(frame - start) / F64(end - start))
+    expect (part * F64(complete)).is_near(F64(story.phase_at(frame).progress), 0.55)
+  }
 }

@@ -117,7 +117,7 @@ fn Animation.blend_at(self, seconds: F64, parse: fn(Str) -> List<F64>) -> List<F
 }
 
 // Finds where the curve reaches this x, by halving, and gives its y there.
-fn eased(spline: [F64], x: F64) -> F64 {
+pub fn eased(spline: [F64], x: F64) -> F64 {
   var low = 0.0, high = 1.0
   for _ in 0..40 {
     middle = (low + high) / 2.0
