@@ -136,6 +136,11 @@ pub fn Film.color_at(self, phase: Phase) -> Color {
 }
 
 pub fn Film.is_twisted_at(self, frame: Int) -> Bool {
+  spec phase = @story.phase_at(frame)
+  claim if 0 <= frame <= @story.length() {
+    result == has_twist(@morphs[phase.step], phase.progress)
+  }
+
   @twists.any(it => it.first <= frame <= it.last)
 }
 

@@ -42,6 +42,12 @@ pub fn of_frame(film: Film, frame: Int) -> List<Fill> {
     }
   }
 
+  // In every frame, each outline has all of its points, as far along as the timeline says.
+  spec phase = film.story.phase_at(frame)
+  spec painted = back_to_front(film.morphs[phase.step])
+  claim result.size == painted.size
+  claim every k, strand in painted { spells(result[k].path, strand.matching, phase.progress) }
+
   of_phase(film, film.story.phase_at(frame))
 }
 
