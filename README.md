@@ -6,7 +6,7 @@ It's written in Stet, whose pages are experimental. It has only been tried in Ch
 
     stet run --watch    # serves it at http://127.0.0.1:8080
     stet prove          # proves the rules below
-    stet test           # runs the tests, some of them in Chromium
+    stet test           # runs the tests, some of them in Chromium; --scripts adds site/test
     stet release        # writes the site to site/dist
 
 ## Using it
@@ -21,18 +21,24 @@ Every change can be undone. Press `?` for the shortcuts.
 
 ## The rules that it keeps
 
-These are proved of the code in site/src/rules, for every call that returns.
+These are proved for every story that the page can hold, and for every call that returns. They're about the text of the paths, as it's put on the screen and in both exports. What's proved about edits and Undo relies on Stet's experimental model of a page.
 
 | Rule | What's proved | What's only tested |
 |-|-|-|
-| Each icon keeps its drawn shape at its own keyframe. | At a keyframe, the morph is exactly at its start or its end. There, every outline of the icon appears once, with all of its points in order, and each added point is exactly on an edge. Every drawn corner is one of those points. | Cutting arcs into short straight pieces, which is how they're shown everywhere. |
-| Paired outlines have exactly the same number of points. | A pair has the same number in every frame. | That outlines are paired whenever they can be, and sensibly. |
-| Pinned corners always meet. | For each of a morph's pins, one point travels from the one corner to the other, and a morph has all of its icons' pins as long as they fit together. | Finding the icons' pins, that a pin is only refused for a good reason, and removing those that an edit breaks. |
-| An outline with no partner grows or shrinks away smoothly. | It's always a true copy of itself, whose size is in step with the progress, and it's a single point at the far end. | That the point is its middle, and that easing never runs backward. |
+| Each icon keeps its drawn shape at its own keyframe. | At its keyframe and while it rests, the picture is that icon: every outline once, painted from soft to white, and nothing else but single points. So is each end of an exported step. An outline's path has its corners exactly where they were drawn, in their order or its reverse, and any added point is exactly on an edge. Tracing adds no point to a straight edge. | That an arc's points are on its circle, that paths run clockwise, and the color of each tone. |
+| Paired outlines have exactly the same number of points. | A pair has the same number in every frame, and so do its two exported paths. Each point goes in a straight line, to the nearest hundredth of a unit. | That outlines are paired whenever they can be, and sensibly. |
+| Pinned corners always meet. | For every pin that two neighboring icons share, one point travels from the one corner to the other, on the page and in the exported paths. After any edit, Undo or load, the pins that are left all fit together. Removing broken pins changes no drawing, and a pin that's on two corners stays if its step's pins all fit. | That a pin follows its corner through an edit, that a good pin is accepted, that the rule for fitting is no stricter than it has to be, and which of several clashing pins goes. These are compared with a plain list under random edits. |
+| An outline with no partner grows or shrinks away smoothly. | Before that rounding, it's always a true copy of itself, whose size is in step with the progress, and it's a single point at the far end. | That the point is its middle, and that easing never jumps or runs backward. |
 
-The search for a matching isn't trusted: those rules hold whatever it proposes. It's only tested that its travel is short, and it isn't always the shortest. **It can't always avoid a twist,** above all if pins force one. So every frame is checked, and the twisted ones are shown. That check is tested against a slow model, and no ready-made icon twists on the way to another.
+The search for a matching isn't trusted: those rules hold whatever it proposes. It's only tested that its travel is short, and it isn't always the shortest. **It can't always avoid a twist,** above all if pins force one. So it's proved that each of the page's frames is marked just if the check for twists finds one there, even when an earlier answer is reused. The check itself is tested against a slow model, and no ready-made icon twists at any of 501 stages on the way to another.
 
-The drawing tools, the timeline, saving, the exported text and all that the page shows are only tested.
+The proofs stop at the paths. The rest of each export, such as its times, curves and markup, is only tested: a small player works out what the SVG shows and compares that with the page's frames, on generated timelines, and site/test does the same in Chromium for two stories. The drawing tools, editing the timeline, saving and the views that show the pictures are only tested too. The limits on a story's size and spacing are checked at run time.
+
+## Limits
+
+- **An arc that would leave the board is flattened against its edge.** That flattened shape is what's shown, melted and exported. Elsewhere an arc is short straight pieces, within 1.6 units of its circle.
+- **Twists are looked for only at the page's 60 frames a second.** An export can be played at any progress, so one with no red frame can still cross itself between two frames. In one trial, 7 of 195 such stories did. To look more closely, give the step more time for a moment, since it melts through the same shapes.
+- The SVG's times are rounded, by up to a quarter of a millisecond.
 
 ## Choices that the brief left open
 
@@ -41,11 +47,12 @@ The drawing tools, the timeline, saving, the exported text and all that the page
 - A pin between two icons waits while another icon is between them, and works in either order.
 - An outline that touches itself counts as crossing.
 - Points are matched for each step by itself, so an icon may have one count as it arrives and another as it leaves.
+- The SVG loops when the last icon has had its rest. If that has no rest, it's held for one frame, so that it's seen.
 - There are 2 to 8 icons, at least 0.3 s apart and within 30 s, at 60 frames a second. Each has up to 12 outlines of 3 to 60 corners, on a board that's 960 units square.
 
 ## The code
 
-site/src/rules has plain values and functions. Read it in this order: `outline` and `ring` (shapes), `matching` (the proved walk round two rings), `route` (the search), `pairing`, `pins`, `morph` (the main claims), `story` (the document) and `film`. The rest of site/src is the page, where every change goes through `studio`.
+site/src/rules has plain values and functions. Read it in this order: `outline` and `ring` (shapes), `matching` (the proved walk round two rings), `route` (the search), `pairing`, `pins`, `morph`, `story` (the document), `pinboard`, `film`, and then `picture` and `export`, which have the main claims. `likeness` and `path_data` say what those claims mean. The rest of site/src is the page, where every change goes through `studio`.
 
 It uses Stet's look, icons, tabs, dialog, menus, toasts, tooltips, shortcuts, uploads, undo, code_view and zoomable. These were left out:
 
