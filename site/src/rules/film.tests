@@ -1,4 +1,4 @@
-import ./helpers { polygon, spot, square, story_of, twisting_story }
+import ./helpers { briefly_twisting_story, polygon, spot, square, story_of, twisting_story }
 import ./outline { Outline }
 import ./pinboard { add_pin }
 
@@ -30,19 +30,8 @@ test "a film that reuses an earlier one is the same as a fresh one" {
   expect reused.twists == fresh.twists and reused.twists != earlier.twists
 }
 
-// README.md tells of this limit. The square's height passes through zero at 227 of 500 and its
-// width at 238, while the page's frames go from 208 to 250.
-test "a twist that's over between two frames isn't reported" {
-  var story = twisting_story()
-  for edit corner in story.keyframes[1].icon.outlines[0].corners {
-    (corner.x, corner.y) =
-      (if corner.x == 100 { 100 } else { 320 }, if corner.y == 400 { 400 } else { 640 })
-  }
-
-  story.keyframes[0].rest = 108
-  story.keyframes[0].easing = :steady
-  film = Film(story)
-  expect film.twists == [] and has_twist(film.morphs[0], 232)
+test "a twist that's over between two frames is reported at the first of them" {
+  expect Film(briefly_twisting_story()).twists == [Twist { step: 0, first: 113, last: 113 }]
 }
 
 test "a twist in any one of the outlines is reported" {

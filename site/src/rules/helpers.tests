@@ -57,6 +57,20 @@ pub fn twisting_story() -> Story {
   story
 }
 
+// The square's height passes through zero at 227 of 500 and its width at 238, while frames 113 and
+// 114 show 208 and 250.
+pub fn briefly_twisting_story() -> Story {
+  var story = twisting_story()
+  for edit corner in story.keyframes[1].icon.outlines[0].corners {
+    (corner.x, corner.y) =
+      (if corner.x == 100 { 100 } else { 320 }, if corner.y == 400 { 400 } else { 640 })
+  }
+
+  story.keyframes[0].rest = 108
+  story.keyframes[0].easing = :steady
+  story
+}
+
 // The most icons, outlines and corners that a story can have, with every edge bent.
 pub fn largest_story() -> Story {
   story_of(
