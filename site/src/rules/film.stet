@@ -70,6 +70,15 @@ pub proof fn keeps_pin(film: Film, step: Size, pin: Pin) {
   prove position(morph.to, pin.to) == drawn_at(second, pin.to)
 }
 
+// An export can be played at any pace, so a twist is reported whether or not a frame lands on it.
+pub proof fn reports_twist(film: Film, step: Size, progress: Progress) {
+  require step < film.story.step_count() and has_twist(film.morphs[step], progress)
+
+  claim any frame in 0..film.story.length() + 1 {
+    film.story.phase_at(frame).step == step and film.is_twisted_at(frame)
+  }
+}
+
 // Most edits change only a step or two, so the rest are taken from the `earlier` film.
 pub fn Film.new(story: Story, earlier: read Film? = none) -> Film {
   proved require pins_fit(story)
