@@ -30,14 +30,14 @@ These are proved for every story that the page can hold, and for every call that
 | Pinned corners always meet. | For every pin that two neighboring icons share, one point travels from the one corner to the other, on the page and in the exported paths. After any edit, Undo or load, the pins that are left all fit together. Removing broken pins changes no drawing, and a pin that's on two corners stays if its step's pins all fit. | That a pin follows its corner through an edit, that a good pin is accepted, that the rule for fitting is no stricter than it has to be, and which of several clashing pins goes. These are compared with a plain list under random edits. |
 | An outline with no partner grows or shrinks away smoothly. | Before that rounding, it's always a true copy of itself, whose size is in step with the progress, and it's a single point at the far end. | That the point is its middle, and that easing never jumps or runs backward. |
 
-The search for a matching isn't trusted: those rules hold whatever it proposes. It's only tested that its travel is short, and it isn't always the shortest. **It can't always avoid a twist,** above all if pins force one. So it's proved that each of the page's frames is marked just if the check for twists finds one there, even when an earlier answer is reused. The check itself is tested against a slow model, and no ready-made icon twists at any of 501 stages on the way to another.
+The search for a matching isn't trusted: those rules hold whatever it proposes. It's only tested that its travel is short, and it isn't always the shortest. **It can't always avoid a twist,** above all if pins force one. So each step is checked at 501 stages, however few frames it has. It's proved that a step which fails the check at any stage has a marked frame, and that a frame is marked just if the check fails there or on the way to the next. The check itself is only tested, against a slow model, and no ready-made icon twists on the way to another.
 
 The proofs stop at the paths. The rest of each export, such as its times, curves and markup, is only tested: a small player works out what the SVG shows and compares that with the page's frames, on generated timelines, and site/test does the same in Chromium for two stories. The drawing tools, editing the timeline, saving and the views that show the pictures are only tested too. The limits on a story's size and spacing are checked at run time.
 
 ## Limits
 
 - **An arc that would leave the board is flattened against its edge.** That flattened shape is what's shown, melted and exported. Elsewhere an arc is short straight pieces, within 1.6 units of its circle.
-- **Twists are looked for only at the page's 60 frames a second.** An export can be played at any progress, so one with no red frame can still cross itself between two frames. In one trial, 7 of 195 such stories did. To look more closely, give the step more time for a moment, since it melts through the same shapes.
+- **A twist that lasts for less than a 500th of its step can be missed,** since it may fall between two stages.
 - The SVG's times are rounded, by up to a quarter of a millisecond.
 
 ## Choices that the brief left open

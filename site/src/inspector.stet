@@ -2,7 +2,7 @@
 import extra/zoomable { Zoom, Zoomable }
 import ./art { Fills, PinBadge }
 import ./player
-import ./rules/crossings { crossings, is_twisted, most_spots }
+import ./rules/crossings { crossings, most_spots }
 import ./rules/geometry { Point, blend, board_size }
 import ./rules/matching { complete, magnification }
 import ./rules/morph { Strand, position }
@@ -20,9 +20,11 @@ live mark_scale = 1.0 / @zoom.scale
 live morph = studio.film.morphs[player.phase.step]
 live strands = @morph.strands
 
-// The outlines that are twisted in this frame, and the spots where they cross.
-live twisted: List<List<Point>> = if studio.film.is_twisted_at(player.frame) {
-  @strands.map(it => it.matching.points_at(player.phase.progress)).filter(it => is_twisted(it))
+live twisted_stage = studio.film.twisted_stage(player.frame)
+
+// The outlines that are twisted in this frame or before the next, and the spots where they cross.
+live twisted: List<List<Point>> = if @twisted_stage is some(stage) {
+  @strands.filter(it => it.twisted.has(stage)).map(it => it.matching.points_at(stage))
 } else {
   []
 }
@@ -59,7 +61,12 @@ pub view Inspector() {
         <TravelingPins/>
       </svg>
     </Zoomable>
-    if not @twisted.is_empty() { <p class="verdict">{verdict()}</p> }
+    if @twisted_stage is some(stage) {
+      <p class="verdict">
+        {verdict()}
+        if stage != player.phase.progress { " just after this frame" }
+      </p>
+    }
   </figure>
 }
 

@@ -1,6 +1,6 @@
 import test_tabs { css, open_tab, wait }
 import ./driver { open_with }
-import ./rules/helpers { polygon, story_of, twisting_story }
+import ./rules/helpers { briefly_twisting_story, polygon, story_of, twisting_story }
 
 with test_tabs
 
@@ -26,6 +26,17 @@ test "frames that are inside out are listed and marked, until the pins that caus
   expect tab.count(css(".verdict")) == 0
   tab.click("Remove 4 pins")
   expect tab.count(css(".twist")) == 0 and tab.count(css(".all-clear")) == 1
+}
+
+test "a twist between two frames is shown at the first, and the export warns of it" {
+  tab = open_with(briefly_twisting_story())
+  expect tab.texts(css("aside .twist")) == ["A → B Frame 113"]
+  tab.click(css("aside .twist"))
+  expect tab.texts(css(".verdict")) == ["Turned inside out just after this frame"]
+  expect tab.attribute(css("#frame .twisted"), "d")
+    == "M309.12 455.04L317.6 455.04L317.6 454.4L309.12 454.4Z"
+  tab.click("Export")
+  expect tab.texts(css("dialog .alert")) == ["An outline is still twisted in 1 frame."]
 }
 
 test "a crossing is ringed where it is" {

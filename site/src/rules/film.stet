@@ -1,47 +1,43 @@
-// A story with all of its morphs worked out, and every frame checked for twists.
-import ./crossings { is_twisted }
+// A story with all of its morphs worked out, and the frames in which they twist.
 import ./icon { Color, Icon }
 import ./matching { Progress, complete }
 import ./morph { Morph, position }
 import ./pinboard { pins_fit }
 import ./pins { Pin, between, can_keep_pins, drawn_at }
-import ./story { Phase, Story }
+import ./scan { is_twisted_at }
+import ./story { Phase, Story, passes_every_stage }
 
-// A run of frames in one step, in each of which some outline crosses itself or is inside out.
+// A run of frames in one step. In each of them, or before the next, some outline is twisted.
 pub data Twist { step: Size, first: Int, last: Int }
-
-// Whether a morph is twisted, at each progress that's been checked.
-type Verdicts = Map<Progress, Bool>
 
 pub type Film {
   pub readonly story: Story,
   pub readonly morphs: List<Morph>,
   pub readonly twists: List<Twist>,
-  verdicts: List<Verdicts>,
 }
   claim pins_fit(@story) and @morphs.size == @story.step_count()
   claim every step, morph in @morphs {
     is_made_from(morph, @story.keyframes[step].icon, @story.keyframes[step + 1].icon)
   }
-  // The twists cover just the frames that the check finds, however many verdicts were reused.
+  // The twists cover just the frames in which the check finds one.
   claim are_reported(@twists, @story, @morphs, @story.length() + 1)
-  claim @verdicts.size == @morphs.size
-  claim every step, morph in @morphs { are_true(@verdicts[step], morph) }
 
 spec fn are_reported(twists: [Twist], story: Story, morphs: [Morph], frames: Int) -> Bool {
   every frame in 0..frames {
-    Phase { step, progress } = story.phase_at(frame)
-    step < morphs.size
-      and twists.any(it => it.first <= frame <= it.last) == has_twist(morphs[step], progress)
+    twists.any(it => it.first <= frame <= it.last) == twists_in(story, morphs, frame)
   }
 }
 
-spec fn are_true(verdicts: Verdicts, morph: Morph) -> Bool {
-  every progress, is_bad in verdicts { is_bad == has_twist(morph, progress) }
+spec fn twists_in(story: Story, morphs: [Morph], frame: Int) -> Bool {
+  phase = story.phase_at(frame)
+  morph = morphs.get(phase.step) else return false
+  any stage: Progress {
+    phase.progress <= stage <= story.last_stage_in(frame) and has_twist(morph, stage)
+  }
 }
 
-fn has_twist(morph: Morph, progress: Progress) -> Bool {
-  morph.strands.any(strand => is_twisted(strand.matching.points_at(progress)))
+spec fn has_twist(morph: Morph, progress: Progress) -> Bool {
+  any strand in morph.strands { is_twisted_at(strand.matching, progress) }
 }
 
 // The morph has both icons' outlines, and exactly the pins that they share.
@@ -77,6 +73,8 @@ pub proof fn reports_twist(film: Film, step: Size, progress: Progress) {
   claim any frame in 0..film.story.length() + 1 {
     film.story.phase_at(frame).step == step and film.is_twisted_at(frame)
   }
+
+  passes_every_stage(film.story, step, progress, film.story.keyframes[step].frame)
 }
 
 // Most edits change only a step or two, so the rest are taken from the `earlier` film.
@@ -84,51 +82,40 @@ pub fn Film.new(story: Story, earlier: read Film? = none) -> Film {
   proved require pins_fit(story)
   claim result.story == story
 
-  var morphs = List<Morph>(), verdicts = List<Verdicts>()
-  for step in 0..story.step_count() {
-    (morph, known) =
-      reuse_or_make(story.keyframes[step].icon, story.keyframes[step + 1].icon, earlier)
-    morphs.push(morph)
-    verdicts.push(known)
-  }
+  morphs = List.filled_by(story.step_count(), step => {
+    reuse_or_make(story.keyframes[step].icon, story.keyframes[step + 1].icon, earlier)
+  })
 
-  twists = find_twists(story, morphs, edit verdicts)
-  Film { story, morphs, twists, verdicts }
+  twists = find_twists(story, morphs)
+  Film { story, morphs, twists }
 }
 
-fn reuse_or_make(first: Icon, second: Icon, earlier: read Film?) -> (Morph, Verdicts) {
+fn reuse_or_make(first: Icon, second: Icon, earlier: read Film?) -> Morph {
   proved require can_keep_pins(first, second)
-  claim is_made_from(result.0, first, second) and are_true(result.1, result.0)
+  claim is_made_from(result, first, second)
 
   (from, to) = (first.traces(), second.traces())
   pins = between(first, second)
   if earlier is some(film)
       and film.morphs.find_where(it => it.from == from and it.to == to and it.pins == pins)
         is some(step) {
-    return (film.morphs[step], film.verdicts[step])
+    return film.morphs[step]
   }
 
-  (Morph(from, to, pins), Map())
+  Morph(from, to, pins)
 }
 
-fn find_twists(story: Story, morphs: [Morph], edit verdicts: List<Verdicts>) -> List<Twist> {
-  proved require morphs.size == story.step_count() and verdicts.size == morphs.size
-  proved require every step, morph in morphs { are_true(verdicts[step], morph) }
-  claim verdicts.size == morphs.size
-    and every step, morph in morphs { are_true(verdicts[step], morph) }
+fn find_twists(story: Story, morphs: [Morph]) -> List<Twist> {
+  proved require morphs.size == story.step_count()
   claim are_reported(result, story, morphs, story.length() + 1)
 
   var twists = List<Twist>()
   for frame in 0..story.length() + 1 {
-    invariant verdicts.size == morphs.size
-      and every step, morph in morphs { are_true(verdicts[step], morph) }
     invariant every twist in twists { twist.first <= twist.last < frame }
     invariant are_reported(twists, story, morphs, frame)
 
-    Phase { step, progress } = story.phase_at(frame)
-    is_bad = verdicts[step].get(progress) else has_twist(morphs[step], progress)
-    verdicts[step][progress] = is_bad
-    if not is_bad { continue }
+    if first_twist(story, morphs, frame) is none { continue }
+    step = story.phase_at(frame).step
     if twists.last() is some(twist) and twist.step == step and twist.last == frame - 1 {
       twists[twists.size - 1].last = frame
     } else {
@@ -139,16 +126,25 @@ fn find_twists(story: Story, morphs: [Morph], edit verdicts: List<Verdicts>) -> 
   twists
 }
 
+fn first_twist(story: Story, morphs: [Morph], frame: Int) -> Progress? {
+  claim (result is not none) == twists_in(story, morphs, frame)
+
+  (phase, last) = (story.phase_at(frame), story.last_stage_in(frame))
+  morphs[phase.step].strands
+    .filter_map(strand => strand.twisted.first_where(it => phase.progress <= it <= last))
+    .min()
+}
+
+// The stage at which to show a frame's twist, which may be a little after the frame's own.
+pub fn Film.twisted_stage(self, frame: Int) -> Progress? { first_twist(@story, @morphs, frame) }
+
 pub fn Film.color_at(self, phase: Phase) -> Color {
   (from, to) = (@story.keyframes[phase.step].icon, @story.keyframes[phase.step + 1].icon)
   from.color.toward(to.color, phase.progress, complete)
 }
 
 pub fn Film.is_twisted_at(self, frame: Int) -> Bool {
-  spec phase = @story.phase_at(frame)
-  claim if 0 <= frame <= @story.length() {
-    result == has_twist(@morphs[phase.step], phase.progress)
-  }
+  claim if 0 <= frame <= @story.length() { result == twists_in(@story, @morphs, frame) }
 
   @twists.any(it => it.first <= frame <= it.last)
 }

@@ -6,10 +6,22 @@ import ./pairing { partners }
 import ./pins { Pin, Spot, all_fit, ties_on }
 import ./ring { Ring, dot, grain }
 import ./route { best_matching }
+import ./scan { Scan, lists_twists }
 
 // One outline's journey. `from` and `to` are its index in each icon. It has no `from` if it grows
-// from nothing, and no `to` if it shrinks away.
-pub data Strand { from: Size?, to: Size?, tone: Tone, matching: Matching }
+// from nothing, and no `to` if it shrinks away. `twisted` has each stage at which it's twisted.
+pub type Strand {
+  pub readonly from: Size?,
+  pub readonly to: Size?,
+  pub readonly tone: Tone,
+  pub readonly matching: Matching,
+  pub readonly twisted: List<Progress>,
+}
+  claim lists_twists(@twisted, @matching)
+
+fn Strand.new(from: Size?, to: Size?, tone: Tone, scan: Scan) -> Strand {
+  Strand { from, to, tone, matching: scan.matching, twisted: scan.twisted }
+}
 
 pub type Morph {
   pub readonly from: List<Trace>,
@@ -115,17 +127,15 @@ fn melt(from: [Trace], to: [Trace], pins: [Pin], i: Size, j: Size) -> Strand {
   }
 
   matching = best_matching(from[i].ring, to[j].ring, ties_on(i, from, to, pins))
-  Strand { from: i, to: j, tone: from[i].tone, matching }
+  Strand(i, j, from[i].tone, Scan(matching))
 }
 
 fn shrink(trace: Trace, index: Size) -> Strand {
-  matching = Matching(trace.ring, middle_of(trace), [], [])
-  Strand { from: index, to: none, tone: trace.tone, matching }
+  Strand(index, none, trace.tone, Scan(Matching(trace.ring, middle_of(trace), [], [])))
 }
 
 fn grow(trace: Trace, index: Size) -> Strand {
-  matching = Matching(middle_of(trace), trace.ring, [], [])
-  Strand { from: none, to: index, tone: trace.tone, matching }
+  Strand(none, index, trace.tone, Scan(Matching(middle_of(trace), trace.ring, [], [])))
 }
 
 fn middle_of(trace: Trace) -> Ring { dot(bounds(trace.ring.points).center()) }

@@ -67,6 +67,9 @@ pub spec fn Story.is_resting(self, index: Int, frame: Int) -> Bool {
 
 pub fn Story.phase_at(self, frame: Int) -> Phase {
   claim result.step < @step_count()
+  claim every index in 0..@step_count() {
+    if @keyframes[index].frame <= frame < @keyframes[index + 1].frame { result.step == index }
+  }
 
   // While it rests, an icon hasn't begun to change. The last one has finished arriving.
   claim every index, keyframe in @keyframes {
@@ -82,6 +85,28 @@ pub fn Story.phase_at(self, frame: Int) -> Phase {
   step = @keyframes[..@step_count()].find_last_where(it => it.frame <= frame) else 0
   (start, end) = (@melts_at(step), @keyframes[step + 1].frame)
   Phase { step, progress: @keyframes[step].easing.progress(frame - start, end - start) }
+}
+
+// The last stage that goes by before the next frame is shown.
+pub fn Story.last_stage_in(self, frame: Int) -> Progress {
+  (now, next) = (@phase_at(frame), @phase_at(frame + 1))
+  if next.step == now.step { max(now.progress, next.progress - 1) } else { complete }
+}
+
+// Each stage that's still to come at frame `start` goes by in some frame of its step.
+pub proof fn passes_every_stage(story: Story, step: Size, stage: Progress, start: Int) {
+  require step < story.step_count()
+  require 0 <= start <= story.keyframes[step + 1].frame
+  require story.phase_at(start).step == step and story.phase_at(start).progress <= stage
+
+  claim any frame in 0..story.length() + 1 {
+    story.phase_at(frame).step == step
+      and story.phase_at(frame).progress <= stage <= story.last_stage_in(frame)
+  }
+
+  decreases last_frame - start
+
+  if story.last_stage_in(start) < stage { passes_every_stage(story, step, stage, start + 1) }
 }
 
 // The frame that's halfway through a step's melting.
