@@ -39,3 +39,12 @@ test "a twist in any one of the outlines is reported" {
   outlines.insert(each(0..3), polygon([(0, 0), (300, 300), (300, 100), (0, 100)]))
   expect Film(story_of([outlines, outlines])).twists.map(it => (it.first, it.last)) == [(0, 156)]
 }
+
+test "a square that's pinned to its opposite corners is reported where it collapses to a point" {
+  var story = story_of([[square(300, 300, 200)], [square(300, 300, 200)]])
+  for corner in 0..4 {
+    add_pin(edit story, 0, spot(0, corner), spot(0, (corner + 2) % 4))
+  }
+
+  expect Film(story).twists == [Twist { step: 0, first: 78, last: 78 }]
+}
