@@ -48,3 +48,24 @@ test "a square that's pinned to its opposite corners is reported where it collap
 
   expect Film(story).twists == [Twist { step: 0, first: 78, last: 78 }]
 }
+
+type Side = Int where 1 <= it <= 960
+type QuarterTurns = Int where 0 <= it <= 3
+
+// Its width and height may pass through zero far apart, or at once, and on a stage or between two.
+test "a box twists just if its pins make its sides swap over" (
+  sides: [(Side, Side); 2],
+  is_square: Bool,
+  quarter_turns: QuarterTurns,
+) {
+  var story = story_of(sides.map(((width, other)) => {
+    height = if is_square { width } else { other }
+    [polygon([(0, 0), (width, 0), (width, height), (0, height)])]
+  }))
+
+  for corner in 0..4 {
+    add_pin(edit story, 0, spot(0, corner), spot(0, (corner + quarter_turns) % 4))
+  }
+
+  expect Film(story).twists.is_empty() == (quarter_turns != 2)
+}
