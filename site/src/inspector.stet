@@ -2,7 +2,7 @@
 import extra/zoomable { Zoom, Zoomable }
 import ./art { Fills, PinBadge }
 import ./player
-import ./rules/crossings { crossings, most_spots }
+import ./rules/crossings { crossings, is_twisted, most_spots }
 import ./rules/geometry { Point, blend, board_size }
 import ./rules/matching { complete, magnification }
 import ./rules/morph { Strand, position }
@@ -82,6 +82,7 @@ view Points() {
 }
 
 fn verdict() -> Text {
+  if not @twisted.any(it => is_twisted(it)) { return "Collapses to a point" }
   if @spots.is_empty() { return "Turned inside out" }
   if @spots.size >= most_spots { return "Crosses itself at many spots" }
   "Crosses itself at {@spots.size.with_noun("spot", "spots")}"

@@ -1,6 +1,8 @@
 import test_tabs { css, open_tab, wait }
 import ./driver { open_with }
-import ./rules/helpers { briefly_twisting_story, polygon, story_of, twisting_story }
+import ./rules/helpers {
+  briefly_twisting_story, polygon, spinning_story, square, story_of, twisting_story,
+}
 
 with test_tabs
 
@@ -37,6 +39,12 @@ test "a twist between two frames is shown at the first, and the export warns of 
     == "M309.12 455.04L317.6 455.04L317.6 454.4L309.12 454.4Z"
   tab.click("Export")
   expect tab.texts(css("dialog .alert")) == ["An outline is still twisted in 1 frame."]
+}
+
+test "an outline that collapses on the way says so" {
+  tab = open_with(spinning_story(square(300, 300, 200)))
+  tab.click(css("aside .twist"))
+  expect tab.texts(css(".verdict")) == ["Collapses to a point"]
 }
 
 test "a crossing is ringed where it is" {

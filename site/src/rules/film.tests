@@ -1,4 +1,6 @@
-import ./helpers { briefly_twisting_story, polygon, spot, square, story_of, twisting_story }
+import ./helpers {
+  briefly_twisting_story, polygon, spinning_story, spot, square, story_of, twisting_story,
+}
 import ./outline { Outline }
 import ./pinboard { add_pin }
 
@@ -41,12 +43,8 @@ test "a twist in any one of the outlines is reported" {
 }
 
 test "a square that's pinned to its opposite corners is reported where it collapses to a point" {
-  var story = story_of([[square(300, 300, 200)], [square(300, 300, 200)]])
-  for corner in 0..4 {
-    add_pin(edit story, 0, spot(0, corner), spot(0, (corner + 2) % 4))
-  }
-
-  expect Film(story).twists == [Twist { step: 0, first: 78, last: 78 }]
+  expect Film(spinning_story(square(300, 300, 200))).twists
+    == [Twist { step: 0, first: 78, last: 78 }]
 }
 
 type Side = Int where 1 <= it <= 960

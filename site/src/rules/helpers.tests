@@ -48,7 +48,11 @@ pub fn story_of(drawings: [List<Outline>]) -> Story {
 // A square is pinned to a wide box so that it has to spin right round. Its width passes through
 // zero a fifth of the way along and its height at two thirds, and in between it is inside out.
 pub fn twisting_story() -> Story {
-  box = polygon([(100, 400), (900, 400), (900, 500), (100, 500)])
+  spinning_story(polygon([(100, 400), (900, 400), (900, 500), (100, 500)]))
+}
+
+// Each corner of a square is pinned to the opposite corner of this box.
+pub fn spinning_story(box: Outline) -> Story {
   var story = story_of([[square(300, 300, 200)], [box]])
   for corner in 0..4 {
     add_pin(edit story, 0, spot(0, corner), spot(0, (corner + 2) % 4))
