@@ -67,3 +67,9 @@ test "a box twists just if its pins make its sides swap over" (
 
   expect Film(story).twists.is_empty() == (quarter_turns != 2)
 }
+
+test "a hook melts into an arrowhead without even a brief twist" {
+  hook = polygon([(320, 880), (560, 740), (400, 640), (360, 40), (620, 900)])
+  arrowhead = polygon([(440, 280), (880, 520), (540, 600), (440, 660), (340, 460)])
+  expect Film(story_of([[hook], [arrowhead]])).twists == []
+}
