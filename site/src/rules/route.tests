@@ -1,8 +1,10 @@
+import random
 import ./geometry { Point, distance }
 import ./helpers { polygon, ring_of, square }
 import ./library { Starter }
 import ./matching { magnification }
 import ./outline { Outline }
+import ./scan { Scan }
 
 // How far each point goes, in board units.
 fn journeys(matching: Matching) -> List<F64> {
@@ -52,6 +54,28 @@ test "any two outlines can be matched, with no more points than both have" (
 ) {
   (from, to) = (a.trace().ring, b.trace().ring)
   expect best_matching(from, to, []).links.size <= from.points.size + to.points.size
+}
+
+// Any seven points that don't cross make a jagged shape, which is hard to melt cleanly.
+fn jagged(edit rng: random.Rng) -> Ring {
+  loop {
+    ring = polygon(List.filled_by(7, _ => (rng.below(961), rng.below(961)))).trace().ring
+    if not is_twisted(ring.points) { return ring }
+  }
+}
+
+// Only one pair in a few hundred is a close call, so each seed draws several.
+test "the search only settles for a twist if every route that it knows has one" (seed: u32) {
+  set_time_limit(120s)
+  var rng = random.new(seed)
+  for pair in 0..8 {
+    from = jagged(edit rng)
+    to = jagged(edit rng)
+    ties: List<Tie> = if pair == 0 { [Tie { from: 0, to: 0 }] } else { [] }
+    if Scan(best_matching(from, to, ties)).twisted.is_empty() { continue }
+    routes = stiffnesses.flat_map(it => Search(from, to, ties).routes(it))
+    expect not routes.any(route => Scan(Matching(from, to, ties, route)).twisted.is_empty())
+  }
 }
 
 // The average distance that the outline's edge goes, with each stretch counted by its length.
