@@ -126,8 +126,8 @@ fn melt(from: [Trace], to: [Trace], pins: [Pin], i: Size, j: Size) -> Strand {
     }
   }
 
-  matching = best_matching(from[i].ring, to[j].ring, ties_on(i, from, to, pins))
-  Strand(i, j, from[i].tone, Scan(matching))
+  scan = best_matching(from[i].ring, to[j].ring, ties_on(i, from, to, pins))
+  Strand(i, j, from[i].tone, scan)
 }
 
 fn shrink(trace: Trace, index: Size) -> Strand {

@@ -2,8 +2,9 @@
 // here has to be trusted, since matching.stet keeps the rules whatever route it's given.
 import math
 import ./crossings { is_twisted }
-import ./matching { Link, Matching, Tie, are_in_order, complete, place_of }
+import ./matching { Link, Matching, Progress, Tie, are_in_order, complete, place_of }
 import ./ring { Ring, grain }
+import ./scan { Scan }
 import ./survey { Stop, Survey }
 import ./warp { Warp, likeness, warp }
 
@@ -13,43 +14,52 @@ const stiffnesses = [0.6, 0.15, 2.0, 0.03, 8.0]
 // With no pin to begin at, the search tries beginning in this many parts of the ring.
 const start_count = 6
 
-// How many frames of a candidate are looked at for twists.
-const trial_frames = 27
+// A candidate is tried at a few stages before it's worth checking at all of them. They're closer
+// together near the ends, where points that start in a bunch can tangle.
+const first_trials: List<Progress> = List.filled_by(27, i => {
+  part = (1.0 - (math.pi * F64(i + 1) / 28.0).cos()) / 2.0
+  (part * F64(complete)).round().to_int_clamped(0, complete)
+})
 
 // Two points that are less than this part of a lap from lining up are paired, to save adding two.
 const near_enough = 0.012
 
-pub fn best_matching(from: Ring, to: Ring, ties: [Tie]) -> Matching {
+// The first candidate that never twists, or else the one that twists in the fewest trials.
+pub fn best_matching(from: Ring, to: Ring, ties: [Tie]) -> Scan {
   proved require are_in_order(ties)
   proved require every tie in ties {
     0 <= tie.from < from.points.size and 0 <= tie.to < to.points.size
   }
 
-  claim result.from == from and result.to == to
-  claim every tie in ties { result.joins(from.points[tie.from], to.points[tie.to]) }
-
-  search = Search(from, to, ties)
-  var best_route = List<Link>(), fewest_twists = trial_frames + 1
-  for stiffness in stiffnesses {
-    for route in search.routes(stiffness) {
-      twists = count_twists(Matching(from, to, ties, route), fewest_twists)
-      if twists < fewest_twists { (best_route, fewest_twists) = (route, twists) }
-      if fewest_twists == 0 { break }
-    }
-
-    if fewest_twists == 0 { break }
+  claim result.matching.from == from and result.matching.to == to
+  claim every tie in ties {
+    result.matching.joins(from.points[tie.from], to.points[tie.to])
   }
 
-  Matching(from, to, ties, best_route)
+  search = Search(from, to, ties)
+  var trials = copy first_trials, best_route = List<Link>(), fewest_twists = Int.max_value()
+  for stiffness in stiffnesses {
+    for route in search.routes(stiffness) {
+      candidate = Matching(from, to, ties, route)
+      twists = count_twists(candidate, trials, max(fewest_twists, 1))
+      if twists < fewest_twists { (best_route, fewest_twists) = (route, twists) }
+      if twists > 0 { continue }
+
+      scan = Scan(candidate)
+      if scan.twisted.is_empty() { return scan }
+
+      // The other candidates are likely to twist where this one did.
+      trials.push(scan.twisted[scan.twisted.size / 2])
+    }
+  }
+
+  Scan(Matching(from, to, ties, best_route))
 }
 
 // Stops counting at `enough`.
-fn count_twists(matching: Matching, enough: Int) -> Int {
+fn count_twists(matching: Matching, trials: [Progress], enough: Int) -> Int {
   var twists = 0
-  for frame in 1..=trial_frames {
-    // The trials are closer together near the ends, where points that start in a bunch can tangle.
-    part = (1.0 - (math.pi * F64(frame) / F64(trial_frames + 1)).cos()) / 2.0
-    progress = (part * F64(complete)).round().to_int_clamped(0, complete)
+  for progress in trials {
     if is_twisted(matching.points_at(progress)) { twists += 1 }
     if twists == enough { break }
   }

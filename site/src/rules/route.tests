@@ -4,7 +4,6 @@ import ./helpers { polygon, ring_of, square }
 import ./library { Starter }
 import ./matching { magnification }
 import ./outline { Outline }
-import ./scan { Scan }
 
 // How far each point goes, in board units.
 fn journeys(matching: Matching) -> List<F64> {
@@ -23,27 +22,30 @@ test "nothing moves between two drawings of a shape that began at different corn
 ) {
   ring = body(starter)
   at = Int(shift) % ring.points.size
-  matching = best_matching(ring, Ring { points: ring.points[at..] + ring.points[..at] }, [])
+  matching =
+    best_matching(ring, Ring { points: ring.points[at..] + ring.points[..at] }, []).matching
   expect matching.links.size == ring.points.size
   expect journeys(matching).all(it => it == 0.0)
 }
 
 test "a square that was drawn backward slides across without flipping" {
   backward = polygon([(700, 300), (700, 100), (500, 100), (500, 300)])
-  matching = best_matching(square(100, 100, 200).trace().ring, backward.trace().ring, [])
+  matching = best_matching(square(100, 100, 200).trace().ring, backward.trace().ring, []).matching
   expect journeys(matching) == [400.0, 400.0, 400.0, 400.0]
 }
 
 test "a square gains just the one point that it needs to become a house" {
   box = ring_of([(100, 300), (500, 300), (500, 700), (100, 700)])
   house = ring_of([(300, 100), (500, 300), (500, 700), (100, 700), (100, 300)])
-  expect journeys(best_matching(box, house, [])).map(it => it.round().to_int_clamped()).sorted()
+  expect journeys(best_matching(box, house, []).matching)
+      .map(it => it.round().to_int_clamped())
+      .sorted()
     == [0, 0, 0, 0, 200]
 }
 
 test "a pin sends its corner a long way, and leaves the far side of the shape alone" {
   box = square(100, 100, 200).trace().ring
-  lengths = journeys(best_matching(box, box, [Tie { from: 0, to: 1 }]))
+  lengths = journeys(best_matching(box, box, [Tie { from: 0, to: 1 }]).matching)
   expect lengths[0] == 200.0
   expect lengths[1..].all(it => it < 20.0)
 }
@@ -53,7 +55,7 @@ test "any two outlines can be matched, with no more points than both have" (
   b: Outline,
 ) {
   (from, to) = (a.trace().ring, b.trace().ring)
-  expect best_matching(from, to, []).links.size <= from.points.size + to.points.size
+  expect best_matching(from, to, []).matching.links.size <= from.points.size + to.points.size
 }
 
 // Any seven points that don't cross make a jagged shape, which is hard to melt cleanly.
@@ -72,7 +74,7 @@ test "the search only settles for a twist if every route that it knows has one" 
     from = jagged(edit rng)
     to = jagged(edit rng)
     ties: List<Tie> = if pair == 0 { [Tie { from: 0, to: 0 }] } else { [] }
-    if Scan(best_matching(from, to, ties)).twisted.is_empty() { continue }
+    if best_matching(from, to, ties).twisted.is_empty() { continue }
     routes = stiffnesses.flat_map(it => Search(from, to, ties).routes(it))
     expect not routes.any(route => Scan(Matching(from, to, ties, route)).twisted.is_empty())
   }
@@ -111,7 +113,7 @@ test "over the ready-made icons, travel is shorter than with evenly spaced point
   var searched = 0.0, even = 0.0
   for a in Starter.all {
     for b in Starter.all {
-      matching = best_matching(body(a), body(b), [])
+      matching = best_matching(body(a), body(b), []).matching
       searched += mean_travel(matching.points_at(0), matching.points_at(complete))
         / F64(magnification)
       even += least_even_travel(body(a), body(b))
