@@ -1,4 +1,4 @@
-import ./helpers { pin, square, traces }
+import ./helpers { pin, polygon, square, traces }
 import ./outline { Tone }
 
 fn paired(from: [Trace], to: [Trace], wanted: [Pin] = []) -> List<Int> {
@@ -30,6 +30,12 @@ test "only outlines of one tone are paired" {
 test "a pin pairs its outlines, and the rest make do" {
   both = traces([square(0, 0, 100), square(800, 0, 100)])
   expect paired(both, both, wanted: [pin((0, 0), (1, 0))]) == [1, 0]
+}
+
+test "each bar of a cross pairs with the one that leans its own way" {
+  falling = polygon([(200, 260), (260, 200), (760, 700), (700, 760)])
+  rising = polygon([(760, 260), (700, 200), (200, 700), (260, 760)])
+  expect paired(traces([falling, rising]), traces([rising, falling])) == [1, 0]
 }
 
 type Boxes = List<(Tone, u8)> where it.size <= 5
