@@ -1,3 +1,4 @@
+import random
 import ./helpers { pin, polygon, square, traces }
 import ./outline { Tone }
 
@@ -36,6 +37,21 @@ test "each bar of a cross pairs with the one that leans its own way" {
   falling = polygon([(200, 260), (260, 200), (760, 700), (700, 760)])
   rising = polygon([(760, 260), (700, 200), (200, 700), (260, 760)])
   expect paired(traces([falling, rising]), traces([rising, falling])) == [1, 0]
+}
+
+type Line = Int where 0 <= it <= 2
+
+// On so small a grid, many triangles have the same size and place.
+test "an icon's outlines pair with their twins, in whatever order those were drawn" (
+  triangles: [[(Line, Line); 3]; 6],
+  seed: u32,
+) {
+  from = traces(triangles.map(corners => polygon(corners.map(((x, y)) => (x * 400, y * 400)))))
+  var to = copy from, rng = random.new(seed)
+  rng.shuffle(edit to)
+  for i, j in paired(from, to) {
+    expect Set.of(from[i].ring.points) == Set.of(to[j].ring.points)
+  }
 }
 
 type Boxes = List<(Tone, u8)> where it.size <= 5
