@@ -1,10 +1,15 @@
 // Chooses which outline of one icon melts into which outline of the next.
-import ./geometry { bounds, distance }
+import ./geometry { Point, bounds, distance }
 import ./outline { Trace }
 import ./pins { Pin, all_fit }
 
 // A pair is worth far more than any travel costs, so as many outlines are paired as can be.
 const worth_of_a_pair = 1e9
+
+// Shape counts for little, so that it only decides between outlines of much the same size and
+// place.
+const shape_weight = 0.1
+const shape_samples = 12
 
 // For each outline of the first icon, the index of its partner in the second, if it has one.
 pub fn partners(from: [Trace], to: [Trace], pins: [Pin]) -> List<Size?> {
@@ -64,7 +69,24 @@ fn worths(from: [Trace], to: [Trace], chosen: [Size?]) -> List<List<F64?>> {
 fn worth(a: Trace, b: Trace) -> F64 {
   (from, to) = (bounds(a.ring.points), bounds(b.ring.points))
   apart = distance(from.center(), to.center())
-  worth_of_a_pair + 2.0 * from.diagonal() * to.diagonal() - apart * apart
+  reshaping =
+    (mismatch(a.ring.points, b.ring.points) + mismatch(b.ring.points, a.ring.points)) / 2.0
+  worth_of_a_pair + 2.0 * from.diagonal() * to.diagonal() - apart * apart - shape_weight * reshaping
+}
+
+// With one outline centered on the other, this is the mean square of the distance from some of its
+// points to the nearest of the other's.
+fn mismatch(points: [Point], others: [Point]) -> F64 {
+  (start, end) = (bounds(points).center(), bounds(others).center())
+  var total = 0
+  for sample in 0..shape_samples {
+    point = points[sample * points.size / shape_samples]
+    (x, y) = (point.x + end.x - start.x, point.y + end.y - start.y)
+    total += others.map(it => (it.x - x) * (it.x - x) + (it.y - y) * (it.y - y)).min()
+      else panic("a ring has a point")
+  }
+
+  F64(total) / F64(shape_samples)
 }
 
 // The pairs of a row and a column whose worths add up to the most, using none of either twice. An
