@@ -20,9 +20,31 @@ test "the pen closes an outline at its first corner, and a double click is only 
   expect tab.attribute("Select", "aria-pressed") == "true" and tab.count(css(".corner")) == 3
 }
 
+const triangle = "M200 200L600 200L400 600Z"
+
+fn place_three_corners(tab: BrowserTab) {
+  for (x, y) in [(200, 200), (600, 200), (400, 600)] { click_at(tab, "#board", x, y) }
+}
+
+test "a look at the Match screen closes the pen's outline, as a step that can be undone" {
+  tab = open_blank("Pen")
+  place_three_corners(tab)
+  tab.click("Match")
+  expect paths(tab, "#icon-first") == [triangle]
+  tab.click("Undo")
+  expect paths(tab, "#icon-first") == []
+}
+
+test "the pen is refused at its first corner if there's no room for its outline" {
+  tab = open_drawing(story_of([List.filled_by(12, i => square(i * 60, 0, 40)), []]))
+  tab.click("Pen")
+  click_at(tab, "#board", 200, 200)
+  expect tab.count(css(".corner")) == 0 and tab.is_visible("An icon can have up to 12 outlines.")
+}
+
 test "a half-drawn outline doesn't follow to another icon" {
   tab = open_blank("Pen")
-  for (x, y) in [(200, 200), (600, 200), (400, 600)] { click_at(tab, "#board", x, y) }
+  place_three_corners(tab)
   expect tab.is_visible("Close outline")
   tab.click("B at 2.00 s")
   expect not tab.is_visible("Close outline") and tab.count(css(".sketch")) == 0
