@@ -1,4 +1,4 @@
-import test_tabs { BrowserTab, css }
+import test_tabs { BrowserTab, css, role }
 import ./driver { click_at, drag_through, hold_through, open_drawing, paths }
 import ./rules/helpers { square, story_of }
 
@@ -33,6 +33,57 @@ test "a look at the Match screen closes the pen's outline, as a step that can be
   expect paths(tab, "#icon-first") == [triangle]
   tab.click("Undo")
   expect paths(tab, "#icon-first") == []
+}
+
+// Each is a button to click, a key to press, or the name of a longer way to get distracted.
+fn wander_off(tab: BrowserTab, way: Str) {
+  match way {
+    "add an icon" => for target in ["Add icon", role(:menuitem, "Blank")] { tab.click(target) }
+    "move another past" => {
+      tab.point_at("B at 2.00 s", 20.0, 20.0)
+      tab.pointer_down()
+      tab.point_at(css(".lane"), 0.0, 30.0)
+      tab.pointer_up()
+    }
+    "move this past" => {
+      tab.type("At (s)", "9")
+      tab.press("enter")
+    }
+    "remove and undo" => for target in ["Remove this icon", "Undo"] { tab.click(target) }
+    "restart and undo" => for target in ["Project", "Start from the sample", "Undo"] {
+      tab.click(target)
+    }
+    "p" | "m" => tab.press(way)
+    else => tab.click(way)
+  }
+}
+
+test "however the pen is left, its outline ends up in the icon that it was begun on" {
+  set_time_limit(120s)
+  var story = story_of([[], [], []])
+  _ = story.move(0, 60)
+  tab = open_drawing(story)
+  tab.click("Pen")
+  place_three_corners(tab)
+  wander_off(
+    tab,
+    each(
+      "p",
+      "m",
+      "Select",
+      "Circle",
+      "B at 2.00 s",
+      "B → C",
+      "add an icon",
+      "move another past",
+      "move this past",
+      "remove and undo",
+      "restart and undo",
+    ),
+  )
+
+  expect paths(tab, `.keyframe[aria-label^="A at"]`) == [triangle]
+  expect tab.count(css(".keyframe .fill")) == 1
 }
 
 test "the pen is refused at its first corner if there's no room for its outline" {
