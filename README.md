@@ -45,6 +45,7 @@ The proofs stop at the paths. The rest of each export, such as its times, curves
 - An outline is soft, solid or white, and is painted in that order. It only melts into one of its own tone, so nothing jumps from behind to in front. White is paint, and not a hole.
 - A pin that would turn an outline inside out against the other pins, or give it two partners, is refused with the reason. If an edit breaks a pin, as mirroring can, the pin is removed and the page says so.
 - A pin between two icons waits while another icon is between them, and works in either order.
+- Going to another tool, screen or icon closes the pen's outline, if it has three corners. Cancel or Escape discards it, and it isn't saved until it's closed.
 - An outline that touches itself counts as crossing, and so does a pair that collapses to a point on the way.
 - Points are matched for each step by itself, so an icon may have one count as it arrives and another as it leaves.
 - The SVG loops when the last icon has had its rest. If that has no rest, it's held for one frame, so that it's seen.

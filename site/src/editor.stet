@@ -6,6 +6,7 @@ import ./rules/gesture { grid }
 import ./rules/icon { Color, Icon, max_outlines }
 import ./rules/outline { Outline, max_corners }
 import ./rules/reshape
+import ./sketching
 import ./studio
 
 pub table Screen | label: Str {
@@ -43,6 +44,7 @@ pub live spacing = if @is_snapping { grid } else { 1 }
 // Draw opens on the icon that's showing, and Match opens where there's something to see.
 pub fn show(next: Screen) {
   if next == @screen { return }
+  sketching.put_down()
   @screen = next
   match next {
     :draw => open_icon(studio.story.nearest_icon(player.frame))
@@ -52,12 +54,17 @@ pub fn show(next: Screen) {
 
 // Shows a frame on the Match screen.
 pub fn inspect(frame: Int) {
+  sketching.put_down()
   @screen = :morph
   player.seek(frame)
 }
 
 pub fn open_icon(next: Size) {
-  if next != @index { select(none) }
+  if next != @index {
+    sketching.put_down()
+    select(none)
+  }
+
   @wanted_icon = next
   player.seek(studio.story.keyframes[next].frame)
 }
@@ -85,13 +92,16 @@ pub fn rename(name: Str) {
 
 pub fn recolor(color: Color) { change_icon(it => it.color = color) }
 
+// Whether there's room for another outline. If there isn't, the page says so.
+pub fn check_room() -> Bool {
+  if @icon.outlines.size < max_outlines { return true }
+  toasts.show("An icon can have up to {max_outlines} outlines.", kind: :warning)
+  false
+}
+
 // Selects the new outline, or returns false if there's no room for it.
 pub fn add_outline(new: Outline) -> Bool {
-  if @icon.outlines.size == max_outlines {
-    toasts.show("An icon can have up to {max_outlines} outlines.", kind: :warning)
-    return false
-  }
-
+  if not check_room() { return false }
   change_icon(it => it.outlines.push(new))
   select(@icon.outlines.size - 1)
   true

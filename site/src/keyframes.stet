@@ -8,16 +8,19 @@ import ./rules/icon as drawn
 import ./rules/library { Starter }
 import ./rules/picture
 import ./rules/story { max_keyframes }
+import ./sketching
 import ./studio
 
 // Returns the keyframe's new index, which differs if it has passed another.
 pub fn move(index: Size, frame: Int) -> Size {
+  sketching.put_down()
   moved = studio.change(story => story.move(index, frame))
   editor.open_icon(moved)
   moved
 }
 
 pub fn remove(index: Size) {
+  sketching.put_down()
   studio.change(story => story.remove(index))
   editor.select(none)
   editor.open_icon(max(index - 1, 0))
@@ -25,6 +28,7 @@ pub fn remove(index: Size) {
 
 // An icon that's ready is shown arriving, and one that needs work is opened for drawing.
 fn add(icon: drawn.Icon, needs_drawing: Bool) {
+  sketching.put_down()
   index = studio.change(story => story.add(icon))
   if needs_drawing { editor.show(:draw) }
   editor.open_icon(index)

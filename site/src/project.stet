@@ -7,6 +7,7 @@ import widgets/toasts
 import ./editor
 import ./rules/icon { blank }
 import ./rules/story { Story }
+import ./sketching
 import ./studio
 
 // The largest story that can be drawn is well under this many bytes.
@@ -15,6 +16,7 @@ const largest_file = 1_000_000
 // This is one more change, so there's no need to ask first.
 fn start_over(next: Story, screen: editor.Screen) {
   menus.close_popover()
+  sketching.put_down()
   studio.change(story => story = next)
   editor.select(none)
   editor.open_icon(0)

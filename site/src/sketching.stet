@@ -32,14 +32,20 @@ pub live trail: List<Point> = match @tool {
   else => sketched()?.trace().ring.points else []
 }
 
-// A sketch belongs to the icon that it was begun on.
+// Nothing that's left of a sketch follows to another icon.
 task drop_when_left {
   restart on editor.index, editor.screen
 
   cancel()
 }
 
+// Call this before the tool, the screen or the open icon changes, so that the pen's work is kept.
+pub fn put_down() {
+  if @can_close { finish() }
+}
+
 pub fn choose_tool(next: Tool) {
+  put_down()
   cancel()
   @tool = next
   if next != :select { editor.select(none) }
@@ -59,7 +65,7 @@ fn place_corner(point: Point, reach: F64) {
     return finish()
   }
 
-  if @points.last() == corner { return }
+  if @points.last() == corner or not editor.check_room() { return }
   @points.push(corner)
   if @points.size == max_corners { finish() }
 }
