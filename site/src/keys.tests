@@ -24,6 +24,15 @@ test "the pen takes back a corner at Undo, and closes at Enter" {
   expect paths(tab, "#board") == ["M200 200L600 200L400 600Z"]
 }
 
+test "the Undo button and its key both take back the pen's corner, and leave earlier work alone" {
+  tab = open_drawing(story_of([[], []]))
+  tab.click("Sky")
+  tab.press("p")
+  for (x, y) in [(200, 200), (600, 200)] { click_at(tab, "#board", x, y) }
+  if each(true, false) { tab.click("Undo") } else { tab.press("ctrl+z") }
+  expect tab.count(css(".corner")) == 1 and tab.attribute("Sky", "aria-pressed") == "true"
+}
+
 test "Escape abandons a drag" {
   tab = open_drawing(story_of([[square(200, 200, 400)], []]))
   hold_through(tab, [(400, 400), (500, 500)])
