@@ -73,8 +73,8 @@ view Header() {
         class="ghost icon"
         aria-label="Undo"
         data-tip="Undo"
-        disabled={not studio.can_undo}
-        on.click={studio.undo_change()}
+        disabled={not editor.can_undo}
+        on.click={editor.undo()}
       >
         <Icon name={icons.undo_2}/>
       </button>

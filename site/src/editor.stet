@@ -40,6 +40,7 @@ pub live corner: Size? = if @wanted_corner is some(i) and i < (@outline?.corners
 }
 
 pub live spacing = if @is_snapping { grid } else { 1 }
+pub live can_undo = studio.can_undo or not sketching.points.is_empty()
 
 // Draw opens on the icon that's showing, and Match opens where there's something to see.
 pub fn show(next: Screen) {
@@ -67,6 +68,11 @@ pub fn open_icon(next: Size) {
 
   @wanted_icon = next
   player.seek(studio.story.keyframes[next].frame)
+}
+
+// While the pen has corners on the board, they're the latest thing to undo.
+pub fn undo() {
+  if sketching.points.is_empty() { studio.undo_change() } else { sketching.take_back_corner() }
 }
 
 pub fn toggle_snapping() { @is_snapping = not @is_snapping }

@@ -74,11 +74,7 @@ pub fn press(event: KeyEvent) {
     :play => player.toggle()
     :step(frames) => player.seek(player.frame + frames)
     :show(screen) => editor.show(screen)
-    :undo => if sketching.points.is_empty() {
-      studio.undo_change()
-    } else {
-      sketching.take_back_corner()
-    }
+    :undo => editor.undo()
     :redo => studio.redo_change()
     :cancel => back_out()
     :help => open_help()
