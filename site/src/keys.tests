@@ -60,3 +60,11 @@ test "Space plays when nothing has the focus, and the help opens with a question
   tab.press("?")
   expect tab.is_visible("Melt one icon into the next")
 }
+
+test "Enter on the pen's Cancel button cancels" {
+  tab = open_drawing(story_of([[], []]))
+  tab.press("p")
+  for (x, y) in [(200, 200), (600, 200), (400, 600)] { click_at(tab, "#board", x, y) }
+  tab.press_in("Cancel", "enter")
+  expect paths(tab, "#board") == [] and tab.count(css(".corner")) == 0
+}
