@@ -68,3 +68,24 @@ test "Enter on the pen's Cancel button cancels" {
   tab.press_in("Cancel", "enter")
   expect paths(tab, "#board") == [] and tab.count(css(".corner")) == 0
 }
+
+// What the page says after a control is clicked, or has this key pressed on it.
+fn after_using(control: Str, key: Str?) -> List<Text> {
+  tab = open_tab("/", browser: key else "mouse")
+  tab.resize(1280, 800)
+  if not control.contains("corner") {
+    for letter in ["d", "p"] { tab.press(letter) }
+    for (x, y) in [(200, 200), (600, 200), (400, 600)] { click_at(tab, "#board", x, y) }
+  }
+
+  if key is some(name) { tab.press_in(control, name) } else { tab.click(control) }
+  tab.texts(css(".hint, .clock, h2, [aria-pressed=true]"))
+}
+
+test "Enter and Space do what a click does, on a pin's corner or while the pen is down" {
+  set_time_limit(120s)
+  control =
+    each("Bowl, outline 2, corner 4", "Cancel", "Close outline", "Snap", "Next frame", "Help")
+  clicked = after_using(control, none)
+  for key in ["enter", "space"] { expect after_using(control, key) == clicked }
+}
