@@ -76,6 +76,7 @@ fn interrupt() {
 fn press_key(event: KeyEvent) {
   match event.key {
     " " => player.toggle()
+    "Enter" => sketching.put_down()
     "ArrowLeft" => editor.nudge(-1, 0)
     "ArrowRight" => editor.nudge(1, 0)
     "ArrowUp" => editor.nudge(0, -1)

@@ -19,7 +19,6 @@ type Action =
   | tool(Tool)
   | corner(Int)
   | delete
-  | close
 
 pub var is_help_open = false
 var listener = shortcuts.Listener()
@@ -51,23 +50,23 @@ live while_drawing: List<shortcuts.Command<Action>> = [
   command(:delete, "Delete what's selected", "backspace"),
 ]
 
-// Enter is only taken while it has something to do, since buttons need it too.
 live commands: List<shortcuts.Command<Action>> = {
   var all = @everywhere
   if editor.screen == :draw {
     all.extend(@while_drawing + [command(:delete, "Delete", "delete")])
   }
 
-  if sketching.can_close { all.push(command(:close, "Close the outline", "enter")) }
   all
 }
 
 pub fn press(event: KeyEvent) {
-  // Space plays too, unless it's on its way to a button.
+  // Space plays and Enter closes the pen's outline, unless they're on their way to a button.
   if event.key == " " and event.target_is_self {
     event.prevent_default()
     return player.toggle()
   }
+
+  if event.key == "Enter" and event.target_is_self { return sketching.put_down() }
 
   chosen = @listener.press(event, @commands) else return
   match chosen {
@@ -81,7 +80,6 @@ pub fn press(event: KeyEvent) {
     :tool(tool) => sketching.choose_tool(tool)
     :corner(by) => editor.step_corner(by)
     :delete => delete_selection()
-    :close => sketching.finish()
   }
 }
 

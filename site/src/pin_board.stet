@@ -52,6 +52,7 @@ view CornerDot(side: Side, spot: Spot, at: Point, icon_name: Str) {
     aria-label="{icon_name}, outline {spot.outline + 1}, corner {spot.corner + 1}{if pin is some(i) { ", pin {i + 1}" } else { "" }}"
     aria-pressed={pinning.is_picked(side, spot)}
     on.keydown.enter={pinning.choose(side, spot)}
+    on.keydown.space.prevent={pinning.choose(side, spot)}
   >
     if pin is some(index) {
       <PinBadge index={index} x={F64(at.x)} y={F64(at.y)}/>
