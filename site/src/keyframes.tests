@@ -38,6 +38,13 @@ test "an icon that's dropped on another lands beside it" {
   expect tab.is_visible("Bowl at 1.70 s")
 }
 
+test "Escape abandons a drag along the timeline" {
+  tab = hold_bowl(3.0)
+  tab.press("escape")
+  tab.pointer_up()
+  expect tab.is_visible("Bowl at 0.00 s") and tab.is_disabled("Undo")
+}
+
 test "an icon can be moved by the arrow keys, or by typing its time" {
   tab = open_tab("/")
   tab.press_in("Scooter at 2.00 s", "right")
