@@ -7,6 +7,7 @@ import ./pinning
 import ./player
 import ./sketching { Tool }
 import ./studio
+import ./timeline
 
 type Action =
   | play
@@ -86,6 +87,7 @@ pub fn press(event: KeyEvent) {
 fn back_out() {
   pinning.cancel()
   dragging.cancel()
+  timeline.cancel_drag()
   if sketching.points.is_empty() { sketching.choose_tool(:select) } else { sketching.cancel() }
   editor.select(none)
 }

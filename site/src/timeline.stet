@@ -45,12 +45,14 @@ fn let_go() {
   if held is some(moved) and moved.frame is some(frame) { _ = keyframes.move(moved.index, frame) }
 }
 
+pub fn cancel_drag() { @last_drag = none }
+
 pub view Timeline() {
   <section class="timeline" aria-label="Timeline">
     <Transport/>
     <div class="track">
       <Ruler/>
-      <div class="lane" on.pointermove={pull(event)} on.pointercancel={@last_drag = none}>
+      <div class="lane" on.pointermove={pull(event)} on.pointercancel={cancel_drag()}>
         for step in 0..studio.story.step_count() { <MeltBar step={step}/> }
         for index in 0..studio.story.keyframes.size { <KeyframeChip index={index}/> }
       </div>
