@@ -1,4 +1,4 @@
-import test_tabs { BrowserTab, css, open_tab }
+import test_tabs { BrowserTab, css, open_tab, wait }
 import ./driver { open_with }
 import ./rules/helpers { square, story_of }
 
@@ -36,6 +36,16 @@ test "easing changes how far a morph has got" {
   tab.type("Playhead", "78")
   tab.type("Easing", "Ease in")
   expect tab.texts(css(".progress")) == ["25%"]
+}
+
+test "an easing that's chosen during playback goes to the icon that it was opened for" {
+  tab = open_tab("/")
+  tab.click("Play")
+  tab.focus("Easing")
+  wait(1s)
+  tab.type("Easing", "Steady")
+  tab.click("Bowl at 0.00 s")
+  expect tab.value("Easing") == "steady"
 }
 
 test "two tabs take turns without erasing each other's work" {
