@@ -48,6 +48,23 @@ test "an easing that's chosen during playback goes to the icon that it was opene
   expect tab.value("Easing") == "steady"
 }
 
+test "a timing field has the same effect whether or not the story is playing" {
+  (field, text) = each(("At (s)", "0.5"), ("Rests (s)", "1.5"), ("Easing", "Steady"))
+  delay = each(1s, 3s)
+  screens = ["paused", "playing"].map(name => {
+    tab = open_tab("/", browser: name)
+    if name == "playing" { tab.click("Play") }
+    tab.focus(field)
+    wait(delay)
+    tab.type(field, text)
+    wait(delay)
+    tab.click(css("#keyframe-0"))
+    tab.screen()
+  })
+
+  expect screens[0] == screens[1]
+}
+
 test "two tabs take turns without erasing each other's work" {
   (first, second) = (open_tab("/"), open_tab("/"))
   set_rest(first, "1")
