@@ -90,7 +90,8 @@ pub view Timing(index: Size) {
 
   <section>
     <h2>"Timing of {keyframe.icon.name}"</h2>
-    <div class="fields">
+    // Playing on would hand a field that's in use to the next icon.
+    <div class="fields" on.focusin={player.pause()}>
       <label>
         "At (s)"
         <input
