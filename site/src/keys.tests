@@ -15,6 +15,12 @@ test "an outline can be reshaped with the keyboard alone" {
   expect paths(tab, "#board") == ["M200 200L600 200L600 600L200 620Z"]
 }
 
+test "an empty icon can be given an outline with the keyboard alone" {
+  tab = open_drawing(story_of([[], []]))
+  for key in ["n", "right"] { tab.press(key) }
+  expect paths(tab, "#board") == ["M300 280L700 280L700 680L300 680Z"]
+}
+
 test "the pen takes back a corner at Undo, and closes at Enter" {
   tab = open_drawing(story_of([[], []]))
   tab.press("p")
