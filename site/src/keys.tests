@@ -1,5 +1,5 @@
 import test_tabs { css, open_tab }
-import ./driver { click_at, hold_through, open_drawing, paths }
+import ./driver { click_at, drag_through, hold_through, open_drawing, paths }
 import ./rules/helpers { square, story_of }
 
 with test_tabs
@@ -19,6 +19,28 @@ test "an empty icon can be given an outline with the keyboard alone" {
   tab = open_drawing(story_of([[], []]))
   for key in ["n", "right"] { tab.press(key) }
   expect paths(tab, "#board") == ["M300 280L700 280L700 680L300 680Z"]
+}
+
+test "whatever a handle does for the pointer, the keys can do too" {
+  set_time_limit(120s)
+  (start, end, keys) = each(
+    ((400, 400), (420, 400), "right"),
+    ((600, 200), (600, 180), "] ] up"),
+    ((400, 200), (400, 180), "] o o"),
+    ((600, 400), (580, 400), "] ] i i"),
+    ((400, 200), (400, 200), "] a"),
+    ((636, 636), (656, 656), "l"),
+    ((636, 636), (616, 616), "s"),
+  )
+
+  tab = open_drawing(story_of([[square(200, 200, 400)], []]))
+  tab.click("Outline 1")
+  drag_through(tab, [start, end])
+  by_pointer = paths(tab, "#board")
+  tab.click("Undo")
+  tab.click("Outline 1")
+  for key in keys.words() { tab.press(key) }
+  expect paths(tab, "#board") == by_pointer
 }
 
 test "the pen takes back a corner at Undo, and closes at Enter" {
