@@ -9,6 +9,9 @@ import ./rules/reshape
 import ./sketching
 import ./studio
 
+// How much one press of a key bends an edge.
+const bend_step = 50
+
 pub table Screen | label: Str {
   draw           | "Draw"
   morph          | "Match"
@@ -132,6 +135,16 @@ pub fn nudge(right: Int, down: Int) {
       reshape.shift(current, dx, dy)
     }
   )
+}
+
+// Bends the edge after the selected corner outward, or with -1 inward.
+pub fn bulge(direction: Int) {
+  replace_outline(reshape.bulge_edge(@outline else return, @corner else return, direction * bend_step))
+}
+
+// Makes the selected outline a step of the grid larger, or with -1 smaller.
+pub fn grow(direction: Int) {
+  replace_outline(reshape.resize(@outline else return, direction * grid, direction * grid))
 }
 
 pub fn add_corner(edge: Size) {

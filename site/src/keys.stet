@@ -18,7 +18,11 @@ type Action =
   | cancel
   | help
   | tool(Tool)
+  | new_square
   | corner(Int)
+  | add_corner
+  | bulge(Int)
+  | grow(Int)
   | delete
 
 pub var is_help_open = false
@@ -46,8 +50,14 @@ live while_drawing: List<shortcuts.Command<Action>> = [
   command(:tool(:freehand), "Freehand", "f"),
   command(:tool(:box), "Box", "b"),
   command(:tool(:circle), "Circle", "c"),
+  command(:new_square, "New square", "n"),
+  command(:grow(1), "Larger", "l"),
+  command(:grow(-1), "Smaller", "s"),
   command(:corner(-1), "Previous corner", "["),
   command(:corner(1), "Next corner", "]"),
+  command(:add_corner, "Add a corner after it", "a"),
+  command(:bulge(1), "Bend its edge out", "o"),
+  command(:bulge(-1), "Bend its edge in", "i"),
   command(:delete, "Delete what's selected", "backspace"),
 ]
 
@@ -79,7 +89,11 @@ pub fn press(event: KeyEvent) {
     :cancel => back_out()
     :help => open_help()
     :tool(tool) => sketching.choose_tool(tool)
+    :new_square => sketching.add_square()
     :corner(by) => editor.step_corner(by)
+    :add_corner => editor.add_corner(editor.corner else return)
+    :bulge(direction) => editor.bulge(direction)
+    :grow(direction) => editor.grow(direction)
     :delete => delete_selection()
   }
 }

@@ -93,6 +93,14 @@ pub fn finish() {
   if editor.add_outline(outline else return) { @tool = :select }
 }
 
+// A square in the middle of the board, which the keys can then make into any shape.
+pub fn add_square() {
+  choose_tool(:box)
+  @points = [Point { x: 280, y: 280 }, Point { x: 680, y: 680 }]
+  finish()
+  Window.focus("board")
+}
+
 pub fn take_back_corner() {
   if @tool == :pen { _ = @points.pop() }
 }

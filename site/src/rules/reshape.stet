@@ -1,6 +1,8 @@
 // The changes that can be made to an outline. Each returns a new one, and keeps it on the board.
 import ./geometry { Bounds, Point, board_size, bounds, on_board }
-import ./outline { Corner, Outline, along_arc, bend_through, full_bend, max_corners, quarter_bend }
+import ./outline {
+  Bend, Corner, Outline, along_arc, bend_through, full_bend, max_corners, quarter_bend,
+}
 
 // A bend that's this near to straight, or to a quarter circle, is taken to be that.
 const bend_snap = 24
@@ -26,6 +28,18 @@ pub fn move_corner(take outline: Outline, index: Size, to: Point) -> Outline {
 
 pub fn bend_edge(take outline: Outline, edge: Size, through: Point) -> Outline {
   bend = bend_through(outline.corners[edge].point(), outline.after(edge).point(), through)
+  with_bend(outline, edge, bend)
+}
+
+// Bends an edge further out of its outline, or further in if the amount is negative.
+pub fn bulge_edge(take outline: Outline, edge: Size, amount: Int) -> Outline {
+  // A trace only starts from the first corner if the outline was drawn clockwise.
+  outward = if outline.trace().corners[0] == 0 { amount } else { -amount }
+  bend = (outline.corners[edge].bend + outward).clamp(-full_bend, full_bend)
+  with_bend(outline, edge, bend)
+}
+
+fn with_bend(take outline: Outline, edge: Size, bend: Bend) -> Outline {
   outline.corners[edge].bend =
     [0, quarter_bend, -quarter_bend].first_where(it => (it - bend).abs() <= bend_snap) else bend
   outline

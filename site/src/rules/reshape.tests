@@ -8,6 +8,14 @@ test "an edge bends out to the pointer, up to a half circle, and snaps back to s
   expect bend_edge(box, 0, point(400, 403)) == box
 }
 
+test "an edge bulges outward whichever way its outline was drawn, up to a half circle" {
+  box = square(200, 400, 400)
+  for outline in [box, mirror(box)] {
+    expect edge_middle(bulge_edge(outline, 0, 100), 0) == point(400, 380)
+    expect edge_middle(bulge_edge(outline, 0, 5000), 0) == point(400, 200)
+  }
+}
+
 test "splitting an arc keeps its curve" {
   halves = split_edge(bend_edge(square(200, 400, 400), 0, point(400, 200)), 0) else panic("no room")
   expect halves.corners[1].point() == point(400, 200)
