@@ -73,6 +73,13 @@ test "two tabs take turns without erasing each other's work" {
   expect first.value("Easing") == "steady" and first.is_disabled("Undo")
 }
 
+test "the open story stays if its save is erased" {
+  tab = open_tab("/")
+  set_rest(tab, "1")
+  tab.store(:local, "story", none)
+  expect first_melt(tab) == "melts for 1.00 s"
+}
+
 test "work goes on if the browser won't save it" {
   tab = open_tab("/")
   tab.set_storage_full(true)
