@@ -80,6 +80,15 @@ test "the open story stays if its save is erased" {
   expect first_melt(tab) == "melts for 1.00 s"
 }
 
+test "only another story can replace the open one or its history" {
+  (tab, other) = (open_tab("/"), open_tab("/"))
+  set_rest(tab, "1")
+  tab.store(:local, "story", each(none, some(""), some("null"), some(`{"keyframes":[]}`)))
+  expect first_melt(tab) == "melts for 1.00 s" and first_melt(other) == "melts for 1.00 s"
+  tab.click("Undo")
+  expect first_melt(tab) == "melts for 1.40 s"
+}
+
 test "work goes on if the browser won't save it" {
   tab = open_tab("/")
   tab.set_storage_full(true)
