@@ -57,9 +57,13 @@ fn save(next: Story) {
   @saved.set(next)
 }
 
-// The history is forgotten, since undoing from here would erase the other tab's work.
 fn follow_other_tab() {
-  @film = Film(tidied(@saved.value), earlier: @film)
+  // If the save has been erased, the open story is the only copy.
+  theirs = @saved.found else return @saved.set(@story)
+  if theirs == @story { return }
+  @film = Film(tidied(theirs), earlier: @film)
+
+  // Undoing from here would erase the other tab's work.
   @history.clear()
 }
 

@@ -78,6 +78,8 @@ test "the open story stays if its save is erased" {
   set_rest(tab, "1")
   tab.store(:local, "story", none)
   expect first_melt(tab) == "melts for 1.00 s"
+  tab.reload()
+  expect first_melt(tab) == "melts for 1.00 s"
 }
 
 test "only another story can replace the open one or its history" {
