@@ -91,6 +91,12 @@ test "only another story can replace the open one or its history" {
   expect first_melt(tab) == "melts for 1.40 s"
 }
 
+test "a change is saved where a crash can't take it" {
+  tab = open_tab("/")
+  set_rest(tab, "1")
+  expect (tab.stored(:unsent, "story") else "").contains(`"rest":60`)
+}
+
 test "work goes on if the browser won't save it" {
   tab = open_tab("/")
   tab.set_storage_full(true)
