@@ -70,7 +70,7 @@ test "a second finger doesn't disturb the first" {
 test "a drag ends if another tab replaces the icon under it" {
   tab = open_square()
   hold_through(tab, [(600, 600), (700, 700)])
-  tab.store(:local, "story", json.encode(story_of([[square(0, 0, 40)], []])))
+  tab.store(:unsent, "story", json.encode(story_of([[square(0, 0, 40)], []])))
   tab.pointer_up()
   expect paths(tab, "#board") == ["M0 0L40 0L40 40L0 40Z"]
 }

@@ -5,7 +5,7 @@ import ./rules/story { Story }
 
 pub fn open_with(story: Story) -> BrowserTab {
   tab = open_tab("/")
-  tab.store(:local, "story", json.encode(story))
+  tab.store(:unsent, "story", json.encode(story))
   tab.reload()
   tab
 }

@@ -11,7 +11,11 @@ import ./rules/story { Story }
 type Snapshot { story: Story }
   claim pins_fit(@story)
 
-live saved = storage.slot("story", Story.sample(), on.outside_change: follow_other_tab())
+// Earlier versions of the page saved here, where a browser that's killed can lose a minute's work.
+live older_save = storage.slot("story", Story.sample())
+
+live saved =
+  storage.slot("story", @older_save.value, area: :unsent, on.outside_change: follow_other_tab())
 
 pub var film = Film(tidied(@saved.value))
 var history = undo.History<Snapshot>.new(max_steps: 200)
@@ -19,7 +23,9 @@ var history = undo.History<Snapshot>.new(max_steps: 200)
 pub live story = @film.story
 pub live can_undo = @history.can_undo()
 pub live can_redo = @history.can_redo()
-pub live is_save_unreadable = @saved.is_unreadable
+
+pub live is_save_unreadable =
+  @saved.is_unreadable or (@saved.found is none and @older_save.is_unreadable)
 
 // Makes a change as one step of the history. If it fails, nothing changes.
 pub fn change<R: Owned, E>(make_change: fn(edit Story) -> R fails E) -> R fails E {

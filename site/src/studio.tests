@@ -1,3 +1,4 @@
+import json
 import test_tabs { BrowserTab, css, open_tab, wait }
 import ./driver { open_with }
 import ./rules/helpers { square, story_of }
@@ -76,7 +77,7 @@ test "two tabs take turns without erasing each other's work" {
 test "the open story stays if its save is erased" {
   tab = open_tab("/")
   set_rest(tab, "1")
-  tab.store(:local, "story", none)
+  tab.store(:unsent, "story", none)
   expect first_melt(tab) == "melts for 1.00 s"
   tab.reload()
   expect first_melt(tab) == "melts for 1.00 s"
@@ -85,7 +86,7 @@ test "the open story stays if its save is erased" {
 test "only another story can replace the open one or its history" {
   (tab, other) = (open_tab("/"), open_tab("/"))
   set_rest(tab, "1")
-  tab.store(:local, "story", each(none, some(""), some("null"), some(`{"keyframes":[]}`)))
+  tab.store(:unsent, "story", each(none, some(""), some("null"), some(`{"keyframes":[]}`)))
   expect first_melt(tab) == "melts for 1.00 s" and first_melt(other) == "melts for 1.00 s"
   tab.click("Undo")
   expect first_melt(tab) == "melts for 1.40 s"
@@ -95,6 +96,15 @@ test "a change is saved where a crash can't take it" {
   tab = open_tab("/")
   set_rest(tab, "1")
   expect (tab.stored(:unsent, "story") else "").contains(`"rest":60`)
+}
+
+test "work that an earlier version of the page saved is opened, and carried on with" {
+  tab = open_tab("/")
+  tab.store(:local, "story", json.encode(story_of([[], []])))
+  tab.reload()
+  set_rest(tab, "1")
+  tab.reload()
+  expect tab.texts(css(".keyframe")) == ["A", "B"] and first_melt(tab) == "melts for 1.00 s"
 }
 
 test "work goes on if the browser won't save it" {
@@ -107,7 +117,7 @@ test "work goes on if the browser won't save it" {
 
 test "a damaged save gives the sample, and says so" {
   tab = open_tab("/")
-  tab.store(:local, "story", `{"keyframes":[]}`)
+  tab.store(each(:unsent, :local), "story", `{"keyframes":[]}`)
   tab.reload()
   expect tab.is_visible("The work saved in this browser couldn't be read, so this is the sample.")
   expect tab.texts(css(".keyframe")) == ["Bowl", "Scooter", "House"]
