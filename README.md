@@ -17,7 +17,13 @@ It's written in Stet, whose pages are experimental. It has only been tried in Ch
 4. **Inspect** the frames that turn red, where an outline crosses itself or is inside out. Each crossing is ringed, and you can zoom in on it.
 5. **Export** an SVG that plays by itself, or JSON with each outline's two matched paths. The Project menu saves and opens the drawing itself.
 
-Every change can be undone. Press `?` for the shortcuts.
+The last 200 changes can be undone, until the page is reloaded or another tab changes the story. Press `?` for the shortcuts, which are enough to draw without a mouse.
+
+## Questions for the owner
+
+- **Should starting over ask first?** Starting from blank or the sample, or opening a file, replaces the only saved story. Undo brings it back, but not after a reload. The page could ask, or keep several projects.
+- **Should an arc stop at the edge of the board?** It's flattened there now, and springs back when it has room. So moving, mirroring or duplicating such an outline changes the shape that's seen, and so does adding a corner to the arc. Stopping the bend would avoid that, but a corner that was dragged near the edge would lose its curve for good.
+- **Should a pin be refused so often?** It can't join two tones, or two corners to one. Allowing the first would make an outline jump between layers.
 
 ## The rules that it keeps
 
@@ -30,7 +36,7 @@ These are proved for every story that the page can hold, and for every call that
 | Pinned corners always meet. | For every pin that two neighboring icons share, one point travels from the one corner to the other, on the page and in the exported paths. After any edit, Undo or load, the pins that are left all fit together. Removing broken pins changes no drawing, and a pin that's on two corners stays if its step's pins all fit. | That a pin follows its corner through an edit, that a good pin is accepted, that the rule for fitting is no stricter than it has to be, and which of several clashing pins goes. These are compared with a plain list under random edits. |
 | An outline with no partner grows or shrinks away smoothly. | Before that rounding, it's always a true copy of itself, whose size is in step with the progress, and it's a single point at the far end. | That the point is its middle, and that easing never jumps or runs backward. |
 
-The search for a matching isn't trusted: those rules hold whatever it proposes. It's only tested that its travel is short, and it isn't always the shortest. **It can't always avoid a twist,** above all if pins force one. So each step is checked at 501 stages, however few frames it has. It's proved that a step which fails the check at any stage has a marked frame, and that a frame is marked just if the check fails there or on the way to the next. The check itself is only tested, against a slow model, and no ready-made icon twists on the way to another.
+The search for a matching isn't trusted: those rules hold whatever it proposes. It's only tested that its travel is short, and it isn't always the shortest. **It can't always avoid a twist,** above all if pins force one or the shapes are jagged. It's tested that it only settles for one if all of its candidates twist. Each step is checked at 501 stages, however few frames it has. It's proved that a step which fails the check at any stage has a marked frame, and that a frame is marked just if the check fails there or on the way to the next. The check itself is only tested, against a slow model and on boxes whose answer is known, and no ready-made icon twists on the way to another.
 
 The proofs stop at the paths. The rest of each export, such as its times, curves and markup, is only tested: a small player works out what the SVG shows and compares that with the page's frames, on generated timelines, and site/test does the same in Chromium for two stories. The drawing tools, editing the timeline, saving and the views that show the pictures are only tested too. The limits on a story's size and spacing are checked at run time.
 
@@ -48,12 +54,13 @@ The proofs stop at the paths. The rest of each export, such as its times, curves
 - Going to another tool, screen or icon closes the pen's outline, if it has three corners. Cancel or Escape discards it, and it isn't saved until it's closed.
 - An outline that touches itself counts as crossing, and so does a pair that collapses to a point on the way.
 - Points are matched for each step by itself, so an icon may have one count as it arrives and another as it leaves.
+- A rest is cut short if it would leave less than 0.2 s to melt. Going to a timing field pauses playback.
 - The SVG loops when the last icon has had its rest. If that has no rest, it's held for one frame, so that it's seen.
 - There are 2 to 8 icons, at least 0.3 s apart and within 30 s, at 60 frames a second. Each has up to 12 outlines of 3 to 60 corners, on a board that's 960 units square.
 
 ## The code
 
-site/src/rules has plain values and functions. Read it in this order: `outline` and `ring` (shapes), `matching` (the proved walk round two rings), `route` (the search), `pairing`, `pins`, `morph`, `story` (the document), `pinboard`, `film`, and then `picture` and `export`, which have the main claims. `likeness` and `path_data` say what those claims mean. The rest of site/src is the page, where every change goes through `studio`.
+site/src/rules has plain values and functions. Read it in this order: `outline` and `ring` (shapes), `matching` (the proved walk round two rings), `scan` (its twists), `route` (the search), `pairing`, `pins`, `morph`, `story` (the document), `pinboard`, `film`, and then `picture` and `export`, which have the main claims. `likeness` and `path_data` say what those claims mean. The rest of site/src is the page, where every change goes through `studio`.
 
 It uses Stet's look, icons, tabs, dialog, menus, toasts, tooltips, shortcuts, uploads, undo, code_view and zoomable. These were left out:
 
