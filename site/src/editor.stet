@@ -139,7 +139,9 @@ pub fn nudge(right: Int, down: Int) {
 
 // Bends the edge after the selected corner outward, or with -1 inward.
 pub fn bulge(direction: Int) {
-  replace_outline(reshape.bulge_edge(@outline else return, @corner else return, direction * bend_step))
+  replace_outline(
+    reshape.bulge_edge(@outline else return, @corner else return, direction * bend_step)
+  )
 }
 
 // Makes the selected outline a step of the grid larger, or with -1 smaller.
