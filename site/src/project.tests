@@ -1,5 +1,5 @@
 import test_tabs { BrowserTab, css, open_tab }
-import ./driver { open_with }
+import ./driver { drag_through, open_with, paths }
 import ./rules/helpers { twisting_story }
 
 with test_tabs
@@ -33,4 +33,32 @@ test "a file that breaks the rules is refused, and nothing changes" {
   open_named(tab, "crowded.json", crowded)
   expect tab.is_visible("crowded.json isn't a project that was saved from this page.")
   expect tab.is_disabled("Undo")
+}
+
+const box = "M200 100L700 100L700 400L200 400Z"
+
+// Goes from the untouched sample to a blank story, and draws a box in it.
+fn draw_box() -> BrowserTab {
+  tab = open_tab("/")
+  tab.resize(1280, 800)
+  choose(tab, "Start from blank")
+  expect not is_asking(tab)
+  tab.click("Box")
+  drag_through(tab, [(200, 100), (700, 400)])
+  tab
+}
+
+fn is_asking(tab: BrowserTab) -> Bool { tab.is_visible("Replace your work?") }
+
+fn answer(tab: BrowserTab, choice: Str) { tab.click(css("dialog button", text: choice)) }
+
+fn first_icon(tab: BrowserTab) -> List<Text> { paths(tab, "#keyframe-0") }
+
+test "the page asks before the sample replaces a drawing, and Cancel keeps it" {
+  tab = draw_box()
+  choose(tab, "Start from the sample")
+  expect is_asking(tab)
+  answer(tab, "Cancel")
+  tab.reload()
+  expect first_icon(tab) == [box]
 }
