@@ -1,5 +1,5 @@
 import test_tabs { BrowserTab, css, open_tab }
-import ./driver { drag_through, open_with, paths }
+import ./driver { click_at, drag_through, open_with, paths }
 import ./rules/helpers { twisting_story }
 
 with test_tabs
@@ -61,4 +61,70 @@ test "the page asks before the sample replaces a drawing, and Cancel keeps it" {
   answer(tab, "Cancel")
   tab.reload()
   expect first_icon(tab) == [box]
+}
+
+// The least that makes a story someone's own. The pen's outline isn't in the save yet.
+type Work = renamed_sample | retimed_blank | pen_on_sample
+
+fn begin_with(work: Work) -> BrowserTab {
+  tab = open_tab("/")
+  match work {
+    :renamed_sample => {
+      for target in ["Draw", "Bowl at 0.00 s"] { tab.click(target) }
+      tab.type("Name", "Soup")
+      tab.press("enter")
+    }
+    :retimed_blank => {
+      choose(tab, "Start from blank")
+      tab.type("Easing", "Steady")
+    }
+    :pen_on_sample => {
+      tab.resize(1280, 800)
+      for target in ["Draw", "Bowl at 0.00 s", "Pen"] { tab.click(target) }
+      for (x, y) in [(200, 200), (600, 200), (400, 600)] { click_at(tab, "#board", x, y) }
+    }
+  }
+
+  tab
+}
+
+fn use_menu(tab: BrowserTab, item: Str) {
+  if item == "Open a project…" {
+    open_named(tab, "theirs.json", json.encode(twisting_story()))
+  } else {
+    choose(tab, item)
+  }
+}
+
+// What's saved, what's shown, the pen's corners, and whether there's anything to undo or redo.
+fn all_work(tab: BrowserTab) -> (Text?, List<Text>, Int, Bool, Bool) {
+  (
+    tab.stored(:unsent, "story"),
+    tab.texts(css(".keyframe")) + paths(tab, "#board"),
+    tab.count(css("#board .corner")),
+    tab.is_disabled("Undo"),
+    tab.is_disabled("Redo"),
+  )
+}
+
+// The items are read from the menu, so that one which is added later is tried too.
+test "nothing in the Project menu touches someone's own story until they agree" {
+  set_time_limit(120s)
+  tab = begin_with(each(Work.renamed_sample, Work.retimed_blank, Work.pen_on_sample))
+  before = all_work(tab)
+  tab.click("Project")
+  items = tab.texts(css(".project-menu button"))
+  tab.click("Project")
+  expect items.size >= 4
+  for item in items {
+    for is_by_key in [false, true] {
+      use_menu(tab, item)
+      if is_asking(tab) {
+        if is_by_key { tab.press("escape") } else { answer(tab, "Cancel") }
+      }
+
+      expect not is_asking(tab)
+      expect all_work(tab) == before
+    }
+  }
 }
