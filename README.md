@@ -17,11 +17,12 @@ It's written in Stet, whose pages are experimental. It has only been tried in Ch
 4. **Inspect** the frames that turn red, where an outline crosses itself or is inside out. Each crossing is ringed, and you can zoom in on it.
 5. **Export** an SVG that plays by itself, or JSON with each outline's two matched paths. The Project menu saves and opens the drawing itself.
 
+The browser keeps one story. So starting from blank or the sample, or opening a project, asks first and offers to save a copy, unless the open story is exactly the sample or the blank one. A pen outline that could be closed counts as part of the story, and is in the copy. Cancel or Escape leaves everything as it was, with the pen still down.
+
 The last 200 changes can be undone, until the page is reloaded or another tab changes the story. Press `?` for the shortcuts, which are enough to draw without a mouse.
 
 ## Questions for the owner
 
-- **Should starting over ask first?** Starting from blank or the sample, or opening a file, replaces the only saved story. Undo brings it back, but not after a reload. The page could ask, or keep several projects.
 - **Should an arc stop at the edge of the board?** It's flattened there now, and springs back when it has room. So moving, mirroring or duplicating such an outline changes the shape that's seen, and so does adding a corner to the arc. Stopping the bend would avoid that, but a corner that was dragged near the edge would lose its curve for good.
 - **Should a pin be refused so often?** It can't join two tones, or two corners to one. Allowing the first would make an outline jump between layers.
 
@@ -38,7 +39,7 @@ These are proved for every story that the page can hold, and for every call that
 
 The search for a matching isn't trusted: those rules hold whatever it proposes. It's only tested that its travel is short, and it isn't always the shortest. **It can't always avoid a twist,** above all if pins force one or the shapes are jagged. It's tested that it only settles for one if all of its candidates twist. Each step is checked at 501 stages, however few frames it has. It's proved that a step which fails the check at any stage has a marked frame, and that a frame is marked just if the check fails there or on the way to the next. The check itself is only tested, against a slow model and on boxes whose answer is known, and no ready-made icon twists on the way to another.
 
-The proofs stop at the paths. The rest of each export, such as its times, curves and markup, is only tested: a small player works out what the SVG shows and compares that with the page's frames, on generated timelines, and site/test does the same in Chromium for two stories. The drawing tools, editing the timeline, saving and the views that show the pictures are only tested too. The limits on a story's size and spacing are checked at run time.
+The proofs stop at the paths. The rest of each export, such as its times, curves and markup, is only tested: a small player works out what the SVG shows and compares that with the page's frames, on generated timelines, and site/test does the same in Chromium for two stories. The drawing tools, editing the timeline, saving, asking before a story is replaced and the views that show the pictures are only tested too. The limits on a story's size and spacing are checked at run time.
 
 ## Limits
 

@@ -2,10 +2,10 @@
 import icons { Icon }
 import json
 import uploads
+import widgets/dialog
 import widgets/menus
 import widgets/toasts
 import ./editor
-import ./rules/icon { blank }
 import ./rules/story { Story }
 import ./sketching
 import ./studio
@@ -13,14 +13,30 @@ import ./studio
 // The largest story that can be drawn is well under this many bytes.
 const largest_file = 1_000_000
 
-// This is one more change, so there's no need to ask first.
-fn start_over(next: Story, screen: editor.Screen) {
+// A story to start over with, what the question calls it, and the screen that it opens on.
+data Start { story: Story, name: Text, screen: editor.Screen }
+
+var awaiting_answer: Start? = none
+
+// Undo doesn't outlast a reload, so work of someone's own is only replaced if they agree. The pen
+// isn't put down until then, since Cancel has to leave the save and the history alone.
+fn start_over(story: Story, name: Str, screen: editor.Screen) {
   menus.close_popover()
+  start = Start { story, name, screen }
+  is_untouched = studio.story == Story.sample() or studio.story == Story.blank()
+  if is_untouched and not sketching.has_outline { begin(start) } else { @awaiting_answer = start }
+}
+
+fn begin(start: Start) {
+  @awaiting_answer = none
   sketching.put_down()
-  studio.change(story => story = next)
+
+  // Undo would take back any corners that the pen still has, and not bring back the story.
+  sketching.cancel()
+  studio.change(story => story = start.story)
   editor.select(none)
   editor.open_icon(0)
-  editor.show(screen)
+  editor.show(start.screen)
   toasts.show("Undo brings back what you had before.")
 }
 
@@ -29,7 +45,7 @@ action open_file(file: File) {
 
   text = if Files.size(file) <= largest_file { await Files.read_text(file) else "" } else { "" }
   if json.try_decode<Story>(text) is some(story) {
-    start_over(story, :morph)
+    start_over(story, Files.name(file), :morph)
   } else {
     toasts.show("{Files.name(file)} isn't a project that was saved from this page.", kind: :error)
   }
@@ -42,6 +58,13 @@ fn save_file() {
   )
 }
 
+// The pen is put down first, so that the copy has its outline.
+fn save_and_begin(start: Start) {
+  sketching.put_down()
+  save_file()
+  begin(start)
+}
+
 pub view ProjectMenu() {
   <menus.Popover
     class="ghost"
@@ -52,10 +75,10 @@ pub view ProjectMenu() {
     view label() {
       <Icon name={icons.folder}/><span class="wide-only">"Project"</span>
     }
-    <button class="ghost" on.click={start_over(Story.of([blank(1), blank(2)]), :draw)}>
+    <button class="ghost" on.click={start_over(Story.blank(), "a blank story", :draw)}>
       <Icon name={icons.file_plus}/>"Start from blank"
     </button>
-    <button class="ghost" on.click={start_over(Story.sample(), :morph)}>
+    <button class="ghost" on.click={start_over(Story.sample(), "the sample", :morph)}>
       <Icon name={icons.soup}/>"Start from the sample"
     </button>
     <uploads.FileButton
@@ -70,4 +93,25 @@ pub view ProjectMenu() {
       <Icon name={icons.save}/>"Save the project"
     </button>
   </menus.Popover>
+  if @awaiting_answer is some(start) { <Question start={start}/> }
+}
+
+view Question(start: Start) {
+  <dialog.AlertDialog
+    class="question"
+    aria-labelledby="question-title"
+    aria-describedby="question-detail"
+    on.close={@awaiting_answer = none}
+  >
+    <h2 id="question-title">"Replace your work?"</h2>
+    <p id="question-detail">
+      "This browser keeps one story, and {start.name} would take the place of yours. "
+      "Undo can bring yours back, but not after a reload."
+    </p>
+    <footer>
+      <button autofocus on.click={@awaiting_answer = none}>"Cancel"</button>
+      <button on.click={begin(start)}>"Replace"</button>
+      <button class="primary" on.click={save_and_begin(start)}>"Save a copy first"</button>
+    </footer>
+  </dialog.AlertDialog>
 }

@@ -19,6 +19,7 @@ test "a saved project opens again with its pins, and starting afresh can be undo
   tab = open_with(twisting_story())
   choose(tab, "Save the project")
   choose(tab, "Start from blank")
+  answer(tab, "Replace")
   expect tab.texts(css(".keyframe")) == ["Icon 1", "Icon 2"] and tab.value("Name") == "Icon 1"
   choose(tab, "Start from the sample")
   open_named(tab, "mine.json", tab.downloads()[0].body)
@@ -63,26 +64,89 @@ test "the page asks before the sample replaces a drawing, and Cancel keeps it" {
   expect first_icon(tab) == [box]
 }
 
+test "a copy that's saved first opens again, with no question on the sample" {
+  tab = draw_box()
+  choose(tab, "Start from the sample")
+  answer(tab, "Save a copy first")
+  [file] = tab.downloads() else panic("there should be one download")
+  expect file.name == "order-status-project.json"
+  expect tab.texts(css(".keyframe")) == ["Bowl", "Scooter", "House"] and not is_asking(tab)
+  tab.reload()
+  open_named(tab, "mine.json", file.body)
+  expect not is_asking(tab) and first_icon(tab) == [box]
+}
+
+test "a file is only asked about if it's a project, and Undo takes back Replace" {
+  tab = draw_box()
+  open_named(tab, "hello.json", "hello")
+  expect tab.is_visible("hello.json isn't a project that was saved from this page.")
+  expect not is_asking(tab) and first_icon(tab) == [box]
+  tab.press("escape")
+  open_named(tab, "theirs.json", json.encode(twisting_story()))
+  expect tab.has_text(css("dialog"), "theirs.json would take the place of yours")
+  answer(tab, "Replace")
+  expect tab.texts(css(".keyframe")) == ["A", "B"] and tab.downloads().is_empty()
+  tab.click("Undo")
+  expect first_icon(tab) == [box]
+}
+
+fn open_pen(corners: [(Int, Int)]) -> BrowserTab {
+  tab = open_tab("/")
+  tab.resize(1280, 800)
+  for target in ["Draw", "Bowl at 0.00 s", "Snap", "Pen"] { tab.click(target) }
+  for (x, y) in corners { click_at(tab, "#board", x, y) }
+  tab
+}
+
+const triangle: List<(Int, Int)> = [(200, 200), (600, 200), (400, 600)]
+
+test "the copy has the pen's outline, and is what \"Save the project\" gives" {
+  tab = open_pen(triangle)
+  choose(tab, "Start from blank")
+  answer(tab, "Save a copy first")
+  tab.click("Undo")
+  expect first_icon(tab).has("M200 200L600 200L400 600Z")
+  choose(tab, "Save the project")
+  expect tab.downloads()[0].body == tab.downloads()[1].body
+}
+
+test "corners that wouldn't make an outline aren't asked about, and don't get in Undo's way" {
+  tab = open_pen(each(triangle[..2].list(), [(200, 200), (208, 200), (204, 208)]))
+  choose(tab, "Start from blank")
+  expect not is_asking(tab) and tab.texts(css(".keyframe")) == ["Icon 1", "Icon 2"]
+  tab.click("Undo")
+  expect tab.texts(css(".keyframe")) == ["Bowl", "Scooter", "House"]
+}
+
+test "the shortcuts do nothing behind the question, and Enter cancels it" {
+  tab = open_pen(triangle)
+  before = all_work(tab)
+  choose(tab, "Start from blank")
+  for key in ["ctrl+z", "backspace", "m", "enter"] { tab.press(key) }
+  expect not is_asking(tab) and all_work(tab) == before
+}
+
+test "the copy has a change that another tab made while the question was open" {
+  tab = open_with(twisting_story())
+  choose(tab, "Start from blank")
+  open_tab("/").type("Easing", "Steady")
+  answer(tab, "Save a copy first")
+  expect json.decode<Story>(tab.downloads()[0].text()).keyframes[0].easing == :steady
+}
+
 // The least that makes a story someone's own. The pen's outline isn't in the save yet.
 type Work = renamed_sample | retimed_blank | pen_on_sample
 
 fn begin_with(work: Work) -> BrowserTab {
+  if work == :pen_on_sample { return open_pen(triangle) }
   tab = open_tab("/")
-  match work {
-    :renamed_sample => {
-      for target in ["Draw", "Bowl at 0.00 s"] { tab.click(target) }
-      tab.type("Name", "Soup")
-      tab.press("enter")
-    }
-    :retimed_blank => {
-      choose(tab, "Start from blank")
-      tab.type("Easing", "Steady")
-    }
-    :pen_on_sample => {
-      tab.resize(1280, 800)
-      for target in ["Draw", "Bowl at 0.00 s", "Pen"] { tab.click(target) }
-      for (x, y) in [(200, 200), (600, 200), (400, 600)] { click_at(tab, "#board", x, y) }
-    }
+  if work == :renamed_sample {
+    tab.click("Draw")
+    tab.type("Name", "Soup")
+    tab.press("enter")
+  } else {
+    choose(tab, "Start from blank")
+    tab.type("Easing", "Steady")
   }
 
   tab

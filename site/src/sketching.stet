@@ -25,6 +25,9 @@ var held_pointer: Int? = none
 
 pub live can_close = @tool == :pen and @points.size >= 3
 
+// Whether putting the pen down would add an outline. Corners that are too close together don't.
+pub live has_outline = @can_close and sketched() is not none
+
 // What's been drawn so far, as a path to show.
 pub live trail: List<Point> = match @tool {
   :pen => if @cursor is some(next) and not @points.is_empty() { @points + [next] } else { @points }

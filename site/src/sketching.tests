@@ -50,7 +50,7 @@ fn wander_off(tab: BrowserTab, way: Str) {
       tab.press("enter")
     }
     "remove and undo" => for target in ["Remove this icon", "Undo"] { tab.click(target) }
-    "restart and undo" => for target in ["Project", "Start from the sample", "Undo"] {
+    "restart and undo" => for target in ["Project", "Start from the sample", "Replace", "Undo"] {
       tab.click(target)
     }
     "p" | "m" => tab.press(way)

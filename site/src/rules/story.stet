@@ -1,6 +1,6 @@
 // The document: icons along a timeline. This is what's saved, and what Undo brings back.
 import json { Json }
-import ./icon { Icon }
+import ./icon { Icon, blank }
 import ./library { Starter }
 import ./matching { Progress, complete }
 import ./timing { Easing, Frame, last_frame }
@@ -42,6 +42,8 @@ pub fn Story.of(icons: [Icon]) -> Story {
 pub fn Story.sample() -> Story {
   Story.of([Starter.bowl.icon(), Starter.scooter.icon(), Starter.house.icon()])
 }
+
+pub fn Story.blank() -> Story { Story.of([blank(1), blank(2)]) }
 
 pub fn Story.step_count(self) -> Size { @keyframes.size - 1 }
 
