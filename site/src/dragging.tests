@@ -1,7 +1,7 @@
 import json
 import test_tabs { BrowserTab, css }
-import ./driver { click_at, drag_through, hold_through, open_drawing, paths }
-import ./rules/helpers { square, story_of }
+import ./driver { click_at, drag_through, hold_through, open_drawing, paths, peak, points_of }
+import ./rules/helpers { point, polygon, square, story_of }
 
 with test_tabs
 
@@ -39,6 +39,65 @@ test "an edge's dot bends it when it's dragged, and adds a corner when it's clic
   expect paths(tab, "#board") == ["M200 200L600 200L600 400L600 600L200 600Z"]
   drag_through(tab, [(400, 600), (400, 900)])
   expect paths(tab, "#board")[0].contains("L400 800L")
+}
+
+// A box that's 500 by 300, and is selected. The middle of its top edge is at x = 450.
+fn open_box(top: Int) -> BrowserTab {
+  box = polygon([(200, top), (700, top), (700, top + 300), (200, top + 300)])
+  tab = open_drawing(story_of([[box], []]))
+  tab.click("Outline 1")
+  tab
+}
+
+test "bending stops where the arc touches the edge of the board, by pointer or key" {
+  tab = open_box(100)
+  drag_through(tab, [(450, 100), (450, 0)])
+  expect peak(tab, "#board") == [point(450, 0)]
+  touching = paths(tab, "#board")
+  for key in ["]", "o", "o"] { tab.press(key) }
+  expect paths(tab, "#board") == touching
+  tab.click("Undo")
+  expect tab.is_disabled("Undo")
+}
+
+fn open_dome() -> BrowserTab {
+  tab = open_box(300)
+  drag_through(tab, [(450, 300), (450, 50)])
+  expect peak(tab, "#board") == [point(450, 50)]
+  tab
+}
+
+test "a dome that's dragged near the edge gets shallower, and keeps that shape" {
+  tab = open_dome()
+  drag_through(tab, [(200, 300), (200, 100)])
+  drag_through(tab, [(700, 300), (700, 100)])
+  expect peak(tab, "#board") == [point(450, 0)]
+  drag_through(tab, [(450, 400), (450, 600)])
+  expect peak(tab, "#board") == [point(450, 200)]
+  tab.click("Undo")
+  click_at(tab, "#board", 450, 0)
+  expect tab.attribute(css(".corner.chosen"), "cx") == "450"
+  expect tab.attribute(css(".corner.chosen"), "cy") == "0"
+
+  // The arc's circle has its center at (450, 362.5).
+  for it in points_of(tab, "#board").filter(it => it.y < 600) {
+    expect F64(it.x - 450).hypot(F64(it.y) - 362.5).is_near(362.5, 1.0)
+  }
+}
+
+test "an arc regains its curve within the same drag, or at Undo, and not otherwise" {
+  tab = open_dome()
+  dome = paths(tab, "#board")
+  hold_through(tab, [(200, 300), (200, 100)])
+  expect peak(tab, "#board").size == 1
+  tab.point_at(css("#board"), 200.0, 300.0)
+  tab.pointer_up()
+  expect paths(tab, "#board") == dome
+  drag_through(tab, [(200, 300), (200, 100)])
+  drag_through(tab, [(200, 100), (200, 300)])
+  expect peak(tab, "#board") == [point(450, 120)]
+  for _ in 0..2 { tab.click("Undo") }
+  expect paths(tab, "#board") == dome
 }
 
 test "a press picks the outline that's in front, though it was drawn first" {

@@ -1,6 +1,8 @@
 // Opening the page on a story of a test's own, and reading it back.
 import json
 import test_tabs { BrowserTab, css, open_tab }
+import ./rules/geometry { Point }
+import ./rules/playback { path_numbers }
 import ./rules/story { Story }
 
 pub fn open_with(story: Story) -> BrowserTab {
@@ -15,6 +17,18 @@ pub fn paths(tab: BrowserTab, drawing: Str) -> List<Text> {
   List.filled_by(tab.count(css("{drawing} .fill")), i => {
     tab.attribute(css("{drawing} .fill:nth-of-type({i + 1})"), "d") else ""
   })
+}
+
+// The points of a drawing's first outline.
+pub fn points_of(tab: BrowserTab, drawing: Str) -> List<Point> {
+  numbers = path_numbers(paths(tab, drawing)[0]).map(it => it.round().to_int_clamped())
+  List.filled_by(numbers.size / 2, i => Point { x: numbers[2 * i], y: numbers[2 * i + 1] })
+}
+
+// The highest of those points. There are several if its top is flat.
+pub fn peak(tab: BrowserTab, drawing: Str) -> List<Point> {
+  points = points_of(tab, drawing)
+  points.filter(it => points.all(other => it.y <= other.y))
 }
 
 pub fn click_at(tab: BrowserTab, board: Str, x: Int, y: Int) {

@@ -1,6 +1,6 @@
 import test_tabs { BrowserTab, css, open_tab }
-import ./driver { click_at, drag_through, open_with, paths }
-import ./rules/helpers { twisting_story }
+import ./driver { click_at, drag_through, open_with, paths, peak }
+import ./rules/helpers { flattened_story, point, twisting_story }
 
 with test_tabs
 
@@ -34,6 +34,24 @@ test "a file that breaks the rules is refused, and nothing changes" {
   open_named(tab, "crowded.json", crowded)
   expect tab.is_visible("crowded.json isn't a project that was saved from this page.")
   expect tab.is_disabled("Undo")
+}
+
+test "a flattened arc is made shallower, and the page says so, however its story arrives" {
+  tab = open_tab("/")
+  old_story = json.encode(flattened_story())
+  match each("file", "save", "older save", "other tab") {
+    "file" => open_named(tab, "old.json", old_story)
+    "other tab" => tab.store(:unsent, "story", old_story)
+    way => {
+      tab.store(if way == "save" { :unsent } else { :local }, "story", old_story)
+      tab.reload()
+    }
+  }
+
+  expect peak(tab, "#keyframe-0") == [point(450, 0)]
+  expect first_icon(tab)[0].starts_with("M200 100L")
+  expect first_icon(tab)[0].ends_with("L700 100L700 600L200 600Z")
+  expect tab.is_visible("Changed 1 arc that ran off the board, by making it shallower.")
 }
 
 const box = "M200 100L700 100L700 400L200 400Z"

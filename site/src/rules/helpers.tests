@@ -75,6 +75,13 @@ pub fn briefly_twisting_story() -> Story {
   story
 }
 
+// Earlier versions of the page saved this. Its top is a half circle that would peak at (450, -150).
+pub fn flattened_story() -> Story {
+  var dome = polygon([(200, 100), (700, 100), (700, 600), (200, 600)])
+  dome.corners[0].bend = 1000
+  story_of([[dome], []])
+}
+
 // The most icons, outlines and corners that a story can have, with every edge bent.
 pub fn largest_story() -> Story {
   story_of(
