@@ -1,3 +1,5 @@
+import random
+import ./circles { edges_of }
 import ./geometry { distance }
 import ./helpers { point, polygon, square }
 
@@ -57,5 +59,95 @@ test "any outline can be changed in any way, and keeps its pins" (
     bend_edge(outline, 0, to),
   ] {
     expect changed.corners.map(it => it.pins) == outline.corners.map(it => it.pins)
+  }
+}
+
+// Arcs are hardest to fit when a corner is on the edge of the board, or very near it.
+fn somewhere(edit rng: random.Rng) -> Point {
+  [x, y] = List.filled_by(2, _ => {
+    gap = rng.below([1, 4, 40, 481, 481][rng.below(5)])
+    if rng.below(2) == 0 { gap } else { 960 - gap }
+  }) else panic("there are two")
+
+  point(x, y)
+}
+
+// Each arc keeps its bend, unless that would take it off the board.
+fn expect_just_shallow_enough(before: Outline, after: Outline) {
+  for i, edge in edges_of(after) {
+    wanted = before.corners[i].bend
+    expect edge.bend == wanted or edge.stops_short_of(wanted)
+  }
+}
+
+// A flip of -1 is a mirror image.
+fn expect_same_shape(before: Outline, after: Outline, flip: Int) {
+  (first, first_after) = (before.corners[0], after.corners[0])
+  expect after.corners == before.corners.map(it => Corner {
+    x: first_after.x + flip * (it.x - first.x),
+    y: first_after.y + it.y - first.y,
+    bend: flip * it.bend,
+  })
+}
+
+fn expect_same_curve(before: Outline, after: Outline, edge: Size) {
+  (whole, halves) = (edges_of(before), edges_of(after))
+  expect halves[..edge] == whole[..edge] and halves[edge + 2..] == whole[edge + 1..]
+  for half in 0..2 {
+    for tenth in 0..=10 {
+      (x, y) = whole[edge].at(F64(10 * half + tenth) / 20.0)
+      (new_x, new_y) = halves[edge + half].at(F64(tenth) / 10.0)
+      expect (new_x - x).hypot(new_y - y) <= 1.5
+    }
+  }
+}
+
+fn edit_at_random(edit rng: random.Rng, outline: Outline) -> Outline {
+  index = rng.below(outline.corners.size)
+  to = somewhere(edit rng)
+  (dx, dy) = (to.x - 480, to.y - 480)
+  match rng.below(8) {
+    0 => bend_edge(outline, index, to)
+    1 => bulge_edge(outline, index, dx)
+    2 => remove_corner(outline, index) else outline
+    3 => {
+      changed = move_corner(outline, index, to)
+      expect changed.corners[index].point() == to
+      expect_just_shallow_enough(outline, changed)
+      changed
+    }
+    4 => {
+      changed = resize(outline, dx, dy)
+      expect_just_shallow_enough(outline, changed)
+      changed
+    }
+    5 => {
+      changed = shift(outline, dx, dy)
+      expect_same_shape(outline, changed, 1)
+      changed
+    }
+    6 => {
+      changed = mirror(outline)
+      expect_same_shape(outline, changed, -1)
+      changed
+    }
+    else => {
+      changed = split_edge(outline, index) else return outline
+      expect_same_curve(outline, changed, index)
+      changed
+    }
+  }
+}
+
+test "no edit takes an arc off the board, or changes a shape that it should only carry" (
+  seed: u32,
+) {
+  var rng = random.new(seed)
+  for _ in 0..20 {
+    var outline = polygon(List.filled_by(3, _ => somewhere(edit rng)).map(it => (it.x, it.y)))
+    for _ in 0..30 {
+      outline = edit_at_random(edit rng, outline)
+      expect edges_of(outline).all(it => it.is_on_board())
+    }
   }
 }

@@ -1,4 +1,5 @@
 import math
+import ./circles { edges_of }
 import ./geometry { on_board }
 import ./helpers { path, point, polygon }
 import ./outline { Coordinate }
@@ -46,4 +47,22 @@ test "a long scribble still makes an outline" {
 test "any stroke can be fitted" (stroke: List<(Coordinate, Coordinate)>) {
   points = stroke.map(((x, y)) => point(x, y))
   if freehand(points) is some(outline) { expect outline.corners.all(it => points.has(it.point())) }
+}
+
+type Radius = Int where 20 <= it <= 480
+
+// The pointer stops at the edge of the board, so a stroke that goes past it is flat there.
+test "no circle, by its tool or by hand, has an arc that leaves the board" (
+  x: Coordinate,
+  y: Coordinate,
+  radius: Radius,
+) {
+  stroke = List.filled_by(60, i => {
+    angle = math.tau * F64(i) / 60.0
+    on_board(F64(x) + F64(radius) * angle.cos(), F64(y) + F64(radius) * angle.sin())
+  })
+
+  for drawn in [circle(point(x, y), point(x + radius, y)), freehand(stroke)] {
+    if drawn is some(outline) { expect edges_of(outline).all(it => it.is_on_board()) }
+  }
 }
