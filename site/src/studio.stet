@@ -3,13 +3,14 @@
 import storage
 import extra/undo
 import widgets/toasts
+import ./rules/arcs { arcs_fit }
 import ./rules/film { Film }
 import ./rules/pinboard { pins_fit, remove_broken_pins }
 import ./rules/story { Story }
 
-// A story that's been shown, so that going back to it needn't check its pins again.
+// A story that's been shown, so that going back to it needn't check its pins and arcs again.
 type Snapshot { story: Story }
-  claim pins_fit(@story)
+  claim pins_fit(@story) and arcs_fit(@story)
 
 // Earlier versions of the page saved here, where a browser that's killed can lose a minute's work.
 live older_save = storage.slot("story", Story.sample())
@@ -57,7 +58,7 @@ pub fn redo_change() {
 fn snapshot() -> Snapshot { Snapshot { story: @film.story } }
 
 fn save(next: Story) {
-  proved require pins_fit(next)
+  proved require pins_fit(next) and arcs_fit(next)
 
   @film = Film(next, earlier: @film)
   @saved.set(next)
@@ -75,7 +76,7 @@ fn follow_other_tab() {
 
 // A story that comes from outside may have been edited by hand.
 fn tidied(take loaded: Story) -> Story {
-  claim pins_fit(result)
+  claim pins_fit(result) and arcs_fit(result)
 
   _ = remove_broken_pins(edit loaded)
   loaded

@@ -1,4 +1,5 @@
 // A story with all of its morphs worked out, and the frames in which they twist.
+import ./arcs { arcs_fit }
 import ./icon { Color, Icon }
 import ./matching { Progress, complete }
 import ./morph { Morph, position }
@@ -15,7 +16,7 @@ pub type Film {
   pub readonly morphs: List<Morph>,
   pub readonly twists: List<Twist>,
 }
-  claim pins_fit(@story) and @morphs.size == @story.step_count()
+  claim pins_fit(@story) and arcs_fit(@story) and @morphs.size == @story.step_count()
   claim every step, morph in @morphs {
     is_made_from(morph, @story.keyframes[step].icon, @story.keyframes[step + 1].icon)
   }
@@ -79,7 +80,7 @@ pub proof fn reports_twist(film: Film, step: Size, progress: Progress) {
 
 // Most edits change only a step or two, so the rest are taken from the `earlier` film.
 pub fn Film.new(story: Story, earlier: read Film? = none) -> Film {
-  proved require pins_fit(story)
+  proved require pins_fit(story) and arcs_fit(story)
   claim result.story == story
 
   morphs = List.filled_by(story.step_count(), step => {

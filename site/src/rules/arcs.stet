@@ -1,0 +1,59 @@
+// Keeping arcs on the board.
+import ./geometry { Bounds, Point, board_size }
+import ./outline { Bend, Outline, full_bend }
+import ./story { Story }
+
+// The box round an edge's true curve, to the nearest unit. It's measured from the edge's start, so
+// it's the same box wherever the edge is moved or mirrored to.
+pub fn box_round_edge(start: Point, end: Point, bend: Bend) -> Bounds {
+  [left, top, right, bottom] = reaches(start, end, bend)
+  Bounds {
+    left: start.x - left.round().to_int_clamped(),
+    top: start.y - top.round().to_int_clamped(),
+    right: start.x + right.round().to_int_clamped(),
+    bottom: start.y + bottom.round().to_int_clamped(),
+  }
+}
+
+// An arc may be over the edge by less than half a unit, since its points are rounded anyway.
+pub fn edge_fits(start: Point, end: Point, bend: Bend) -> Bool {
+  if bend == 0 { return true }
+  box = box_round_edge(start, end, bend)
+  min(box.left, box.top) >= 0 and max(box.right, box.bottom) <= board_size
+}
+
+// Whether every arc is on the board, so that tracing doesn't flatten it.
+pub spec fn arcs_fit(story: Story) -> Bool {
+  every keyframe in story.keyframes {
+    every outline in keyframe.icon.outlines { outline_fits(outline.unpinned()) }
+  }
+}
+
+spec fn outline_fits(outline: Outline) -> Bool {
+  every i, corner in outline.corners {
+    edge_fits(corner.point(), outline.after(i).point(), corner.bend)
+  }
+}
+
+// How far an edge goes from its start to the left, the top, the right and the bottom.
+fn reaches(start: Point, end: Point, bend: Bend) -> [F64; 4] {
+  (dx, dy, side) = (F64(end.x - start.x), F64(end.y - start.y), F64(bend.sign()))
+  height = F64(bend.abs()) / F64(full_bend)
+  [
+    reach(-dx, -dy * side, height),
+    reach(-dy, dx * side, height),
+    reach(dx, dy * side, height),
+    reach(dy, -dx * side, height),
+  ]
+}
+
+// How far an edge goes in one direction. Its chord goes `along` that way, and would go `outward` if
+// it were turned to point where the edge bulges. `height` is 1 for a half circle.
+fn reach(along: F64, outward: F64, height: F64) -> F64 {
+  chord = (along * along + outward * outward).sqrt()
+  (wide, narrow) = (1.0 + height * height, 1.0 - height * height)
+
+  // Unless the arc turns back, one of its ends is the furthest.
+  if outward * wide <= chord * narrow { return max(along, 0.0) }
+  along / 2.0 + (chord * wide - outward * narrow) / (4.0 * height)
+}
