@@ -17,13 +17,14 @@ It's written in Stet, whose pages are experimental. It has only been tried in Ch
 4. **Inspect** the frames that turn red, where an outline crosses itself or is inside out. Each crossing is ringed, and you can zoom in on it.
 5. **Export** an SVG that plays by itself, or JSON with each outline's two matched paths. The Project menu saves and opens the drawing itself.
 
+An arc is always a true arc, and stays on the board. Bending stops where it touches the edge. If a corner's move, a resize or a freehand stroke would take it off, it becomes just shallow enough to fit, and only regains its curve within the same drag or at Undo. Moving, mirroring or duplicating an outline, or adding a corner, keeps its shape.
+
 The browser keeps one story. So starting from blank or the sample, or opening a project, asks first and offers to save a copy, unless the open story is exactly the sample or the blank one. A pen outline that could be closed counts as part of the story, and is in the copy. Cancel or Escape leaves everything as it was, with the pen still down.
 
 The last 200 changes can be undone, until the page is reloaded or another tab changes the story. Press `?` for the shortcuts, which are enough to draw without a mouse.
 
 ## Questions for the owner
 
-- **Should an arc stop at the edge of the board?** It's flattened there now, and springs back when it has room. So moving, mirroring or duplicating such an outline changes the shape that's seen, and so does adding a corner to the arc. Stopping the bend would avoid that, but a corner that was dragged near the edge would lose its curve for good.
 - **Should a pin be refused so often?** It can't join two tones, or two corners to one. Allowing the first would make an outline jump between layers.
 
 ## The rules that it keeps
@@ -43,7 +44,8 @@ The proofs stop at the paths. The rest of each export, such as its times, curves
 
 ## Limits
 
-- **An arc that would leave the board is flattened against its edge.** That flattened shape is what's shown, melted and exported. Elsewhere an arc is short straight pieces, within 1.6 units of its circle.
+- An arc is short straight pieces, within 1.6 units of its circle. It counts as on the board if it's over by less than half a unit, which rounding hides.
+- A corner that's added to an arc is on a whole unit, which can move the curve by up to 2 units.
 - **A twist that lasts for less than a 500th of its step can be missed,** since it may fall between two stages.
 - The SVG's times are rounded, by up to a quarter of a millisecond.
 

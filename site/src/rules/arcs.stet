@@ -1,7 +1,10 @@
 // Keeping arcs on the board.
 import ./geometry { Bounds, Point, board_size }
-import ./outline { Bend, Outline, full_bend }
+import ./outline { Bend, Corner, Outline, full_bend }
 import ./story { Story }
+
+// An arc that only touches the edge mustn't be taken to cross it, however its floats are rounded.
+const float_error = 1e-9
 
 // The box round an edge's true curve, to the nearest unit. It's measured from the edge's start, so
 // it's the same box wherever the edge is moved or mirrored to.
@@ -20,6 +23,40 @@ pub fn edge_fits(start: Point, end: Point, bend: Bend) -> Bool {
   if bend == 0 { return true }
   box = box_round_edge(start, end, bend)
   min(box.left, box.top) >= 0 and max(box.right, box.bottom) <= board_size
+}
+
+// As much of a bend as an edge can have before its arc goes past the edge of the board.
+pub fn stopped_at_edge(start: Point, end: Point, wanted: Bend) -> Bend {
+  claim edge_fits(start, end, result)
+  claim min(wanted, 0) <= result <= max(wanted, 0)
+
+  var bend = wanted
+  while bend != 0 and (crosses_edge(start, end, bend) or not edge_fits(start, end, bend)) {
+    bend -= bend.sign()
+  }
+
+  bend
+}
+
+fn crosses_edge(start: Point, end: Point, bend: Bend) -> Bool {
+  [left, top, right, bottom] = reaches(start, end, bend)
+  max(left - F64(start.x), right - F64(board_size - start.x)) > float_error
+    or max(top - F64(start.y), bottom - F64(board_size - start.y)) > float_error
+}
+
+// The edge's own bend if that fits, and otherwise one that just touches the edge of the board.
+pub fn fitted_bend(start: Point, end: Point, bend: Bend) -> Bend {
+  if edge_fits(start, end, bend) { bend } else { stopped_at_edge(start, end, bend) }
+}
+
+// Makes each arc that would leave the board just shallow enough to fit.
+pub fn fitted(outline: Outline) -> Outline {
+  corners = List.filled_by(outline.corners.size, i => {
+    corner = outline.corners[i]
+    Corner { ..corner, bend: fitted_bend(corner.point(), outline.after(i).point(), corner.bend) }
+  })
+
+  Outline { ..outline, corners }
 }
 
 // Whether every arc is on the board, so that tracing doesn't flatten it.

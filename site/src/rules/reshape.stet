@@ -1,4 +1,5 @@
 // The changes that can be made to an outline. Each returns a new one, and keeps it on the board.
+import ./arcs { box_round_edge, fitted, fitted_bend, stopped_at_edge }
 import ./geometry { Bounds, Point, board_size, bounds, on_board }
 import ./outline {
   Bend, Corner, Outline, along_arc, bend_through, full_bend, max_corners, quarter_bend,
@@ -10,7 +11,20 @@ const bend_snap = 24
 // An outline can't be resized to less than this across.
 const least_size = 20.0
 
-pub fn box_round(outline: Outline) -> Bounds { bounds(outline.trace().ring.points) }
+// From a point to itself and its neighbors.
+const nearest_first = [(0, 0), (0, 1), (0, -1), (1, 0), (-1, 0), (1, 1), (1, -1), (-1, 1), (-1, -1)]
+
+// This goes round the true arcs, which may peak between two of their traced points.
+pub fn box_round(outline: Outline) -> Bounds {
+  var extremes = List<Point>()
+  for i, corner in outline.corners {
+    box = box_round_edge(corner.point(), outline.after(i).point(), corner.bend)
+    extremes.push(on_board(F64(box.left), F64(box.top)))
+    extremes.push(on_board(F64(box.right), F64(box.bottom)))
+  }
+
+  bounds(extremes)
+}
 
 pub fn edge_middle(outline: Outline, edge: Size) -> Point {
   along_arc(
@@ -23,7 +37,7 @@ pub fn edge_middle(outline: Outline, edge: Size) -> Point {
 
 pub fn move_corner(take outline: Outline, index: Size, to: Point) -> Outline {
   outline.corners[index] = moved(outline.corners[index], F64(to.x), F64(to.y))
-  outline
+  fitted(outline)
 }
 
 pub fn bend_edge(take outline: Outline, edge: Size, through: Point) -> Outline {
@@ -40,20 +54,36 @@ pub fn bulge_edge(take outline: Outline, edge: Size, amount: Int) -> Outline {
 }
 
 fn with_bend(take outline: Outline, edge: Size, bend: Bend) -> Outline {
-  outline.corners[edge].bend =
+  wanted =
     [0, quarter_bend, -quarter_bend].first_where(it => (it - bend).abs() <= bend_snap) else bend
+  stop = stopped_at_edge(outline.corners[edge].point(), outline.after(edge).point(), wanted)
+
+  // An arc that rounding has left a hair past the stop isn't pulled back by bending it further.
+  outline.corners[edge].bend =
+    outline.corners[edge].bend.clamp(min(stop, wanted), max(stop, wanted))
   outline
 }
 
 // Adds a corner in the middle of an edge, if there's room, and leaves the curve as it was.
 pub fn split_edge(take outline: Outline, edge: Size) -> Outline? {
   if outline.corners.size == max_corners { return none }
-  middle = edge_middle(outline, edge)
   half = ((F64(outline.corners[edge].bend) / F64(full_bend)).atan() / 2.0).tan()
   bend = (half * F64(full_bend)).round().to_int_clamped(-full_bend, full_bend)
+  middle = joint(outline, edge, bend)
   outline.corners[edge].bend = bend
   outline.corners.insert(edge + 1, Corner { x: middle.x, y: middle.y, bend })
-  outline
+  fitted(outline)
+}
+
+// Where the two halves of an edge meet. Rounding its middle can push a half off the board, and that
+// may take much of its bend to put right, so a neighboring point is used if it costs less.
+fn joint(outline: Outline, edge: Size, bend: Bend) -> Point {
+  (start, end) = (outline.corners[edge].point(), outline.after(edge).point())
+  middle = edge_middle(outline, edge)
+  nearest_first
+      .map(((dx, dy)) => on_board(F64(middle.x + dx), F64(middle.y + dy)))
+      .min_by(it => -fitted_bend(start, it, bend).abs() - fitted_bend(it, end, bend).abs())
+    else panic("there are nine to choose from")
 }
 
 // A straight edge closes the gap. This is none if only three corners are left.
@@ -88,7 +118,7 @@ pub fn resize(outline: Outline, dx: Int, dy: Int) -> Outline {
     )
   })
 
-  Outline { ..outline, corners }
+  fitted(Outline { ..outline, corners })
 }
 
 pub fn mirror(outline: Outline) -> Outline {

@@ -62,6 +62,50 @@ test "any outline can be changed in any way, and keeps its pins" (
   }
 }
 
+// A triangle whose first edge has these ends and this bend.
+fn with_arc(start: (Int, Int), end: (Int, Int), bend: Bend) -> Outline {
+  var outline = polygon([start, end, (480, 480)])
+  outline.corners[0].bend = bend
+  outline
+}
+
+test "snapping to a quarter circle never takes an arc off the board" {
+  for (top, bend) in [(100, 400), (103, 412), (104, 414)] {
+    box = square(200, top, 500)
+    expect bend_edge(box, 0, point(450, top - 100)).corners[0].bend == bend
+    expect bulge_edge(box, 0, 400).corners[0].bend == bend
+  }
+}
+
+test "an edge along the side of the board only bends inward" {
+  box = square(0, 0, 960)
+  for edge in 0..4 {
+    expect bulge_edge(box, edge, 50) == box and bulge_edge(box, edge, -50).corners[edge].bend == -50
+  }
+}
+
+test "an arc that's a hair over the edge stays put when it's bent further" {
+  dome = with_arc((200, 100), (700, 100), 401)
+  expect bulge_edge(dome, 0, 50) == dome and bulge_edge(dome, 0, -50).corners[0].bend == 351
+}
+
+test "bending goes on until the arc touches the edge" (from: Corner, to: Corner) {
+  straight = with_arc((from.x, from.y), (to.x, to.y), 0)
+  for amount in [-full_bend, full_bend] {
+    edge = edges_of(bulge_edge(straight, 0, amount))[0]
+    wanted = if straight.trace().corners[0] == 0 { amount } else { -amount }
+    expect edge.overshoot() < 1e-6 and (edge.bend == wanted or edge.stops_short_of(wanted))
+  }
+}
+
+// With its middle simply rounded, the first would change by 10 units. The second touches two sides.
+test "splitting an arc that grazes the edge of the board keeps its curve" {
+  outline = each(with_arc((583, 0), (526, 960), 844), with_arc((957, 107), (0, 38), 974))
+  halves = split_edge(outline, 0) else panic("no room")
+  expect_same_curve(outline, halves, 0)
+  expect edges_of(halves).all(it => it.is_on_board())
+}
+
 // Arcs are hardest to fit when a corner is on the edge of the board, or very near it.
 fn somewhere(edit rng: random.Rng) -> Point {
   [x, y] = List.filled_by(2, _ => {
@@ -97,7 +141,7 @@ fn expect_same_curve(before: Outline, after: Outline, edge: Size) {
     for tenth in 0..=10 {
       (x, y) = whole[edge].at(F64(10 * half + tenth) / 20.0)
       (new_x, new_y) = halves[edge + half].at(F64(tenth) / 10.0)
-      expect (new_x - x).hypot(new_y - y) <= 1.5
+      expect (new_x - x).hypot(new_y - y) <= 2.0
     }
   }
 }

@@ -1,4 +1,5 @@
 // New outlines, from what someone has drawn with each tool. Each is none if there's too little.
+import ./arcs { fitted_bend }
 import ./geometry { Point, board_size, bounds, distance, turn }
 import ./outline { Bend, Corner, Outline, along_arc, bend_through, max_corners, quarter_bend }
 
@@ -48,7 +49,7 @@ fn fit(stroke: [Point], tolerance: F64, fewest: Int) -> List<Corner> {
   if stroke.size == 2 { return [corner_at(start, 0)] }
   split = furthest_from_chord(stroke)
   if fewest <= 1 {
-    for bend in [0, bend_through(start, end, stroke[split])] {
+    for bend in [0, fitted_bend(start, end, bend_through(start, end, stroke[split]))] {
       if follows(stroke, bend, tolerance) { return [corner_at(start, bend)] }
     }
   }
