@@ -17,15 +17,11 @@ It's written in Stet, whose pages are experimental. It has only been tried in Ch
 4. **Inspect** the frames that turn red, where an outline crosses itself or is inside out. Each crossing is ringed, and you can zoom in on it.
 5. **Export** an SVG that plays by itself, or JSON with each outline's two matched paths. The Project menu saves and opens the drawing itself.
 
-An arc is always a true arc, and stays on the board. Bending stops where it touches the edge. If a corner's move, a resize or a freehand stroke would take it off, it becomes just shallow enough to fit, and only regains its curve within the same drag or at Undo. Moving, mirroring or duplicating an outline, or adding a corner, keeps its shape.
+An arc is always a true arc, and stays on the board. Bending stops where it touches the edge. If a corner's move, a resize or a freehand stroke would take it off, it becomes just shallow enough to fit, and only regains its curve within the same drag or at Undo. Moving, mirroring or duplicating an outline, or adding a corner, keeps its shape. Earlier versions flattened such an arc against the edge. When their work is opened, it's made shallower too, and the page says so each time until the next edit is saved.
 
 The browser keeps one story. So starting from blank or the sample, or opening a project, asks first and offers to save a copy, unless the open story is exactly the sample or the blank one. A pen outline that could be closed counts as part of the story, and is in the copy. Cancel or Escape leaves everything as it was, with the pen still down.
 
 The last 200 changes can be undone, until the page is reloaded or another tab changes the story. Press `?` for the shortcuts, which are enough to draw without a mouse.
-
-## Questions for the owner
-
-- **Should a pin be refused so often?** It can't join two tones, or two corners to one. Allowing the first would make an outline jump between layers.
 
 ## The rules that it keeps
 
@@ -37,6 +33,7 @@ These are proved for every story that the page can hold, and for every call that
 | Paired outlines have exactly the same number of points. | A pair has the same number in every frame, and so do its two exported paths. Each point goes in a straight line, to the nearest hundredth of a unit. | That outlines are paired whenever they can be, and sensibly. |
 | Pinned corners always meet. | For every pin that two neighboring icons share, one point travels from the one corner to the other, on the page and in the exported paths. After any edit, Undo or load, the pins that are left all fit together. Removing broken pins changes no drawing, and a pin that's on two corners stays if its step's pins all fit. | That a pin follows its corner through an edit, that a good pin is accepted, that the rule for fitting is no stricter than it has to be, and which of several clashing pins goes. These are compared with a plain list under random edits. |
 | An outline with no partner grows or shrinks away smoothly. | Before that rounding, it's always a true copy of itself, whose size is in step with the progress, and it's a single point at the far end. | That the point is its middle, and that easing never jumps or runs backward. |
+| Every arc is on the board. | After any edit, Undo or load, each arc of the story that's shown, melted and exported passes the check that it's on the board. Fitting an outline moves no corner, makes no arc deeper, and changes just the arcs that fail the check. | The check itself, against a plain model of a circle. That an arc is no shallower than it has to be, that it's on the board in the middle of a drag, and that moving, mirroring, duplicating or adding a corner keeps a shape. |
 
 The search for a matching isn't trusted: those rules hold whatever it proposes. It's only tested that its travel is short, and it isn't always the shortest. **It can't always avoid a twist,** above all if pins force one or the shapes are jagged. It's tested that it only settles for one if all of its candidates twist. Each step is checked at 501 stages, however few frames it has. It's proved that a step which fails the check at any stage has a marked frame, and that a frame is marked just if the check fails there or on the way to the next. The check itself is only tested, against a slow model and on boxes whose answer is known, and no ready-made icon twists on the way to another.
 
@@ -52,7 +49,7 @@ The proofs stop at the paths. The rest of each export, such as its times, curves
 ## Choices that the brief left open
 
 - An outline is soft, solid or white, and is painted in that order. It only melts into one of its own tone, so nothing jumps from behind to in front. White is paint, and not a hole.
-- A pin that would turn an outline inside out against the other pins, or give it two partners, is refused with the reason. If an edit breaks a pin, as mirroring can, the pin is removed and the page says so.
+- A pin that would join two tones or two corners to one, turn an outline inside out against the other pins, or give it two partners, is refused with the reason. If an edit breaks a pin, as mirroring can, the pin is removed and the page says so.
 - A pin between two icons waits while another icon is between them, and works in either order.
 - Going to another tool, screen or icon closes the pen's outline, if it has three corners. Cancel or Escape discards it, and it isn't saved until it's closed.
 - An outline that touches itself counts as crossing, and so does a pair that collapses to a point on the way.
@@ -63,7 +60,7 @@ The proofs stop at the paths. The rest of each export, such as its times, curves
 
 ## The code
 
-site/src/rules has plain values and functions. Read it in this order: `outline` and `ring` (shapes), `matching` (the proved walk round two rings), `scan` (its twists), `route` (the search), `pairing`, `pins`, `morph`, `story` (the document), `pinboard`, `film`, and then `picture` and `export`, which have the main claims. `likeness` and `path_data` say what those claims mean. The rest of site/src is the page, where every change goes through `studio`.
+site/src/rules has plain values and functions. Read it in this order: `outline`, `arcs` and `ring` (shapes), `matching` (the proved walk round two rings), `scan` (its twists), `route` (the search), `pairing`, `pins`, `morph`, `story` (the document), `pinboard`, `film`, and then `picture` and `export`, which have the main claims. `likeness` and `path_data` say what those claims mean. The rest of site/src is the page, where every change goes through `studio`.
 
 It uses Stet's look, icons, tabs, dialog, menus, toasts, tooltips, shortcuts, uploads, undo, code_view and zoomable. These were left out:
 

@@ -54,6 +54,26 @@ test "a flattened arc is made shallower, and the page says so, however its story
   expect tab.is_visible("Changed 1 arc that ran off the board, by making it shallower.")
 }
 
+test "only the arcs that were off the board are counted, and not until their file is agreed to" {
+  // These two are a quarter of a unit over the edge, and exactly on it.
+  var story = flattened_story()
+  story.keyframes[0].icon.outlines[0].corners[0].bend = 401
+  story.keyframes[0].icon.outlines[0].corners[3].bend = 800
+  tab = open_with(story)
+  expect not tab.screen().contains("ran off the board")
+
+  story.keyframes[1].icon.outlines = List.filled(2, flattened_story().keyframes[0].icon.outlines[0])
+  open_named(tab, "old.json", json.encode(story))
+  expect not tab.screen().contains("ran off the board")
+  answer(tab, "Replace")
+  expect tab.is_visible("Changed 2 arcs that ran off the board, by making them shallower.")
+  tab.reload()
+  expect not tab.screen().contains("ran off the board")
+  choose(tab, "Save the project")
+  for edit outline in story.keyframes[1].icon.outlines { outline.corners[0].bend = 400 }
+  expect json.decode<Story>(tab.downloads()[0].text()) == story
+}
+
 const box = "M200 100L700 100L700 400L200 400Z"
 
 // Goes from the untouched sample to a blank story, and draws a box in it.

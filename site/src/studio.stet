@@ -3,7 +3,7 @@
 import storage
 import extra/undo
 import widgets/toasts
-import ./rules/arcs { arcs_fit }
+import ./rules/arcs { arcs_fit, count_off_board, fit_arcs }
 import ./rules/film { Film }
 import ./rules/pinboard { pins_fit, remove_broken_pins }
 import ./rules/story { Story }
@@ -28,10 +28,14 @@ pub live can_redo = @history.can_redo()
 pub live is_save_unreadable =
   @saved.is_unreadable or (@saved.found is none and @older_save.is_unreadable)
 
+task report_on_opening { report_arcs(@saved.value) }
+
 // Makes a change as one step of the history. If it fails, nothing changes.
 pub fn change<R: Owned, E>(make_change: fn(edit Story) -> R fails E) -> R fails E {
   var changed = copy @story
   answer = make_change(edit changed)
+  report_arcs(changed)
+  fit_arcs(edit changed)
   broken = remove_broken_pins(edit changed)
   if broken > 0 {
     toasts.show("That removed {broken.with_noun("pin", "pins")}, which no longer fit.")
@@ -68,6 +72,7 @@ fn follow_other_tab() {
   // If the save has been erased, the open story is the only copy.
   theirs = @saved.found else return @saved.set(@story)
   if theirs == @story { return }
+  report_arcs(theirs)
   @film = Film(tidied(theirs), earlier: @film)
 
   // Undoing from here would erase the other tab's work.
@@ -78,6 +83,16 @@ fn follow_other_tab() {
 fn tidied(take loaded: Story) -> Story {
   claim pins_fit(result) and arcs_fit(result)
 
+  fit_arcs(edit loaded)
   _ = remove_broken_pins(edit loaded)
   loaded
+}
+
+// Edits keep their own arcs on the board, but earlier versions of the page let them run off it. The
+// notice stays until it's dismissed, since the page may have opened out of sight.
+fn report_arcs(unfitted: Story) {
+  count = count_off_board(unfitted)
+  if count == 0 { return }
+  (arcs, them) = (count.with_noun("arc", "arcs"), if count == 1 { "it" } else { "them" })
+  toasts.show("Changed {arcs} that ran off the board, by making {them} shallower.", duration: 0s)
 }

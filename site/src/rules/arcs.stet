@@ -1,7 +1,8 @@
 // Keeping arcs on the board.
 import ./geometry { Bounds, Point, board_size }
+import ./icon { Icon }
 import ./outline { Bend, Corner, Outline, full_bend }
-import ./story { Story }
+import ./story { Keyframe, Story }
 
 // An arc that only touches the edge mustn't be taken to cross it, however its floats are rounded.
 const float_error = 1e-9
@@ -30,6 +31,7 @@ pub fn stopped_at_edge(start: Point, end: Point, wanted: Bend) -> Bend {
   claim edge_fits(start, end, result)
   claim min(wanted, 0) <= result <= max(wanted, 0)
 
+  // An arc that doesn't cross the edge always fits. Asking both saves proving that of floats.
   var bend = wanted
   while bend != 0 and (crosses_edge(start, end, bend) or not edge_fits(start, end, bend)) {
     bend -= bend.sign()
@@ -51,12 +53,47 @@ pub fn fitted_bend(start: Point, end: Point, bend: Bend) -> Bend {
 
 // Makes each arc that would leave the board just shallow enough to fit.
 pub fn fitted(outline: Outline) -> Outline {
+  claim outline_fits(result.unpinned())
+  claim result.tone == outline.tone and result.corners.size == outline.corners.size
+
+  // No corner moves, no arc gets deeper or changes sides, and one that fits is left alone.
+  claim every i, corner in outline.corners {
+    bend = result.corners[i].bend
+    result.corners[i] == Corner { ..corner, bend }
+      and min(corner.bend, 0) <= bend <= max(corner.bend, 0)
+      and (bend == corner.bend) == edge_fits(corner.point(), outline.after(i).point(), corner.bend)
+  }
+
   corners = List.filled_by(outline.corners.size, i => {
     corner = outline.corners[i]
     Corner { ..corner, bend: fitted_bend(corner.point(), outline.after(i).point(), corner.bend) }
   })
 
   Outline { ..outline, corners }
+}
+
+// allow(slow-guard): There are at most eight keyframes.
+pub fn fit_arcs(edit story: Story) {
+  claim arcs_fit(story)
+
+  story.keyframes = story.keyframes.map(it => Keyframe {
+    ..it,
+    icon: Icon { ..it.icon, outlines: it.icon.outlines.map(fitted) },
+  })
+}
+
+// How many arcs `fit_arcs` would change.
+pub fn count_off_board(story: Story) -> Int {
+  var count = 0
+  for keyframe in story.keyframes {
+    for outline in keyframe.icon.outlines {
+      for i, corner in outline.corners {
+        if not edge_fits(corner.point(), outline.after(i).point(), corner.bend) { count += 1 }
+      }
+    }
+  }
+
+  count
 }
 
 // Whether every arc is on the board, so that tracing doesn't flatten it.
