@@ -37,7 +37,7 @@ These are proved for every story that the page can hold, and for every call that
 
 The search for a matching isn't trusted: those rules hold whatever it proposes. It's only tested that its travel is short, and it isn't always the shortest. **It can't always avoid a twist,** above all if pins force one or the shapes are jagged. It's tested that it only settles for one if all of its candidates twist. Each step is checked at 501 stages, however few frames it has. It's proved that a step which fails the check at any stage has a marked frame, and that a frame is marked just if the check fails there or on the way to the next. The check itself is only tested, against a slow model and on boxes whose answer is known, and no ready-made icon twists on the way to another.
 
-The proofs stop at the paths. The rest of each export, such as its times, curves and markup, is only tested: a small player works out what the SVG shows and compares that with the page's frames, on generated timelines, and site/test does the same in Chromium for two stories. The drawing tools, editing the timeline, saving, asking before a story is replaced and the views that show the pictures are only tested too. The limits on a story's size and spacing are checked at run time.
+The proofs stop at the paths. The rest of each export, such as its times, curves and markup, is only tested: a small player works out what the SVG shows and compares that with the page's frames, played and still, on generated timelines, and site/test plays it in Chromium for two stories. The drawing tools, editing the timeline, saving, asking before a story is replaced and the views that show the pictures are only tested too. The limits on a story's size and spacing are checked at run time.
 
 ## Limits
 
@@ -55,6 +55,7 @@ The proofs stop at the paths. The rest of each export, such as its times, curves
 - An outline that touches itself counts as crossing, and so does a pair that collapses to a point on the way.
 - Points are matched for each step by itself, so an icon may have one count as it arrives and another as it leaves.
 - A rest is cut short if it would leave less than 0.2 s to melt. Going to a timing field pauses playback.
+- The SVG shows the whole board. Where it isn't played, as in a still preview, it shows the first icon alone.
 - The SVG loops when the last icon has had its rest. If that has no rest, it's held for one frame, so that it's seen.
 - There are 2 to 8 icons, at least 0.3 s apart and within 30 s, at 60 frames a second. Each has up to 12 outlines of 3 to 60 corners, on a board that's 960 units square.
 

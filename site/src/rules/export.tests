@@ -3,7 +3,7 @@ import ./helpers { polygon, square, story_of }
 import ./library { Starter }
 import ./matching { complete }
 import ./picture { of_frame, of_phase }
-import ./playback { Playback, Seen, color_numbers, eased, path_numbers }
+import ./playback { Playback, Seen, color_numbers, eased, path_numbers, still_of, view_box_of }
 import ./story { Keyframe, Phase, Rest, Story }
 import ./timing { Easing }
 
@@ -146,6 +146,21 @@ fn expect_same_film(story: Story, every_nth: Int = 1) {
 
 test "the SVG plays every frame of the sample as the page does" { expect_same_film(Story.sample()) }
 
+test "the SVG shows the whole board" {
+  expect view_box_of(animated_svg(Film(Story.sample()))) == "0 0 960 960"
+}
+
+test "where it isn't played, the sample's SVG shows the bowl in its own colors, and nothing else" {
+  film = Film(Story.sample())
+  still = still_of(animated_svg(film))
+  expect_alike(still, of_frame(film, 0), 0.0)
+
+  // The scooter has a sixth outline, which is a single point until it grows.
+  shapes = still.filter(it => it.numbers.chunks(2).any(point => point != it.numbers[..2]))
+  expect shapes.map(it => it.color)
+    == ["#f9cab4", "#f06a2a", "#f06a2a", "#f06a2a", "#ffffff"].map(it => color_numbers(it))
+}
+
 test "the SVG waits for a first icon that's later than 0 s" {
   var story = sliding()
   _ = story.move(0, 60)
@@ -196,6 +211,11 @@ fn story_from(entries: [Entry]) -> Story {
 
 test "the SVG plays any timeline as the page does" (entries: Entries) {
   expect_same_film(story_from(entries), every_nth: 23)
+}
+
+test "where it isn't played, any SVG shows its first icon alone" (entries: Entries) {
+  film = Film(story_from(entries))
+  expect_alike(still_of(animated_svg(film)), of_frame(film, 0), 0.0)
 }
 
 test "an app that follows the matched paths' times and curves keeps up with the page" (

@@ -131,3 +131,34 @@ pub fn eased(spline: [F64], x: F64) -> F64 {
 pub fn bezier(a: F64, b: F64, t: F64) -> F64 {
   3.0 * t * (1.0 - t) * ((1.0 - t) * a + t * b) + t * t * t
 }
+
+// The part of the drawing that the SVG frames.
+pub fn view_box_of(svg: Str) -> Text {
+  :start(root) = html.tokens(svg)[0] else panic("it doesn't begin with a tag")
+  attribute(root, "viewbox")
+}
+
+// What can be seen where nothing is animated. An element is visible if its parent is, unless it
+// says otherwise.
+pub fn still_of(svg: Str) -> List<Seen> {
+  var seen = List<Seen>(), visibilities: List<Text> = ["visible"]
+  for token in html.tokens(svg) {
+    match token {
+      :start(tag) if tag.name != "animate" => {
+        visibility = tag.get("visibility") else visibilities[visibilities.size - 1]
+        if tag.name == "path" and visibility == "visible" {
+          seen.push(Seen {
+            numbers: path_numbers(attribute(tag, "d")),
+            color: color_numbers(attribute(tag, "fill")),
+          })
+        }
+
+        visibilities.push(visibility)
+      }
+      :end(_) => _ = visibilities.pop()
+      else => {}
+    }
+  }
+
+  seen
+}
