@@ -66,6 +66,9 @@ fn jagged(edit rng: random.Rng) -> Ring {
   }
 }
 
+// These are written out again, so that the test doesn't shrink if the search's own list does.
+const known_stiffnesses = [0.03, 0.15, 0.6, 2.0, 8.0]
+
 // Only one pair in a few hundred is a close call, so each seed draws several.
 test "the search only settles for a twist if every route that it knows has one" (seed: u32) {
   set_time_limit(120s)
@@ -75,7 +78,7 @@ test "the search only settles for a twist if every route that it knows has one" 
     to = jagged(edit rng)
     ties: List<Tie> = if pair == 0 { [Tie { from: 0, to: 0 }] } else { [] }
     if best_matching(from, to, ties).twisted.is_empty() { continue }
-    routes = stiffnesses.flat_map(it => Search(from, to, ties).routes(it))
+    routes = known_stiffnesses.flat_map(it => Search(from, to, ties).routes(it))
     expect not routes.any(route => Scan(Matching(from, to, ties, route)).twisted.is_empty())
   }
 }
