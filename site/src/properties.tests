@@ -1,6 +1,6 @@
 import test_tabs { BrowserTab, css }
-import ./driver { open_drawing, paths }
-import ./rules/helpers { polygon, spot, story_of }
+import ./driver { open_drawing, paths, points_of }
+import ./rules/helpers { flattened_story, point, polygon, spot, story_of }
 import ./rules/pinboard { add_pin }
 
 with test_tabs
@@ -52,6 +52,14 @@ test "a duplicate leaves the pins with its original" {
   expect paths(tab, "#board") == ["M100 100L500 100L100 400Z"]
   tab.click("Match")
   expect tab.is_visible("Remove 3 pins")
+}
+
+test "an arc that touches the edge of the board keeps its shape when it's duplicated" {
+  tab = open_drawing(flattened_story())
+  tab.click("Outline 1")
+  original = points_of(tab, "#board")
+  for target in ["Duplicate", "Outline 1", "Delete outline"] { tab.click(target) }
+  expect points_of(tab, "#board") == original.map(it => point(it.x + 40, it.y + 40))
 }
 
 test "undoing a new outline drops its selection" {
