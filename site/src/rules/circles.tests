@@ -49,7 +49,9 @@ pub fn Edge.overshoot(self) -> F64 {
   var parts: List<F64> = [0.0, 1.0]
   if @bend != 0 {
     circle = @circle()
-    for quarter in -4..=4 { parts.push((F64(quarter) * math.pi / 2.0 - circle.from) / circle.sweep) }
+    for quarter in -4..=4 {
+      parts.push((F64(quarter) * math.pi / 2.0 - circle.from) / circle.sweep)
+    }
   }
 
   var most = -480.0
