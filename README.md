@@ -11,10 +11,10 @@ It's written in Stet, whose pages are experimental. It has only been tried in Ch
 
 ## Using it
 
-1. **Draw** each icon as closed outlines, with the pen, freehand, boxes or circles, or add one of ten ready-made icons. Drag the dot on an edge to bend it into an arc.
+1. **Draw** each icon as closed outlines, with the pen, freehand, boxes or circles, add one of ten ready-made icons, or import your own from SVG files. Drag the dot on an edge to bend it into an arc.
 2. **Space** the icons by dragging them along the timeline. Each rests for a while, and then melts.
 3. **Pin** corners on the Match screen, by clicking one on each icon. The page pairs the outlines, adds points and matches the rest.
-4. **Inspect** the frames that turn red, where an outline crosses itself or is inside out. Each crossing is ringed, and you can zoom in on it.
+4. **Inspect** the frames that turn red, where an outline crosses itself or is inside out. Each crossing is ringed, and you can zoom in on it. If an outline is drawn that way, the page says to mend the drawing, and otherwise it advises pins.
 5. **Export** an SVG that plays by itself, or JSON with each outline's two matched paths. The Project menu saves and opens the drawing itself.
 
 An arc is always a true arc, and stays on the board. Bending stops where it touches the edge. If a corner's move, a resize or a freehand stroke would take it off, it becomes just shallow enough to fit, and only regains its curve within the same drag or at Undo. Moving, mirroring or duplicating an outline, or adding a corner, keeps its shape. Earlier versions flattened such an arc against the edge. When their work is opened, it's made shallower too, and the page says so each time until the next edit is saved.
@@ -23,13 +23,34 @@ The browser keeps one story. So starting from blank or the sample, or opening a 
 
 The last 200 changes can be undone, until the page is reloaded or another tab changes the story. Press `?` for the shortcuts, which are enough to draw without a mouse.
 
+## Importing an SVG
+
+**From an SVG…,** under "Add icon", adds a file as a new icon with the file's name. **Replace from an SVG…,** on the Draw screen, swaps the open icon's outlines and keeps its name, color and timing. A pin stays if the new drawing has a corner in the same place and tone and it still fits, and the page says how many went. Either is one step of Undo. Nothing in a file is run or fetched.
+
+**Shapes.** It reads filled paths, rectangles, circles, ellipses, polygons and polylines, through groups, transforms, inherited paint and style attributes. The viewBox, or else the width and height, is scaled evenly to fit the board and centered. Each loop becomes one outline that's within 3 units of it, with a corner on the nearest unit to each sharp corner, and few others. It skips what isn't painted, specks under 4 units across, a white background that fills the viewBox, and a clip that's a rectangle round the whole viewBox.
+
+**Tones.** A new icon's color is the darkest fill, by the sum of red, green and blue, or the first of those that tie. An unset fill and currentColor count as black, and so does white if there's no other. Each outline takes the first tone that applies:
+
+1. **White,** if it's filled white, or is a hole by the file's fill rule.
+2. **Front,** if it lies inside a White outline, and the file shows it there.
+3. **Soft,** if it's part transparent, or isn't the darkest fill.
+4. **Solid** otherwise.
+
+If an outline that the file shows ends up wholly behind another tone, it's imported and the page says so.
+
+**Refusals.** The whole file is refused, with its name and the reason, and nothing changes, if it:
+
+- isn't a valid SVG, is over a million bytes, or has no size or no filled shape;
+- is painted with a stroke, text, an image, a gradient, a mask, another clip, a filter, a style sheet, or anything else that isn't read;
+- needs over 12 outlines, or over 60 corners in one, or goes more than 2 units off the board.
+
 ## The rules that it keeps
 
 These are proved for every story that the page can hold, and for every call that returns. They're about the text of the paths, as it's put on the screen and in both exports. What's proved about edits and Undo relies on Stet's experimental model of a page.
 
 | Rule | What's proved | What's only tested |
 |-|-|-|
-| Each icon keeps its drawn shape at its own keyframe. | At its keyframe and while it rests, the picture is that icon: every outline once, painted from soft to white, and nothing else but single points. So is each end of an exported step. An outline's path has its corners exactly where they were drawn, in their order or its reverse, and any added point is exactly on an edge. Tracing adds no point to a straight edge. | That an arc's points are on its circle, that paths run clockwise, and the color of each tone. |
+| Each icon keeps its drawn shape at its own keyframe. | At its keyframe and while it rests, the picture is that icon: every outline once, painted from soft to front, and nothing else but single points. So is each end of an exported step. An outline's path has its corners exactly where they were drawn, in their order or its reverse, and any added point is exactly on an edge. Tracing adds no point to a straight edge. | That an arc's points are on its circle, that paths run clockwise, and the color of each tone. |
 | Paired outlines have exactly the same number of points. | A pair has the same number in every frame, and so do its two exported paths. Each point goes in a straight line, to the nearest hundredth of a unit. | That outlines are paired whenever they can be, and sensibly. |
 | Pinned corners always meet. | For every pin that two neighboring icons share, one point travels from the one corner to the other, on the page and in the exported paths. After any edit, Undo or load, the pins that are left all fit together. Removing broken pins changes no drawing, and a pin that's on two corners stays if its step's pins all fit. | That a pin follows its corner through an edit, that a good pin is accepted, that the rule for fitting is no stricter than it has to be, and which of several clashing pins goes. These are compared with a plain list under random edits. |
 | An outline with no partner grows or shrinks away smoothly. | Before that rounding, it's always a true copy of itself, whose size is in step with the progress, and it's a single point at the far end. | That the point is its middle, and that easing never jumps or runs backward. |
@@ -48,13 +69,13 @@ The proofs stop at the paths. The rest of each export, such as its times, curves
 
 ## Choices that the brief left open
 
-- An outline is soft, solid or white, and is painted in that order. It only melts into one of its own tone, so nothing jumps from behind to in front. White is paint, and not a hole.
+- An outline is soft, solid, white or front, and is painted in that order. Front is the icon's color again, over white. An outline only melts into one of its own tone, so nothing jumps from behind to in front. White is paint, and not a hole.
 - A pin that would join two tones or two corners to one, turn an outline inside out against the other pins, or give it two partners, is refused with the reason. If an edit breaks a pin, as mirroring can, the pin is removed and the page says so.
 - A pin between two icons waits while another icon is between them, and works in either order.
 - Going to another tool, screen or icon closes the pen's outline, if it has three corners. Cancel or Escape discards it, and it isn't saved until it's closed.
 - An outline that touches itself counts as crossing, and so does a pair that collapses to a point on the way.
 - Points are matched for each step by itself, so an icon may have one count as it arrives and another as it leaves.
-- A rest is cut short if it would leave less than 0.2 s to melt. Going to a timing field pauses playback.
+- A rest is cut short if it would leave less than 0.2 s to melt, and the page then says how long it really is. Going to a timing field pauses playback.
 - The SVG shows the whole board. Where it isn't played, as in a still preview, it shows the first icon alone.
 - The SVG loops when the last icon has had its rest. If that has no rest, it's held for one frame, so that it's seen.
 - There are 2 to 8 icons, at least 0.3 s apart and within 30 s, at 60 frames a second. Each has up to 12 outlines of 3 to 60 corners, on a board that's 960 units square.
