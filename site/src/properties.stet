@@ -97,7 +97,7 @@ view OutlineFields(outline: Outline) {
       }
     </div>
     <small class="muted">
-      "Soft is painted behind, and white in front. An outline melts into one of its own tone."
+      "Tones are painted from left to right, so Front goes over White. An outline melts into one of its own tone."
     </small>
     <div class="commands">
       <button class="small" on.click={editor.replace_outline(reshape.mirror(outline))}>

@@ -1,5 +1,5 @@
-import test_tabs { BrowserTab, css }
-import ./driver { open_drawing, paths, points_of }
+import test_tabs { BrowserTab, css, open_tab }
+import ./driver { drag_through, open_drawing, paths, points_of }
 import ./rules/helpers { flattened_story, point, polygon, spot, story_of }
 import ./rules/pinboard { add_pin }
 
@@ -75,4 +75,23 @@ test "any color can be chosen" {
   tab.type("Another color", "#102030")
   tab.focus("Name")
   expect tab.attribute(css("#board .fill"), "fill") == "rgb(16 32 48)"
+}
+
+test "a Front box in a hub is painted over it, has no partner, and can't be pinned to a Solid" {
+  tab = open_tab("/")
+  tab.resize(1280, 800)
+  for target in ["Draw", "Scooter at 2.00 s", "Box"] { tab.click(target) }
+  drag_through(tab, [(200, 720), (240, 760)])
+  tab.click("Front")
+  expect paths(tab, "#board").last() == "M200 720L240 720L240 760L200 760Z"
+  expect tab.attribute(css("#board .fill:last-of-type"), "fill") == "rgb(112 76 226)"
+
+  tab.click("Scooter → House")
+  expect paths(tab, "#frame").last() == "M210 730L230 730L230 750L210 750Z"
+  tab.click("Bowl → Scooter")
+  expect paths(tab, "#frame").last() == "M210 730L230 730L230 750L210 750Z"
+
+  tab.press_in("Scooter, outline 7, corner 1", "enter")
+  tab.press_in("Bowl, outline 2, corner 1", "enter")
+  expect tab.has_text(css(".hint p"), "different tones") and tab.count(css(".pin")) == 0
 }

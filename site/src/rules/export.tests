@@ -86,9 +86,26 @@ test "a step in the middle is shown and hidden again, and each step has its own 
 }
 
 test "outlines are exported from the back to the front" {
-  drawing = [square(0, 0, 10, tone: :white), square(0, 0, 20), square(0, 0, 30, tone: :soft)]
+  drawing = [
+    square(0, 0, 5, tone: :front),
+    square(0, 0, 10, tone: :white),
+    square(0, 0, 20),
+    square(0, 0, 30, tone: :soft),
+  ]
   paths = json.decode<Paths>(matched_paths(Film(story_of([drawing, drawing]))))
-  expect paths.steps[0].outlines.map(it => it.from.fill) == ["#f9cab4", "#f06a2a", "#ffffff"]
+  expect paths.steps[0].outlines.map(it => it.from.fill)
+    == ["#f9cab4", "#f06a2a", "#ffffff", "#f06a2a"]
+  expect paths.steps[0].outlines[3].from.d == "M0 0L5 0L5 5L0 5Z"
+}
+
+// The page wrote these two before it had a Front tone.
+const old_project: [u8] = embed "golden/three_tones.json"
+const old_paths: [u8] = embed "golden/three_tones_paths.json"
+
+test "a project from before the Front tone opens as it was, and exports the same paths" {
+  story = json.decode<Story>(old_project)
+  expect json.encode(story).bytes == old_project.trim()
+  expect json.decode<Paths>(matched_paths(Film(story))) == json.decode<Paths>(old_paths)
 }
 
 // The SVG's times are rounded, by up to this many seconds in the longest story.
@@ -193,6 +210,7 @@ fn story_from(entries: [Entry]) -> Story {
     :corner => [square(0, 0, 100)]
     :far_corner => [polygon([(960, 960), (960, 700), (700, 960)])]
     :layers => [
+      square(420, 420, 50, tone: :front),
       square(400, 400, 90, tone: :white),
       square(300, 300, 333),
       square(0, 0, 960, tone: :soft),

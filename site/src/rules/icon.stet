@@ -43,7 +43,7 @@ fn mix(a: Int, b: Int, part: Int, whole: Int) -> u8 { u8(a + (b - a) * part / wh
 pub fn Color.in_tone(self, tone: Tone) -> Color {
   match tone {
     :soft => @toward(white, 65, 100)
-    :solid => self
+    :solid | :front => self
     :white => white
   }
 }

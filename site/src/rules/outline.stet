@@ -31,6 +31,7 @@ pub table Tone | label: Str {
   soft         | "Soft"
   solid        | "Solid"
   white        | "White"
+  front        | "Front"
 }
 
 Tone is Json

@@ -11,6 +11,7 @@ const keyframe = (frame, rest, easing, [red, green, blue], ...outlines) =>
 const awkward = { keyframes: [
   keyframe(30, 0, "ease_in", [240, 106, 42], outline("solid", 0, [100, 100], [400, 100], [400, 400])),
   keyframe(72, 0, "ease_out", [28, 126, 224],
+    outline("front", 0, [560, 510], [590, 510], [590, 540]),
     outline("white", 0, [500, 500], [600, 500], [600, 600]),
     outline("solid", 414, [500, 300], [750, 550], [500, 800], [250, 550])),
   keyframe(114, 300, "steady", [14, 158, 122], outline("soft", 0, [0, 0], [0, 960], [960, 960])),
