@@ -113,6 +113,12 @@ pub view Timing(index: Size) {
         />
       </label>
       if index < studio.story.step_count() {
+        real_rest = studio.story.melts_at(index) - keyframe.frame
+        if real_rest < keyframe.rest {
+          <small class="cut-short whole-row muted" role="status">
+            "It rests for {seconds(real_rest).round_to(2)} s, to leave time to melt."
+          </small>
+        }
         <label class="whole-row">
           "Easing"
           <select
