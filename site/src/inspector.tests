@@ -1,5 +1,5 @@
 import test_tabs { css, open_tab, wait }
-import ./driver { open_with }
+import ./driver { click_at, open_with }
 import ./rules/helpers {
   briefly_twisting_story, polygon, spinning_story, square, story_of, twisting_story,
 }
@@ -64,4 +64,36 @@ test "a crossing's ring keeps its size on the screen when zoomed in" {
   tab.click("Zoom in")
   wait(1s)
   expect tab.attribute(css(".crossing"), "r") == "23"
+}
+
+fn to_mend(name: Str) -> Text {
+  "{name} has an outline that's drawn crossing itself. Mend the drawing on the Draw screen."
+}
+
+const to_pin =
+  "pin two corners beside it that belong together, or remove a pin that pulls it round."
+
+test "the advice for an outline that's drawn crossing itself is to mend it, and not to pin" {
+  tab = open_tab("/")
+  tab.resize(1280, 800)
+  for target in ["Draw", "Bowl at 0.00 s", "Pen"] { tab.click(target) }
+  for (x, y) in [(200, 200), (600, 600), (600, 200), (200, 600)] { click_at(tab, "#board", x, y) }
+  tab.click("Match")
+  tab.type("Playhead", "0")
+  expect tab.texts(css(".advice")) == [to_mend("Bowl")]
+}
+
+test "the advice names the icon that's drawn crossing itself, and not its neighbors" {
+  var drawings = List.filled(3, [square(0, 0, 300)].list())
+  crossed = each(0..3)
+  drawings[crossed] = [polygon([(0, 0), (300, 300), (300, 100), (0, 100)])]
+  tab = open_with(story_of(drawings))
+  expect tab.texts(css(".advice")) == [to_mend(["A", "B", "C"][crossed])]
+}
+
+test "pins are still advised for a twist between two sound drawings" {
+  var story = twisting_story()
+  expect open_with(story).texts(css(".advice")) == ["To untangle one, {to_pin}"]
+  story.keyframes[1].icon.outlines.push(polygon([(0, 0), (300, 300), (300, 100), (0, 100)]))
+  expect open_with(story).texts(css(".advice")) == [to_mend("B"), "To untangle any other, {to_pin}"]
 }

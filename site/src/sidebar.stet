@@ -51,11 +51,26 @@ pub view Twists() {
       </p>
     } else {
       for twist in twists key twist.first { <TwistButton twist={twist}/> }
-      <small class="muted">
-        "To untangle one, pin two corners beside it that belong together, or remove a pin that pulls it round."
-      </small>
+      <TwistAdvice/>
     }
   </section>
+}
+
+view TwistAdvice() {
+  to_mend = studio.film.icons_to_mend()
+
+  for index in to_mend {
+    <small class="advice muted">
+      "{studio.story.keyframes[index].icon.name} has an outline that's drawn crossing itself. "
+      "Mend the drawing on the Draw screen."
+    </small>
+  }
+  if studio.film.could_pins_help() {
+    <small class="advice muted">
+      "To untangle {if to_mend.is_empty() { "one" } else { "any other" }}, "
+      "pin two corners beside it that belong together, or remove a pin that pulls it round."
+    </small>
+  }
 }
 
 view TwistButton(twist: Twist) {

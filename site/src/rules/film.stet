@@ -150,6 +150,19 @@ pub fn Film.is_twisted_at(self, frame: Int) -> Bool {
   @twists.any(it => it.first <= frame <= it.last)
 }
 
+// The index of each keyframe whose icon has an outline that's drawn crossing itself.
+pub fn Film.icons_to_mend(self) -> List<Size> {
+  List<Size>.filled_by(@story.keyframes.size, i => i).filter(index => {
+    (step, stage) = if index == 0 { (0, 0) } else { (index - 1, complete) }
+    @morphs[step].strands.any(it => it.twisted.has(stage))
+  })
+}
+
+// Whether some outline twists on the way between two drawings of it that are sound.
+pub fn Film.could_pins_help(self) -> Bool {
+  @morphs.any(morph => morph.strands.any(it => not (it.twisted.is_empty() or it.is_drawn_twisted())))
+}
+
 // Such as "Bowl → Scooter".
 pub fn Film.step_name(self, step: Size) -> Text {
   "{@story.keyframes[step].icon.name} → {@story.keyframes[step + 1].icon.name}"

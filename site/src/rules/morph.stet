@@ -23,6 +23,9 @@ fn Strand.new(from: Size?, to: Size?, tone: Tone, scan: Scan) -> Strand {
   Strand { from, to, tone, matching: scan.matching, twisted: scan.twisted }
 }
 
+// Whether it's twisted at either end, which only a change to that drawing can put right.
+pub fn Strand.is_drawn_twisted(self) -> Bool { @twisted.has(0) or @twisted.has(complete) }
+
 pub type Morph {
   pub readonly from: List<Trace>,
   pub readonly to: List<Trace>,
