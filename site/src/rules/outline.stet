@@ -144,7 +144,7 @@ pub fn bend_through(start: Point, end: Point, point: Point) -> Bend {
 fn half_angle_of(bend: Bend) -> F64 { 2.0 * (F64(bend) / F64(full_bend)).atan() }
 
 // The points between the two ends of an edge. A straight one has none.
-fn arc(start: Point, end: Point, bend: Bend) -> List<Point> {
+pub fn arc(start: Point, end: Point, bend: Bend) -> List<Point> {
   claim result.is_empty() == (bend == 0) and result.size < most_pieces
   claim every i, point in result {
     point == along_arc(start, end, bend, F64(i + 1) / F64(result.size + 1))

@@ -31,12 +31,12 @@ const cusp_degrees = 60.0
 
 // `joints` has the index of each point at which a curve starts or has a cusp, and `kinks` has those
 // of them at which the direction jumps.
-pub data Contour { points: List<Vector>, joints: List<Size>, kinks: List<Size> }
+pub data Contour { points: List<Vector>, joints: List<Int>, kinks: List<Int> }
 
 pub data Extent { low: Vector, high: Vector }
 
 pub fn contour_of(curves: Loop) -> Contour {
-  var points = List<Vector>(), joints = List<Size>(), kinks = List<Size>()
+  var points = List<Vector>(), joints = List<Int>(), kinks = List<Int>()
   for i, curve in curves {
     before = curves[(i + curves.size - 1) % curves.size]
     joints.push(points.size)
@@ -85,14 +85,14 @@ fn turn_at(before: Vector, at: Vector, after: Vector) -> F64 {
 }
 
 // The index of each sharp corner. Of two that are less than a unit apart, only the first counts.
-pub fn Contour.sharp_corners(self) -> List<Size> {
+pub fn Contour.sharp_corners(self) -> List<Int> {
   lap = @lap_from(0)
   var distances: List<F64> = [0.0]
   for i in 1..lap.size {
     distances.push(distances[i - 1] + (lap[i] - lap[i - 1]).length())
   }
 
-  var sharp = List<Size>()
+  var sharp = List<Int>()
   for index in @kinks {
     (behind, ahead) = (distances[index] - sight, distances[index] + sight)
     turn = turn_at(point_at(lap, distances, behind), lap[index], point_at(lap, distances, ahead))
@@ -122,7 +122,7 @@ fn point_at(lap: [Vector], distances: [F64], distance: F64) -> Vector {
 }
 
 // Its points from this one, right round to this one again.
-pub fn Contour.lap_from(self, start: Size) -> List<Vector> {
+pub fn Contour.lap_from(self, start: Int) -> List<Vector> {
   @points[start..] + @points[..start + 1]
 }
 
