@@ -10,7 +10,7 @@ pub data Color is Json { red: u8, green: u8, blue: u8 }
 pub data Icon is Json { name: Text, color: Color, outlines: List<Outline> = [] }
   where outlines.size <= max_outlines
 
-const white = Color { red: 255, green: 255, blue: 255 }
+pub const white = Color { red: 255, green: 255, blue: 255 }
 
 pub table Swatch | label: Str  | color: Color {
   tangerine      | "Tangerine" | Color { red: 240, green: 106, blue: 42 }

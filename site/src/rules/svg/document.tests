@@ -1,6 +1,4 @@
-pub fn svg(contents: Str, attributes: Str = "") -> Text {
-  "<svg xmlns='http://www.w3.org/2000/svg' viewBox='0 0 24 24' {attributes}>{contents}</svg>"
-}
+import ./files { svg }
 
 // A square, with some attributes of its own.
 fn box(attributes: Str = "") -> Text { "<path d='M2 2h4v4h-4z' {attributes}/>" }

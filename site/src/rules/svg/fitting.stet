@@ -21,32 +21,26 @@ const wide_degrees = 80.0
 // Corners that aren't sharp are kept this far apart.
 const least_gap = 3.0
 
-// The outline's edges follow one stretch of the contour after another, right round it.
-pub spec fn stands_for(outline: Outline, contour: Contour) -> Bool {
-  any start: Int {
-    any stops: List<Int> {
-      0 <= start < contour.points.size and follows_lap(outline, contour.lap_from(start), stops)
-    }
+// The edges from these corners follow one stretch of the contour after another, right round it.
+pub spec fn stands_for(corners: [Corner], contour: Contour) -> Bool {
+  any start in 0..contour.points.size {
+    any stops: List<Int> { follows_lap(corners, contour.lap_from(start), stops) }
   }
 }
 
-spec fn follows_lap(outline: Outline, lap: [Vector], stops: [Int]) -> Bool {
-  stops.size == outline.corners.size + 1
+spec fn follows_lap(corners: [Corner], lap: [Vector], stops: [Int]) -> Bool {
+  stops.size == corners.size + 1
     and stops[0] == 0
-    and stops[stops.size - 1] == lap.size - 1
-    and every i, corner in outline.corners {
+    and stops[corners.size] == lap.size - 1
+    and every i, corner in corners {
+      next = corners.get(i + 1) else corners[0]
       0 <= stops[i] < stops[i + 1] < lap.size
-        and follows(
-          corner.point(),
-          outline.after(i).point(),
-          corner.bend,
-          lap[stops[i]..stops[i + 1] + 1],
-        )
+        and follows(corner.point(), next.point(), corner.bend, lap[stops[i]..stops[i + 1] + 1])
     }
 }
 
 pub fn outline_for(contour: Contour) -> Outline {
-  claim if succeeds { stands_for(result, contour) }
+  claim if succeeds { stands_for(result.corners, contour) }
 
   if overshoot(contour.points) > most_overshoot + float_error { fail Refusal.off_board }
   sharp = contour.sharp_corners()
