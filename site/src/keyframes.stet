@@ -4,6 +4,7 @@ import widgets/floating
 import widgets/menus
 import ./art { Thumbnail }
 import ./editor
+import ./importing
 import ./rules/icon as drawn
 import ./rules/library { Starter }
 import ./rules/picture
@@ -27,7 +28,7 @@ pub fn remove(index: Size) {
 }
 
 // An icon that's ready is shown arriving, and one that needs work is opened for drawing.
-fn add(icon: drawn.Icon, needs_drawing: Bool) {
+pub fn add(icon: drawn.Icon, needs_drawing: Bool) {
   sketching.put_down()
   index = studio.change(story => story.add(icon))
   if needs_drawing { editor.show(:draw) }
@@ -61,6 +62,7 @@ pub view AddMenu() {
     <menus.MenuItem on.click={add_copy(last)}>
       <Icon name={icons.copy_plus}/>"Copy of the last"
     </menus.MenuItem>
+    <importing.AddItem/>
     for starter in Starter.all {
       icon = starter.icon()
       <menus.MenuItem on.click={add(icon, false)}>

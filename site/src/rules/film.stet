@@ -160,7 +160,9 @@ pub fn Film.icons_to_mend(self) -> List<Size> {
 
 // Whether some outline twists on the way between two drawings of it that are sound.
 pub fn Film.could_pins_help(self) -> Bool {
-  @morphs.any(morph => morph.strands.any(it => not (it.twisted.is_empty() or it.is_drawn_twisted())))
+  @morphs.any(
+    morph => morph.strands.any(it => not (it.twisted.is_empty() or it.is_drawn_twisted()))
+  )
 }
 
 // Such as "Bowl → Scooter".

@@ -31,11 +31,7 @@ pub fn Curve.at(self, part: F64) -> Vector {
 }
 
 // Draws loops as SVG's commands do, and closes any that are left open.
-pub type Pen {
-  pub readonly at: Vector = vec2(0.0, 0.0),
-  curves: Loop = [],
-  loops: List<Loop> = [],
-}
+pub type Pen { pub readonly at: Vector = vec2(0.0, 0.0), curves: Loop = [], loops: List<Loop> = [] }
 
 pub fn Pen.new() -> Pen { Pen {} }
 

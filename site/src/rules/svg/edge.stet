@@ -24,11 +24,18 @@ pub fn nearest_unit(point: Vector) -> Point { on_board(point.x, point.y) }
 // The bend of an edge between the stretch's rounded ends, if its true curve is this close to it.
 pub fn bend_along(stretch: [Vector], tolerance: F64) -> Bend? {
   spec last = stretch[stretch.size - 1]
-  claim if result is some(it) { follows(nearest_unit(stretch[0]), nearest_unit(last), it, stretch) }
+  claim if result is some(it) {
+    follows(nearest_unit(stretch[0]), nearest_unit(last), it, stretch)
+  }
 
   (start, end) = (nearest_unit(stretch[0]), nearest_unit(stretch[stretch.size - 1]))
   (from, to) = (unrounded(start), unrounded(end))
-  height = if is_straight(stretch) { 0.0 } else { (half_angle_along(stretch, from, to) / 2.0).tan() }
+  height = if is_straight(stretch) {
+    0.0
+  } else {
+    (half_angle_along(stretch, from, to) / 2.0).tan()
+  }
+
   wanted = (height * F64(full_bend)).round().to_int_clamped(-full_bend, full_bend)
   bend = fitted_bend(start, end, wanted)
   curve = true_arc(from, to, 2.0 * (F64(bend) / F64(full_bend)).atan())

@@ -35,7 +35,10 @@ pub fn root_of(text: Str) -> Element {
       :text(words) => if not words.is_blank() { open[open.size - 1].has_text = true }
       :close => {
         done = open.pop() else panic("the reader matches the tags")
-        if open.is_empty() { return if done.name == "svg" { done } else { fail Refusal.invalid } }
+        if open.is_empty() {
+          return if done.name == "svg" { done } else { fail Refusal.invalid }
+        }
+
         if done.name != foreign { open[open.size - 1].children.push(done) }
       }
     }

@@ -14,7 +14,9 @@ pub fn target(rule: Str = "fill-rule='evenodd'", more: Str = "") -> Text {
 }
 
 pub fn squares(count: Size) -> Text {
-  List.filled_by(count, i => "<rect x='{i % 4 * 6}' y='{i / 4 * 6}' width='4' height='4'/>").join("")
+  List
+    .filled_by(count, i => "<rect x='{i % 4 * 6}' y='{i / 4 * 6}' width='4' height='4'/>")
+    .join("")
 }
 
 pub fn sawtooth(corners: Size) -> Text {

@@ -96,8 +96,9 @@ pub fn Paint.with_style(take self, style: Style) -> Paint {
       "stroke-opacity" => @stroke_opacity = opacity_of(value)
       "stroke-width" => @has_stroke_width = in_pixels(value) != 0.0
       "visibility" => @is_visible = is_first(value, "visible", ["hidden", "collapse"])
-      "marker" | "marker-start" | "marker-mid" | "marker-end" =>
-        if value != "none" { @has_markers = true }
+      "marker" | "marker-start" | "marker-mid" | "marker-end" => if value != "none" {
+        @has_markers = true
+      }
       else => {}
     }
   }

@@ -1,11 +1,13 @@
 // Why a file can't be imported.
 import ../icon { max_outlines }
 import ../outline { max_corners }
+import ../story { max_keyframes }
 
 // In bytes.
 pub const largest_file = 1_000_000
 
 pub type Refusal =
+  | unreadable
   | invalid
   | too_large
   | no_size
@@ -15,9 +17,11 @@ pub type Refusal =
   | too_many_outlines
   | too_many_corners
   | off_board
+  | too_many_icons
 
 pub fn Refusal.reason(self) -> Text {
   match self {
+    :unreadable => "It couldn't be read."
     :invalid => "It isn't a valid SVG."
     :too_large => "It's over a million bytes."
     :no_size => "It has no size. Give it a viewBox, or a width and a height."
@@ -27,5 +31,6 @@ pub fn Refusal.reason(self) -> Text {
     :too_many_outlines => "It needs over {max_outlines} outlines."
     :too_many_corners => "It needs over {max_corners} corners in one outline."
     :off_board => "It goes off the board. Keep its shapes inside the viewBox."
+    :too_many_icons => "There can be up to {max_keyframes} icons."
   }
 }

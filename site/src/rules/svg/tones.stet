@@ -77,7 +77,8 @@ fn Scene.fills(self, pieces: [Int], patch: Patch) -> Bool {
 // A hole is left empty for the most part, not counting the smaller loops that are drawn within it.
 fn Scene.is_hole(self, piece: Int) -> Bool {
   area = @area(piece)
-  outer = @pieces_of(@pieces[piece].shape).filter(i => @area(i) > area or (@area(i) == area and i <= piece))
+  outer = @pieces_of(@pieces[piece].shape)
+    .filter(i => @area(i) > area or (@area(i) == area and i <= piece))
   outer.size > 1 and @area_where(piece, patch => not @fills(outer, patch)) > area / 2.0
 }
 
@@ -88,5 +89,8 @@ fn Scene.is_shown(self, piece: Int, is_hole: Bool) -> Bool {
   covers = @pieces
     .filter(it => @shapes[it.shape].hides_from <= shape < it.shape)
     .map(it => @pieces_of(it.shape))
-  @has_some(piece, patch => @fills(own, patch) != is_hole and not covers.any(it => @fills(it, patch)))
+  @has_some(
+    piece,
+    patch => @fills(own, patch) != is_hole and not covers.any(it => @fills(it, patch)),
+  )
 }

@@ -53,8 +53,11 @@ pub fn transform_of(element: Element) -> Transform {
 
 fn named(name: Str, arguments: [F64]) -> Transform {
   match (name, arguments) {
-    ("matrix", [a, b, c, d, e, f]) =>
-      Transform { right: vec2(a, b), down: vec2(c, d), origin: vec2(e, f) }
+    ("matrix", [a, b, c, d, e, f]) => Transform {
+      right: vec2(a, b),
+      down: vec2(c, d),
+      origin: vec2(e, f),
+    }
     ("translate", [x]) => Transform { origin: vec2(x, 0.0) }
     ("translate", [x, y]) => Transform { origin: vec2(x, y) }
     ("scale", [both]) => scaling(both, both)
@@ -99,7 +102,11 @@ pub fn ViewBox.to_board(self) -> Transform {
 }
 
 const pixels_in: List<(Text, F64)> = [
-  ("px", 1.0), ("in", 96.0), ("cm", 96.0 / 2.54), ("mm", 96.0 / 25.4), ("pt", 96.0 / 72.0),
+  ("px", 1.0),
+  ("in", 96.0),
+  ("cm", 96.0 / 2.54),
+  ("mm", 96.0 / 25.4),
+  ("pt", 96.0 / 72.0),
   ("pc", 16.0),
 ]
 

@@ -1,0 +1,113 @@
+import json
+import test_tabs { BrowserTab, css, open_tab, role }
+import ./driver { open_with, paths }
+import ./rules/helpers { story_of }
+import ./rules/story { Story }
+import ./rules/svg/files { home, sawtooth, squares, svg, target }
+
+with test_tabs
+
+fn add_from(tab: BrowserTab, name: Str, text: Str) {
+  tab.add_file(name, "image/svg+xml", text)
+  tab.click("Add icon")
+  tab.click(role(:menuitem, "From an SVG…"))
+  tab.type(css(".add-menu input[type=file]"), name)
+}
+
+fn saved(tab: BrowserTab) -> Story { json.decode<Story>(tab.stored(:unsent, "story") else "") }
+
+const home_path =
+  "M200 800L200 480L80 480L480 120L880 480L760 480L760 800L560 800L560 560L400 560L400 800Z"
+
+test "a file is added as a new icon, in one step of Undo, and is saved" {
+  tab = open_tab("/")
+  add_from(tab, "home.svg", svg(home))
+  expect tab.is_visible("home at 6.00 s") and tab.count(css(".add-menu")) == 0
+  tab.click("Undo")
+  expect tab.texts(css(".keyframe")) == ["Bowl", "Scooter", "House"] and tab.is_disabled("Undo")
+  tab.click("Redo")
+  tab.reload()
+  expect tab.is_visible("home at 6.00 s") and paths(tab, "#keyframe-3") == [home_path]
+  expect tab.attribute(css("#keyframe-3 .fill"), "fill") == "rgb(14 158 122)"
+}
+
+test "the arrow keys reach the menu's item" {
+  tab = open_tab("/")
+  tab.click("Add icon")
+  for _ in 0..3 { tab.press("down") }
+  expect tab.is_focused("From an SVG…")
+}
+
+test "a dot in a hole is painted last, on the page and in both exports" {
+  tab = open_tab("/")
+  add_from(tab, "target.svg", svg(target()))
+  expect not tab.screen().contains("hidden")
+  tab.click("target at 6.00 s")
+  dot = paths(tab, "#frame").last() else ""
+  expect dot.contains("480 360") and dot.contains("600 480")
+  expect tab.attribute(css("#frame .fill:last-of-type"), "fill") == "rgb(0 0 0)"
+
+  for control in ["Export", "Download", "Matched paths", "Download"] { tab.click(control) }
+  [animated, matched] = tab.downloads() else panic("there should be two files")
+  last_path = animated.text().cut_last_text("<path").1 else ""
+  expect last_path.contains(";{dot}\"") and last_path.contains(";#000000\"")
+  last_end = matched.text().cut_last_text(`"to"`).1 else ""
+  expect last_end.contains(dot) and last_end.contains("#000000")
+}
+
+test "an outline that ends up hidden is imported, and the page says so" {
+  tab = open_tab("/")
+  add_from(tab, "target.svg", svg(target(more: "M11 11h2v2h-2z")))
+  expect tab.is_visible("target.svg was imported, but 1 outline is hidden behind another tone.")
+  expect saved(tab).keyframes[3].icon.outlines.size == 4
+}
+
+test "a refused file is named with its reason, and changes nothing" {
+  (text, reason) = each(
+    ("hello", "It isn't a valid SVG."),
+    (
+      svg(`<circle cx="12" cy="12" r="9" fill="none" stroke="#000"/>`),
+      "It's painted with a stroke. Outline the stroke, and save it again.",
+    ),
+    (
+      svg(`<circle cx="12" cy="12" r="13"/>`),
+      "It goes off the board. Keep its shapes inside the viewBox.",
+    ),
+    (svg(home + "<text>Home</text>"), "It uses text, which this page doesn't read."),
+    (svg(squares(13)), "It needs over 12 outlines."),
+    (svg(sawtooth(61)), "It needs over 60 corners in one outline."),
+    (svg(home).pad_end(1_000_001), "It's over a million bytes."),
+    ("<svg>{home}</svg>", "It has no size. Give it a viewBox, or a width and a height."),
+    (svg(""), "It has no filled shape."),
+  )
+
+  // There's just one change, which has been undone.
+  tab = open_tab("/")
+  tab.type("Easing", "Steady")
+  for control in ["Undo", "Draw"] { tab.click(control) }
+  before = (tab.stored(:unsent, "story"), tab.texts(css(".keyframe")), paths(tab, "#board"))
+
+  add_from(tab, "new.svg", text)
+  expect tab.is_visible("new.svg wasn't imported. {reason}")
+  expect (tab.stored(:unsent, "story"), tab.texts(css(".keyframe")), paths(tab, "#board")) == before
+  expect tab.is_disabled("Undo") and not tab.is_disabled("Redo")
+}
+
+test "12 outlines or 60 corners are imported" {
+  tab = open_tab("/")
+  add_from(tab, "squares.svg", svg(squares(12)))
+  add_from(tab, "saw.svg", svg(sawtooth(60)))
+  expect saved(tab).keyframes[3].icon.outlines.size == 12
+  expect saved(tab).keyframes[4].icon.outlines[0].corners.size == 60
+}
+
+test "a file isn't added if another tab fills the timeline while it's being chosen" {
+  tab = open_with(story_of(List.filled(7, [])))
+  tab.add_file("home.svg", "image/svg+xml", svg(home))
+  tab.click("Add icon")
+  full = story_of(List.filled(8, []))
+  tab.store(:unsent, "story", json.encode(full))
+  tab.type(css(".add-menu input[type=file]"), "home.svg")
+  expect tab.is_visible("home.svg wasn't imported. There can be up to 8 icons.")
+  expect saved(tab) == full
+}
