@@ -3,9 +3,12 @@ import icons { Icon }
 import uploads
 import widgets/menus
 import widgets/toasts
+import ./editor
 import ./keyframes
+import ./rules/redrawing { redrawn }
 import ./rules/svg/drawing { Drawing, drawing_of }
 import ./rules/svg/refusal { Refusal, largest_file }
+import ./sketching
 import ./studio
 
 const svg_files = ".svg,image/svg+xml"
@@ -22,6 +25,24 @@ action add_file(file: File) {
   // Another tab may have added an icon while the file was being chosen.
   if not studio.story.can_add() { return refuse(file, :too_many_icons) }
   keyframes.add(drawing.icon, false)
+  report_hidden(file, drawing)
+}
+
+action replace_from_file(file: File) {
+  queue if running
+
+  (index, icon) = (editor.index, editor.icon)
+  drawing = await read_drawing(file) catch refusal { return refuse(file, refusal) }
+  if studio.story.keyframes.get(index)?.icon != icon { return refuse(file, :icon_changed) }
+  sketching.put_down()
+
+  // Undo would take back any corners that the pen still has, and not bring back the drawing.
+  sketching.cancel()
+  studio.change(story => {
+    story.keyframes[index].icon = redrawn(story.keyframes[index].icon, drawing.icon)
+  })
+
+  editor.select(none)
   report_hidden(file, drawing)
 }
 
@@ -56,5 +77,16 @@ pub view AddItem() {
     on.files={for file in value { add_file(file) }}
   >
     <Icon name={icons.file_up}/>"From an SVG…"
+  </uploads.FileButton>
+}
+
+pub view ReplaceButton() {
+  <uploads.FileButton
+    class="small"
+    accept={svg_files}
+    multiple={false}
+    on.files={for file in value { replace_from_file(file) }}
+  >
+    <Icon name={icons.file_up}/>"Replace from an SVG…"
   </uploads.FileButton>
 }

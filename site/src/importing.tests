@@ -1,7 +1,8 @@
 import json
 import test_tabs { BrowserTab, css, open_tab, role }
-import ./driver { open_with, paths }
-import ./rules/helpers { story_of }
+import ./driver { click_at, open_with, paths }
+import ./rules/helpers { point, story_of }
+import ./rules/pins { corners_of }
 import ./rules/story { Story }
 import ./rules/svg/files { home, sawtooth, squares, svg, target }
 
@@ -12,6 +13,13 @@ fn add_from(tab: BrowserTab, name: Str, text: Str) {
   tab.click("Add icon")
   tab.click(role(:menuitem, "From an SVG…"))
   tab.type(css(".add-menu input[type=file]"), name)
+}
+
+// The Draw screen has to be open.
+fn replace_from(tab: BrowserTab, name: Str, text: Str) {
+  tab.add_file(name, "image/svg+xml", text)
+  tab.click("Replace from an SVG…")
+  tab.type(css(".properties input[type=file]"), name)
 }
 
 fn saved(tab: BrowserTab) -> Story { json.decode<Story>(tab.stored(:unsent, "story") else "") }
@@ -60,9 +68,12 @@ test "an outline that ends up hidden is imported, and the page says so" {
   add_from(tab, "target.svg", svg(target(more: "M11 11h2v2h-2z")))
   expect tab.is_visible("target.svg was imported, but 1 outline is hidden behind another tone.")
   expect saved(tab).keyframes[3].icon.outlines.size == 4
+  tab.click("Draw")
+  replace_from(tab, "again.svg", svg(target(more: "M10 10h1v1h-1zM12 12h1v1h-1z")))
+  expect tab.is_visible("again.svg was imported, but 2 outlines are hidden behind another tone.")
 }
 
-test "a refused file is named with its reason, and changes nothing" {
+test "a refused file is named with its reason, by both commands, and changes nothing" {
   (text, reason) = each(
     ("hello", "It isn't a valid SVG."),
     (
@@ -87,7 +98,12 @@ test "a refused file is named with its reason, and changes nothing" {
   for control in ["Undo", "Draw"] { tab.click(control) }
   before = (tab.stored(:unsent, "story"), tab.texts(css(".keyframe")), paths(tab, "#board"))
 
-  add_from(tab, "new.svg", text)
+  if each(false, true) {
+    replace_from(tab, "new.svg", text)
+  } else {
+    add_from(tab, "new.svg", text)
+  }
+
   expect tab.is_visible("new.svg wasn't imported. {reason}")
   expect (tab.stored(:unsent, "story"), tab.texts(css(".keyframe")), paths(tab, "#board")) == before
   expect tab.is_disabled("Undo") and not tab.is_disabled("Redo")
@@ -110,4 +126,54 @@ test "a file isn't added if another tab fills the timeline while it's being chos
   tab.type(css(".add-menu input[type=file]"), "home.svg")
   expect tab.is_visible("home.svg wasn't imported. There can be up to 8 icons.")
   expect saved(tab) == full
+}
+
+// Chooses the corner of an icon that's at a place.
+fn press_corner(tab: BrowserTab, index: Size, x: Int, y: Int) {
+  icon = saved(tab).keyframes[index].icon
+  (spot, _) =
+    corners_of(icon).first_where(it => it.1 == point(x, y)) else panic("there's no corner")
+  tab.press_in("{icon.name}, outline {spot.outline + 1}, corner {spot.corner + 1}", "enter")
+}
+
+const triangle = `<path fill="red" d="M12 3L22 21H2z"/>`
+
+test "a replaced icon keeps its name, color and timing, and the pin that still has a corner" {
+  tab = open_tab("/")
+  add_from(tab, "home.svg", svg(home))
+  for (index, x, y) in [(2, 480, 100), (3, 480, 120), (2, 180, 860), (3, 200, 800)] {
+    press_corner(tab, index, x, y)
+  }
+
+  tab.double_click("home at 6.00 s")
+  tab.type("Rests (s)", "2")
+  tab.click("Outline 1")
+  before = saved(tab)
+  replace_from(tab, "triangle.svg", svg(triangle))
+  expect paths(tab, "#board") == ["M480 120L880 840L80 840Z"] and not tab.is_visible("Mirror")
+  expect tab.is_visible("That removed 1 pin, which no longer fit.")
+  keyframe = saved(tab).keyframes[3]
+  expect (keyframe.icon.name[..], keyframe.frame, keyframe.rest) == ("home", 360, 120)
+  expect keyframe.icon.color.hex() == "#0e9e7a"
+
+  tab.click("House → home")
+  expect tab.is_visible("Remove 1 pin")
+  expect tab.attribute(css("#icon-second .pin"), "transform") == "translate(480 120) scale(1)"
+  tab.click("Undo")
+  expect saved(tab) == before and tab.is_visible("Remove 2 pins")
+}
+
+test "a refusal leaves the pen down, and one Undo takes back a replacement whatever the pen had" {
+  count = each(2, 3)
+  tab = open_tab("/")
+  tab.resize(1280, 800)
+  for control in ["Draw", "Bowl at 0.00 s", "Pen"] { tab.click(control) }
+  for (x, y) in [(200, 200), (600, 200), (400, 600)][..count] { click_at(tab, "#board", x, y) }
+  replace_from(tab, "hello.svg", "hello")
+  expect tab.count(css("#board .corner")) == count and tab.stored(:unsent, "story") is none
+
+  replace_from(tab, "triangle.svg", svg(triangle))
+  expect paths(tab, "#board") == ["M480 120L880 840L80 840Z"]
+  tab.click("Undo")
+  expect paths(tab, "#board").size == if count == 3 { 6 } else { 5 }
 }

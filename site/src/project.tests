@@ -12,7 +12,7 @@ fn choose(tab: BrowserTab, item: Str) {
 fn open_named(tab: BrowserTab, name: Str, contents: [u8]) {
   tab.add_file(name, "application/json", contents)
   tab.click("Project")
-  tab.type(css("input[type=file]"), name)
+  tab.type(css(".project-menu input[type=file]"), name)
 }
 
 test "a saved project opens again with its pins, and starting afresh can be undone" {

@@ -2,6 +2,7 @@
 import icons { Icon }
 import ./art { Thumbnail }
 import ./editor
+import ./importing
 import ./keyframes
 import ./rules/icon { Color, Swatch }
 import ./rules/outline { Outline, Tone }
@@ -16,6 +17,7 @@ pub view Properties() {
     <IconFields/>
     <OutlineList/>
     if editor.outline is some(outline) { <OutlineFields outline={outline}/> }
+    <importing.ReplaceButton/>
     if studio.story.can_remove() {
       <button class="ghost small danger remove" on.click={keyframes.remove(editor.index)}>
         <Icon name={icons.trash_2}/>"Remove this icon"

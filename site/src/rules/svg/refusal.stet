@@ -18,6 +18,7 @@ pub type Refusal =
   | too_many_corners
   | off_board
   | too_many_icons
+  | icon_changed
 
 pub fn Refusal.reason(self) -> Text {
   match self {
@@ -32,5 +33,6 @@ pub fn Refusal.reason(self) -> Text {
     :too_many_corners => "It needs over {max_corners} corners in one outline."
     :off_board => "It goes off the board. Keep its shapes inside the viewBox."
     :too_many_icons => "There can be up to {max_keyframes} icons."
+    :icon_changed => "The icon changed while it was being read."
   }
 }
