@@ -84,7 +84,7 @@ fn turn_at(before: Vector, at: Vector, after: Vector) -> F64 {
   incoming.cross(outgoing).atan2(incoming.dot(outgoing)).abs().to_degrees()
 }
 
-// The index of each sharp corner. Of two that are less than a unit apart, only the first counts.
+// The index of each sharp corner. Of two that the board can't tell apart, only the first counts.
 pub fn Contour.sharp_corners(self) -> List<Int> {
   lap = @lap_from(0)
   var distances: List<F64> = [0.0]
@@ -100,14 +100,17 @@ pub fn Contour.sharp_corners(self) -> List<Int> {
     is_repeat = [sharp.first(), sharp.last()].any(other => {
       earlier = other else return false
       way = distances[index] - distances[earlier]
-      min(way, distances[lap.size - 1] - way) < sight
-        and (lap[index] - lap[earlier]).length() < 1.0 - float_error
+      min(way, distances[lap.size - 1] - way) < sight and are_one(lap[index], lap[earlier])
     })
 
     if not is_repeat { sharp.push(index) }
   }
 
   sharp
+}
+
+fn are_one(a: Vector, b: Vector) -> Bool {
+  (a - b).length() < 1.0 - float_error or a.map(F64.round) == b.map(F64.round)
 }
 
 // The point that's this far round a lap. `distances` says how far each of the lap's own points is.

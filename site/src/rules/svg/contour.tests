@@ -20,6 +20,9 @@ test "the sharp corners are where the direction jumps" {
     ("M0 0H100l100 25l100-25V100H0z", "0,0 200,25 300,0 300,100 0,100"),
     ("M0 0H100l100 29V100H0z", "0,0 100,0 200,29 200,100 0,100"),
 
+    // These two are over a unit apart, but are both nearest to the same one.
+    ("M9.6 10.4l.8-.8H100V100H9.6z", "10,10 100,10 100,100 10,100"),
+
     // A cusp is inside a curve.
     ("M0 0C100 100 0 100 100 0z", "0,0 50,75 100,0"),
 

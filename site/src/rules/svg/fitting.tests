@@ -1,6 +1,8 @@
 import math
+import vectors { vec2 }
 import ../circles { edges_of }
 import ./contour { contour_of }
+import ./curve { turned }
 import ./nearness { is_within_3_units, samples_of }
 import ./path { loops_of_path }
 
@@ -128,4 +130,42 @@ test "any loop of a few curves on the board is followed, and keeps its sharp cor
   if contour.is_negligible() or overshoot(contour.points) > 2.0 { return }
   corners = fit(path).corners.map(it => it.point())
   expect contour.sharp_corners().all(i => corners.has(nearest_unit(contour.points[i])))
+}
+
+// In tenths of a unit.
+type Radius = Int where 40 <= it <= 1000
+type Side = Int where 400 <= it <= 4000
+
+test "a rounded box is four lines and four arcs, at any size and angle" (
+  radius: Radius,
+  width: Side,
+  height: Side,
+  degrees: u8,
+) {
+  (r, w, h) = (F64(radius) / 10.0, F64(width) / 20.0, F64(height) / 20.0)
+  ends = [(w, h), (h, w), (w, h), (h, w)].flat_map(((along, out)) => {
+    [vec2(-along, -out - r), vec2(along, -out - r)]
+  })
+
+  points = List.filled_by(8, i => turned(ends[i], F64(degrees) + F64(i / 2 * 90)) + 480.0)
+  sides = List.filled_by(4, i => {
+    (end, next) = (points[2 * i + 1], points[(2 * i + 2) % 8])
+    "L{end.x} {end.y}A{r} {r} 0 0 1 {next.x} {next.y}"
+  })
+
+  corners = fit("M{points[0].x} {points[0].y}{sides.join("")}").corners
+  expect corners.size == 8 and corners.count(it => it.bend == 0) == 4
+  expect points.all(point => corners.any(it => it.point() == nearest_unit(point)))
+}
+
+test "a circle of four Bézier curves has at most four corners, wherever it is" (
+  radius: Side,
+  x: u8,
+  y: u8,
+) {
+  (r, k) = (F64(radius) / 10.0, (F64(radius) * 0.5523).round() / 10.0)
+  start = pair(4700 + Int(x), 4700 + Int(y) - radius)
+  path = "M{start}c{k} 0 {r} {r - k} {r} {r}s{k - r} {r} {-r} {r}s{-r} {k - r} {-r} {-r}"
+    + "s{r - k} {-r} {r} {-r}"
+  expect fit(path).corners.size <= 4
 }
