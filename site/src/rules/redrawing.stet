@@ -32,17 +32,39 @@ pub fn redrawn(icon: Icon, drawing: Icon) -> Icon {
   }
 
   moved = pinned_corners(icon).map(((number, was)) => (number, heir(icon, was, drawing)))
+  prove every number: PinNumber {
+    every was: Spot {
+      if is_pinned(icon, was, number) { moved.has((number, heir(icon, was, drawing))) }
+    }
+  }
+
+  Icon { ..icon, outlines: with_pins(drawing, moved).outlines }
+}
+
+fn with_pins(drawing: Icon, pins: [(PinNumber, Spot?)]) -> Icon {
+  claim result.outlines.size == drawing.outlines.size
+  claim every i, outline in result.outlines { outline.unpinned() == drawing.outlines[i].unpinned() }
+  claim every number: PinNumber {
+    every spot: Spot {
+      is_pinned(result, spot, number) == (is_on(drawing, spot) and pins.has((number, some(spot))))
+    }
+  }
+
   outlines = List.filled_by(drawing.outlines.size, outline => {
     drawn = drawing.outlines[outline]
     corners = List.filled_by(drawn.corners.size, corner => Corner {
       ..drawn.corners[corner],
-      pins: moved.filter(it => it.1 == Spot { outline, corner }).map(it => it.0),
+      pins: pins.filter(it => it.1 == Spot { outline, corner }).map(it => it.0),
     })
 
     Outline { ..drawn, corners }
   })
 
-  Icon { ..icon, outlines }
+  Icon { ..drawing, outlines }
+}
+
+fn is_on(icon: Icon, spot: Spot) -> Bool {
+  spot.outline < icon.outlines.size and spot.corner < icon.outlines[spot.outline].corners.size
 }
 
 spec fn is_alike(icon: Icon, was: Spot, drawing: Icon, now: Spot) -> Bool {
@@ -57,7 +79,7 @@ spec fn is_alike(icon: Icon, was: Spot, drawing: Icon, now: Spot) -> Bool {
 // The drawing's corner in the same place and tone. Where outlines touch there may be several, and
 // the pins of one old outline only fit if they all go to the same new one.
 fn heir(icon: Icon, was: Spot, drawing: Icon) -> Spot? {
-  require was.outline < icon.outlines.size and was.corner < icon.outlines[was.outline].corners.size
+  require is_on(icon, was)
   claim if result is some(now) { is_alike(icon, was, drawing, now) }
   claim every spot: Spot {
     if is_alike(icon, was, drawing, spot) { result is not none }
@@ -65,20 +87,22 @@ fn heir(icon: Icon, was: Spot, drawing: Icon) -> Spot? {
 
   before = icon.outlines[was.outline]
   place = before.corners[was.corner].point()
-  spots = List.filled_by(drawing.outlines.size, outline => {
-    List.filled_by(drawing.outlines[outline].corners.size, corner => Spot { outline, corner })
+  candidates = List.filled_by(drawing.outlines.size, outline => {
+    drawn = drawing.outlines[outline]
+    is_unmoved = drawn.corners.get(was.corner) is some(same) and same.point() == place
+    corner = if is_unmoved {
+      was.corner
+    } else {
+      try drawn.corners.find_where(it => it.point() == place)
+    }
+
+    if drawn.tone == before.tone { some(Spot { outline, corner }) } else { none }
   })
 
-  spots
-    .flat_map(it => it)
-    .filter(spot => {
-      outline = drawing.outlines[spot.outline]
-      outline.tone == before.tone and outline.corners[spot.corner].point() == place
-    })
-    .min_by(spot => {
-      lost = before.corners.filter(it => not has_corner_at(drawing.outlines[spot.outline], it))
-      (lost.sum(it => it.pins.size), lost.size, spot != was)
-    })
+  candidates.filter_map(it => it).min_by(spot => {
+    lost = before.corners.filter(it => not has_corner_at(drawing.outlines[spot.outline], it))
+    (lost.sum(it => it.pins.size), lost.size, spot != was)
+  })
 }
 
 fn has_corner_at(outline: Outline, place: Corner) -> Bool {

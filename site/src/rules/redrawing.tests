@@ -37,3 +37,8 @@ test "where outlines touch or lie on each other, pins stay with their own" {
   expect pins_after([lower], [0], [upper, lower]) == [spot(1, 0)]
   expect pins_after([lower, lower], [0, 2], [lower, lower]) == [spot(1, 0), spot(1, 2)]
 }
+
+test "where an outline passes one place twice, a pin stays on its own corner" {
+  pinched = polygon([(50, 50), (0, 0), (100, 0), (50, 50), (100, 100), (0, 100)])
+  expect pins_after([pinched], [0, 3], [pinched]) == [spot(0, 0), spot(0, 3)]
+}

@@ -113,6 +113,10 @@ fn Course.is_landmark(self, from: Int, to: Int) -> Bool {
 
 // This is none if it would take too many corners.
 fn Course.outline_through(self, landmarks: [Int], tolerance: F64) -> Outline? {
+  claim if result is some(outline) {
+    any stops: List<Int> { follows_lap(outline.corners, @lap, stops) }
+  }
+
   if landmarks.size > max_corners + 1 { return none }
   var stops = @divided(landmarks, tolerance)
   while stops.size < 4 { stops = @divided(@halved(stops, tolerance), tolerance) }
@@ -120,9 +124,24 @@ fn Course.outline_through(self, landmarks: [Int], tolerance: F64) -> Outline? {
 }
 
 fn outline_at(lap: [Vector], stops: [Int], tolerance: F64) -> Outline? {
+  require stops.first() == 0 and stops.last() == lap.size - 1
+  require nearest_unit(lap[0]) == nearest_unit(lap[lap.size - 1])
+  require every i in 1..stops.size { 0 <= stops[i - 1] < stops[i] < lap.size }
+  claim if result is some(outline) { follows_lap(outline.corners, lap, stops) }
+
   if stops.size > max_corners + 1 { return none }
   var corners = List<Corner>()
   for i in 1..stops.size {
+    invariant corners.size == i - 1 and every k, corner in corners {
+      corner.point() == nearest_unit(lap[stops[k]])
+        and follows(
+          corner.point(),
+          nearest_unit(lap[stops[k + 1]]),
+          corner.bend,
+          lap[stops[k]..stops[k + 1] + 1],
+        )
+    }
+
     at = nearest_unit(lap[stops[i - 1]])
     bend = try bend_along(lap[stops[i - 1]..stops[i] + 1], tolerance)
     corners.push(Corner { x: at.x, y: at.y, bend })
