@@ -44,3 +44,6 @@ body { background: var(--desk); }
 
 /* Toasts stay clear of the timeline. */
 .toasts { --toasts-inset: auto 16px 150px auto; }
+
+/* A file's name, which an imported icon takes, may be one long word. */
+.toasts, aside :is(h2, .advice), .hint p { overflow-wrap: anywhere; }

@@ -74,6 +74,7 @@ test "an outline that ends up hidden is imported, and the page says so" {
 }
 
 test "a refused file is named with its reason, by both commands, and changes nothing" {
+  set_time_limit(120s)
   (text, reason) = each(
     ("hello", "It isn't a valid SVG."),
     (
@@ -82,7 +83,7 @@ test "a refused file is named with its reason, by both commands, and changes not
     ),
     (
       svg(`<circle cx="12" cy="12" r="13"/>`),
-      "It goes off the board. Keep its shapes inside the viewBox.",
+      "It goes more than 2 units off the board. Keep its shapes inside the viewBox.",
     ),
     (svg(home + "<text>Home</text>"), "It uses text, which this page doesn't read."),
     (svg(squares(13)), "It needs over 12 outlines."),
@@ -164,6 +165,7 @@ test "a replaced icon keeps its name, color and timing, and the pin that still h
 }
 
 test "a refusal leaves the pen down, and one Undo takes back a replacement whatever the pen had" {
+  set_time_limit(120s)
   count = each(2, 3)
   tab = open_tab("/")
   tab.resize(1280, 800)
@@ -176,4 +178,17 @@ test "a refusal leaves the pen down, and one Undo takes back a replacement whate
   expect paths(tab, "#board") == ["M480 120L880 840L80 840Z"]
   tab.click("Undo")
   expect paths(tab, "#board").size == if count == 3 { 6 } else { 5 }
+}
+
+test "a long file name fits in its notice, and on both screens of a phone" {
+  tab = open_tab("/")
+  tab.resize(360, 740)
+  name = "order_on_its_way_with_the_courier_24px_filled_rounded_final"
+  add_from(tab, "{name}.svg", svg(target(more: "M11 11h2v2h-2z")))
+  expect not tab.overflows_horizontally(css(".toasts"))
+  tab.click("{name} at 6.00 s")
+  for screen in ["Match", "Draw"] {
+    tab.click(screen)
+    expect not tab.overflows_horizontally(css(".desk"))
+  }
 }

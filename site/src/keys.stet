@@ -118,7 +118,8 @@ pub view Help() {
     <h2>"Melt one icon into the next"</h2>
     <ol>
       <li>
-        <strong>"Draw"</strong>" each icon as a few closed outlines, or add a ready-made one."
+        <strong>"Draw"</strong>
+        " each icon as a few closed outlines, or add a ready-made one or an SVG."
       </li>
       <li><strong>"Space"</strong>" the icons by dragging them along the timeline."</li>
       <li><strong>"Pin"</strong>" corners that belong together. The page matches all the rest."</li>

@@ -99,7 +99,7 @@ view OutlineFields(outline: Outline) {
       }
     </div>
     <small class="muted">
-      "Tones are painted from left to right, so Front goes over White. An outline melts into one of its own tone."
+      "Each tone is painted over those before it. An outline melts into one of its own tone."
     </small>
     <div class="commands">
       <button class="small" on.click={editor.replace_outline(reshape.mirror(outline))}>

@@ -30,10 +30,12 @@ const round = (count, radius) => Array.from({ length: count }, (_, i) =>
   [Math.cos, Math.sin].map(f => (12 + radius * f(2 * Math.PI * i / count)).toFixed(4))).join(" ");
 const largest = [
   [Array.from({ length: 12 }, (_, i) => `<polygon points="${round(5200, 11.5 - i / 2)}"/>`).join(""), null],
+  [`<polygon points="${round(62_000, 12)}"/>`, null],
   [`<path d="M2 2h9v9z"/>${fill_up('<circle r=".01"/>')}`, null],
   [`<path d="M2 2${fill_up("h9v9h-9v-9")}"/>`, "over 60 corners"],
   [`<path d="M2 12${fill_up("a9 9 0 0118 0a9 9 0 01-18 0")}"/>`, "over 60 corners"],
   [`<path d="M2 12q9-9 18 0${fill_up("t-9 0t9 0")}"/>`, "wasn't imported"],
+  [`<g transform="scale(.01)"><path d="M200 200${fill_up("h1v1h-1v-1")}h900v900z"/></g>`, "over 60 corners"],
   [fill_up("<g>", 400_000) + fill_up("</g>", 533_333), "nested too deeply"],
 ];
 
@@ -48,6 +50,21 @@ await until(() => frame.contentDocument.querySelector("#frame"));
 const page = frame.contentDocument;
 const button = text => [...page.querySelectorAll("button")].find(it => (it.ariaLabel ?? it.textContent) == text);
 
+function choose(field, name, text) {
+  const chosen = new DataTransfer();
+  chosen.items.add(new File([text], `${name}.svg`));
+  field.files = chosen.files;
+  field.dispatchEvent(new Event("change", { bubbles: true }));
+}
+
+// Only a real browser takes time to read a file, in which the icon can be changed.
+async function change_while_reading() {
+  button("Draw").click();
+  choose(await until(() => page.querySelector(".properties [type=file]")), "late", files.curves);
+  button("Remove this icon").click();
+  await until(() => page.body.textContent.includes("late.svg wasn't imported. The icon changed"));
+}
+
 // Gives the new icon's paths and takes it away again, or else gives what the page said.
 async function add(name, text) {
   button("Add icon").click();
@@ -59,10 +76,7 @@ async function add(name, text) {
   await new Promise(requestAnimationFrame);
   if (!field.isConnected) throw Error("the menu closed while the file was being chosen");
 
-  const chosen = new DataTransfer();
-  chosen.items.add(new File([text], `${name}.svg`));
-  field.files = chosen.files;
-  field.dispatchEvent(new Event("change", { bubbles: true }));
+  choose(field, name, text);
   const refusal = () => page.body.textContent.match(`${name}.svg (wasn't imported. [^.]*)`)?.[1];
   await until(() => refusal() || page.querySelector("#keyframe-3"));
   if (refusal()) return { refusal: refusal() };
@@ -135,6 +149,7 @@ try {
     if (wanted ? !refusal?.includes(wanted) : refusal) throw Error(`large file ${i}: ${refusal ?? "imported"}`);
     times.push(Math.round(performance.now() - start));
   }
+  await change_while_reading();
   report = `ok: each icon is what Chromium draws, and the largest files took ${times.join(", ")} ms`;
 } catch (error) {
   report = `FAILED: ${error.message}`;

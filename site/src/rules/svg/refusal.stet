@@ -31,7 +31,7 @@ pub fn Refusal.reason(self) -> Text {
     :unread(what) => "It uses {what}, which this page doesn't read."
     :too_many_outlines => "It needs over {max_outlines} outlines."
     :too_many_corners => "It needs over {max_corners} corners in one outline."
-    :off_board => "It goes off the board. Keep its shapes inside the viewBox."
+    :off_board => "It goes more than 2 units off the board. Keep its shapes inside the viewBox."
     :too_many_icons => "There can be up to {max_keyframes} icons."
     :icon_changed => "The icon changed while it was being read."
   }
