@@ -46,7 +46,7 @@ If an outline that the file shows ends up wholly behind another tone, it's impor
 
 ## The rules that it keeps
 
-These are proved for every story that the page can hold, and for every call that returns. They're about the text of the paths, as it's put on the screen and in both exports. What's proved about edits and Undo relies on Stet's experimental model of a page.
+These are proved for every story that the page can hold, with its imported icons and Front outlines, and for every call that returns. They're about the text of the paths, as it's put on the screen and in both exports. What's proved about edits and Undo relies on Stet's experimental model of a page.
 
 | Rule | What's proved | What's only tested |
 |-|-|-|
@@ -55,10 +55,12 @@ These are proved for every story that the page can hold, and for every call that
 | Pinned corners always meet. | For every pin that two neighboring icons share, one point travels from the one corner to the other, on the page and in the exported paths. After any edit, Undo or load, the pins that are left all fit together. Removing broken pins changes no drawing, and a pin that's on two corners stays if its step's pins all fit. | That a pin follows its corner through an edit, that a good pin is accepted, that the rule for fitting is no stricter than it has to be, and which of several clashing pins goes. These are compared with a plain list under random edits. |
 | An outline with no partner grows or shrinks away smoothly. | Before that rounding, it's always a true copy of itself, whose size is in step with the progress, and it's a single point at the far end. | That the point is its middle, and that easing never jumps or runs backward. |
 | Every arc is on the board. | After any edit, Undo or load, each arc of the story that's shown, melted and exported passes the check that it's on the board. Fitting an outline moves no corner, makes no arc deeper, and changes just the arcs that fail the check. | The check itself, against a plain model of a circle. That an arc is no shallower than it has to be, that it's on the board in the middle of a drag, and that moving, mirroring, duplicating or adding a corner keeps a shape. |
+| An imported outline is within 3 units of its loop. | Each loop that's kept gets one outline, or the file is refused. Its edges, as the page draws them, have passed a check that they're on the board and near one stretch of the loop after another, right round it. That's checked on every import, so the search for corners isn't trusted. | The check itself, against a plain measure on generated curves. Reading the file, which site/test compares with how Chromium draws it. Which loops are skipped, that a good file is accepted, that sharp corners are kept and the others are few, the tones, and that a refusal changes nothing. |
+| Replacing a drawing keeps the pins that it can. | The icon keeps its name and color, and has just the new outlines. A pin is carried over if the new drawing has a corner in its place and tone, and only to such a corner. Those that don't fit are then removed, as after any edit. | Which of several such corners it takes, the count of those that went, and that the timing is kept. |
 
 The search for a matching isn't trusted: those rules hold whatever it proposes. It's only tested that its travel is short, and it isn't always the shortest. **It can't always avoid a twist,** above all if pins force one or the shapes are jagged. It's tested that it only settles for one if all of its candidates twist. Each step is checked at 501 stages, however few frames it has. It's proved that a step which fails the check at any stage has a marked frame, and that a frame is marked just if the check fails there or on the way to the next. The check itself is only tested, against a slow model and on boxes whose answer is known, and no ready-made icon twists on the way to another. Everyday shapes are tested too: of 144 pairs of letters, arrows and signs, only one twists, which is an arrow on its way to a Z.
 
-The proofs stop at the paths. The rest of each export, such as its times, curves and markup, is only tested: a small player works out what the SVG shows and compares that with the page's frames, played and still, on generated timelines, and site/test plays it in Chromium for two stories. The drawing tools, editing the timeline, saving, asking before a story is replaced and the views that show the pictures are only tested too. The limits on a story's size and spacing are checked at run time.
+The proofs stop at the paths. The rest of each export, such as its times, curves and markup, is only tested: a small player works out what the SVG shows and compares that with the page's frames, played and still, on generated timelines, and site/test plays it in Chromium for two stories. The drawing tools, editing the timeline, saving, asking before a story is replaced, the advice on a twist and the views that show the pictures are only tested too. The limits on a story's size and spacing are checked at run time.
 
 ## Limits
 
@@ -66,6 +68,13 @@ The proofs stop at the paths. The rest of each export, such as its times, curves
 - A corner that's added to an arc is on a whole unit, which can move the curve by up to 2 units.
 - **A twist that lasts for less than a 500th of its step can be missed,** since it may fall between two stages.
 - The SVG's times are rounded, by up to a quarter of a millisecond.
+- **Tones can't show every overlap in a file, and the page only says so if a whole outline is hidden.** Tones are painted in their own order, and not the file's, so:
+  - a shape that's partly in a hole or on white, such as a bar across a ring, loses that part;
+  - a lighter shape that's partly on a darker one goes behind it, and white that the file covers up comes to the front;
+  - a hole is white paint, so it also covers any Soft or Solid shape that showed through it, and a hole in a white shape doesn't show;
+  - where two loops of a path partly overlap, or one loop overlaps itself, the even-odd rule's gap is filled in.
+- An imported loop that crosses or touches itself is marked like any other, and so is a sliver that's too thin for whole units.
+- These are among the things that aren't read, so a file with one is refused: `use`, a nested `svg`, markers, animation, a transform that's in a style attribute or on the `svg` element, lengths in `em`, entities, UTF-16, and groups over about 500 deep.
 
 ## Choices that the brief left open
 
@@ -78,11 +87,15 @@ The proofs stop at the paths. The rest of each export, such as its times, curves
 - A rest is cut short if it would leave less than 0.2 s to melt, and the page then says how long it really is. Going to a timing field pauses playback.
 - The SVG shows the whole board. Where it isn't played, as in a still preview, it shows the first icon alone.
 - The SVG loops when the last icon has had its rest. If that has no rest, it's held for one frame, so that it's seen.
+- In a file, a corner is sharp if the loop turns by more than 15° there, unless that's only a jog of about a unit. A half circle is one edge, but a whole circle gets four.
+- A speck is under 4 units both ways. A loop that's all in one line isn't painted. Neither has a say in the icon's color, and nor does the background.
+- A white shape is only a background if nothing is beneath it and it has no holes. A loop that's partly a hole is White if most of it is.
+- A path with a mistake in it is refused, though a browser would draw the start of it. A script is skipped.
 - There are 2 to 8 icons, at least 0.3 s apart and within 30 s, at 60 frames a second. Each has up to 12 outlines of 3 to 60 corners, on a board that's 960 units square.
 
 ## The code
 
-site/src/rules has plain values and functions. Read it in this order: `outline`, `arcs` and `ring` (shapes), `matching` (the proved walk round two rings), `scan` (its twists), `route` (the search), `pairing`, `pins`, `morph`, `story` (the document), `pinboard`, `film`, and then `picture` and `export`, which have the main claims. `likeness` and `path_data` say what those claims mean. The rest of site/src is the page, where every change goes through `studio`.
+site/src/rules has plain values and functions. Read it in this order: `outline`, `arcs` and `ring` (shapes), `matching` (the proved walk round two rings), `scan` (its twists), `route` (the search), `pairing`, `pins`, `morph`, `story` (the document), `pinboard`, `film`, and then `picture` and `export`, which have the main claims. `likeness` and `path_data` say what those claims mean. rules/svg is the importer: `document` lists a file's shapes, `contour` flattens their loops, `fitting` and `edge` make outlines of those, `tones` paints them, and `drawing` puts it together. `redrawing` carries pins over. The rest of site/src is the page, where every change goes through `studio`.
 
 It uses Stet's look, icons, tabs, dialog, menus, toasts, tooltips, shortcuts, uploads, undo, code_view and zoomable. These were left out:
 
