@@ -74,7 +74,7 @@ The proofs stop at the paths. The rest of each export, such as its times, curves
   - a hole is white paint, so it also covers any Soft or Solid shape that showed through it, and a hole in a white shape doesn't show;
   - where two loops of a path partly overlap, or one loop overlaps itself, the even-odd rule's gap is filled in.
 - An imported loop that crosses or touches itself is marked like any other, and so is a sliver that's too thin for whole units.
-- These are among the things that aren't read, so a file with one is refused: `use`, a nested `svg`, markers, animation, a transform that's in a style attribute or on the `svg` element, lengths in `em`, entities, UTF-16, and groups over about 500 deep.
+- These are among the things that aren't read, so a file with one is refused: `use`, a nested `svg`, markers, animation, a transform that's in a style attribute or on the `svg` element, lengths in `em`, definitions in a DOCTYPE, UTF-16, and groups over 500 deep.
 
 ## Choices that the brief left open
 
@@ -95,7 +95,7 @@ The proofs stop at the paths. The rest of each export, such as its times, curves
 
 ## The code
 
-site/src/rules has plain values and functions. Read it in this order: `outline`, `arcs` and `ring` (shapes), `matching` (the proved walk round two rings), `scan` (its twists), `route` (the search), `pairing`, `pins`, `morph`, `story` (the document), `pinboard`, `film`, and then `picture` and `export`, which have the main claims. `likeness` and `path_data` say what those claims mean. rules/svg is the importer: `document` lists a file's shapes, `contour` flattens their loops, `fitting` and `edge` make outlines of those, `tones` paints them, and `drawing` puts it together. `redrawing` carries pins over. The rest of site/src is the page, where every change goes through `studio`.
+site/src/rules has plain values and functions. Read it in this order: `outline`, `arcs` and `ring` (shapes), `matching` (the proved walk round two rings), `scan` (its twists), `route` (the search), `pairing`, `pins`, `morph`, `story` (the document), `pinboard`, `film`, and then `picture` and `export`, which have the main claims. `likeness` and `path_data` say what those claims mean. rules/svg is the importer: `element` reads the XML, `document` lists a file's shapes, `contour` flattens their loops, `fitting` and `edge` make outlines of those, `tones` paints them, and `drawing` puts it together. `redrawing` carries pins over. The rest of site/src is the page, where every change goes through `studio`.
 
 It uses Stet's look, icons, tabs, dialog, menus, toasts, tooltips, shortcuts, uploads, undo, code_view and zoomable. These were left out:
 

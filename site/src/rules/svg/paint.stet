@@ -33,7 +33,7 @@ pub fn Paint.strokes(self) -> Bool {
 pub data Style { properties: Map<Text, Text>, unread: Text? = none }
 
 pub fn style_of(element: Element) -> Style {
-  var style = Style { properties: Map.of(element.attributes, it => it) }
+  var style = Style { properties: element.attributes }
   declarations = (element.get("style") else "").split(';').list()
   for declaration in declarations.sorted_by(it => it.contains("!important")) {
     (before, some(after)) = declaration.cut(':') else continue

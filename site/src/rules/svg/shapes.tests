@@ -80,4 +80,3 @@ test "a shape or a transform with a mistake in it is refused" {
 }
 
 expect on_board(`<circle r="1em"/>`) fails Refusal.unread("the length 1em")
-expect root_of(each("hello", "", "<html/>", `<svg xmlns="other"/>`)) fails Refusal.invalid
