@@ -13,7 +13,7 @@ It's written in Stet, whose pages are experimental. It has only been tried in Ch
 
 1. **Draw** each icon as closed outlines, with the pen, freehand, boxes or circles, add one of ten ready-made icons, or import your own from SVG files. Drag the dot on an edge to bend it into an arc.
 2. **Space** the icons by dragging them along the timeline. Each rests for a while, and then melts.
-3. **Pin** corners on the Match screen, by clicking one on each icon. The page pairs the outlines, adds points and matches the rest.
+3. **Pin** corners on the Match screen, by clicking one on each icon. The page pairs the outlines, adds points and matches the rest. If two outlines shouldn't melt, keep them apart.
 4. **Inspect** the frames that turn red, where an outline crosses itself or is inside out. Each crossing is ringed, and you can zoom in on it. If an outline is drawn that way, the page says to mend the drawing, and otherwise it advises pins.
 5. **Export** an SVG that plays by itself, or JSON with each outline's two matched paths. The Project menu saves and opens the drawing itself.
 
@@ -22,6 +22,14 @@ An arc is always a true arc, and stays on the board. Bending stops where it touc
 The browser keeps one story. So starting from blank or the sample, or opening a project, asks first and offers to save a copy, unless the open story is exactly the sample or the blank one. A pen outline that could be closed counts as part of the story, and is in the copy. Cancel or Escape leaves everything as it was, with the pen still down.
 
 The last 200 changes can be undone, until the page is reloaded or another tab changes the story. Press `?` for the shortcuts, which are enough to draw without a mouse.
+
+## Keeping two outlines apart
+
+In "How the outlines are paired", each row that melts has a **Keep apart** button. The first outline then shrinks away, and the second grows in. Neither takes another partner in that step, and the others are paired among themselves as usual. Both rows say "kept apart", and have a **Let them melt** button, which takes the choice back. Either button is one step of Undo, and pauses playback.
+
+The choice belongs to those two outlines, and is saved with the story. It lasts while they're moved or reshaped, and while others are added or deleted. It waits while another icon is between theirs, and works in either order. It goes if either is deleted, gets another tone, or is replaced from a file. A duplicate of an outline, or a copy of an icon, doesn't get it.
+
+**Pinned corners always meet, so pins come first.** Two outlines that are pinned together can't be kept apart until those pins are removed, and the page says so. Nor can an outline be pinned in a step where it's kept apart. If a project that was edited by hand has both, the choice waits for as long as the pin is there.
 
 ## Importing an SVG
 
@@ -36,7 +44,7 @@ The last 200 changes can be undone, until the page is reloaded or another tab ch
 3. **Soft,** if it's part transparent, or isn't the darkest fill.
 4. **Solid** otherwise.
 
-If an outline that the file shows ends up wholly behind another tone, it's imported and the page says so.
+If an outline that the file shows ends up wholly behind another tone, it's imported and the page says so. It also says so if the tones leave over 400 square units white, in all, that the file shows in color. There, color that shows through thin white paint counts, and so does white that counts as black.
 
 **Refusals.** The whole file is refused, with its name and the reason, and nothing changes, if it:
 
