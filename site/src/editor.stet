@@ -169,7 +169,7 @@ pub fn delete_corner() {
 
 // The copy is put a little to one side, so that it can be seen.
 pub fn duplicate_outline() {
-  twin = (@outline else return).unpinned()
+  twin = (@outline else return).bare()
   _ = add_outline(reshape.shift(twin, 2 * grid, 2 * grid))
 }
 

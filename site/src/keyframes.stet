@@ -42,7 +42,7 @@ fn add_blank() {
 }
 
 fn add_copy(original: drawn.Icon) {
-  outlines = original.outlines.map(it => it.unpinned())
+  outlines = original.outlines.map(it => it.bare())
   add(drawn.Icon { ..original, name: "{original.name} copy", outlines }, true)
 }
 

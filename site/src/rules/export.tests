@@ -1,4 +1,6 @@
+import codec
 import html
+import sha256
 import ./helpers { polygon, square, story_of }
 import ./library { Starter }
 import ./matching { complete }
@@ -106,6 +108,21 @@ test "a project from before the Front tone opens as it was, and exports the same
   story = json.decode<Story>(old_project)
   expect json.encode(story).bytes == old_project.trim()
   expect json.decode<Paths>(matched_paths(Film(story))) == json.decode<Paths>(old_paths)
+}
+
+// The digest is of what the page wrote before outlines could be kept apart.
+test "with nothing kept apart, each pair of ready-made icons is saved and exported as it was" {
+  set_time_limit(120s)
+  var written = ""
+  for a in Starter.all {
+    for b in Starter.all {
+      film = Film(Story.of([a.icon(), b.icon()]))
+      written.add(matched_paths(film) + animated_svg(film) + json.encode(film.story))
+    }
+  }
+
+  expect codec.hex(sha256.sha256(written))
+    == "60aab815ec0da7dcb25d50753c7f58f07045b22d2476176ff5130a31e132f5b9"
 }
 
 // The SVG's times are rounded, by up to this many seconds in the longest story.

@@ -1,4 +1,5 @@
 // A story with all of its morphs worked out, and the frames in which they twist.
+import ./apart { Apart, kept_apart }
 import ./arcs { arcs_fit }
 import ./icon { Color, Icon }
 import ./matching { Progress, complete }
@@ -41,11 +42,12 @@ spec fn has_twist(morph: Morph, progress: Progress) -> Bool {
   any strand in morph.strands { is_twisted_at(strand.matching, progress) }
 }
 
-// The morph has both icons' outlines, and exactly the pins that they share.
+// The morph has both icons' outlines, and exactly the pins and the choices that they share.
 spec fn is_made_from(morph: Morph, from: Icon, to: Icon) -> Bool {
   morph.from == from.traces()
     and morph.to == to.traces()
-    and every pin: Pin { morph.pins.has(pin) == pin.is_between(from, to) }
+    and (every pin: Pin { morph.pins.has(pin) == pin.is_between(from, to) })
+    and every pair: Apart { morph.apart.has(pair) == pair.is_between(from, to) }
 }
 
 // Pinned corners meet, right where they were drawn.
@@ -96,14 +98,15 @@ fn reuse_or_make(first: Icon, second: Icon, earlier: read Film?) -> Morph {
   claim is_made_from(result, first, second)
 
   (from, to) = (first.traces(), second.traces())
-  pins = between(first, second)
+  (pins, apart) = (between(first, second), kept_apart(first, second))
   if earlier is some(film)
-      and film.morphs.find_where(it => it.from == from and it.to == to and it.pins == pins)
-        is some(step) {
+      and film.morphs.find_where(
+        it => it.from == from and it.to == to and it.pins == pins and it.apart == apart
+      ) is some(step) {
     return film.morphs[step]
   }
 
-  Morph(from, to, pins)
+  Morph(from, to, pins, apart)
 }
 
 fn find_twists(story: Story, morphs: [Morph]) -> List<Twist> {

@@ -1,4 +1,5 @@
 // The whole change from one icon to the next. The claims on Morph are the page's main rules.
+import ./apart { Apart, are_unpinned }
 import ./geometry { Point, bounds }
 import ./matching { Matching, Progress, complete }
 import ./outline { Tone, Trace }
@@ -30,6 +31,7 @@ pub type Morph {
   pub readonly from: List<Trace>,
   pub readonly to: List<Trace>,
   pub readonly pins: List<Pin>,
+  pub readonly apart: List<Apart>,
   pub readonly strands: List<Strand>,
 }
   // Each strand begins and ends as a whole outline in its own tone, or else as a single point.
@@ -53,6 +55,13 @@ pub type Morph {
         position(@to, pin.to),
       )
   }
+  // An outline that's kept apart melts with no other.
+  claim every pair in @apart {
+    every strand in @strands {
+      (strand.from != pair.from or strand.to is none)
+        and (strand.to != pair.to or strand.from is none)
+    }
+  }
 
 spec fn Strand.runs_between(self, from: [Trace], to: [Trace]) -> Bool {
   is_end(@matching.from, @tone, from, @from) and is_end(@matching.to, @tone, to, @to)
@@ -69,11 +78,11 @@ pub fn position(traces: [Trace], spot: Spot) -> Point {
   traces[spot.outline].ring.points[spot.index_in(traces)]
 }
 
-pub fn Morph.new(from: [Trace], to: [Trace], pins: [Pin]) -> Morph {
-  proved require all_fit(from, to, pins)
-  claim result.from == from and result.to == to and result.pins == pins
+pub fn Morph.new(from: [Trace], to: [Trace], pins: [Pin], apart: [Apart]) -> Morph {
+  proved require all_fit(from, to, pins) and are_unpinned(apart, pins)
+  claim result.from == from and result.to == to and result.pins == pins and result.apart == apart
 
-  chosen = partners(from, to, pins)
+  chosen = partners(from, to, pins, apart)
   var strands = List<Strand>()
   for i, partner in chosen {
     invariant strands.size == i
@@ -112,7 +121,7 @@ pub fn Morph.new(from: [Trace], to: [Trace], pins: [Pin]) -> Morph {
     if not chosen.has(j) { strands.push(grow(trace, j)) }
   }
 
-  Morph { from, to, pins, strands }
+  Morph { from, to, pins, apart, strands }
 }
 
 fn melt(from: [Trace], to: [Trace], pins: [Pin], i: Size, j: Size) -> Strand {

@@ -6,7 +6,7 @@ import ./outline { Outline }
 
 fn morph_of(from: [Outline], to: [Outline], wanted: [Pin] = []) -> Morph {
   (start, end) = (traces(from), traces(to))
-  Morph(start, end, pins.fitting(start, end, wanted))
+  Morph(start, end, pins.fitting(start, end, wanted), [])
 }
 
 fn magnified(pairs: [(Int, Int)]) -> List<Point> { path(pairs).map(it => it.times(magnification)) }

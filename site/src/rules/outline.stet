@@ -36,7 +36,11 @@ pub table Tone | label: Str {
 
 Tone is Json
 
-pub data Outline is Json { corners: List<Corner>, tone: Tone = :solid }
+// Outlines of two icons are kept apart by having a mark in common, much as corners are pinned.
+pub type Marks = List<Int> where it.size > 0
+
+// `apart` is left out of a save if there are no marks.
+pub data Outline is Json { corners: List<Corner>, tone: Tone = :solid, apart: Marks? = none }
   where 3 <= corners.size <= max_corners
 
 // An outline with its arcs cut into straight pieces. `corners` says which of the ring's points each
@@ -48,19 +52,23 @@ pub fn Corner.point(self) -> Point { Point { x: @x, y: @y } }
 
 pub fn Outline.after(self, index: Int) -> Corner { @corners[(index + 1) % @corners.size] }
 
-// The drawing alone. A copy starts from this, since it can't share its original's pins.
+pub fn Outline.marks(self) -> List<Int> { @apart else [] }
+
 pub fn Outline.unpinned(self) -> Outline {
   Outline { ..self, corners: @corners.map(it => Corner { ..it, pins: [] }) }
 }
 
-// Tracing never sees the pins, so adding or removing one can't change a shape.
+// The drawing alone. A copy starts from this, since it can't share its original's pins or marks.
+pub fn Outline.bare(self) -> Outline { Outline { ..@unpinned(), apart: none } }
+
+// Tracing never sees the pins or the marks, so adding or removing one can't change a shape.
 pub fn Outline.trace(self) -> Trace {
   claim result.tone == @tone and result.corners.size == @corners.size
   claim every i, corner in @corners { result.ring.points[result.corners[i]] == corner.point() }
   claim result.is_true_to(self)
   claim never panics
 
-  @unpinned().trace_clockwise()
+  @bare().trace_clockwise()
 }
 
 // Every trace runs clockwise, whichever way it was drawn. Matching a clockwise outline with a

@@ -1,4 +1,5 @@
 // Chooses which outline of one icon melts into which outline of the next.
+import ./apart { Apart, are_unpinned }
 import ./geometry { Point, bounds, distance }
 import ./outline { Trace }
 import ./pins { Pin, all_fit }
@@ -12,11 +13,11 @@ const shape_weight = 0.1
 const shape_samples = 12
 
 // For each outline of the first icon, the index of its partner in the second, if it has one.
-pub fn partners(from: [Trace], to: [Trace], pins: [Pin]) -> List<Size?> {
-  proved require all_fit(from, to, pins)
+pub fn partners(from: [Trace], to: [Trace], pins: [Pin], apart: [Apart]) -> List<Size?> {
+  proved require all_fit(from, to, pins) and are_unpinned(apart, pins)
   claim result.size == from.size
   claim every pin in pins { result[pin.from.outline] == pin.to.outline }
-  claim are_sound(result, from, to)
+  claim are_sound(result, from, to) and leaves_out(result, apart)
 
   var chosen = List<Size?>.filled(from.size, none)
   for at, pin in pins {
@@ -31,11 +32,11 @@ pub fn partners(from: [Trace], to: [Trace], pins: [Pin]) -> List<Size?> {
     chosen[pin.from.outline] = pin.to.outline
   }
 
-  for (i, j) in best_pairs(worths(from, to, chosen), to.size) {
-    invariant chosen.size == from.size and are_sound(chosen, from, to)
+  for (i, j) in best_pairs(worths(from, to, apart, chosen), to.size) {
+    invariant chosen.size == from.size and are_sound(chosen, from, to) and leaves_out(chosen, apart)
     invariant every pin in pins { chosen[pin.from.outline] == pin.to.outline }
 
-    if can_pair(from, to, chosen, i, j) { chosen[i] = j }
+    if can_pair(from, to, apart, chosen, i, j) { chosen[i] = j }
   }
 
   chosen
@@ -52,14 +53,24 @@ pub spec fn are_sound(chosen: [Size?], from: [Trace], to: [Trace]) -> Bool {
   }
 }
 
-fn can_pair(from: [Trace], to: [Trace], chosen: [Size?], i: Size, j: Size) -> Bool {
-  from[i].tone == to[j].tone and chosen[i] is none and not chosen.has(j)
+// No outline that's kept apart has any partner.
+pub spec fn leaves_out(chosen: [Size?], apart: [Apart]) -> Bool {
+  every i, partner in chosen {
+    if partner is some(j) {
+      every pair in apart { pair.from != i and pair.to != j }
+    }
+  }
+}
+
+fn can_pair(from: [Trace], to: [Trace], apart: [Apart], chosen: [Size?], i: Size, j: Size) -> Bool {
+  is_free = chosen[i] is none and not chosen.has(j)
+  from[i].tone == to[j].tone and is_free and not apart.any(it => it.from == i or it.to == j)
 }
 
 // What each pair that's still open would be worth.
-fn worths(from: [Trace], to: [Trace], chosen: [Size?]) -> List<List<F64?>> {
+fn worths(from: [Trace], to: [Trace], apart: [Apart], chosen: [Size?]) -> List<List<F64?>> {
   List.filled_by(from.size, i => List.filled_by(to.size, j => {
-    if can_pair(from, to, chosen, i, j) { some(worth(from[i], to[j])) } else { none }
+    if can_pair(from, to, apart, chosen, i, j) { some(worth(from[i], to[j])) } else { none }
   }))
 }
 

@@ -2,8 +2,8 @@ import random
 import ./helpers { pin, polygon, square, traces }
 import ./outline { Tone }
 
-fn paired(from: [Trace], to: [Trace], wanted: [Pin] = []) -> List<Int> {
-  partners(from, to, pins.fitting(from, to, wanted)).map(partner => partner else -1)
+fn paired(from: [Trace], to: [Trace], wanted: [Pin] = [], apart: [Apart] = []) -> List<Int> {
+  partners(from, to, pins.fitting(from, to, wanted), apart).map(partner => partner else -1)
 }
 
 test "outlines pair with their neighbors, whatever order they were drawn in" {
@@ -71,6 +71,28 @@ test "no outline goes without while one of its tone is free" (from: Boxes, to: B
       expect every j, other in to { other.0 != tone or chosen.has(j) }
     }
   }
+}
+
+test "outlines that are kept apart take no other partner, though there's one to spare" {
+  (one, two) = (traces([square(0, 0, 100)]), traces([square(0, 0, 100), square(800, 0, 100)]))
+  apart = [Apart { from: 0, to: 0 }]
+  expect paired(one, two, apart: apart) == [-1] and paired(two, one, apart: apart) == [-1, -1]
+  expect paired(two, two, apart: apart) == [-1, 1]
+}
+
+test "the rest are paired as if the two that are kept apart weren't there" (
+  first: Boxes,
+  second: Boxes,
+  places: (u8, u8),
+  tone: Tone,
+) {
+  (i, j) = (Int(places.0) % (first.size + 1), Int(places.1) % (second.size + 1))
+  var from = boxes(first), to = boxes(second)
+  var wanted = paired(from, to).map(it => if it >= j { it + 1 } else { it })
+  wanted.insert(i, -1)
+  from.insert(i, square(100, 100, 700, tone: tone).trace())
+  to.insert(j, square(200, 200, 700, tone: tone).trace())
+  expect paired(from, to, apart: [Apart { from: i, to: j }]) == wanted
 }
 
 fn most_by_trying_all(rows: [List<F64?>], taken: [Int]) -> F64 {

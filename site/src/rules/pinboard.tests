@@ -227,7 +227,7 @@ fn Model.apply(edit self, change: Edit) {
     :copy_outline(place) => {
       (icon, outline, _) = @find(place) else return
       if @names[icon].size == max_outlines { return }
-      twin = @story.keyframes[icon].icon.outlines[outline].unpinned()
+      twin = @story.keyframes[icon].icon.outlines[outline].bare()
       @story.keyframes[icon].icon.outlines.push(twin)
       names = @new_names(twin.corners.size)
       @names[icon].push(names)
