@@ -48,7 +48,9 @@ pub fn is_picked(side: Side, spot: Spot) -> Bool {
 // Whether pinning this corner to the one that's been picked would be refused.
 pub fn is_ruled_out(side: Side, spot: Spot) -> Bool {
   (from, to) = ends_with(side, spot) else return false
-  conflict(@morph.from, @morph.to, @morph.pins, Pin { number: 1, from, to }) is not none
+  pin = Pin { number: 1, from, to }
+  @morph.apart.any(pair => pair.clashes_with(pin))
+    or conflict(@morph.from, @morph.to, @morph.pins, pin) is not none
 }
 
 // The two ends of the pin that a click on this corner would finish.

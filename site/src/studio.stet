@@ -5,6 +5,7 @@ import extra/undo
 import widgets/toasts
 import ./rules/arcs { arcs_fit, count_off_board, fit_arcs }
 import ./rules/film { Film }
+import ./rules/marking { remove_broken_marks }
 import ./rules/pinboard { pins_fit, remove_broken_pins }
 import ./rules/story { Story }
 
@@ -35,6 +36,7 @@ pub fn change<R: Owned, E>(make_change: fn(edit Story) -> R fails E) -> R fails 
   var changed = copy @story
   answer = make_change(edit changed)
   report_arcs(changed)
+  remove_broken_marks(edit changed)
   fit_arcs(edit changed)
   broken = remove_broken_pins(edit changed)
   if broken > 0 {
@@ -83,6 +85,7 @@ fn follow_other_tab() {
 fn tidied(take loaded: Story) -> Story {
   claim pins_fit(result) and arcs_fit(result)
 
+  remove_broken_marks(edit loaded)
   fit_arcs(edit loaded)
   _ = remove_broken_pins(edit loaded)
   loaded

@@ -1,8 +1,9 @@
 // Putting pins in a story, and taking them out.
+import ./apart { kept_apart }
 import ./icon { Icon }
 import ./outline { Corner, Outline, PinNumber }
 import ./pins {
-  Pin, Spot, all_fit, between, can_keep_pins, conflict, fewer_fit, fitting, is_pinned,
+  Conflict, Pin, Spot, all_fit, between, can_keep_pins, conflict, fewer_fit, fitting, is_pinned,
   pinned_corners,
 }
 import ./story { Keyframe, Story }
@@ -23,6 +24,7 @@ pub fn add_pin(edit story: Story, step: Size, from: Spot, to: Spot) {
 
   (first, second) = (story.keyframes[step].icon, story.keyframes[step + 1].icon)
   pin = Pin { number: unused_number(story), from, to }
+  if kept_apart(first, second).any(pair => pair.clashes_with(pin)) { fail Conflict.kept_apart }
   if conflict(first.traces(), second.traces(), between(first, second), pin) is some(reason) {
     fail reason
   }
