@@ -1,6 +1,8 @@
+import ./apart { Apart }
 import ./film { Film }
 import ./helpers { point, polygon, spot, square, story_of }
 import ./icon { Icon, blank, max_outlines }
+import ./marking { keep_apart, let_melt, remove_broken_marks }
 import ./outline { Coordinate, Corner, Tone, max_corners }
 import ./reshape
 import ./pins { Conflict }
@@ -74,6 +76,8 @@ data Place { icon: Few, outline: Few, corner: Few }
 type Edit =
   | pin(Place, Few, Few)
   | unpin(Few)
+  | keep_apart(Place, Few)
+  | let_melt(Few, Few)
   | drag(Place, Coordinate, Coordinate)
   | bend(Place, Coordinate, Coordinate)
   | mirror(Place)
@@ -87,10 +91,12 @@ type Edit =
   | reorder(Few, Few)
 
 // The plain way to keep pins: every corner has a name, and a pin is two names. The oldest is first.
+// A choice to keep two outlines apart has the name of any corner of each.
 type Model {
   story: Story,
   names: List<List<List<Int>>> = [],
   pins: List<(Int, Int)> = [],
+  choices: List<(Int, Int)> = [],
   last_name: Int = 0,
 }
 
@@ -145,11 +151,23 @@ fn Model.pins_at(self, step: Size) -> List<(Spot, Spot)> {
   @pins.filter_map(it => @ends_of(it, step))
 }
 
+fn Model.apart_at(self, step: Size) -> List<Apart> {
+  @choices
+    .filter_map(it => @ends_of(it, step))
+    .map(((from, to)) => Apart { from: from.outline, to: to.outline })
+    .sorted_by(it => it.from)
+}
+
+fn Model.forget_choices(edit self, names: [Int]) {
+  @choices.retain(it => not (names.has(it.0) or names.has(it.1)))
+}
+
 // Going round the first outline has to go round the second, so its corners wrap round at most once.
 fn Model.can_join(self, step: Size, others: [(Spot, Spot)], from: Spot, to: Spot) -> Bool {
   first = @story.keyframes[step].icon.outlines[from.outline].trace()
   second = @story.keyframes[step + 1].icon.outlines[to.outline].trace()
   if first.tone != second.tone { return false }
+  if @apart_at(step).any(it => it.from == from.outline or it.to == to.outline) { return false }
   for (start, end) in others {
     if start == from or end == to { return false }
     if (start.outline == from.outline) != (end.outline == to.outline) { return false }
@@ -203,11 +221,43 @@ fn Model.apply(edit self, change: Edit) {
       remove_pins(edit @story, Set.of([Set.of(numbers_in(@story)).keys().sorted()[index]]))
       _ = @pins.remove(index)
     }
+    :keep_apart(place, to_outline) => {
+      step = place.icon % @story.step_count()
+      (_, from, _) = @find(Place { ..place, icon: step }) else return
+      (_, to, _) = @find(Place { ..place, icon: step + 1, outline: to_outline }) else return
+
+      // Only a row that melts has the button.
+      (first, second) = (@story.keyframes[step].icon, @story.keyframes[step + 1].icon)
+      if first.outlines[from].tone != second.outlines[to].tone { return }
+      if @apart_at(step).any(it => it.from == from or it.to == to) { return }
+      if @pins_at(step).any(it => it.0.outline == from or it.1.outline == to) {
+        expect keep_apart(edit @story, step, Apart { from, to }) fails _
+      } else {
+        expect keep_apart(edit @story, step, Apart { from, to }) succeeds
+        @choices.push((@names[step][from][0], @names[step + 1][to][0]))
+      }
+    }
+    :let_melt(icon, index) => {
+      step = icon % @story.step_count()
+      here = @choices.filter(it => @ends_of(it, step) is not none)
+      if here.is_empty() { return }
+      choice = here[index % here.size]
+      (from, to) = @ends_of(choice, step) else panic("it's in this step")
+      let_melt(edit @story, step, Apart { from: from.outline, to: to.outline })
+      @choices.retain(it => it != choice)
+    }
     :drag(place, x, y) =>
       @redraw(place, (it, corner) => reshape.move_corner(it, corner, point(x, y)))
     :bend(place, x, y) => @redraw(place, (it, edge) => reshape.bend_edge(it, edge, point(x, y)))
     :mirror(place) => @redraw(place, (it, _) => reshape.mirror(it))
-    :tone(place, tone) => @redraw(place, (it, _) => Outline { ..it, tone })
+    :tone(place, tone) => {
+      (icon, outline, _) = @find(place) else return
+      if tone != @story.keyframes[icon].icon.outlines[outline].tone {
+        @forget_choices(@names[icon][outline])
+      }
+
+      @redraw(place, (it, _) => Outline { ..it, tone })
+    }
     :add_corner(place) => {
       (icon, outline, edge) = @find(place) else return
       if @names[icon][outline].size == max_corners { return }
@@ -222,7 +272,11 @@ fn Model.apply(edit self, change: Edit) {
         place,
         (it, _) => reshape.remove_corner(it, corner) else panic("there's one to spare"),
       )
-      _ = @names[icon][outline].remove(corner)
+      gone = @names[icon][outline].remove(corner)
+      for edit choice in @choices {
+        if choice.0 == gone { choice.0 = @names[icon][outline][0] }
+        if choice.1 == gone { choice.1 = @names[icon][outline][0] }
+      }
     }
     :copy_outline(place) => {
       (icon, outline, _) = @find(place) else return
@@ -235,7 +289,7 @@ fn Model.apply(edit self, change: Edit) {
     :delete_outline(place) => {
       (icon, outline, _) = @find(place) else return
       _ = @story.keyframes[icon].icon.outlines.remove(outline)
-      _ = @names[icon].remove(outline)
+      @forget_choices(@names[icon].remove(outline))
     }
     :add_icon => if @story.can_add() {
       index = @story.add(Icon { ..blank(1), outlines: two_shapes() })
@@ -244,7 +298,7 @@ fn Model.apply(edit self, change: Edit) {
     }
     :delete_icon(index) => if @story.can_remove() {
       @story.remove(index % @names.size)
-      _ = @names.remove(index % @names.size)
+      @forget_choices(@names.remove(index % @names.size).flat_map(it => it))
     }
     :reorder(index, slot) => {
       icon = index % @names.size
@@ -260,6 +314,7 @@ test "after any edits, the pins are those that a plain list keeps, and the film 
   var model = Model()
   for change in edits {
     model.apply(change)
+    remove_broken_marks(edit model.story)
     expect remove_broken_pins(edit model.story) == model.tidy()
     expect numbers_in(model.story).size == 2 * model.pins.size
     for step in 0..model.story.step_count() {
@@ -270,5 +325,40 @@ test "after any edits, the pins are those that a plain list keeps, and the film 
 
   for step, morph in Film(model.story).morphs {
     expect morph.pins.map(it => (it.from, it.to)) == model.pins_at(step)
+  }
+}
+
+test "after any edits, the choices are those that a plain list keeps, and their outlines don't melt" (
+  edits: List<Edit>,
+) {
+  // Each icon gets two outlines that have no pins, and most of those are kept apart.
+  var model = Model()
+  for icon in 0..3 {
+    for outline in 0..2 {
+      model.apply(:copy_outline(Place { icon, outline, corner: 0 }))
+    }
+  }
+
+  for (icon, outline, other) in [(0, 2, 3), (0, 3, 2), (1, 2, 2)] {
+    model.apply(:keep_apart(Place { icon, outline, corner: 0 }, other))
+  }
+
+  expect model.choices.size == 3
+  for change in edits {
+    model.apply(change)
+    remove_broken_marks(edit model.story)
+    expect remove_broken_pins(edit model.story) == model.tidy()
+    outlines = model.story.keyframes.flat_map(it => it.icon.outlines)
+    expect outlines.sum(it => it.marks().size) == 2 * model.choices.size
+    for step in 0..model.story.step_count() {
+      expect kept_apart(model.story.keyframes[step].icon, model.story.keyframes[step + 1].icon)
+        == model.apart_at(step)
+    }
+  }
+
+  for step, morph in Film(model.story).morphs {
+    expect morph.pins.map(it => (it.from, it.to)) == model.pins_at(step)
+    fates = morph.strands.map(it => (it.from else -1, it.to else -1))
+    expect model.apart_at(step).all(it => fates.has((it.from, -1)) and fates.has((-1, it.to)))
   }
 }
