@@ -122,7 +122,10 @@ pub view Help() {
         " each icon as a few closed outlines, or add a ready-made one or an SVG."
       </li>
       <li><strong>"Space"</strong>" the icons by dragging them along the timeline."</li>
-      <li><strong>"Pin"</strong>" corners that belong together. The page matches all the rest."</li>
+      <li>
+        <strong>"Pin"</strong>
+        " corners that belong together, or keep two outlines apart. The page matches all the rest."
+      </li>
       <li>
         <strong>"Inspect"</strong>" any frames that turn red, where an outline crosses itself."
       </li>

@@ -24,18 +24,30 @@
 
 .pairs {
   display: grid;
-  grid-template-columns: repeat(auto-fill, minmax(270px, 1fr));
+  grid-template-columns: repeat(auto-fill, minmax(min(310px, 100%), 1fr));
   gap: 8px 12px;
   margin: 8px 0 0;
   padding: 0;
   list-style: none;
 }
 
-.pairs li { display: grid; grid-template-columns: 38px auto 38px 1fr; align-items: center; gap: 4px; margin: 0; }
+.pairs li { display: grid; grid-template: 24px auto / 38px auto 38px auto 1fr; align-items: center; gap: 0 4px; margin: 0; }
+.pairs li > :global(svg) { grid-row: 1 / 3; }
 .pairs :global(.paper) { border-radius: 6px; }
-.pairs p { display: grid; margin: 0 0 0 6px; line-height: 1.3; }
-.pairs strong { font-weight: 550; }
-.pairs small { color: var(--muted-foreground); }
+.pairs p { display: contents; line-height: 1.3; }
+.pairs strong { grid-area: 1 / 4; margin-inline: 6px 4px; font-weight: 550; white-space: nowrap; }
+.pairs small { grid-area: 2 / 4 / 3 / 6; margin-inline-start: 6px; color: var(--muted-foreground); }
+.pairs em { color: var(--foreground); font-style: normal; font-weight: 550; }
+
+.pairs button {
+  grid-area: 1 / 5;
+  justify-self: start;
+  min-height: 24px;
+  padding: 0 8px;
+  background: var(--card);
+  box-shadow: 0 0 0 1px var(--border);
+  white-space: nowrap;
+}
 
 @media (max-width: 700px) {
   .boards { grid-template-columns: repeat(2, minmax(0, 1fr)); gap: 4px 8px; }

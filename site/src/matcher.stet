@@ -1,10 +1,13 @@
 // The Match screen, which shows the step under the playhead: its two icons, and what's between.
 import icons { Icon }
+import widgets/toasts
 import ./art { Thumbnail }
 import ./inspector { Inspector }
 import ./pin_board { PinBoard }
 import ./pinning
 import ./player
+import ./rules/apart { Apart }
+import ./rules/marking { keep_apart, let_melt }
 import ./rules/matching { complete }
 import ./rules/morph { Strand }
 import ./rules/picture { Fill, path_at }
@@ -85,17 +88,62 @@ view Pairs() {
     if strands.is_empty() {
       <p class="muted">"Both icons are empty. Go to Draw, and give them some outlines."</p>
     }
-    <ul class="pairs">
-      for i, strand in strands key i {
-        <li>
-          <Thumbnail fills={alone(strand, Phase { step: @step, progress: 0 })}/>
-          <Icon name={icons.arrow_right}/>
-          <Thumbnail fills={alone(strand, Phase { step: @step, progress: complete })}/>
-          <p><strong>{fate(strand)}</strong>" "<small>{point_count(strand)}</small></p>
-        </li>
-      }
+    // The key stops a press that began in one step from landing in the next, while it's playing.
+    <ul class="pairs" key={@step}>
+      for i, strand in strands key i { <Row index={i} strand={strand}/> }
     </ul>
   </section>
+}
+
+view Row(index: Size, strand: Strand) {
+  apart = pinning.morph.apart.first_where(it => strand.from == it.from or strand.to == it.to)
+
+  <li>
+    <Thumbnail fills={alone(strand, Phase { step: @step, progress: 0 })}/>
+    <Icon name={icons.arrow_right}/>
+    <Thumbnail fills={alone(strand, Phase { step: @step, progress: complete })}/>
+    <p>
+      <strong>{fate(strand)}</strong>
+      " "
+      <small>
+        {point_count(strand)}
+        if apart is not none { ", "<em>"kept apart"</em> }
+      </small>
+    </p>
+    pair = apart else melting_pair(strand)
+    if pair is some(both) {
+      <button
+        id="pair-{index}"
+        class="small"
+        aria-description={names_of(both)}
+        on.click={choose(both, apart is none)}
+      >
+        if apart is none { "Keep apart" } else { "Let them melt" }
+      </button>
+    }
+  </li>
+}
+
+fn melting_pair(strand: Strand) -> Apart? { Apart { from: try strand.from, to: try strand.to } }
+
+fn names_of(pair: Apart) -> Text {
+  (first, second) = (pinning.icon_on(:first).name, pinning.icon_on(:second).name)
+  "{first}, outline {pair.from + 1}, and {second}, outline {pair.to + 1}"
+}
+
+fn choose(pair: Apart, is_apart: Bool) {
+  player.pause()
+  if is_apart {
+    studio.change(story => keep_apart(edit story, @step, pair)) catch _ {
+      notice = "Those outlines are pinned together. Remove their pins to keep them apart."
+      toasts.show(notice, kind: :warning)
+    }
+  } else {
+    studio.change(story => let_melt(edit story, @step, pair))
+
+    // The second outline's row goes, and the first's stays in its place.
+    Window.focus("pair-{pair.from}")
+  }
 }
 
 // It's in the solid tone, since a white outline wouldn't show by itself.

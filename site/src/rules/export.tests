@@ -1,8 +1,10 @@
 import codec
 import html
 import sha256
+import ./apart { Apart }
 import ./helpers { polygon, square, story_of }
 import ./library { Starter }
+import ./marking { keep_apart }
 import ./matching { complete }
 import ./picture { of_frame, of_phase }
 import ./playback { Playback, Seen, color_numbers, eased, path_numbers, still_of, view_box_of }
@@ -179,6 +181,24 @@ fn expect_same_film(story: Story, every_nth: Int = 1) {
 }
 
 test "the SVG plays every frame of the sample as the page does" { expect_same_film(Story.sample()) }
+
+test "with both steams kept apart from the wheels, both exports shrink and grow them" {
+  var story = Story.sample()
+  for i in [2, 3] { keep_apart(edit story, 0, Apart { from: i, to: i }) }
+  [first, second] = paths_of(Film(story)).steps else panic("there should be two steps")
+  expect first.outlines.size == 8
+  (ends, starts) = (first.outlines.map(it => it.to), first.outlines.map(it => it.from))
+  expect ends.filter_map(only_stop) == ["380 180", "580 180"]
+  expect starts.filter_map(only_stop) == ["220 740", "780 740", "780 740"]
+  expect second == paths_of(Film(Story.sample())).steps[1]
+  expect_same_film(story)
+}
+
+// Where a path is, if it's a single point.
+fn only_stop(end: End) -> Text? {
+  stops = stops_in(end)
+  if stops.all(it => it == stops[0]) { stops[0] } else { none }
+}
 
 test "the SVG shows the whole board" {
   expect view_box_of(animated_svg(Film(Story.sample()))) == "0 0 960 960"
