@@ -24,7 +24,7 @@
 
 .pairs {
   display: grid;
-  grid-template-columns: repeat(auto-fill, minmax(min(310px, 100%), 1fr));
+  grid-template-columns: repeat(auto-fill, minmax(min(304px, 100%), 1fr));
   gap: 8px 12px;
   margin: 8px 0 0;
   padding: 0;
@@ -47,6 +47,40 @@
   background: var(--card);
   box-shadow: 0 0 0 1px var(--border);
   white-space: nowrap;
+  scroll-margin-bottom: 48px;
+}
+
+/* While the list runs on out of sight, its end sticks to the bottom of what can be seen, and shows
+   a cue. The offset cancels the padding of <main>. */
+section { overflow-y: clip; }
+.list-end { position: sticky; bottom: -12px; container-type: scroll-state; }
+
+.list-end span {
+  display: none;
+  position: absolute;
+  inset: auto -1px 0;
+  height: 30px;
+  background: linear-gradient(transparent, var(--desk) 45%);
+  font-size: 0.85rem;
+  font-weight: 550;
+  line-height: 38px;
+  text-align: center;
+  overflow: hidden;
+  pointer-events: none;
+}
+
+@container scroll-state(stuck: bottom) {
+  .list-end span { display: block; }
+}
+
+/* The pictures leave room for two lines of the list and the top of a third, if the window allows. */
+@media (min-width: 901px) and (min-height: 740px) {
+  .boards { grid-template-columns: repeat(3, minmax(0, calc(93dvh - 440px))); justify-content: space-between; }
+  .filmstrip :global(.paper) { max-height: 7dvh; }
+}
+
+@media (max-width: 900px) {
+  .list-end { bottom: 0; }
 }
 
 @media (max-width: 700px) {

@@ -92,6 +92,7 @@ view Pairs() {
     <ul class="pairs" key={@step}>
       for i, strand in strands key i { <Row index={i} strand={strand}/> }
     </ul>
+    <div class="list-end" aria-hidden="true"><span>"Scroll for more ↓"</span></div>
   </section>
 }
 

@@ -1,5 +1,5 @@
 import json
-import test_tabs { BrowserTab, css, open_tab, role, wait }
+import test_tabs { BrowserTab, becomes_true, css, open_tab, role, wait }
 import ./driver { open_with, paths }
 import ./rules/export { matched_paths }
 import ./rules/film { Film }
@@ -284,4 +284,49 @@ test "a choice pauses playback, and reaches another tab" {
   expect rows(tab) == steam_apart_rows and rows(other) == steam_apart_rows
   press_row(other, 6, "Let them melt")
   expect rows(tab) == sample_rows
+}
+
+fn is_above_timeline(tab: BrowserTab, part: Str) -> Bool {
+  box = tab.bounding_box(css(part))
+  box.y + box.height <= tab.bounding_box(css(".timeline")).y
+}
+
+const scroll_cue = "Scroll for more ↓"
+
+test "at 1366 by 800 the sample's rows are seen whole, and a longer list says that it scrolls" {
+  tab = open_tab("/")
+  tab.resize(1366, 800)
+  wait(100ms)
+  for row in 1..=6 { expect is_above_timeline(tab, ".pairs li:nth-child({row})") }
+  for row in 0..5 { expect is_above_timeline(tab, "#pair-{row}") }
+  expect not tab.is_visible(scroll_cue)
+
+  press_row(tab, 3, "Keep apart")
+  expect becomes_true(2s, () => tab.is_visible(scroll_cue))
+  expect is_above_timeline(tab, ".list-end span")
+  tab.scroll_by(css("main"), 0.0, 200.0)
+  expect becomes_true(2s, () => not tab.is_visible(scroll_cue))
+  expect is_above_timeline(tab, ".pairs li:nth-child(7)")
+}
+
+test "the keyboard reaches each button, and presses it" {
+  tab = open_tab("/")
+  tab.focus("Go to 1.98 s")
+  for row in 0..5 {
+    tab.press("tab")
+    expect tab.is_focused(css("#pair-{row}"))
+  }
+
+  tab.press("enter")
+  expect rows(tab)[4] == "Shrinks away, kept apart"
+  tab.press("space")
+  expect rows(tab) == sample_rows and tab.is_visible("Play")
+}
+
+test "rows that are kept apart fit a phone" {
+  tab = keep_steam_apart()
+  tab.resize(360, 740)
+  for part in ["html", ".desk", ".pairs", ".pairs li:nth-child(3)"] {
+    expect not tab.overflows_horizontally(css(part))
+  }
 }
