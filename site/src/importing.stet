@@ -58,13 +58,17 @@ fn refuse(file: File, refusal: Refusal) {
 }
 
 fn report_hidden(file: File, drawing: Drawing) {
-  if drawing.hidden == 0 { return }
-  outlines = drawing.hidden.with_noun("outline is", "outlines are")
-  toasts.show(
-    "{Files.name(file)} was imported, but {outlines} hidden behind another tone.",
-    kind: :warning,
-    duration: time_to_read,
-  )
+  if drawing.hidden > 0 {
+    outlines = drawing.hidden.with_noun("outline is", "outlines are")
+    warn(file, "{outlines} hidden behind another tone")
+  }
+
+  if drawing.loses_color() { warn(file, "part of it is hidden behind white") }
+}
+
+fn warn(file: File, loss: Str) {
+  notice = "{Files.name(file)} was imported, but {loss}."
+  toasts.show(notice, kind: :warning, duration: time_to_read)
 }
 
 // The menu stays open while the file is chosen, since the field that gets it is in there.

@@ -4,7 +4,7 @@ import ./driver { click_at, open_with, paths }
 import ./rules/helpers { point, story_of }
 import ./rules/pins { corners_of }
 import ./rules/story { Story }
-import ./rules/svg/files { home, sawtooth, squares, svg, target }
+import ./rules/svg/files { bar, frame, home, sawtooth, squares, svg, target }
 
 with test_tabs
 
@@ -71,6 +71,28 @@ test "an outline that ends up hidden is imported, and the page says so" {
   tab.click("Draw")
   replace_from(tab, "again.svg", svg(target(more: "M10 10h1v1h-1zM12 12h1v1h-1z")))
   expect tab.is_visible("again.svg was imported, but 2 outlines are hidden behind another tone.")
+}
+
+test "a bar that's lost behind a hole is imported as it was, and both commands say so" {
+  (more, tones) =
+    each((bar(2, 20), "solid white solid"), (bar(8, 8), "solid white front"), ("", "solid white"))
+
+  tab = open_tab("/")
+  index = if each(false, true) {
+    for control in ["Draw", "Bowl at 0.00 s"] { tab.click(control) }
+    replace_from(tab, "bar.svg", svg(frame + more))
+    0
+  } else {
+    add_from(tab, "bar.svg", svg(frame + more))
+    3
+  }
+
+  expect saved(tab).keyframes[index].icon.outlines.map(it => it.tone.name).join(" ") == tones
+  if more == bar(2, 20) {
+    expect tab.is_visible("bar.svg was imported, but part of it is hidden behind white.")
+  } else {
+    expect not tab.screen().contains("hidden")
+  }
 }
 
 test "a refused file is named with its reason, by both commands, and changes nothing" {

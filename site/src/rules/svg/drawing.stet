@@ -1,14 +1,20 @@
 // Turns an SVG file into an icon, or fails with the Refusal.
 import ../icon { Icon, max_outlines, white }
 import ../outline { Outline }
-import ./contour { contour_of }
+import ./contour { contour_of, float_error }
 import ./document { Document, document_of }
 import ./fitting { outline_for, stands_for }
 import ./refusal { Refusal, largest_file }
 import ./tones { Piece, toning_of }
 
-// `hidden` is how many outlines the file shows that the icon doesn't.
-pub data Drawing { icon: Icon, hidden: Size }
+// This much of a file's color can be left white without a word, in square units.
+const most_whitened = 400.0
+
+// `hidden` is how many outlines the file shows that the icon doesn't. `whitened` is the area that
+// the file shows in color and the icon leaves white.
+pub data Drawing { icon: Icon, hidden: Size, whitened: F64 }
+
+pub fn Drawing.loses_color(self) -> Bool { @whitened > most_whitened + float_error }
 
 pub fn drawing_of(file_name: Str, bytes: [u8]) -> Drawing {
   if bytes.size > largest_file { fail Refusal.too_large }
@@ -58,5 +64,6 @@ fn drawing_from(name: Str, document: Document, pieces: [Piece]) -> Drawing {
   fitted = pieces.map(it => outline_for(it.contour))
   toning = toning_of(document.shapes, pieces)
   outlines = List.filled_by(pieces.size, i => Outline { ..fitted[i], tone: toning.tones[i] })
-  Drawing { icon: Icon { name, color: toning.color, outlines }, hidden: toning.hidden }
+  icon = Icon { name, color: toning.color, outlines }
+  Drawing { icon, hidden: toning.hidden, whitened: toning.whitened }
 }

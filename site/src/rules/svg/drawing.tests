@@ -1,7 +1,8 @@
+import math
 import vectors { vec2 }
 import ../geometry { Point, bounds }
 import ../helpers { path }
-import ./files { home, sawtooth, squares, svg, target }
+import ./files { bar, frame, home, sawtooth, squares, svg, target }
 import ./nearness { is_within_3_units, piece_near }
 
 fn drawn(contents: Str) -> Drawing { drawing_of("a.svg", svg(contents)) }
@@ -10,7 +11,7 @@ fn corners(outline: Outline) -> List<Point> { outline.corners.map(it => it.point
 
 // The icon's color and its outlines' tones, and then how many of them are hidden, if any.
 fn tones_in(contents: Str) -> Text {
-  Drawing { icon, hidden } = drawn(contents)
+  Drawing { icon, hidden, .. } = drawn(contents)
   tones = icon.outlines.map(it => it.tone.name).join(" ")
   "{icon.color.hex()} {tones}{if hidden > 0 { ", {hidden} hidden" } else { "" }}"
 }
@@ -121,6 +122,57 @@ test "a speck or a background is skipped, and has no say in the color" {
   )
 
   expect tones_in(contents) == tones
+}
+
+test "the area that's left white is just what the file shows in color there" {
+  across = bar(2, 20)
+  paper = "<rect x='6' y='6' width='12' height='12' fill='#fff'/>"
+  (contents, area) = each(
+    (frame, 0.0),
+    (frame + across, 480.0 * 80.0),
+    (across + frame, 480.0 * 80.0),
+    (frame + bar(8, 8), 0.0),
+
+    // A Front bar gives back some of the one that's lost, and two that are lost only count once.
+    (frame + across + bar(8, 8), 160.0 * 80.0),
+    (frame + across + bar(4, 8), 480.0 * 80.0),
+
+    // White paint only loses what's over it in the file, or shows through it.
+    (across + paper, 0.0),
+    (paper + across, 480.0 * 80.0),
+    (frame + across + paper, 0.0),
+    (across + paper.replace("#fff", "#fff8"), 480.0 * 80.0),
+    (frame + across.replace("/>", " fill='#fff'/>"), 0.0),
+
+    // A hole lets a lighter shape show, and white counts as black if there's no other color.
+    (disc(11, "pink") + frame, 480.0 * 480.0),
+    ("<g fill='#fff'>{frame}{across}</g>", 480.0 * 80.0),
+  )
+
+  expect drawn(contents).whitened.is_near(area, 1e-3)
+}
+
+test "a slanted or curved part that's left white is measured to within a unit in a thousand" {
+  flap = "<path d='M4 4H20L12 12.03z'/>"
+  expect drawn(frame + flap).whitened.is_near(6.03 * 6.03 * 8.0 / 8.03 * 1600.0, 57.0)
+  expect drawn(frame + disc(2, "#000", x: 6)).whitened.is_near(3200.0 * math.pi, 10.0)
+}
+
+test "color is only said to be lost if it's over 400 square units, on whole units or not" {
+  (width, height, is_lost) = each(
+    (20.0, 20.0, false),
+    (20.1, 20.0, true),
+    (20.0, 20.1, true),
+    (400.0, 0.99, false),
+    (400.0, 1.01, true),
+    (250.0, 1.6, false),
+  )
+
+  // The box goes this far down into the hole, whose top isn't on a whole unit.
+  holed = `<path fill-rule="evenodd" d="M80 80H880V880H80zM240 240.3H720V720H240z"/>`
+  box = "<rect x='300' y='200' width='{width}' height='{40.3 + height}'/>"
+  drawing = drawing_of("a.svg", "<svg viewBox='0 0 960 960'>{holed}{box}</svg>")
+  expect drawing.loses_color() == is_lost
 }
 
 test "a file is refused just past each limit" {

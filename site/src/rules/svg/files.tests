@@ -23,3 +23,8 @@ pub fn sawtooth(corners: Size) -> Text {
   teeth = List.filled_by(corners - 2, i => "{2.0 + F64(i) / 3.0},{4 + i % 2 * 3}")
   "<polygon points='{teeth.join(" ")} 22,20 2,20'/>"
 }
+
+// A frame whose hole is 480 units across on the board.
+pub const frame = `<path fill-rule="evenodd" d="M2 2h20v20H2zM6 6h12v12H6z"/>`
+
+pub fn bar(x: Int, width: Int) -> Text { "<rect x='{x}' y='11' width='{width}' height='2'/>" }

@@ -4,7 +4,7 @@ import ../icon { Color, white }
 import ../outline { Tone }
 import ./contour { Contour }
 import ./document { Shape }
-import ./patches { Patch, patches_of }
+import ./patches { Patch, levels_of, patches_of }
 
 // An overlap that's no larger than a speck makes no difference, in square units.
 const speck_area = 16.0
@@ -12,8 +12,9 @@ const speck_area = 16.0
 // A loop that's to be imported, and the index of the shape that it's part of.
 pub data Piece { shape: Size, contour: Contour }
 
-// `hidden` is how many outlines the file shows that are wholly behind other tones.
-pub data Toning { color: Color, tones: List<Tone>, hidden: Size }
+// `hidden` is how many outlines the file shows that are wholly behind other tones. `whitened` is
+// the area that the file shows in color and the tones leave white, in square units.
+pub data Toning { color: Color, tones: List<Tone>, hidden: Size, whitened: F64 }
 
 data Scene { shapes: [Shape], pieces: [Piece], patches: List<Patch> }
 
@@ -45,7 +46,25 @@ pub fn toning_of(shapes: [Shape], pieces: [Piece]) -> Toning {
     color: if darkest == white { Color { red: 0, green: 0, blue: 0 } } else { darkest },
     tones,
     hidden: shown.count(i => scene.lies_in(i, all.filter(it => Int(tones[it]) > Int(tones[i])))),
+    whitened: scene.whitened_area(tones, all.filter(i => fills[i] != white or darkest == white)),
   }
+}
+
+// `colored` has the pieces of each shape that doesn't count as white.
+fn Scene.whitened_area(self, tones: [Tone], colored: [Int]) -> F64 {
+  if not tones.has(:white) { return 0.0 }
+  loops = @pieces.map(it => it.contour.points)
+  paints = colored.map(i => (@pieces_of(@pieces[i].shape), @covers_of(@pieces[i].shape)))
+  math.sum_of(patches_of(loops, cuts: loops.flat_map(it => levels_of(it))), patch => {
+    is_white = is_painted(patch, tones, :white) and not is_painted(patch, tones, :front)
+    is_lost = is_white
+      and paints.any(((own, covers)) => @fills(own, patch) and not covers.any(it => @fills(it, patch)))
+    if is_lost { patch.area } else { 0.0 }
+  })
+}
+
+fn is_painted(patch: Patch, tones: [Tone], tone: Tone) -> Bool {
+  any i, it in tones { it == tone and patch.is_in(i) }
 }
 
 // How much of a piece is in patches of some kind.
@@ -85,12 +104,16 @@ fn Scene.is_hole(self, piece: Int) -> Bool {
 // Whether the file lets some of it be seen, as paint or as a hole.
 fn Scene.is_shown(self, piece: Int, is_hole: Bool) -> Bool {
   shape = @pieces[piece].shape
-  own = @pieces_of(shape)
-  covers = @pieces
-    .filter(it => @shapes[it.shape].hides_from <= shape < it.shape)
-    .map(it => @pieces_of(it.shape))
+  (own, covers) = (@pieces_of(shape), @covers_of(shape))
   @has_some(
     piece,
     patch => @fills(own, patch) != is_hole and not covers.any(it => @fills(it, patch)),
   )
+}
+
+// The pieces of each shape that would hide this one, where they overlap.
+fn Scene.covers_of(self, shape: Size) -> List<List<Int>> {
+  @pieces
+    .filter(it => @shapes[it.shape].hides_from <= shape < it.shape)
+    .map(it => @pieces_of(it.shape))
 }
