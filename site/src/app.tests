@@ -1,5 +1,5 @@
 import test_tabs { css, open_tab, wait }
-import ./driver { open_drawing }
+import ./driver { open_drawing, open_with }
 import ./rules/helpers { largest_story }
 
 with test_tabs
@@ -37,4 +37,14 @@ test "the largest story can be opened, edited, played and exported" {
   tab.click("Export")
   tab.click("Download")
   expect tab.downloads()[0].text().split_text("<path").list().size == 1 + 7 * 12
+}
+
+test "in the largest story, every outline of a step can be kept apart" {
+  set_time_limit(120s)
+  tab = open_with(largest_story())
+  for row in 0..12 { tab.click(css("#pair-{row}")) }
+  expect tab.count(css(".pairs li")) == 24 and tab.count(css(".pairs em")) == 24
+  tab.click("Export")
+  tab.click("Download")
+  expect tab.downloads()[0].text().split_text("<path").list().size == 1 + 8 * 12
 }

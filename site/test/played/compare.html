@@ -19,6 +19,10 @@ const awkward = { keyframes: [
   keyframe(210, 0, "smooth", [222, 52, 104], outline("solid", -200, [900, 100], [900, 700], [300, 400])),
 ] };
 
+// The triangle is kept apart from the circle that it would melt into.
+const parted = structuredClone(awkward);
+parted.keyframes[0].icon.outlines[0].apart = parted.keyframes[1].icon.outlines[2].apart = [1];
+
 // The SVG's times are rounded, so it's looked at this many seconds into each frame.
 const time_error = 0.00023;
 
@@ -81,10 +85,14 @@ async function compare(name, story, last_frame) {
   }
 }
 
-let report = "ok: Chromium plays both exports as the page does";
+let report = "ok: Chromium plays each export as the page does";
 try {
   await compare("the sample", null, 275);
   await compare("the awkward story", awkward, 210);
+  await compare("the story with outlines kept apart", parted, 72);
+  const page = document.querySelector("iframe").contentDocument;
+  page.querySelector(".melt").click();
+  await until(() => page.querySelectorAll(".pairs em").length == 2);
 } catch (error) {
   report = `FAILED: ${error.message}`;
 }

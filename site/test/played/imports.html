@@ -30,6 +30,7 @@ const round = (count, radius) => Array.from({ length: count }, (_, i) =>
   [Math.cos, Math.sin].map(f => (12 + radius * f(2 * Math.PI * i / count)).toFixed(4))).join(" ");
 const largest = [
   [Array.from({ length: 12 }, (_, i) => `<polygon points="${round(5200, 11.5 - i / 2)}"/>`).join(""), null],
+  [`<path fill-rule="evenodd" d="${Array.from({ length: 12 }, (_, i) => `M${round(5200, 11.5 - i / 2)}z`).join("")}"/>`, null],
   [`<polygon points="${round(62_000, 12)}"/>`, null],
   [`<path d="M2 2h9v9z"/>${fill_up('<circle r=".01"/>')}`, null],
   [`<path d="M2 2${fill_up("h9v9h-9v-9")}"/>`, "over 60 corners"],
