@@ -31,7 +31,16 @@ pub fn kept_apart(first: Icon, second: Icon) -> List<Apart> {
 
   var marked = List<Apart>()
   for from, a in first.outlines {
+    invariant every pair: Apart {
+      marked.has(pair) == (pair.from < from and pair.is_marked(first, second))
+    }
+
     for to, b in second.outlines {
+      invariant every pair: Apart {
+        is_before = pair.from < from or (pair.from == from and pair.to < to)
+        marked.has(pair) == (is_before and pair.is_marked(first, second))
+      }
+
       if share_a_mark(a, b) { marked.push(Apart { from, to }) }
     }
   }

@@ -1,10 +1,11 @@
 // The files that a film can be exported as.
 import json { Json }
 import markup
+import ./apart { Apart }
 import ./film { Film }
 import ./geometry { board_size }
 import ./icon { Icon }
-import ./likeness { carries, shows }
+import ./likeness { carries, shows, vanishes }
 import ./path_data { points_in }
 import ./picture { Fill, journeys }
 import ./pins { Pin, drawn_at }
@@ -26,6 +27,10 @@ pub fn matched_paths(film: Film) -> Text { json.pretty(json.encode(paths_of(film
 
 fn paths_of(film: Film) -> Paths {
   claim result.steps.size == film.story.step_count()
+  claim every i, step in result.steps {
+    are_kept_apart(step.outlines, film.story.keyframes[i].icon, film.story.keyframes[i + 1].icon)
+  }
+
   claim every i, step in result.steps {
     are_matched(step.outlines, film.story.keyframes[i].icon, film.story.keyframes[i + 1].icon)
   }
@@ -50,7 +55,7 @@ fn pairs(film: Film, step: Size) -> List<Pair> {
   require step < film.story.step_count()
   spec first = film.story.keyframes[step].icon
   spec second = film.story.keyframes[step + 1].icon
-  claim are_matched(result, first, second)
+  claim are_matched(result, first, second) and are_kept_apart(result, first, second)
 
   all = journeys(film, step)
   written = all.map(it => Pair { points: it.points, from: end_of(it.from), to: end_of(it.to) })
@@ -76,6 +81,16 @@ spec fn are_matched(outlines: [Pair], first: Icon, second: Icon) -> Bool {
         }
       }
     }
+}
+
+// Of each two outlines that are kept apart, the first ends as a point and the second starts as one.
+spec fn are_kept_apart(outlines: [Pair], first: Icon, second: Icon) -> Bool {
+  every apart: Apart {
+    if apart.is_between(first, second) {
+      (any it in outlines { vanishes(it.from.d, it.to.d, first, apart.from) })
+        and any it in outlines { vanishes(it.to.d, it.from.d, second, apart.to) }
+    }
+  }
 }
 
 spec fn is_icon(ends: [End], icon: Icon) -> Bool {

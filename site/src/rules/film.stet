@@ -69,6 +69,25 @@ pub proof fn keeps_pin(film: Film, step: Size, pin: Pin) {
   prove position(morph.to, pin.to) == drawn_at(second, pin.to)
 }
 
+// Outlines that are kept apart are each a single point at the far end of their step. So they shrink
+// and grow evenly, like any that have no partner.
+pub proof fn keeps_apart(film: Film, step: Size, pair: Apart) {
+  require step < film.story.step_count()
+  require pair.is_between(film.story.keyframes[step].icon, film.story.keyframes[step + 1].icon)
+
+  claim any strand in film.morphs[step].strands {
+    strand.from == pair.from and strand.to is none and strand.matching.to.points.size == 1
+  }
+
+  claim any strand in film.morphs[step].strands {
+    strand.to == pair.to and strand.from is none and strand.matching.from.points.size == 1
+  }
+
+  morph = film.morphs[step]
+  prove morph.apart.has(pair) and pair.from < morph.from.size and pair.to < morph.to.size
+  prove morph.strands[pair.from].from == pair.from and morph.strands[pair.from].to is none
+}
+
 // An export can be played at any pace, so a twist is reported whether or not a frame lands on it.
 pub proof fn reports_twist(film: Film, step: Size, progress: Progress) {
   require step < film.story.step_count() and has_twist(film.morphs[step], progress)

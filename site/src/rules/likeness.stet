@@ -72,3 +72,9 @@ pub spec fn carries(from: [u8], to: [u8], start: Point, end: Point) -> Bool {
       and points_in(to).get(i) == some(some((end.x * 100, end.y * 100)))
   }
 }
+
+// The first path is this outline, and the second is a single point.
+pub spec fn vanishes(whole: [u8], gone: [u8], icon: Icon, index: Size) -> Bool {
+  outline = icon.outlines.get(index) else return false
+  draws(whole, outline.trace().ring) and is_a_point(gone)
+}

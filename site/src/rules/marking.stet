@@ -85,8 +85,15 @@ fn marks_in(story: Story) -> List<(Int, Tone)> {
 }
 
 fn tally(marks: [(Int, Tone)]) -> Map<(Int, Tone), Int> {
+  claim every it: (Int, Tone) { (result.get(it) else 0) == marks.count_of(it) }
+
   var counts = Map<(Int, Tone), Int>()
-  for mark in marks { counts.get_or_insert(mark, 0) += 1 }
+  for at, mark in marks {
+    invariant every it: (Int, Tone) { (counts.get(it) else 0) == marks[..at].count_of(it) }
+
+    counts.get_or_insert(mark, 0) += 1
+  }
+
   counts
 }
 

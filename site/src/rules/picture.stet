@@ -1,8 +1,11 @@
 // Turns icons and frames into the paths that are shown and exported.
-import ./film { Film, keeps_pin }
+import ./apart { Apart }
+import ./film { Film, keeps_apart, keeps_pin }
 import ./geometry { Point }
 import ./icon { Color, Icon }
-import ./likeness { carries, draws, draws_through, is_outline, shows, shows_from }
+import ./likeness {
+  carries, draws, draws_through, is_a_point, is_outline, shows, shows_from, vanishes,
+}
 import ./matching { Matching, Progress, complete, magnification }
 import ./morph { Morph, Strand, is_end }
 import ./path_data { path_of, points_in }
@@ -60,6 +63,10 @@ pub fn of_phase(film: Film, phase: Phase) -> List<Fill> {
   claim every k, strand in painted { spells(result[k].path, strand.matching, phase.progress) }
   claim if phase.progress == 0 { shows(result, first) }
   claim if phase.progress == complete { shows(result, second) }
+  claim every k, strand in painted {
+    (if phase.progress == 0 { draws(result[k].path, strand.matching.from) })
+      and if phase.progress == complete { draws(result[k].path, strand.matching.to) }
+  }
 
   color = film.color_at(phase)
   strands = back_to_front(film.morphs[phase.step])
@@ -92,6 +99,12 @@ pub spec fn Journey.carries(self, pin: Pin, first: Icon, second: Icon) -> Bool {
   carries(@from.path, @to.path, drawn_at(first, pin.from), drawn_at(second, pin.to))
 }
 
+// One outline shrinks to a point, and the other grows from one.
+spec fn are_parted(all: [Journey], pair: Apart, first: Icon, second: Icon) -> Bool {
+  (any it in all { vanishes(it.from.path, it.to.path, first, pair.from) })
+    and any it in all { vanishes(it.to.path, it.from.path, second, pair.to) }
+}
+
 // From the back to the front.
 pub fn journeys(film: Film, step: Size) -> List<Journey> {
   require step < film.story.step_count()
@@ -107,6 +120,10 @@ pub fn journeys(film: Film, step: Size) -> List<Journey> {
     if pin.is_between(first, second) {
       any journey in result { journey.carries(pin, first, second) }
     }
+  }
+
+  claim every pair: Apart {
+    if pair.is_between(first, second) { are_parted(result, pair, first, second) }
   }
 
   starts = of_phase(film, Phase { step, progress: 0 })
@@ -128,6 +145,13 @@ pub fn journeys(film: Film, step: Size) -> List<Journey> {
     if strands.find_where(it => it.matching.joins(start, end)) is some(k) {
       joins_on_paper(strands[k].matching, found[k].from.path, found[k].to.path, start, end)
     }
+  }
+
+  prove every pair: Apart {
+    if pair.is_between(first, second) { are_parted(found, pair, first, second) }
+  } by {
+    keeps_apart(film, step, pair)
+    parts_on_paper(found, strands, pair, first, second)
   }
 
   found

@@ -1,5 +1,5 @@
 // Putting pins in a story, and taking them out.
-import ./apart { kept_apart }
+import ./apart { Apart, kept_apart }
 import ./icon { Icon }
 import ./outline { Corner, Outline, PinNumber }
 import ./pins {
@@ -19,6 +19,14 @@ pub fn add_pin(edit story: Story, step: Size, from: Spot, to: Spot) {
       pin.from == from
         and pin.to == to
         and pin.is_between(story.keyframes[step].icon, story.keyframes[step + 1].icon)
+    }
+  }
+
+  // It never gives a partner to an outline that's kept apart.
+  claim every pair: Apart {
+    if pair.is_between((old story).keyframes[step].icon, (old story).keyframes[step + 1].icon)
+        and (pair.from == from.outline or pair.to == to.outline) {
+      fails
     }
   }
 

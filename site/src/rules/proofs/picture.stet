@@ -33,3 +33,32 @@ proof fn joins_on_paper(matching: Matching, from: [u8], to: [u8], start: Point, 
     and spells(to, matching, complete)
   claim carries(from, to, start, end)
 }
+
+proof fn parts_on_paper(all: [Journey], strands: [Strand], pair: Apart, first: Icon, second: Icon) {
+  require all.size == strands.size
+  require every k, strand in strands {
+    is_end(strand.matching.from, strand.tone, first.traces(), strand.from)
+      and is_end(strand.matching.to, strand.tone, second.traces(), strand.to)
+      and draws(all[k].from.path, strand.matching.from)
+      and draws(all[k].to.path, strand.matching.to)
+  }
+
+  require any it in strands { it.from == pair.from and it.to is none }
+  require any it in strands { it.to == pair.to and it.from is none }
+  claim are_parted(all, pair, first, second)
+
+  if strands.find_where(it => it.from == pair.from and it.to is none) is some(k) {
+    draws_a_point(all[k].to.path, strands[k].matching.to)
+    prove vanishes(all[k].from.path, all[k].to.path, first, pair.from)
+  }
+
+  if strands.find_where(it => it.to == pair.to and it.from is none) is some(k) {
+    draws_a_point(all[k].from.path, strands[k].matching.from)
+    prove vanishes(all[k].to.path, all[k].from.path, second, pair.to)
+  }
+}
+
+proof fn draws_a_point(path: [u8], ring: Ring) {
+  require ring.points.size == 1 and draws(path, ring)
+  claim is_a_point(path)
+}

@@ -58,7 +58,9 @@ fn Scene.whitened_area(self, tones: [Tone], colored: [Int]) -> F64 {
   math.sum_of(patches_of(loops, cuts: loops.flat_map(it => levels_of(it))), patch => {
     is_white = is_painted(patch, tones, :white) and not is_painted(patch, tones, :front)
     is_lost = is_white
-      and paints.any(((own, covers)) => @fills(own, patch) and not covers.any(it => @fills(it, patch)))
+      and paints.any(
+        ((own, covers)) => @fills(own, patch) and not covers.any(it => @fills(it, patch))
+      )
     if is_lost { patch.area } else { 0.0 }
   })
 }
