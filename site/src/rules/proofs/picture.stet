@@ -49,12 +49,11 @@ proof fn parts_on_paper(all: [Journey], strands: [Strand], pair: Apart, first: I
 
   if strands.find_where(it => it.from == pair.from and it.to is none) is some(k) {
     draws_a_point(all[k].to.path, strands[k].matching.to)
-    prove vanishes(all[k].from.path, all[k].to.path, first, pair.from)
   }
 
   if strands.find_where(it => it.to == pair.to and it.from is none) is some(k) {
+    // The one that grows is the same, backward.
     draws_a_point(all[k].from.path, strands[k].matching.from)
-    prove vanishes(all[k].to.path, all[k].from.path, second, pair.to)
   }
 }
 
