@@ -62,13 +62,14 @@ These are proved for every story that the page can hold, with its imported icons
 | Paired outlines have exactly the same number of points. | A pair has the same number in every frame, and so do its two exported paths. Each point goes in a straight line, to the nearest hundredth of a unit. | That outlines are paired whenever they can be, and sensibly. |
 | Pinned corners always meet. | For every pin that two neighboring icons share, one point travels from the one corner to the other, on the page and in the exported paths. After any edit, Undo or load, the pins that are left all fit together. Removing broken pins changes no drawing, and a pin that's on two corners stays if its step's pins all fit. | That a pin follows its corner through an edit, that a good pin is accepted, that the rule for fitting is no stricter than it has to be, and which of several clashing pins goes. These are compared with a plain list under random edits. |
 | An outline with no partner grows or shrinks away smoothly. | Before that rounding, it's always a true copy of itself, whose size is in step with the progress, and it's a single point at the far end. | That the point is its middle, and that easing never jumps or runs backward. |
+| Outlines that are kept apart don't melt. | Unless a pin comes first, neither has any partner in their step, so they shrink and grow as above. In the exported paths, the first ends as a point and the second starts as one. Keeping two apart is refused just if one is pinned in that step, and a pin on either is then refused. Letting them melt always ends the choice. Neither button changes a drawing, a pin or the timing. Removing broken choices keeps just those that are on two outlines of one tone. | That the others are paired as if those two weren't there. That a choice follows its outlines through edits, goes when it should and leaves other choices alone, which is compared with a plain list under random edits. That copies don't get it, and that a story with none is saved and exported as it was. |
 | Every arc is on the board. | After any edit, Undo or load, each arc of the story that's shown, melted and exported passes the check that it's on the board. Fitting an outline moves no corner, makes no arc deeper, and changes just the arcs that fail the check. | The check itself, against a plain model of a circle. That an arc is no shallower than it has to be, that it's on the board in the middle of a drag, and that moving, mirroring, duplicating or adding a corner keeps a shape. |
-| An imported outline is within 3 units of its loop. | Each loop that's kept gets one outline, or the file is refused. Its edges, as the page draws them, have passed a check that they're on the board and near one stretch of the loop after another, right round it. That's checked on every import, so the search for corners isn't trusted. | The check itself, against a plain measure on generated curves. Reading the file, which site/test compares with how Chromium draws it. Which loops are skipped, that a good file is accepted, that sharp corners are kept and the others are few, the tones, and that a refusal changes nothing. |
+| An imported outline is within 3 units of its loop. | Each loop that's kept gets one outline, or the file is refused. Its edges, as the page draws them, have passed a check that they're on the board and near one stretch of the loop after another, right round it. That's checked on every import, so the search for corners isn't trusted. | The check itself, against a plain measure on generated curves. Reading the file, which site/test compares with how Chromium draws it. Which loops are skipped, that a good file is accepted, that sharp corners are kept and the others are few, the tones, the notices of what they hide, and that a refusal changes nothing. |
 | Replacing a drawing keeps the pins that it can. | The icon keeps its name and color, and has just the new outlines. A pin is carried over if the new drawing has a corner in its place and tone, and only to such a corner. Those that don't fit are then removed, as after any edit. | Which of several such corners it takes, the count of those that went, and that the timing is kept. |
 
 The search for a matching isn't trusted: those rules hold whatever it proposes. It's only tested that its travel is short, and it isn't always the shortest. **It can't always avoid a twist,** above all if pins force one or the shapes are jagged. It's tested that it only settles for one if all of its candidates twist. Each step is checked at 501 stages, however few frames it has. It's proved that a step which fails the check at any stage has a marked frame, and that a frame is marked just if the check fails there or on the way to the next. The check itself is only tested, against a slow model and on boxes whose answer is known, and no ready-made icon twists on the way to another. Everyday shapes are tested too: of 144 pairs of letters, arrows and signs, only one twists, which is an arrow on its way to a Z.
 
-The proofs stop at the paths. The rest of each export, such as its times, curves and markup, is only tested: a small player works out what the SVG shows and compares that with the page's frames, played and still, on generated timelines, and site/test plays it in Chromium for two stories. The drawing tools, editing the timeline, saving, asking before a story is replaced, the advice on a twist and the views that show the pictures are only tested too. The limits on a story's size and spacing are checked at run time.
+The proofs stop at the paths. The rest of each export, such as its times, curves and markup, is only tested: a small player works out what the SVG shows and compares that with the page's frames, played and still, on generated timelines, and site/test plays it in Chromium for three stories. The drawing tools, editing the timeline, saving, asking before a story is replaced, the advice on a twist and the views that show the pictures are only tested too. The limits on a story's size and spacing are checked at run time.
 
 ## Limits
 
@@ -76,18 +77,21 @@ The proofs stop at the paths. The rest of each export, such as its times, curves
 - A corner that's added to an arc is on a whole unit, which can move the curve by up to 2 units.
 - **A twist that lasts for less than a 500th of its step can be missed,** since it may fall between two stages.
 - The SVG's times are rounded, by up to a quarter of a millisecond.
-- **Tones can't show every overlap in a file, and the page only says so if a whole outline is hidden.** Tones are painted in their own order, and not the file's, so:
+- **Tones can't show every overlap in a file, and the page only says so if a whole outline is hidden, or over 400 square units of color are left white.** Tones are painted in their own order, and not the file's, so:
   - a shape that's partly in a hole or on white, such as a bar across a ring, loses that part;
   - a lighter shape that's partly on a darker one goes behind it, and white that the file covers up comes to the front;
   - a hole is white paint, so it also covers any Soft or Solid shape that showed through it, and a hole in a white shape doesn't show;
   - where two loops of a path partly overlap, or one loop overlaps itself, the even-odd rule's gap is filled in.
+- The area that's left white is measured on the file's loops, a row of the board at a time. It's exact for boxes, and close for slants and curves. Skipped specks don't count.
+- The cue that the list of pairs scrolls needs a browser with scroll-state queries. Elsewhere there's just the scroll bar.
+- An earlier version of the page opens a story with outlines kept apart, but lets them melt, and forgets the choice if it saves.
 - An imported loop that crosses or touches itself is marked like any other, and so is a sliver that's too thin for whole units.
 - These are among the things that aren't read, so a file with one is refused: `use`, a nested `svg`, markers, animation, a transform that's in a style attribute or on the `svg` element, lengths in `em`, definitions in a DOCTYPE, UTF-16, and groups over 500 deep.
 
 ## Choices that the brief left open
 
 - An outline is soft, solid, white or front, and is painted in that order. Front is the icon's color again, over white. An outline only melts into one of its own tone, so nothing jumps from behind to in front. White is paint, and not a hole.
-- A pin that would join two tones or two corners to one, turn an outline inside out against the other pins, or give it two partners, is refused with the reason. If an edit breaks a pin, as mirroring can, the pin is removed and the page says so.
+- A pin that would join two tones or two corners to one, turn an outline inside out against the other pins, or give it two partners, or one while it's kept apart, is refused with the reason. If an edit breaks a pin, as mirroring can, the pin is removed and the page says so.
 - A pin between two icons waits while another icon is between them, and works in either order.
 - Going to another tool, screen or icon closes the pen's outline, if it has three corners. Cancel or Escape discards it, and it isn't saved until it's closed.
 - An outline that touches itself counts as crossing, and so does a pair that collapses to a point on the way.
@@ -103,7 +107,7 @@ The proofs stop at the paths. The rest of each export, such as its times, curves
 
 ## The code
 
-site/src/rules has plain values and functions. Read it in this order: `outline`, `arcs` and `ring` (shapes), `matching` (the proved walk round two rings), `scan` (its twists), `route` (the search), `pairing`, `pins`, `morph`, `story` (the document), `pinboard`, `film`, and then `picture` and `export`, which have the main claims. `likeness` and `path_data` say what those claims mean. rules/svg is the importer: `element` reads the XML, `document` lists a file's shapes, `contour` flattens their loops, `fitting` and `edge` make outlines of those, `tones` paints them, and `drawing` puts it together. `redrawing` carries pins over. The rest of site/src is the page, where every change goes through `studio`.
+site/src/rules has plain values and functions. Read it in this order: `outline`, `arcs` and `ring` (shapes), `matching` (the proved walk round two rings), `scan` (its twists), `route` (the search), `pairing`, `pins`, `apart`, `morph`, `story` (the document), `pinboard`, `marking` (the choices to keep apart), `film`, and then `picture` and `export`, which have the main claims. `likeness` and `path_data` say what those claims mean. rules/svg is the importer: `element` reads the XML, `document` lists a file's shapes, `contour` flattens their loops, `fitting` and `edge` make outlines of those, `tones` paints them, and `drawing` puts it together. `redrawing` carries pins over. The rest of site/src is the page, where every change goes through `studio`.
 
 It uses Stet's look, icons, tabs, dialog, menus, toasts, tooltips, shortcuts, uploads, undo, code_view and zoomable. These were left out:
 
