@@ -82,7 +82,7 @@ The proofs stop at the paths. The rest of each export, such as its times, curves
   - a lighter shape that's partly on a darker one goes behind it, and white that the file covers up comes to the front;
   - a hole is white paint, so it also covers any Soft or Solid shape that showed through it, and a hole in a white shape doesn't show;
   - where two loops of a path partly overlap, or one loop overlaps itself, the even-odd rule's gap is filled in.
-- The area that's left white is measured on the file's loops, a row of the board at a time. It's exact for boxes, and close for slants and curves. Skipped specks don't count.
+- The area that's left white is measured on the file's loops, a row of the board at a time. It's exact for upright boxes, and close for slants and curves. Skipped specks don't count.
 - The cue that the list of pairs scrolls needs a browser with scroll-state queries. Elsewhere there's just the scroll bar.
 - An earlier version of the page opens a story with outlines kept apart, but lets them melt, and forgets the choice if it saves.
 - An imported loop that crosses or touches itself is marked like any other, and so is a sliver that's too thin for whole units.

@@ -1,6 +1,8 @@
 import test_tabs { css, open_tab, wait }
 import ./driver { open_drawing, open_with }
+import ./rules/apart { Apart }
 import ./rules/helpers { largest_story }
+import ./rules/marking { keep_apart }
 
 with test_tabs
 
@@ -41,8 +43,10 @@ test "the largest story can be opened, edited, played and exported" {
 
 test "in the largest story, every outline of a step can be kept apart" {
   set_time_limit(120s)
-  tab = open_with(largest_story())
-  for row in 0..12 { tab.click(css("#pair-{row}")) }
+  var story = largest_story()
+  for i in 1..12 { keep_apart(edit story, 0, Apart { from: i, to: i }) }
+  tab = open_with(story)
+  tab.click("Keep apart")
   expect tab.count(css(".pairs li")) == 24 and tab.count(css(".pairs em")) == 24
   tab.click("Export")
   tab.click("Download")
