@@ -54,22 +54,26 @@ If an outline that the file shows ends up wholly behind another tone, it's impor
 
 ## The rules that it keeps
 
-These are proved for every story that the page can hold, with its imported icons and Front outlines, and for every call that returns. They're about the text of the paths, as it's put on the screen and in both exports. What's proved about edits and Undo relies on Stet's experimental model of a page.
+The middle column is proved for every story that the page can hold, with its imported icons and Front outlines. A *step* is the change from one icon to the next. All of the rules share these gaps:
+
+- **The proofs stop at the text of the paths.** Putting those on the screen and into the two exported files is only tested, and so are an export's times, curves and markup.
+- **An edit is proved by itself, and not from the click to the save.** It's only tested that a button makes the right edit to the right outlines, and that tidying the story after an edit or a load changes nothing but broken pins, broken choices and arcs that are off the board.
+- The proofs don't rule out a panic or a hang. What they say of edits and Undo relies on Stet's experimental model of a page.
 
 | Rule | What's proved | What's only tested |
 |-|-|-|
-| Each icon keeps its drawn shape at its own keyframe. | At its keyframe and while it rests, the picture is that icon: every outline once, painted from soft to front, and nothing else but single points. So is each end of an exported step. An outline's path has its corners exactly where they were drawn, in their order or its reverse, and any added point is exactly on an edge. Tracing adds no point to a straight edge. | That an arc's points are on its circle, that paths run clockwise, and the color of each tone. |
+| Each icon keeps its drawn shape at its own keyframe. | At its keyframe and while it rests, the picture is that icon: every outline once, painted from soft to front, and nothing else but single points. So is each end of an exported step. An outline's path has its corners exactly where they were drawn, in their order or its reverse, and any added point is exactly on an edge. A straight edge stays straight. | That an arc follows its circle closely, that paths run clockwise, and the color of each tone. |
 | Paired outlines have exactly the same number of points. | A pair has the same number in every frame, and so do its two exported paths. Each point goes in a straight line, to the nearest hundredth of a unit. | That outlines are paired whenever they can be, and sensibly. |
 | Pinned corners always meet. | For every pin that two neighboring icons share, one point travels from the one corner to the other, on the page and in the exported paths. After any edit, Undo or load, the pins that are left all fit together. Removing broken pins changes no drawing, and a pin that's on two corners stays if its step's pins all fit. | That a pin follows its corner through an edit, that a good pin is accepted, that the rule for fitting is no stricter than it has to be, and which of several clashing pins goes. These are compared with a plain list under random edits. |
-| An outline with no partner grows or shrinks away smoothly. | Before that rounding, it's always a true copy of itself, whose size is in step with the progress, and it's a single point at the far end. | That the point is its middle, and that easing never jumps or runs backward. |
-| Outlines that are kept apart don't melt. | Unless a pin comes first, neither has any partner in their step, so they shrink and grow as above. In the exported paths, the first ends as a point and the second starts as one. Keeping two apart is refused just if one is pinned in that step, and a pin on either is then refused. Letting them melt always ends the choice. Neither button changes a drawing, a pin or the timing. Removing broken choices keeps just those that are on two outlines of one tone. | That the others are paired as if those two weren't there. That a choice follows its outlines through edits, goes when it should and leaves other choices alone, which is compared with a plain list under random edits. That copies don't get it, and that a story with none is saved and exported as it was. |
-| Every arc is on the board. | After any edit, Undo or load, each arc of the story that's shown, melted and exported passes the check that it's on the board. Fitting an outline moves no corner, makes no arc deeper, and changes just the arcs that fail the check. | The check itself, against a plain model of a circle. That an arc is no shallower than it has to be, that it's on the board in the middle of a drag, and that moving, mirroring, duplicating or adding a corner keeps a shape. |
-| An imported outline is within 3 units of its loop. | Each loop that's kept gets one outline, or the file is refused. Its edges, as the page draws them, have passed a check that they're on the board and near one stretch of the loop after another, right round it. That's checked on every import, so the search for corners isn't trusted. | The check itself, against a plain measure on generated curves. Reading the file, which site/test compares with how Chromium draws it. Which loops are skipped, that a good file is accepted, that sharp corners are kept and the others are few, the tones, the notices of what they hide, and that a refusal changes nothing. |
+| An outline with no partner grows or shrinks away smoothly. | Apart from rounding, it keeps its shape, and its size is in step with the progress. It ends as a single point, or starts as one. | That the point is its middle, and that easing never jumps or runs backward. |
+| Outlines that are kept apart don't melt. | As long as neither is pinned in their step, neither has a partner there, so they shrink and grow as above, in the exported paths too. The choice is refused if one of them is already pinned in that step, and for no other reason. Once it's made, a pin on either is refused there. Letting them melt always ends it. Making or ending the choice changes no drawing, pin or timing. Tidying keeps a choice just if it's still on two outlines of one tone. | That tidying keeps a choice that's just been made, and that the others are paired as if those two weren't there. That a choice follows its outlines through edits, goes when it should and leaves other choices alone, which is compared with a plain list under random edits. That copies don't get it, and that a story with none is saved and exported as it was. |
+| Every arc is on the board. | After any edit, Undo or load, each arc of the story passes a check that it's on the board. Bringing an outline's arcs back onto the board moves no corner, makes no arc deeper, and changes just the arcs that fail the check. | The check itself, against a plain model of a circle. That an arc is no shallower than it has to be, that it's on the board in the middle of a drag, and that moving, mirroring, duplicating or adding a corner keeps a shape. |
+| An imported outline is within 3 units of its loop. | The distance is checked on every import. It's proved that each loop that isn't skipped gets one outline, which has passed that check all the way round and is on the board, or else the file is refused. | The check itself, against a plain measure on generated curves. Reading the file, which site/test compares with how Chromium draws it. Which loops are skipped, that a good file is accepted, that sharp corners are kept and the others are few, the tones, the notices of what they hide, and that a refusal changes nothing. |
 | Replacing a drawing keeps the pins that it can. | The icon keeps its name and color, and has just the new outlines. A pin is carried over if the new drawing has a corner in its place and tone, and only to such a corner. Those that don't fit are then removed, as after any edit. | Which of several such corners it takes, the count of those that went, and that the timing is kept. |
 
 The search for a matching isn't trusted: those rules hold whatever it proposes. It's only tested that its travel is short, and it isn't always the shortest. **It can't always avoid a twist,** above all if pins force one or the shapes are jagged. It's tested that it only settles for one if all of its candidates twist. Each step is checked at 501 stages, however few frames it has. It's proved that a step which fails the check at any stage has a marked frame, and that a frame is marked just if the check fails there or on the way to the next. The check itself is only tested, against a slow model and on boxes whose answer is known, and no ready-made icon twists on the way to another. Everyday shapes are tested too: of 144 pairs of letters, arrows and signs, only one twists, which is an arrow on its way to a Z.
 
-The proofs stop at the paths. The rest of each export, such as its times, curves and markup, is only tested: a small player works out what the SVG shows and compares that with the page's frames, played and still, on generated timelines, and site/test plays it in Chromium for three stories. The drawing tools, editing the timeline, saving, asking before a story is replaced, the advice on a twist and the views that show the pictures are only tested too. The limits on a story's size and spacing are checked at run time.
+To test the exported SVG, a small player works out what it shows and compares that with the page's frames, played and still, on generated timelines, and site/test plays it in Chromium for three stories. The drawing tools, editing the timeline, saving, asking before a story is replaced and the advice on a twist are only tested too. The limits on a story's size and spacing are checked at run time.
 
 ## Limits
 
