@@ -37,3 +37,52 @@ These follow the tickets or README.md, or could fairly be wanted. Each file has 
 - **What's clipped by a viewBox that isn't square comes back.** With `viewBox="0 0 24 12"`, `<clipPath id="c"><rect width="24" height="12"/></clipPath><circle clip-path="url(#c)" cx="12" cy="6" r="10"/>` is a whole circle, where the file cuts off its top and bottom. There's no notice, and README.md's limits don't give this.
 - **A double click on "Let them melt" can take back two choices.** Keep both steams apart from their wheels, and double-click the button on the left wheel's row. The right wheel's row moves under the pointer, and both pairs melt.
 - **Backspace deletes the selected outline while the "Add icon" menu is open.** Undo brings it back.
+
+## 2027-01-09, at 1b3b694
+
+This looked where the review above didn't, and found four small bugs. No rule of SPEC.md, and no proved rule, was seen to fail. The code hasn't changed since that review, so its findings stand.
+
+### What was tried
+
+All of it was on the built page, in Chromium.
+
+- **By hand:** touch, with one finger and two; corners that coincide; odd and empty fields; drags that leave the board; dark mode; and windows 320 to 1024 wide.
+- **At random:** 20 sessions of 400 clicks, touches and keys, with keys pressed in the middle of drags. None panicked. Undoing everything gave the sample, and redoing it or reloading gave the same story.
+- **Saving:** storage that's blocked, or erased while the page is open, and a tab that's frozen, or brought back by Back, after another tab's edit. Nothing was lost without a warning.
+- **The exported SVG:** 588 frames of 25 random timelines, played in Chromium, were within a unit of the page's.
+- **Matching:** 40 icons were melted into their own copies, moved, halved, turned and drawn backward, and none twisted. Of 240 steps into imported Adwaita icons, 34 were marked as twisted. A separate check at 1,501 stages found no crossing in the other 206.
+- **Drawing and size:** about 130 freehand strokes, a step with 709 pins, and exporting eight icons of 12 outlines with 60 arcs each. A pin or an export took under half a second.
+
+### Bugs
+
+**1. A click doesn't remove a pin where two outlines share a corner.**
+
+- **Input:** in the sample, open the Bowl on Draw. Drag a Box from the left end of the rim, (100, 500), to (300, 700), and make it White. On Match, click the top of the Scooter's left hub, (220, 700), and then the Bowl's (100, 500), which makes pin 1. Click that pin on the Bowl.
+- **Right answer:** the pin goes. The page says "Click a pin to remove it."
+- **What it did:** the pin stays, and the Solid outline's corner beneath it is picked. A click on the Scooter's (60, 620) then makes pin 2, which is hidden under pin 1 on the Bowl. Two Solid boxes that meet at a corner also keep a pin that's on the later box.
+
+**2. On a touch screen, dragging an icon can throw away a name or a time that's been typed.**
+
+- **Input:** open the sample at 1024 by 768, with touch, and go to Draw. Change the Scooter's name to "Rider". Without pressing Enter, drag the Scooter past the House.
+- **Right answer:** it's called Rider. It is if the drag stops short of the House.
+- **What it did:** it moves, and is still called Scooter. Nothing is said. On Match, 1 typed in the Bowl's "Rests (s)" is lost by a short drag of the Scooter. This is like bug 1 above, but the ruler isn't touched, and it happens on Draw too.
+
+**3. After "At (s)" moves an icon past another, what's typed for its rest goes nowhere.**
+
+- **Input:** open the sample. Under "Timing of Bowl", type 3 in "At (s)", press Tab, type 1, and press Enter.
+- **Right answer:** the Bowl is at 3 s, and rests for 1 s. With 1 in place of the 3, the same keys set both.
+- **What it did:** the Bowl moves, but no field has the focus, and it still rests for 0.6 s. Clicking "Rests (s)" in place of Tab does the same.
+
+**4. With a mouse, the first drag on the timeline after typing does nothing.**
+
+- **Input:** open the sample, and type 1 in "Rests (s)". Without pressing Enter, drag the Scooter from 2 s to 3 s.
+- **Right answer:** the Bowl rests for 1 s, and the Scooter is at 3 s.
+- **What it did:** the rest is set, but the Scooter stays at 2 s. A second drag works. Typing a name on Draw first does the same.
+
+### For the owner to decide
+
+- **An import can turn a whole step red for a flaw that can hardly be seen.** With `viewBox="0 0 24 24"`, add `<path d="M4 4h16v16H4zM6 22h12v.01H6z"/>` to the sample. Frames 278 to 396 are marked because of the hairline, so a real twist there wouldn't stand out. README.md gives this limit. Nine of 240 Adwaita imports were marked as drawn crossing themselves, among them folder-open and auth-sim.
+- **"Save the project" leaves out an outline that the pen hasn't closed,** and doesn't say so. README.md gives this, though "Save a copy first" does include it.
+- **Holding Backspace on a corner deletes the corner, and then its whole outline.** Undo brings them back.
+- **A rest of over 5 s becomes 5 s.** The field shows it, but nothing says why, and README.md doesn't give the limit.
+- **The drawing board is very small in a window that's just over 900 wide.** At 960 by 1000, which is half of a common screen, it's 223 pixels across. At 900 by 1000 it's 464.
