@@ -1,4 +1,4 @@
-import test_tabs { BrowserTab, css, role }
+import test_tabs { BrowserTab, css, open_tab, role }
 import ./driver { click_at, drag_through, hold_through, open_drawing, paths }
 import ./rules/helpers { square, story_of }
 
@@ -84,6 +84,43 @@ test "however the pen is left, its outline ends up in the icon that it was begun
 
   expect paths(tab, `.keyframe[aria-label^="A at"]`) == [triangle]
   expect tab.count(css(".keyframe .fill")) == 1
+}
+
+// The Bowl's move past the Scooter is there to redo, and the pen has three corners on the Bowl.
+fn draw_after_undo() -> BrowserTab {
+  tab = open_tab("/")
+  tab.resize(1280, 800)
+  for target in ["Draw", "Bowl at 0.00 s"] { tab.click(target) }
+  tab.type("At (s)", "3")
+  tab.press("enter")
+  for target in ["Undo", "Bowl at 0.00 s", "Pen"] { tab.click(target) }
+  for (x, y) in [(40, 40), (200, 40), (200, 200)] { click_at(tab, "#board", x, y) }
+  tab
+}
+
+fn outline_count(tab: BrowserTab, chip: Str) -> Int {
+  tab.count(css(".keyframe[aria-label='{chip}'] .fill"))
+}
+
+test "Redo and its shortcut do nothing while the pen has corners on the board" {
+  tab = draw_after_undo()
+  expect tab.is_disabled("Redo")
+  before = tab.screen()
+  tab.press("ctrl+shift+z")
+  expect tab.screen() == before
+  tab.click("Select")
+  expect outline_count(tab, "Bowl at 0.00 s") == 6 and outline_count(tab, "Scooter at 2.00 s") == 6
+}
+
+test "Redo works again once the pen's corners are discarded or taken back" {
+  tab = draw_after_undo()
+  for key in each("escape", "ctrl+z ctrl+z ctrl+z").words() {
+    expect tab.is_disabled("Redo")
+    tab.press(key)
+  }
+
+  tab.click("Redo")
+  expect outline_count(tab, "Bowl at 3.00 s") == 5
 }
 
 test "the pen is refused at its first corner if there's no room for its outline" {
