@@ -1,6 +1,8 @@
+import json
 import test_tabs { BrowserTab, css, open_tab, role }
 import ./driver { click_at, drag_through, hold_through, open_drawing, paths }
 import ./rules/helpers { square, story_of }
+import ./rules/story { Story }
 
 with test_tabs
 
@@ -84,6 +86,57 @@ test "however the pen is left, its outline ends up in the icon that it was begun
 
   expect paths(tab, `.keyframe[aria-label^="A at"]`) == [triangle]
   expect tab.count(css(".keyframe .fill")) == 1
+}
+
+// Each way in which the story can change under the pen. The last four are another tab's doing.
+type Upset = redo | pass | remove | add | moved | removed | renamed | replaced
+
+fn upset(tab: BrowserTab, way: Upset, take story: Story, index: Size) {
+  match way {
+    :redo => return tab.press("ctrl+shift+z")
+    :remove => return tab.click("Remove this icon")
+    :add => return wander_off(tab, "add an icon")
+    :pass => return wander_off(tab, "move another past")
+    :moved => _ = story.move(index, if index == 0 { 180 } else { 0 })
+    :removed => story.remove(index)
+    :renamed => story.keyframes[index].icon.name = "Renamed"
+    :replaced => story = Story.blank()
+  }
+
+  tab.store(:unsent, "story", json.encode(story))
+}
+
+test "whatever changes the story under the pen, its corners never end up on another icon" {
+  set_time_limit(120s)
+  way = each(Upset.all)
+  var story = story_of([[], [], []])
+  _ = story.move(0, 60)
+
+  // An icon that's added goes in before one that's at the very end.
+  index = if way == :add { story.move(2, 1800) } else { 0 }
+  for placed in [2, 3] {
+    tab = open_drawing(story)
+    tab.click(css("#keyframe-{index}"))
+    tab.type("At (s)", "3")
+    tab.press("enter")
+    for target in ["Undo", css("#keyframe-{index}"), "Pen"] { tab.click(target) }
+    corners = [(200, 200), (600, 200), (400, 600)]
+    for (x, y) in corners[..placed] { click_at(tab, "#board", x, y) }
+    upset(tab, way, story, index)
+    for (x, y) in corners[placed..] { click_at(tab, "#board", x, y) }
+    tab.click("Select")
+
+    owners: List<Text> = match way {
+      :redo | :moved => ["A"]
+      :renamed => ["Renamed"]
+      :pass if placed == 3 => ["A"]
+      :add if placed == 3 => ["C"]
+      else => []
+    }
+
+    expect tab.texts(css(".keyframe:has(.fill)")) == owners
+    tab.close()
+  }
 }
 
 // The Bowl's move past the Scooter is there to redo, and the pen has three corners on the Bowl.
