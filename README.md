@@ -97,7 +97,8 @@ To test the exported SVG, a small player works out what it shows and compares th
 - An outline is soft, solid, white or front, and is painted in that order. Front is the icon's color again, over white. An outline only melts into one of its own tone, so nothing jumps from behind to in front. White is paint, and not a hole.
 - A pin that would join two tones or two corners to one, turn an outline inside out against the other pins, or give it two partners, or one while it's kept apart, is refused with the reason. If an edit breaks a pin, as mirroring can, the pin is removed and the page says so.
 - A pin between two icons waits while another icon is between them, and works in either order.
-- Going to another tool, screen or icon closes the pen's outline, if it has three corners. Cancel or Escape discards it, and it isn't saved until it's closed.
+- Going to another tool, screen or icon closes the pen's outline, if it has three corners. Cancel or Escape discards it, and it isn't saved until it's closed. Redo is disabled while the pen has corners on the board.
+- The pen's corners stay with their icon, even if another tab moves or edits it. If that tab removes it, or changes it past recognizing, they're dropped and the page says so.
 - An outline that touches itself counts as crossing, and so does a pair that collapses to a point on the way.
 - Points are matched for each step by itself, so an icon may have one count as it arrives and another as it leaves.
 - A rest is cut short if it would leave less than 0.2 s to melt, and the page then says how long it really is. Going to a timing field pauses playback.

@@ -82,8 +82,8 @@ view Header() {
         class="ghost icon"
         aria-label="Redo"
         data-tip="Redo"
-        disabled={not studio.can_redo}
-        on.click={studio.redo_change()}
+        disabled={not editor.can_redo}
+        on.click={editor.redo()}
       >
         <Icon name={icons.redo_2}/>
       </button>

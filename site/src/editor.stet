@@ -1,6 +1,7 @@
 // Which icon is open for drawing, what's selected in it, and the commands that change those.
 import widgets/toasts
 import ./player
+import ./rules/bookmark { Bookmark }
 import ./rules/geometry { Point }
 import ./rules/gesture { grid }
 import ./rules/icon { Color, Icon, max_outlines }
@@ -27,6 +28,7 @@ var wanted_corner: Size? = none
 
 pub live index: Size = min(@wanted_icon, studio.story.keyframes.size - 1)
 pub live icon = studio.story.keyframes[@index].icon
+pub live bookmark = Bookmark { story: studio.story, index: @index }
 
 pub live selected: Size? = if @wanted_outline is some(i) and i < @icon.outlines.size {
   i
@@ -44,6 +46,9 @@ pub live corner: Size? = if @wanted_corner is some(i) and i < (@outline?.corners
 
 pub live spacing = if @is_snapping { grid } else { 1 }
 pub live can_undo = studio.can_undo or not sketching.points.is_empty()
+
+// Redo could put another icon under the pen's corners.
+pub live can_redo = studio.can_redo and sketching.points.is_empty()
 
 // Draw opens on the icon that's showing, and Match opens where there's something to see.
 pub fn show(next: Screen) {
@@ -65,7 +70,7 @@ pub fn inspect(frame: Int) {
 
 pub fn open_icon(next: Size) {
   if next != @index {
-    sketching.put_down()
+    sketching.leave_icon()
     select(none)
   }
 
@@ -73,9 +78,16 @@ pub fn open_icon(next: Size) {
   player.seek(studio.story.keyframes[next].frame)
 }
 
+// The open icon has a new index. It's the same icon, so its selection and its sketch stay.
+pub fn follow(moved: Size) { @wanted_icon = moved }
+
 // While the pen has corners on the board, they're the latest thing to undo.
 pub fn undo() {
   if sketching.points.is_empty() { studio.undo_change() } else { sketching.take_back_corner() }
+}
+
+pub fn redo() {
+  if @can_redo { studio.redo_change() }
 }
 
 pub fn toggle_snapping() { @is_snapping = not @is_snapping }

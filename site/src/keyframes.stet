@@ -8,7 +8,7 @@ import ./importing
 import ./rules/icon as drawn
 import ./rules/library { Starter }
 import ./rules/picture
-import ./rules/story { max_keyframes }
+import ./rules/story { Reorder, max_keyframes }
 import ./sketching
 import ./studio
 
@@ -16,12 +16,13 @@ import ./studio
 pub fn move(index: Size, frame: Int) -> Size {
   sketching.put_down()
   moved = studio.change(story => story.move(index, frame))
+  editor.follow(Reorder { from: index, to: moved }.place_of(editor.index))
   editor.open_icon(moved)
   moved
 }
 
 pub fn remove(index: Size) {
-  sketching.put_down()
+  sketching.leave_icon()
   studio.change(story => story.remove(index))
   editor.select(none)
   editor.open_icon(max(index - 1, 0))
@@ -29,7 +30,7 @@ pub fn remove(index: Size) {
 
 // An icon that's ready is shown arriving, and one that needs work is opened for drawing.
 pub fn add(icon: drawn.Icon, needs_drawing: Bool) {
-  sketching.put_down()
+  sketching.leave_icon()
   index = studio.change(story => story.add(icon))
   if needs_drawing { editor.show(:draw) }
   editor.open_icon(index)

@@ -6,7 +6,6 @@ import ./editor
 import ./pinning
 import ./player
 import ./sketching { Tool }
-import ./studio
 import ./timeline
 
 type Action =
@@ -85,7 +84,7 @@ pub fn press(event: KeyEvent) {
     :step(frames) => player.seek(player.frame + frames)
     :show(screen) => editor.show(screen)
     :undo => editor.undo()
-    :redo => studio.redo_change()
+    :redo => editor.redo()
     :cancel => back_out()
     :help => open_help()
     :tool(tool) => sketching.choose_tool(tool)

@@ -1,9 +1,12 @@
 // The tool in hand, and the new outline that's being drawn with it.
+import widgets/toasts
 import ./editor
+import ./rules/bookmark { Bookmark }
 import ./rules/geometry { Point, distance }
 import ./rules/gesture { snapped }
 import ./rules/outline { Outline, max_corners }
 import ./rules/sketch
+import ./studio
 
 pub table Tool | label: Str | advice: Str {
   select       | "Select"   | "Click an outline, then drag its corners. Drag a blue dot to bend an edge, or click it to add a corner."
@@ -23,6 +26,9 @@ pub var points = List<Point>()
 pub var cursor: Point? = none
 var held_pointer: Int? = none
 
+// The icon that the points are on.
+var drawn_on: Bookmark? = none
+
 pub live can_close = @tool == :pen and @points.size >= 3
 
 // Whether putting the pen down would add an outline. Corners that are too close together don't.
@@ -35,16 +41,35 @@ pub live trail: List<Point> = match @tool {
   else => sketched()?.trace().ring.points else []
 }
 
-// Nothing that's left of a sketch follows to another icon.
 task drop_when_left {
-  restart on editor.index, editor.screen
+  restart on editor.screen
 
   cancel()
 }
 
-// Call this before the tool, the screen or the open icon changes, so that the pen's work is kept.
+// Another tab may move or remove the icon that's being drawn on.
+task stay_on_icon {
+  restart on studio.story
+
+  if @points.is_empty() { return }
+  if @drawn_on?.find_in(studio.story) is some(index) {
+    editor.follow(index)
+    @drawn_on = editor.bookmark
+  } else {
+    cancel()
+    toasts.show("The icon that you were drawing on has gone, with its unfinished outline.")
+  }
+}
+
+// Call this before the tool or the screen changes, so that the pen's work is kept.
 pub fn put_down() {
   if @can_close { finish() }
+}
+
+// Call this before another icon is opened. Corners that are too few to keep don't follow to it.
+pub fn leave_icon() {
+  put_down()
+  cancel()
 }
 
 pub fn choose_tool(next: Tool) {
@@ -56,6 +81,7 @@ pub fn choose_tool(next: Tool) {
 
 // `reach` is how near to the pen's first corner counts as on it.
 pub fn press(pointer: Int, point: Point, reach: F64) {
+  @drawn_on = editor.bookmark
   if @tool == :pen { return place_corner(point, reach) }
   if @held_pointer is some(other) and other != pointer { return }
   @held_pointer = pointer

@@ -116,10 +116,12 @@ test "whatever changes the story under the pen, its corners never end up on anot
   index = if way == :add { story.move(2, 1800) } else { 0 }
   for placed in [2, 3] {
     tab = open_drawing(story)
-    tab.click(css("#keyframe-{index}"))
-    tab.type("At (s)", "3")
-    tab.press("enter")
-    for target in ["Undo", css("#keyframe-{index}"), "Pen"] { tab.click(target) }
+    if way == :redo {
+      wander_off(tab, "move this past")
+      tab.click("Undo")
+    }
+
+    for target in [css("#keyframe-{index}"), "Pen"] { tab.click(target) }
     corners = [(200, 200), (600, 200), (400, 600)]
     for (x, y) in corners[..placed] { click_at(tab, "#board", x, y) }
     upset(tab, way, story, index)

@@ -33,6 +33,22 @@ fn are_spaced(keyframes: [Keyframe]) -> Bool {
 // A *step* is the change from one keyframe to the next, and has the index of the first.
 pub data Phase { step: Size, progress: Progress }
 
+// A keyframe has gone from one index to another, past any that were between.
+pub data Reorder { from: Size = 0, to: Size = 0 }
+
+// The new index of the keyframe that had this one.
+pub fn Reorder.place_of(self, index: Size) -> Size {
+  if index == @from {
+    @to
+  } else if @from < index <= @to {
+    index - 1
+  } else if @to <= index < @from {
+    index + 1
+  } else {
+    index
+  }
+}
+
 pub fn Story.of(icons: [Icon]) -> Story {
   Story {
     keyframes: List.filled_by(icons.size, i => Keyframe { icon: icons[i], frame: i * usual_gap }),
@@ -143,6 +159,11 @@ pub fn Story.remove(edit self, index: Size) {
 
 // Moves a keyframe as near to a frame as there's room, even past others, and returns its new index.
 pub fn Story.move(edit self, index: Size, wanted: Int) -> Size {
+  claim every i, keyframe in old @keyframes {
+    frame = if i == index { old @landing(index, wanted) } else { keyframe.frame }
+    @keyframes[Reorder { from: index, to: result }.place_of(i)] == Keyframe { ..keyframe, frame }
+  }
+
   @put(@without(index), @keyframes[index], wanted)
 }
 
