@@ -1,13 +1,22 @@
 import json
 import test_tabs { BrowserTab, css, open_blank_tab }
+import ./driver { click_at }
+import ./rules/apart { Apart }
+import ./rules/helpers { spot, square, story_of }
+import ./rules/marking { keep_apart }
+import ./rules/pinboard { add_pin, remove_pins }
+import ./rules/reshape
 import ./rules/story { Story }
 
 with test_tabs
 
 type Pointer = mouse | finger
 
-fn open_for(pointer: Pointer) -> BrowserTab {
+fn open_for(pointer: Pointer, story: Story = Story.sample()) -> BrowserTab {
   tab = open_blank_tab()
+
+  // This is the only place that a test can save to before the page has loaded.
+  tab.store(:local, "story", json.encode(story))
   if pointer == :finger { tab.add_touch_screen() }
   tab.resize(1024, 768)
   tab.visit("/")
@@ -102,4 +111,176 @@ test "the first drag after typing moves the icon that was pressed on" {
   tab.type(field, text)
   stroke_along(tab, :mouse, ".lane", [2.0, time])
   expect schedule(tab) == expected
+}
+
+// A, B and C are at 0, 2 and 4 s. The first corners of A and B are pinned together.
+fn three_icons() -> Story {
+  var story = story_of([
+    [square(100, 100, 200), square(500, 500, 200, tone: :soft)],
+    [square(600, 100, 200), square(100, 600, 200, tone: :soft)],
+    [square(300, 300, 200)],
+  ])
+
+  add_pin(edit story, 0, spot(0, 0), spot(0, 0))
+  story
+}
+
+// What's typed for A. At 3 s it passes B, and at 9 s it also makes the track longer.
+table Typed | field: Str  | text: Str {
+  name      | "Name"      | "Z"
+  rest      | "Rests (s)" | "1"
+  later     | "At (s)"    | "3"
+  last      | "At (s)"    | "9"
+}
+
+fn with_typed(take story: Story, typed: Typed) -> Story {
+  index = story.keyframes.find_where(it => it.icon.name == "A") else return story
+  match typed {
+    :name => story.keyframes[index].icon.name = "Z"
+    :rest => story.keyframes[index].rest = 60
+    :later => _ = story.move(index, 180)
+    :last => _ = story.move(index, 540)
+  }
+
+  story
+}
+
+// Each kind of press that's aimed at something which an entry can move or change.
+table Job | is_on_draw: Bool {
+  scrub   | false
+  open    | false
+  drag    | false
+  bar     | false
+  still   | false
+  pick    | false
+  pin     | false
+  unpin   | false
+  apart   | false
+  select  | true
+  shift   | true
+  corner  | true
+  discard | true
+  remove  | true
+}
+
+fn prepare(tab: BrowserTab, job: Job) {
+  if job.is_on_draw {
+    for target in ["Draw", "A at 0.00 s"] { tab.click(target) }
+  }
+
+  if job == :pin { click_at(tab, "#icon-first", 300, 100) }
+  if job is :corner | :discard { tab.press("p") }
+  if job == :discard {
+    for (x, y) in [(40, 40), (200, 40), (200, 200)] { click_at(tab, "#board", x, y) }
+  }
+}
+
+fn perform(tab: BrowserTab, pointer: Pointer, job: Job) {
+  button = [(10.0, 10.0)]
+  match job {
+    :scrub => stroke_along(tab, pointer, ".ruler", [2.5])
+    :open => stroke_along(tab, pointer, ".lane", [2.0])
+    :drag => stroke_along(tab, pointer, ".lane", [2.0, 1.0])
+    :bar => stroke_along(tab, pointer, ".lane", [3.3])
+    :still => stroke(tab, pointer, "Go to 1.30 s", button)
+    :pick | :pin => stroke(tab, pointer, css("#icon-second"), [(800.0, 100.0)])
+    :unpin => stroke(tab, pointer, css("#icon-second"), [(600.0, 100.0)])
+    :apart => stroke(tab, pointer, css("#pair-1"), button)
+    :select | :corner => stroke(tab, pointer, css("#board"), [(200.0, 200.0)])
+    :shift => stroke(tab, pointer, css("#board"), [(200.0, 200.0), (300.0, 200.0)])
+    :discard => stroke(tab, pointer, "Cancel", button)
+    :remove => stroke(tab, pointer, "Remove this icon", button)
+  }
+}
+
+// The story after the job alone.
+fn with_job(take story: Story, job: Job) -> Story {
+  match job {
+    :drag => _ = story.move(1, 60)
+    :pin => add_pin(edit story, 0, spot(0, 1), spot(0, 1))
+    :unpin => remove_pins(edit story, Set.of([1]))
+    :apart => keep_apart(edit story, 0, Apart { from: 1, to: 1 })
+    :shift => {
+      edit outline = story.keyframes[0].icon.outlines[0]
+      outline = reshape.shift(outline, 100, 0)
+    }
+    :remove => {
+      story.remove(0)
+      remove_pins(edit story, Set.of([1]))
+    }
+    else => {}
+  }
+
+  story
+}
+
+// Whether the page shows that a job which leaves the story alone has been done.
+fn is_shown(tab: BrowserTab, job: Job, story: Story) -> Bool {
+  frame = tab.value("Playhead").to_int()
+  match job {
+    :scrub => frame == 150
+    :open => frame == 120
+    :bar => frame == story.middle_of(story.keyframes.count(it => it.frame < 120))
+    :still => frame == story.middle_of(0)
+    :pick => tab.is_visible(css("[aria-label='B, outline 1, corner 2'][aria-pressed=true]"))
+    :select => tab.attribute("Outline 1", "aria-pressed") == "true"
+    :corner => tab.count(css("#board .corner")) == 1
+    :discard => tab.count(css("#board .corner")) == 0
+    else => true
+  }
+}
+
+test "whatever press leaves a field, the entry is one step of Undo, and the press does its job" {
+  set_time_limit(120s)
+  (job, pointer) = (each(Job.all), each(Pointer.all))
+  typed = each(if job.is_on_draw { [Typed.name, :later] } else { [Typed.rest, :later, :last][..] })
+  story = three_icons()
+  (entered, done) = (with_typed(story, typed), with_typed(with_job(story, job), typed))
+
+  tab = open_for(pointer, story: story)
+  prepare(tab, job)
+  tab.type(typed.field, typed.text)
+  perform(tab, pointer, job)
+  expect saved(tab) == done
+  expect is_shown(tab, job, done)
+
+  if job == :corner { tab.click("Undo") }
+  if done != entered {
+    tab.click("Undo")
+    expect saved(tab) == entered
+  }
+
+  tab.click("Undo")
+  expect saved(tab) == story and tab.is_disabled("Undo")
+}
+
+test "whatever takes the focus from a time that passes another icon keeps it, for that icon" {
+  (way, focused) = each(("enter", "At (s)"), ("Easing", "Easing"), ("Name", "Name"))
+  tab = open_for(:mouse, story: three_icons())
+  for target in ["Draw", "A at 0.00 s"] { tab.click(target) }
+  tab.type("At (s)", "3")
+  match way {
+    "enter" => tab.press(way)
+    "Easing" => tab.focus(way)
+    else => tab.click(way)
+  }
+
+  expect tab.is_focused(focused)
+  expect tab.value("Name") == "A" and saved(tab) == with_typed(three_icons(), :later)
+}
+
+test "an entry goes to its own icon, or to none, if another tab changes the order meanwhile" {
+  typed = each(Typed.name, :rest, :last)
+  tab = open_for(:mouse, story: three_icons())
+  for target in ["Draw", "A at 0.00 s"] { tab.click(target) }
+  tab.type(typed.field, typed.text)
+  theirs = if each(true, false) {
+    with_typed(three_icons(), :later)
+  } else {
+    with_job(three_icons(), :remove)
+  }
+
+  tab.store(:unsent, "story", json.encode(theirs))
+  tab.press("enter")
+  expect saved(tab) == with_typed(theirs, typed)
 }
