@@ -19,6 +19,8 @@ It's written in Stet, whose pages are experimental. It has only been tried in Ch
 
 An arc is always a true arc, and stays on the board. Bending stops where it touches the edge. If a corner's move, a resize or a freehand stroke would take it off, it becomes just shallow enough to fit, and only regains its curve within the same drag or at Undo. Moving, mirroring or duplicating an outline, or adding a corner, keeps its shape. Earlier versions flattened such an arc against the edge. When their work is opened, it's made shallower too, and the page says so each time until the next edit is saved.
 
+A name or a time goes to the icon that it was typed for, however its field is left, as its own step of Undo. The click, drag or key that leaves the field does its job too, as the next step. A press acts on what was showing when it began, even if the time changes the icons' order, so the entry is only seen on the timeline once it's let go. A blank or unreadable entry changes nothing.
+
 The browser keeps one story. So starting from blank or the sample, or opening a project, asks first and offers to save a copy, unless the open story is exactly the sample or the blank one. A pen outline that could be closed counts as part of the story, and is in the copy. Cancel or Escape leaves everything as it was, with the pen still down.
 
 The last 200 changes can be undone, until the page is reloaded or another tab changes the story. Press `?` for the shortcuts, which are enough to draw without a mouse.
@@ -112,7 +114,7 @@ To test the exported SVG, a small player works out what it shows and compares th
 
 ## The code
 
-site/src/rules has plain values and functions. Read it in this order: `outline`, `arcs` and `ring` (shapes), `matching` (the proved walk round two rings), `scan` (its twists), `route` (the search), `pairing`, `pins`, `apart`, `morph`, `story` (the document), `pinboard`, `marking` (the choices to keep apart), `film`, and then `picture` and `export`, which have the main claims. `likeness` and `path_data` say what those claims mean. rules/svg is the importer: `element` reads the XML, `document` lists a file's shapes, `contour` flattens their loops, `fitting` and `edge` make outlines of those, `tones` paints them, and `drawing` puts it together. `redrawing` carries pins over. The rest of site/src is the page, where every change goes through `studio`.
+site/src/rules has plain values and functions. Read it in this order: `outline`, `arcs` and `ring` (shapes), `matching` (the proved walk round two rings), `scan` (its twists), `route` (the search), `pairing`, `pins`, `apart`, `morph`, `story` (the document), `pinboard`, `marking` (the choices to keep apart), `film`, and then `picture` and `export`, which have the main claims. `likeness` and `path_data` say what those claims mean. rules/svg is the importer: `element` reads the XML, `document` lists a file's shapes, `contour` flattens their loops, `fitting` and `edge` make outlines of those, `tones` paints them, and `drawing` puts it together. `redrawing` carries pins over. The rest of site/src is the page, where every change goes through `studio`, and every typed entry through `typing`. `bookmark` finds an icon again once the story has changed.
 
 It uses Stet's look, icons, tabs, dialog, menus, toasts, tooltips, shortcuts, uploads, undo, code_view and zoomable. These were left out:
 

@@ -14,6 +14,7 @@ import ./project { ProjectMenu }
 import ./sidebar { Preview, Timing, Twists }
 import ./studio
 import ./timeline { Timeline }
+import ./typing
 
 const config = site.Config { base: "./" }
 
@@ -29,7 +30,7 @@ view Page() {
   <div class="studio" on.keydown={keys.press(event)}>
     <Header/>
     <div class="desk">
-      <main>
+      <main on.pointerdown={typing.hold()}>
         if studio.is_save_unreadable {
           <p class="alert warning" role="alert">
             "The work saved in this browser couldn't be read, so this is the sample."

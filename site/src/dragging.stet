@@ -74,7 +74,8 @@ pub fn finish(pointer: Int) {
   held = @press else return cancel()
   if held.pointer != pointer { return }
   if held.has_moved {
-    editor.change_icon(it => it = @draft)
+    outline = @draft.outlines[held.outline]
+    editor.change_icon(it => it.outlines[held.outline] = outline)
   } else if held.grip is :edge(edge) and editor.selected == held.outline {
     editor.add_corner(edge)
   }

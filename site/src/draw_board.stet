@@ -11,6 +11,7 @@ import ./rules/picture
 import ./rules/reshape { box_round }
 import ./sketching
 import ./studio
+import ./typing
 
 pub view DrawBoard() {
   <svg
@@ -48,6 +49,7 @@ pub view DrawBoard() {
 
 fn press(event: PointerEvent) {
   if event.button != 0 { return }
+  typing.leave_for("board", event)
   pixels = if event.touch { 22.0 } else { 12.0 }
   reach = pixels * F64(board_size) / max(event.width, 1.0)
   if sketching.tool == :select {

@@ -9,6 +9,7 @@ import ./rules/outline { Outline, max_corners }
 import ./rules/reshape
 import ./sketching
 import ./studio
+import ./typing
 
 // How much one press of a key bends an edge.
 const bend_step = 50
@@ -83,10 +84,12 @@ pub fn follow(moved: Size) { @wanted_icon = moved }
 
 // While the pen has corners on the board, they're the latest thing to undo.
 pub fn undo() {
+  typing.enter()
   if sketching.points.is_empty() { studio.undo_change() } else { sketching.take_back_corner() }
 }
 
 pub fn redo() {
+  typing.enter()
   if @can_redo { studio.redo_change() }
 }
 
@@ -108,7 +111,7 @@ pub fn change_icon(make_change: fn(edit Icon)) {
 
 // An icon needs a name for the page to call it by, so a blank one is ignored.
 pub fn rename(name: Str) {
-  if not name.is_blank() { change_icon(it => it.name = name.trim()) }
+  if not name.is_blank() { typing.submit(@index, :name(name.trim())) }
 }
 
 pub fn recolor(color: Color) { change_icon(it => it.color = color) }

@@ -11,6 +11,7 @@ import ./rules/picture
 import ./rules/story { Reorder, max_keyframes }
 import ./sketching
 import ./studio
+import ./typing
 
 // Returns the keyframe's new index, which differs if it has passed another.
 pub fn move(index: Size, frame: Int) -> Size {
@@ -21,8 +22,10 @@ pub fn move(index: Size, frame: Int) -> Size {
   moved
 }
 
-pub fn remove(index: Size) {
+pub fn remove_open_icon() {
+  typing.enter()
   sketching.leave_icon()
+  index = editor.index
   studio.change(story => story.remove(index))
   editor.select(none)
   editor.open_icon(max(index - 1, 0))

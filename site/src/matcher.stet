@@ -14,6 +14,7 @@ import ./rules/picture { Fill, path_at }
 import ./rules/story { Phase }
 import ./rules/timing { clock_time }
 import ./studio
+import ./typing
 
 const strip_length = 11
 
@@ -59,22 +60,30 @@ fn advice() -> Text {
 }
 
 view Filmstrip() {
-  (start, end) = (studio.story.melts_at(@step), studio.story.keyframes[@step + 1].frame)
-
   <div class="filmstrip" role="group" aria-label="Frames of this step">
-    // It stops short of the next keyframe, since that belongs to the next step.
-    for i in 0..strip_length {
-      <Still frame={min(start + (end - start) * i / (strip_length - 1), end - 1)}/>
-    }
+    for place in 0..strip_length { <Still place={place}/> }
   </div>
 }
 
-view Still(frame: Int) {
+// The strip stops short of the next keyframe, since that belongs to the next step.
+fn frame_in_strip(step: Size, place: Size) -> Int {
+  (start, end) = (studio.story.melts_at(step), studio.story.keyframes[step + 1].frame)
+  min(start + (end - start) * place / (strip_length - 1), end - 1)
+}
+
+view Still(place: Size) {
+  fn show() {
+    pressed = @step
+    player.seek(frame_in_strip(typing.enter().step_of(pressed), place))
+  }
+
+  frame = frame_in_strip(@step, place)
+
   <button
     class="plain"
     class.twisted={studio.film.is_twisted_at(frame)}
     aria-label="Go to {clock_time(frame)}"
-    on.click={player.seek(frame)}
+    on.click={show()}
   >
     <Thumbnail fills={picture.of_frame(studio.film, frame)}/>
   </button>
@@ -135,12 +144,12 @@ fn names_of(pair: Apart) -> Text {
 fn choose(pair: Apart, is_apart: Bool) {
   player.pause()
   if is_apart {
-    studio.change(story => keep_apart(edit story, @step, pair)) catch _ {
+    typing.change_step(story => keep_apart(edit story, @step, pair)) catch _ {
       notice = "Those outlines are pinned together. Remove their pins to keep them apart."
       toasts.show(notice, kind: :warning)
     }
   } else {
-    studio.change(story => let_melt(edit story, @step, pair))
+    typing.change_step(story => let_melt(edit story, @step, pair))
 
     // The second outline's row goes, and the first's stays in its place.
     Window.focus("pair-{pair.from}")

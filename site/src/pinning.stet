@@ -5,6 +5,7 @@ import ./rules/outline { PinNumber }
 import ./rules/pinboard { add_pin, remove_pins }
 import ./rules/pins { Conflict, Pin, Spot, conflict }
 import ./studio
+import ./typing
 
 pub type Side = first | second
 
@@ -69,13 +70,24 @@ pub fn choose(side: Side, spot: Spot) {
   } else if @morph.pins.first_where(it => end_of(it, side) == spot) is some(pin) {
     unpin([pin.number])
   } else {
-    @last_pick = Pick { step: @step, side, spot, icon: icon_on(side) }
+    pick_corner(index_on(side), spot)
   }
+}
+
+// If a time that's been typed changes the icons' order, this goes to a step that has the corner.
+fn pick_corner(pressed_icon: Size, spot: Spot) {
+  pressed_step = @step
+  order = typing.enter()
+  index = order.place_of(pressed_icon)
+  shown = max(order.step_of(pressed_step), index - 1)
+  if shown != @step { player.seek(studio.story.middle_of(shown)) }
+  side = if index == shown { Side.first } else { Side.second }
+  @last_pick = Pick { step: shown, side, spot, icon: icon_on(side) }
 }
 
 // After a refusal the first corner stays picked, so that another partner can be tried.
 fn finish(from: Spot, to: Spot) {
-  studio.change(story => add_pin(edit story, @step, from, to)) catch reason {
+  typing.change_step(story => add_pin(edit story, @step, from, to)) catch reason {
     if edit @last_pick is some(last) { last.refusal = reason }
     return
   }

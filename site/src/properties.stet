@@ -11,6 +11,7 @@ import ./rules/picture { Fill }
 import ./rules/reshape
 import ./sketching
 import ./studio
+import ./typing
 
 pub view Properties() {
   <div class="properties">
@@ -19,7 +20,7 @@ pub view Properties() {
     if editor.outline is some(outline) { <OutlineFields outline={outline}/> }
     <importing.ReplaceButton/>
     if studio.story.can_remove() {
-      <button class="ghost small danger remove" on.click={keyframes.remove(editor.index)}>
+      <button class="ghost small danger remove" on.click={keyframes.remove_open_icon()}>
         <Icon name={icons.trash_2}/>"Remove this icon"
       </button>
     }
@@ -27,16 +28,12 @@ pub view Properties() {
 }
 
 view IconFields() {
+  name = typing.keyframe_at(editor.index)?.icon.name else return
+
   <section>
-    <label>
-      "Name"
-      <input
-        key={editor.index}
-        maxlength="40"
-        value={editor.icon.name}
-        on.change={editor.rename(value)}
-      />
-    </label>
+    <typing.Field label="Name" index={editor.index}>
+      <input maxlength="40" value={name} on.change={editor.rename(value)}/>
+    </typing.Field>
     <div class="swatches" role="group" aria-label="Color">
       for swatch in Swatch.all {
         color = swatch.color

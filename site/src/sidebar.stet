@@ -2,7 +2,6 @@
 import icons { Icon }
 import ./art { Fills }
 import ./editor
-import ./keyframes
 import ./player
 import ./rules/film { Twist }
 import ./rules/geometry { board_size }
@@ -11,6 +10,7 @@ import ./rules/picture
 import ./rules/story { longest_rest }
 import ./rules/timing { Easing, frames_in, seconds }
 import ./studio
+import ./typing
 
 // The animation as a customer would see it, at the size that they would.
 pub view Preview() {
@@ -50,7 +50,8 @@ pub view Twists() {
         "No outline crosses itself in any of the {studio.story.length() + 1} frames."
       </p>
     } else {
-      for twist in twists key twist.first { <TwistButton twist={twist}/> }
+      // An entry that changes a twist's frames mustn't replace the button that's being pressed.
+      for i, twist in twists key i { <TwistButton twist={twist}/> }
       <TwistAdvice/>
     }
   </section>
@@ -96,37 +97,32 @@ view TwistButton(twist: Twist) {
 
 // How long an icon stays still, and how it then gets under way.
 pub view Timing(index: Size) {
-  fn set_rest(time: F64) {
-    rest = frames_in(time).clamp(0, longest_rest)
-    studio.change(story => story.keyframes[index].rest = rest)
-  }
-
   keyframe = studio.story.keyframes.get(index) else return
+  typed = typing.keyframe_at(index) else return
 
   <section>
     <h2>"Timing of {keyframe.icon.name}"</h2>
     // Playing on would hand a field that's in use to the next icon.
     <div class="fields" on.focusin={player.pause()}>
-      <label>
-        "At (s)"
+      <typing.Field label="At (s)" index={index}>
+        // Shift+Tab leads back into the step, so a time that replaces that has to go in first.
+        <input
+          id="time"
+          type="number"
+          step="any"
+          value={seconds(typed.frame).round_to(2)}
+          on.keydown={if event.key == "Tab" and event.shift and typing.has_begun { Window.report_change("time") }}
+          on.change={typing.submit(index, :frame(frames_in(value)))}
+        />
+      </typing.Field>
+      <typing.Field label="Rests (s)" index={index}>
         <input
           type="number"
-          key={index}
           step="any"
-          value={seconds(keyframe.frame).round_to(2)}
-          on.change={_ = keyframes.move(index, frames_in(value))}
+          value={seconds(typed.rest).round_to(2)}
+          on.change={typing.submit(index, :rest(frames_in(value).clamp(0, longest_rest)))}
         />
-      </label>
-      <label>
-        "Rests (s)"
-        <input
-          type="number"
-          key={index}
-          step="any"
-          value={seconds(keyframe.rest).round_to(2)}
-          on.change={set_rest(value)}
-        />
-      </label>
+      </typing.Field>
       if index < studio.story.step_count() {
         real_rest = studio.story.melts_at(index) - keyframe.frame
         if real_rest < keyframe.rest {

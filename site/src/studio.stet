@@ -8,6 +8,7 @@ import ./rules/film { Film }
 import ./rules/marking { remove_broken_marks }
 import ./rules/pinboard { pins_fit, remove_broken_pins }
 import ./rules/story { Story }
+import ./typing
 
 // A story that's been shown, so that going back to it needn't check its pins and arcs again.
 type Snapshot { story: Story }
@@ -31,8 +32,10 @@ pub live is_save_unreadable =
 
 task report_on_opening { report_arcs(@saved.value) }
 
-// Makes a change as one step of the history. If it fails, nothing changes.
+// Makes a change as one step of the history, after anything that's been typed. If it fails, it
+// changes nothing.
 pub fn change<R: Owned, E>(make_change: fn(edit Story) -> R fails E) -> R fails E {
+  typing.enter()
   var changed = copy @story
   answer = make_change(edit changed)
   report_arcs(changed)

@@ -8,6 +8,7 @@ import ./rules/picture
 import ./rules/story { Story, tick }
 import ./rules/timing { clock_time, frames_per_second }
 import ./studio
+import ./typing
 
 // A keyframe that's held, in the story as it was then. `pixels` is how far it has been dragged.
 data Drag { story: Story, index: Size, pointer: Int, pixels: F64 = 0.0, frame: Int? = none }
@@ -24,6 +25,7 @@ live frames_shown = @seconds_shown * frames_per_second
 fn percent(frames: Int) -> F64 { (F64(frames) * 100.0 / F64(@frames_shown)).round_to(3) }
 
 fn grab(index: Size, event: PointerEvent) {
+  typing.leave_for("keyframe-{index}", event)
   if event.button == 0 {
     @last_drag = Drag { story: studio.story, index, pointer: event.id }
   }
@@ -35,14 +37,25 @@ fn pull(event: PointerEvent) {
     held.pixels += event.dx
     if held.frame is none and held.pixels.abs() < 4.0 { return }
     frames = (held.pixels * F64(@frames_shown) / max(event.width, 1.0)).round().to_int_clamped()
-    held.frame = held.story.landing(held.index, held.story.keyframes[held.index].frame + frames)
+    (typed, order) = typing.with_entry(held.story)
+    held.frame =
+      typed.landing(order.place_of(held.index), held.story.keyframes[held.index].frame + frames)
   }
 }
 
 fn let_go() {
   held = @drag
   @last_drag = none
-  if held is some(moved) and moved.frame is some(frame) { _ = keyframes.move(moved.index, frame) }
+  if held is some(moved) and moved.frame is some(frame) {
+    _ = keyframes.move(typing.enter().place_of(moved.index), frame)
+  }
+}
+
+// A time that's been typed would take the playhead to its icon.
+fn end_scrub() {
+  frame = player.frame
+  typing.enter()
+  if player.frame != frame { player.seek(frame) }
 }
 
 pub fn cancel_drag() { @last_drag = none }
@@ -50,7 +63,7 @@ pub fn cancel_drag() { @last_drag = none }
 pub view Timeline() {
   <section class="timeline" aria-label="Timeline">
     <Transport/>
-    <div class="track">
+    <div class="track" on.pointerdown={typing.hold()}>
       <Ruler/>
       <div class="lane" on.pointermove={pull(event)} on.pointercancel={cancel_drag()}>
         for step in 0..studio.story.step_count() { <MeltBar step={step}/> }
@@ -101,6 +114,7 @@ view Ruler() {
     }
     <div class="scrubber" style.width="{percent(studio.story.length())}%">
       <input
+        id="playhead"
         type="range"
         aria-label="Playhead"
         aria-valuetext={clock_time(player.frame)}
@@ -108,10 +122,17 @@ view Ruler() {
         max={studio.story.length()}
         value={player.frame}
         on.input={player.seek(value)}
+        on.pointerdown={typing.leave_for("playhead", event)}
+        on.pointerup={end_scrub()}
         on.keydown.space.prevent={player.toggle()}
       />
     </div>
   </div>
+}
+
+fn show_step(pressed: Size) {
+  step = typing.enter().step_of(pressed)
+  editor.inspect(studio.story.middle_of(step))
 }
 
 // The stretch of time in which one icon melts into the next.
@@ -125,7 +146,7 @@ view MeltBar(step: Size) {
     aria-current={player.phase.step == step}
     style.left="{percent(start)}%"
     style.width="{percent(end - start)}%"
-    on.click={editor.inspect(studio.story.middle_of(step))}
+    on.click={show_step(step)}
   >
     <span class="wide-only">"melts for "</span>{clock_time(end - start)}
   </button>
@@ -138,6 +159,12 @@ view KeyframeChip(index: Size) {
   fn nudge(frames: Int) {
     moved = keyframes.move(index, studio.story.keyframes[index].frame + frames)
     Window.focus("keyframe-{moved}")
+  }
+
+  fn open() {
+    opened = typing.enter().place_of(index)
+    editor.open_icon(opened)
+    if opened != index { Window.focus("keyframe-{opened}") }
   }
 
   keyframe = studio.story.keyframes.get(index) else return
@@ -155,7 +182,7 @@ view KeyframeChip(index: Size) {
       @was_dragged = dragged_to is not none
       let_go()
     }
-    on.click={if not (@was_dragged and event.click_count > 0) { editor.open_icon(index) }}
+    on.click={if not (@was_dragged and event.click_count > 0) { open() }}
     on.dblclick={editor.show(:draw)}
     on.keydown.left={nudge(-tick)}
     on.keydown.right={nudge(tick)}

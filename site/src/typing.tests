@@ -1,8 +1,8 @@
 import json
-import test_tabs { BrowserTab, css, open_blank_tab }
+import test_tabs { BrowserTab, css, open_blank_tab, wait }
 import ./driver { click_at }
 import ./rules/apart { Apart }
-import ./rules/helpers { spot, square, story_of }
+import ./rules/helpers { spot, square, story_of, twisting_story }
 import ./rules/marking { keep_apart }
 import ./rules/pinboard { add_pin, remove_pins }
 import ./rules/reshape
@@ -283,4 +283,51 @@ test "an entry goes to its own icon, or to none, if another tab changes the orde
   tab.store(:unsent, "story", json.encode(theirs))
   tab.press("enter")
   expect saved(tab) == with_typed(theirs, typed)
+}
+
+test "Shift+Tab from a time that passes another icon goes back into the new step" {
+  tab = open_for(:mouse)
+  tab.type("At (s)", "3")
+  tab.press("shift+tab")
+  expect tab.is_visible("Timing of Bowl") and tab.count(css(".pairs button:focus")) == 1
+  tab.click("Undo")
+  expect saved(tab) == Story.sample() and tab.is_disabled("Undo")
+}
+
+test "a blank or unreadable entry changes nothing, and the drag that leaves it still works" {
+  pointer = each(Pointer.all)
+  tab = open_for(pointer, story: three_icons())
+  tab.type("Rests (s)", "1")
+  tab.press(each("backspace", "e"))
+  stroke_along(tab, pointer, ".lane", [2.0, 1.0])
+  expect saved(tab) == with_job(three_icons(), :drag)
+  expect tab.is_visible("Timing of B") and tab.value("Rests (s)") == "0.6"
+}
+
+test "during a drag the field shows its entry, and the icon can take the place that's been left" {
+  tab = open_for(:mouse, story: three_icons())
+  tab.type("At (s)", "3")
+  tab.point_at("B at 2.00 s", 26.0, 26.0)
+  tab.pointer_down()
+  tab.point_at(css(".lane"), 0.0, 28.0)
+  expect tab.value("At (s)") == "3" and tab.texts(css(".keyframe")) == ["A", "0.00 s", "C"]
+  tab.pointer_up()
+  expect schedule(tab) == "B 0+36, A 180+36, C 240+36"
+}
+
+test "an entry goes in after a finger's drag that does nothing" {
+  tab = open_for(:finger, story: three_icons())
+  for target in ["Draw", "A at 0.00 s"] { tab.tap(target) }
+  tab.type("Name", "Z")
+  stroke(tab, :finger, css("#board"), [(900.0, 900.0), (700.0, 900.0)])
+  wait(1s)
+  expect saved(tab) == with_typed(three_icons(), :name)
+}
+
+test "a twist can be gone to straight from typing a rest that moves it" {
+  tab = open_for(:mouse, story: twisting_story())
+  tab.type("Rests (s)", "1.5")
+  stroke(tab, :mouse, css("button.twist"), [(10.0, 10.0)])
+  expect tab.attribute(css("button.twist"), "aria-current") == "true"
+  expect schedule(tab) == "A 0+90, B 120+36"
 }

@@ -49,6 +49,9 @@ pub fn Reorder.place_of(self, index: Size) -> Size {
   }
 }
 
+// The step that now starts with the earlier of this one's two icons.
+pub fn Reorder.step_of(self, step: Size) -> Size { min(@place_of(step), @place_of(step + 1)) }
+
 pub fn Story.of(icons: [Icon]) -> Story {
   Story {
     keyframes: List.filled_by(icons.size, i => Keyframe { icon: icons[i], frame: i * usual_gap }),
