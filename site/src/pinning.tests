@@ -1,5 +1,5 @@
-import test_tabs { BrowserTab, css }
-import ./driver { click_at, open_with, paths }
+import test_tabs { BrowserTab, css, open_tab }
+import ./driver { click_at, drag_through, open_with, paths }
 import ./rules/helpers { square, story_of }
 
 with test_tabs
@@ -78,4 +78,38 @@ test "half a pin is dropped by a second click or by Cancel, and doesn't carry in
   tab.type("Playhead", "200")
   press_corner(tab, "B", 1)
   expect hint(tab) == "Now click the corner of C that it should meet." and tab.is_disabled("Undo")
+}
+
+// A White box shares the corner of the Bowl's rim, and is pinned there to the Scooter's left hub.
+fn pin_box_on_rim() -> BrowserTab {
+  tab = open_tab("/")
+  tab.resize(1280, 800)
+  for target in ["Draw", "Bowl at 0.00 s", "Box"] { tab.click(target) }
+  drag_through(tab, [(100, 500), (300, 700)])
+  for target in ["White", "Match"] { tab.click(target) }
+  click_at(tab, "#icon-second", 220, 700)
+  click_at(tab, "#icon-first", 100, 500)
+  expect tab.is_visible("Bowl, outline 6, corner 1, pin 1")
+  tab
+}
+
+test "a click removes a pin where two outlines share its corner" {
+  tab = pin_box_on_rim()
+  click_at(tab, "#icon-first", 100, 500)
+  expect pin_count(tab) == 0 and tab.count(css(".corner[aria-pressed=true]")) == 0
+  tab.click("Undo")
+  expect tab.is_visible("Bowl, outline 6, corner 1, pin 1")
+}
+
+test "a click on a pin finishes another, and then each click removes the one on top" {
+  tab = pin_box_on_rim()
+  click_at(tab, "#icon-second", 60, 620)
+  click_at(tab, "#icon-first", 100, 500)
+
+  // The last to be painted is on top.
+  expect tab.texts(css("#icon-first .pin")) == ["2", "1"]
+  click_at(tab, "#icon-first", 100, 500)
+  expect pin_count(tab) == 1 and tab.is_visible("Bowl, outline 2, corner 1, pin 1")
+  click_at(tab, "#icon-first", 100, 500)
+  expect pin_count(tab) == 0
 }
