@@ -1,4 +1,5 @@
 // The ways in which a picture is drawn all over the page.
+import ./rules/dots { pin_radius }
 import ./rules/geometry { Point, board_size, on_board }
 import ./rules/picture { Fill }
 
@@ -22,7 +23,12 @@ pub view Thumbnail(fills: [Fill]) {
 // A pin has the same number and color wherever it's shown. `index` is its place in its step.
 pub view PinBadge(index: Size, x: F64, y: F64, scale: F64 = 1.0) {
   <g class="pin" transform="translate({x} {y}) scale({scale})">
-    <circle r="32" fill="hsl({(205 + index * 137) % 360} 75% 32%)" stroke="white" stroke-width="7"/>
+    <circle
+      r={pin_radius}
+      fill="hsl({(205 + index * 137) % 360} 75% 32%)"
+      stroke="white"
+      stroke-width="7"
+    />
     <text y="14" text-anchor="middle" font-size="40" font-weight="700" fill="white">
       "{index + 1}"
     </text>

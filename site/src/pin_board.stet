@@ -1,25 +1,26 @@
 // One of the two icons on the Match screen, with a dot to click at each of its corners.
 import ./art { Fills, PinBadge, pointer_position }
 import ./pinning { Side }
-import ./rules/geometry { Point, board_size, distance }
+import ./rules/dots { Dot, clicked_dot, dot_radius, nearest_dot }
+import ./rules/geometry { Point, board_size }
 import ./rules/picture
 import ./rules/pins { Spot, corners_of }
-
-// How far from a corner a click may be, in board units.
-const reach = 70.0
 
 pub view PinBoard(side: Side) {
   live icon = pinning.icon_on(side)
   live corners = corners_of(@icon)
 
-  // Where corners coincide, one that can be pinned comes first.
   fn choose_near(point: Point) {
-    nearest = @corners
-      .filter(((_, at)) => distance(at, point) <= reach)
-      .min_by(
-        ((spot, at)) => (distance(at, point).ordered_bits(), pinning.is_ruled_out(side, spot))
-      )
-    if nearest is some((spot, _)) { pinning.choose(side, spot) } else { pinning.cancel() }
+    dots = @corners.map(((spot, at)) => Dot {
+      spot,
+      at,
+      has_pin: pinning.pin_on(side, spot) is not none,
+      is_ruled_out: pinning.is_ruled_out(side, spot),
+    })
+
+    is_finishing = pinning.picked_side == side.other()
+    chosen = if is_finishing { nearest_dot(dots, point) } else { clicked_dot(dots, point) }
+    if chosen is some(dot) { pinning.choose(side, dot.spot) } else { pinning.cancel() }
   }
 
   <figure>
@@ -42,7 +43,7 @@ pub view PinBoard(side: Side) {
 }
 
 view CornerDot(side: Side, spot: Spot, at: Point, icon_name: Str) {
-  pin = pinning.morph.pins.find_where(it => pinning.end_of(it, side) == spot)
+  pin = pinning.pin_on(side, spot)
 
   <g
     class="corner"
@@ -57,7 +58,7 @@ view CornerDot(side: Side, spot: Spot, at: Point, icon_name: Str) {
     if pin is some(index) {
       <PinBadge index={index} x={F64(at.x)} y={F64(at.y)}/>
     } else {
-      <circle cx={at.x} cy={at.y} r="13"/>
+      <circle cx={at.x} cy={at.y} r={dot_radius}/>
     }
   </g>
 }

@@ -38,8 +38,13 @@ pub fn index_on(side: Side) -> Size {
 
 pub fn icon_on(side: Side) -> Icon { studio.story.keyframes[index_on(side)].icon }
 
-pub fn end_of(pin: Pin, side: Side) -> Spot {
+fn end_of(pin: Pin, side: Side) -> Spot {
   if side == :first { pin.from } else { pin.to }
+}
+
+// The place among the step's pins of the one that's on this corner.
+pub fn pin_on(side: Side, spot: Spot) -> Size? {
+  @morph.pins.find_where(it => end_of(it, side) == spot)
 }
 
 pub fn is_picked(side: Side, spot: Spot) -> Bool {
@@ -67,8 +72,8 @@ pub fn choose(side: Side, spot: Spot) {
     finish(from, to)
   } else if is_picked(side, spot) {
     cancel()
-  } else if @morph.pins.first_where(it => end_of(it, side) == spot) is some(pin) {
-    unpin([pin.number])
+  } else if pin_on(side, spot) is some(index) {
+    unpin([@morph.pins[index].number])
   } else {
     pick_corner(index_on(side), spot)
   }

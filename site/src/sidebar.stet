@@ -111,7 +111,11 @@ pub view Timing(index: Size) {
           type="number"
           step="any"
           value={seconds(typed.frame).round_to(2)}
-          on.keydown={if event.key == "Tab" and event.shift and typing.has_begun { Window.report_change("time") }}
+          on.keydown={
+            if event.key == "Tab" and event.shift and typing.has_begun {
+              Window.report_change("time")
+            }
+          }
           on.change={typing.submit(index, :frame(frames_in(value)))}
         />
       </typing.Field>
