@@ -67,6 +67,7 @@ The middle column is proved for every story that the page can hold, with its imp
 | Each icon keeps its drawn shape at its own keyframe. | At its keyframe and while it rests, the picture is that icon: every outline once, painted from soft to front, and nothing else but single points. So is each end of an exported step. An outline's path has its corners exactly where they were drawn, in their order or its reverse, and any added point is exactly on an edge. A straight edge stays straight. | That an arc follows its circle closely, that paths run clockwise, and the color of each tone. |
 | Paired outlines have exactly the same number of points. | A pair has the same number in every frame, and so do its two exported paths. Each point goes in a straight line, to the nearest hundredth of a unit. | That outlines are paired whenever they can be, and sensibly. |
 | Pinned corners always meet. | For every pin that two neighboring icons share, one point travels from the one corner to the other, on the page and in the exported paths. After any edit, Undo or load, the pins that are left all fit together. Removing broken pins changes no drawing, and a pin that's on two corners stays if its step's pins all fit. | That a pin follows its corner through an edit, that a good pin is accepted, that the rule for fitting is no stricter than it has to be, and which of several clashing pins goes. These are compared with a plain list under random edits. |
+| A click on a pin removes it. | Given an icon's dots and pins in the order that they're painted, a click on any part of a pin that isn't covered chooses that pin, and so does one on a plain dot over its corner. Unless it's finishing a pin, no click chooses a bare corner that's in the same place as a pin. | That the page paints them in that order and at those sizes, that the chosen pin is then removed, and which corner a click chooses elsewhere. |
 | An outline with no partner grows or shrinks away smoothly. | Apart from rounding, it keeps its shape, and its size is in step with the progress. It ends as a single point, or starts as one. | That the point is its middle, and that easing never jumps or runs backward. |
 | Outlines that are kept apart don't melt. | As long as neither is pinned in their step, neither has a partner there, so they shrink and grow as above, in the exported paths too. The choice is refused if one of them is already pinned in that step, and for no other reason. Once it's made, a pin on either is refused there. Letting them melt always ends it. Making or ending the choice changes no drawing, pin or timing. Tidying keeps a choice just if it's still on two outlines of one tone. | That tidying keeps a choice that's just been made, and that the others are paired as if those two weren't there. That a choice follows its outlines through edits, goes when it should and leaves other choices alone, which is compared with a plain list under random edits. That copies don't get it, and that a story with none is saved and exported as it was. |
 | Every arc is on the board. | After any edit, Undo or load, each arc of the story passes a check that it's on the board. Bringing an outline's arcs back onto the board moves no corner, makes no arc deeper, and changes just the arcs that fail the check. | The check itself, against a plain model of a circle. That an arc is no shallower than it has to be, that it's on the board in the middle of a drag, and that moving, mirroring, duplicating or adding a corner keeps a shape. |
@@ -75,7 +76,7 @@ The middle column is proved for every story that the page can hold, with its imp
 
 The search for a matching isn't trusted: those rules hold whatever it proposes. It's only tested that its travel is short, and it isn't always the shortest. **It can't always avoid a twist,** above all if pins force one or the shapes are jagged. It's tested that it only settles for one if all of its candidates twist. Each step is checked at 501 stages, however few frames it has. It's proved that a step which fails the check at any stage has a marked frame, and that a frame is marked just if the check fails there or on the way to the next. The check itself is only tested, against a slow model and on boxes whose answer is known, and no ready-made icon twists on the way to another. Everyday shapes are tested too: of 144 pairs of letters, arrows and signs, only one twists, which is an arrow on its way to a Z.
 
-To test the exported SVG, a small player works out what it shows and compares that with the page's frames, played and still, on generated timelines, and site/test plays it in Chromium for three stories. The drawing tools, editing the timeline, saving, asking before a story is replaced and the advice on a twist are only tested too. The limits on a story's size and spacing are checked at run time.
+To test the exported SVG, a small player works out what it shows and compares that with the page's frames, played and still, on generated timelines, and site/test plays it in Chromium for three stories. It's proved that moving an icon changes only its time and its place in the order. The drawing tools, the rest of editing the timeline, saving, asking before a story is replaced and the advice on a twist are only tested too. So is that an entry goes to its own icon, by 14 kinds of press with a mouse and a finger, and that the pen's outline lands on its own, by eight ways of changing the story under it. The limits on a story's size and spacing are checked at run time.
 
 ## Limits
 
@@ -98,6 +99,7 @@ To test the exported SVG, a small player works out what it shows and compares th
 
 - An outline is soft, solid, white or front, and is painted in that order. Front is the icon's color again, over white. An outline only melts into one of its own tone, so nothing jumps from behind to in front. White is paint, and not a hole.
 - A pin that would join two tones or two corners to one, turn an outline inside out against the other pins, or give it two partners, or one while it's kept apart, is refused with the reason. If an edit breaks a pin, as mirroring can, the pin is removed and the page says so.
+- A click on a pin, on either icon, removes it, whichever outlines share its corner. Of pins that overlap, the one on top goes, which is the later outline's. While a corner of the other icon is picked, the click finishes that pin instead. The pins in the current frame only show where they've got to.
 - A pin between two icons waits while another icon is between them, and works in either order.
 - Going to another tool, screen or icon closes the pen's outline, if it has three corners. Cancel or Escape discards it, and it isn't saved until it's closed. Redo is disabled while the pen has corners on the board.
 - The pen's corners stay with their icon, even if another tab moves or edits it. If that tab removes it, or changes it past recognizing, they're dropped and the page says so.
@@ -114,7 +116,7 @@ To test the exported SVG, a small player works out what it shows and compares th
 
 ## The code
 
-site/src/rules has plain values and functions. Read it in this order: `outline`, `arcs` and `ring` (shapes), `matching` (the proved walk round two rings), `scan` (its twists), `route` (the search), `pairing`, `pins`, `apart`, `morph`, `story` (the document), `pinboard`, `marking` (the choices to keep apart), `film`, and then `picture` and `export`, which have the main claims. `likeness` and `path_data` say what those claims mean. rules/svg is the importer: `element` reads the XML, `document` lists a file's shapes, `contour` flattens their loops, `fitting` and `edge` make outlines of those, `tones` paints them, and `drawing` puts it together. `redrawing` carries pins over. The rest of site/src is the page, where every change goes through `studio`, and every typed entry through `typing`. `bookmark` finds an icon again once the story has changed.
+site/src/rules has plain values and functions. Read it in this order: `outline`, `arcs` and `ring` (shapes), `matching` (the proved walk round two rings), `scan` (its twists), `route` (the search), `pairing`, `pins`, `apart`, `morph`, `story` (the document), `pinboard`, `marking` (the choices to keep apart), `film`, and then `picture` and `export`, which have the main claims. `likeness` and `path_data` say what those claims mean. rules/svg is the importer: `element` reads the XML, `document` lists a file's shapes, `contour` flattens their loops, `fitting` and `edge` make outlines of those, `tones` paints them, and `drawing` puts it together. `redrawing` carries pins over, and `dots` says which corner a click means. The rest of site/src is the page, where every change goes through `studio`, and every typed entry through `typing`. `bookmark` finds an icon again once the story has changed.
 
 It uses Stet's look, icons, tabs, dialog, menus, toasts, tooltips, shortcuts, uploads, undo, code_view and zoomable. These were left out:
 

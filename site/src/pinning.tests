@@ -113,3 +113,12 @@ test "a click on a pin finishes another, and then each click removes the one on 
   click_at(tab, "#icon-first", 100, 500)
   expect pin_count(tab) == 0
 }
+
+test "two quick clicks on the rim of two pins remove them both" {
+  tab = pin_box_on_rim()
+  click_at(tab, "#icon-second", 60, 620)
+  click_at(tab, "#icon-first", 100, 500)
+  tab.point_at(css("#icon-first"), 128.0, 500.0)
+  tab.double_click(css("#icon-first"))
+  expect pin_count(tab) == 0
+}

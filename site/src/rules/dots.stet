@@ -46,5 +46,11 @@ pub fn clicked_dot(dots: [Dot], point: Point) -> Dot? {
     if pin.has_pin and result is some(dot) and dot.at == pin.at { dot.has_pin }
   }
 
-  nearest_dot(dots, point)
+  on_top = dots.last_where(it => it.covers(point) and (it.has_pin or pin_at(dots, it.at) is none))
+  if on_top is some(dot) and dot.has_pin { return dot }
+  nearest = try nearest_dot(dots, point)
+  pin_at(dots, nearest.at) else nearest
 }
+
+// If there are several, it's the one on top.
+fn pin_at(dots: [Dot], at: Point) -> Dot? { dots.last_where(it => it.has_pin and it.at == at) }
