@@ -74,6 +74,7 @@ pub fn finish(pointer: Int) {
   held = @press else return cancel()
   if held.pointer != pointer { return }
   if held.has_moved {
+    // A name that's been typed goes in first, which ends the press and its draft.
     outline = @draft.outlines[held.outline]
     editor.change_icon(it => it.outlines[held.outline] = outline)
   } else if held.grip is :edge(edge) and editor.selected == held.outline {

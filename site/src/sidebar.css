@@ -27,7 +27,7 @@
 section:not(.preview) { display: grid; grid-template-columns: minmax(0, 1fr); gap: 8px; }
 .fields { display: grid; grid-template-columns: 1fr 1fr; gap: 8px; }
 .whole-row { grid-column: 1 / -1; }
-.fields label { font-size: 0.85rem; }
+.fields :global(label) { font-size: 0.85rem; }
 .fields input, .fields select { width: 100%; min-width: 0; }
 
 .all-clear { display: flex; gap: 8px; margin: 0; }

@@ -33,13 +33,12 @@ fn grab(index: Size, event: PointerEvent) {
 
 // A press isn't a drag until it has gone a few pixels.
 fn pull(event: PointerEvent) {
+  if @drag is none { return }
   if edit @last_drag is some(held) and held.pointer == event.id {
     held.pixels += event.dx
     if held.frame is none and held.pixels.abs() < 4.0 { return }
     frames = (held.pixels * F64(@frames_shown) / max(event.width, 1.0)).round().to_int_clamped()
-    (typed, order) = typing.with_entry(held.story)
-    held.frame =
-      typed.landing(order.place_of(held.index), held.story.keyframes[held.index].frame + frames)
+    held.frame = typing.landing(held.index, held.story.keyframes[held.index].frame + frames)
   }
 }
 

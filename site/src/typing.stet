@@ -6,6 +6,7 @@ import ./editor
 import ./keyframes
 import ./rules/bookmark { Bookmark }
 import ./rules/story { Keyframe, Reorder, Rest, Story }
+import ./rules/timing { Frame }
 import ./studio
 
 // A finger's click comes just after it's lifted, and none comes after its drag.
@@ -16,6 +17,8 @@ pub type Entry = name(Text) | frame(Int) | rest(Rest)
 // The icon whose field is being typed in, which the page may since have moved on from.
 var typed_for: Bookmark? = none
 var waiting: (Bookmark, Entry)? = none
+
+// The fields are drawn anew each time that this goes up.
 var fresh_starts = 0
 
 pub live has_begun = @typed_for is not none
@@ -26,6 +29,9 @@ live due: (Size, Entry)? = if @waiting is some((icon, entry)) {
 } else {
   none
 }
+
+// The story as it will be once that entry is in it.
+live preview = with_entry(studio.story)
 
 // The field inside keeps its text and the focus when `index` changes.
 pub view Field(label: Str, index: Size, children: view()) {
@@ -102,17 +108,21 @@ fn apply(edit story: Story, index: Size, entry: Entry) -> Reorder {
   Reorder {}
 }
 
-// A story as it will be with the entry that's waiting.
-pub fn with_entry(take story: Story) -> (Story, Reorder) {
+fn with_entry(take story: Story) -> (Story, Reorder) {
   order = if @due is some((index, entry)) { apply(edit story, index, entry) } else { Reorder {} }
   (story, order)
 }
 
 // A keyframe as its fields should show it.
 pub fn keyframe_at(index: Size) -> Keyframe? {
-  if @due is none { return studio.story.keyframes.get(index) }
-  (story, order) = with_entry(studio.story)
+  (story, order) = @preview
   story.keyframes.get(order.place_of(index))
+}
+
+// Where a keyframe that's dragged to a frame will land.
+pub fn landing(index: Size, wanted: Int) -> Frame {
+  (story, order) = @preview
+  story.landing(order.place_of(index), wanted)
 }
 
 // Changes the step that's showing, whose icons the entry that's waiting may be about to part.
