@@ -67,7 +67,7 @@ The middle column is proved for every story that the page can hold, with its imp
 | Each icon keeps its drawn shape at its own keyframe. | At its keyframe and while it rests, the picture is that icon: every outline once, painted from soft to front, and nothing else but single points. So is each end of an exported step. An outline's path has its corners exactly where they were drawn, in their order or its reverse, and any added point is exactly on an edge. A straight edge stays straight. | That an arc follows its circle closely, that paths run clockwise, and the color of each tone. |
 | Paired outlines have exactly the same number of points. | A pair has the same number in every frame, and so do its two exported paths. Each point goes in a straight line, to the nearest hundredth of a unit. | That outlines are paired whenever they can be, and sensibly. |
 | Pinned corners always meet. | For every pin that two neighboring icons share, one point travels from the one corner to the other, on the page and in the exported paths. After any edit, Undo or load, the pins that are left all fit together. Removing broken pins changes no drawing, and a pin that's on two corners stays if its step's pins all fit. | That a pin follows its corner through an edit, that a good pin is accepted, that the rule for fitting is no stricter than it has to be, and which of several clashing pins goes. These are compared with a plain list under random edits. |
-| A click on a pin removes it. | Given an icon's dots and pins in the order that they're painted, a click on any part of a pin that isn't covered chooses that pin, and so does one on a plain dot over its corner. Unless it's finishing a pin, no click chooses a bare corner that's in the same place as a pin. | That the page paints them in that order and at those sizes, that the chosen pin is then removed, and which corner a click chooses elsewhere. |
+| A click on a pin removes it, unless it's finishing another. | Given an icon's dots and pins in the order that they're painted, a click on any part of a pin that isn't covered chooses that pin, and so does one on a plain dot over its corner. No such click chooses a bare corner that's in the same place as a pin. | That the page paints them in that order and at those sizes, that the chosen pin is then removed, which corner a click chooses elsewhere, and the click that finishes a pin. |
 | An outline with no partner grows or shrinks away smoothly. | Apart from rounding, it keeps its shape, and its size is in step with the progress. It ends as a single point, or starts as one. | That the point is its middle, and that easing never jumps or runs backward. |
 | Outlines that are kept apart don't melt. | As long as neither is pinned in their step, neither has a partner there, so they shrink and grow as above, in the exported paths too. The choice is refused if one of them is already pinned in that step, and for no other reason. Once it's made, a pin on either is refused there. Letting them melt always ends it. Making or ending the choice changes no drawing, pin or timing. Tidying keeps a choice just if it's still on two outlines of one tone. | That tidying keeps a choice that's just been made, and that the others are paired as if those two weren't there. That a choice follows its outlines through edits, goes when it should and leaves other choices alone, which is compared with a plain list under random edits. That copies don't get it, and that a story with none is saved and exported as it was. |
 | Every arc is on the board. | After any edit, Undo or load, each arc of the story passes a check that it's on the board. Bringing an outline's arcs back onto the board moves no corner, makes no arc deeper, and changes just the arcs that fail the check. | The check itself, against a plain model of a circle. That an arc is no shallower than it has to be, that it's on the board in the middle of a drag, and that moving, mirroring, duplicating or adding a corner keeps a shape. |
