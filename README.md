@@ -19,7 +19,7 @@ It's written in Stet, whose pages are experimental. It has only been tried in Ch
 
 An arc is always a true arc, and stays on the board. Bending stops where it touches the edge. If a corner's move, a resize or a freehand stroke would take it off, it becomes just shallow enough to fit, and only regains its curve within the same drag or at Undo. Moving, mirroring or duplicating an outline, or adding a corner, keeps its shape. Earlier versions flattened such an arc against the edge. When their work is opened, it's made shallower too, and the page says so each time until the next edit is saved.
 
-A name or a time goes to the icon that it was typed for, however its field is left, as its own step of Undo. The click, drag or key that leaves the field does its job too, as the next step. A press acts on what was showing when it began, even if the time changes the icons' order, so the entry is only seen on the timeline once it's let go. A blank or unreadable entry changes nothing.
+A name or a time goes to the icon that it was typed for, however its field is left, as its own step of Undo. The click, drag or key that leaves the field does its job too, as the next step. A press acts on what was showing when it began, even if the time changes the icons' order, so the entry is only seen on the timeline once it's let go. A blank or unreadable entry changes nothing. An entry is dropped if another tab removes its icon, or changes it past recognizing.
 
 The browser keeps one story. So starting from blank or the sample, or opening a project, asks first and offers to save a copy, unless the open story is exactly the sample or the blank one. A pen outline that could be closed counts as part of the story, and is in the copy. Cancel or Escape leaves everything as it was, with the pen still down.
 
@@ -37,12 +37,12 @@ The choice belongs to those two outlines, and is saved with the story. It lasts 
 
 **From an SVG…,** under "Add icon", adds a file as a new icon with the file's name. **Replace from an SVG…,** on the Draw screen, swaps the open icon's outlines and keeps its name, color and timing. A pin stays if the new drawing has a corner in the same place and tone and it still fits, and the page says how many went. Either is one step of Undo. Nothing in a file is run or fetched.
 
-**Shapes.** It reads filled paths, rectangles, circles, ellipses, polygons and polylines, through groups, transforms, inherited paint and style attributes. The viewBox, or else the width and height, is scaled evenly to fit the board and centered. Each loop becomes one outline that's within 3 units of it, with a corner on the nearest unit to each sharp corner, and few others. It skips what isn't painted, specks under 4 units across, a white background that fills the viewBox, and a clip that's a rectangle round the whole viewBox.
+**Shapes.** It reads filled paths, rectangles, circles, ellipses, polygons and polylines, through groups, transforms, inherited paint and style attributes. The viewBox, or else the width and height, is scaled evenly to fit the board and centered. A shape that's cut off by a viewBox that isn't square is imported whole, if it fits the board. Each loop becomes one outline that's within 3 units of it, with a corner on the nearest unit to each sharp corner, and few others. It skips what isn't painted, specks under 4 units across, a white background that fills the viewBox, and a clip that's a rectangle round the whole viewBox.
 
 **Tones.** A new icon's color is the darkest fill, by the sum of red, green and blue, or the first of those that tie. An unset fill and currentColor count as black, and so does white if there's no other. Each outline takes the first tone that applies:
 
 1. **White,** if it's filled white, or is a hole by the file's fill rule.
-2. **Front,** if it lies inside a White outline, and the file shows it there.
+2. **Front,** if it lies inside a White outline, and the file shows it there. So a tint inside a hole is imported in the full color.
 3. **Soft,** if it's part transparent, or isn't the darkest fill.
 4. **Solid** otherwise.
 
@@ -101,11 +101,11 @@ To test the exported SVG, a small player works out what it shows and compares th
 - A pin that would join two tones or two corners to one, turn an outline inside out against the other pins, or give it two partners, or one while it's kept apart, is refused with the reason. If an edit breaks a pin, as mirroring can, the pin is removed and the page says so.
 - A click on a pin, on either icon, removes it, whichever outlines share its corner. Of pins that overlap, the one on top goes, which is the later outline's. While a corner of the other icon is picked, the click finishes that pin instead. The pins in the current frame only show where they've got to.
 - A pin between two icons waits while another icon is between them, and works in either order.
-- Going to another tool, screen or icon closes the pen's outline, if it has three corners. Cancel or Escape discards it, and it isn't saved until it's closed. Redo is disabled while the pen has corners on the board.
+- Going to another tool, screen or icon closes the pen's outline, if it has three corners, and so does moving an icon in time. Cancel or Escape discards it, and it isn't saved until it's closed. Redo is disabled while the pen has corners on the board.
 - The pen's corners stay with their icon, even if another tab moves or edits it. If that tab removes it, or changes it past recognizing, they're dropped and the page says so.
 - An outline that touches itself counts as crossing, and so does a pair that collapses to a point on the way.
 - Points are matched for each step by itself, so an icon may have one count as it arrives and another as it leaves.
-- A rest is cut short if it would leave less than 0.2 s to melt, and the page then says how long it really is. Going to a timing field pauses playback.
+- A rest is at most 5 s. It's cut short if it would leave less than 0.2 s to melt, and the page then says how long it really is. Going to a timing field pauses playback.
 - The SVG shows the whole board. Where it isn't played, as in a still preview, it shows the first icon alone.
 - The SVG loops when the last icon has had its rest. If that has no rest, it's held for one frame, so that it's seen.
 - In a file, a corner is sharp if the loop turns by more than 15° there, unless that's only a jog of about a unit. A half circle is one edge, but a whole circle gets four.
