@@ -1,6 +1,7 @@
-import json
 import test_tabs { BrowserTab, css }
-import ./driver { click_at, drag_through, hold_through, open_drawing, paths, peak, points_of }
+import ./driver {
+  click_at, drag_through, hold_through, open_drawing, paths, peak, points_of, store,
+}
 import ./rules/helpers { point, polygon, square, story_of }
 
 with test_tabs
@@ -129,7 +130,7 @@ test "a second finger doesn't disturb the first" {
 test "a drag ends if another tab replaces the icon under it" {
   tab = open_square()
   hold_through(tab, [(600, 600), (700, 700)])
-  tab.store(:unsent, "story", json.encode(story_of([[square(0, 0, 40)], []])))
+  store(tab, story_of([[square(0, 0, 40)], []]))
   tab.pointer_up()
   expect paths(tab, "#board") == ["M0 0L40 0L40 40L0 40Z"]
 }

@@ -1,15 +1,47 @@
-// Opening the page on a story of a test's own, and reading it back.
+// The helpers that the page's tests share, for opening the page, using it and reading it back.
 import json
-import test_tabs { BrowserTab, css, open_tab }
+import test_tabs { BrowserTab, css, open_blank_tab }
 import ./rules/geometry { Point }
 import ./rules/playback { path_numbers }
 import ./rules/story { Story }
 
-pub fn open_with(story: Story) -> BrowserTab {
-  tab = open_tab("/")
-  tab.store(:unsent, "story", json.encode(story))
-  tab.reload()
+pub type Pointer = mouse | finger
+
+// A finger is on a tablet. Call this before a test's first edit, whose save would take priority.
+pub fn open_with(story: Story, by: Pointer = :mouse) -> BrowserTab {
+  tab = open_blank_tab()
+  if by == :finger {
+    tab.add_touch_screen()
+    tab.resize(1024, 768)
+  }
+
+  // This is the only place that a test can save to before the page has loaded.
+  tab.store(:local, "story", json.encode(story))
+  tab.visit("/")
   tab
+}
+
+// Opens the page on the Draw screen, with the story's first icon. In the sample, that's the Bowl.
+pub fn open_drawing(story: Story, by: Pointer = :mouse) -> BrowserTab {
+  tab = open_with(story, by: by)
+  go_to_drawing(tab, css("#keyframe-0"), by: by)
+  tab
+}
+
+// `chip` is an icon on the timeline, such as "Scooter at 2.00 s".
+pub fn go_to_drawing(tab: BrowserTab, chip: Str, by: Pointer = :mouse) {
+  for target in ["Draw", chip] { click_with(tab, by, target) }
+}
+
+pub fn click_with(tab: BrowserTab, pointer: Pointer, target: Str) {
+  if pointer == :finger { tab.tap(target) } else { tab.click(target) }
+}
+
+// A page that's open hears of this as another tab's edit.
+pub fn store(tab: BrowserTab, story: Story) { tab.store(:unsent, "story", json.encode(story)) }
+
+pub fn saved(tab: BrowserTab) -> Story {
+  json.decode<Story>(tab.stored(:unsent, "story") else panic("nothing was saved"))
 }
 
 // The path of each outline in one of the page's drawings, from the back to the front.
@@ -48,13 +80,4 @@ pub fn hold_through(tab: BrowserTab, points: [(Int, Int)]) {
 pub fn drag_through(tab: BrowserTab, points: [(Int, Int)]) {
   hold_through(tab, points)
   tab.pointer_up()
-}
-
-// Opens the Draw screen on the story's first icon.
-pub fn open_drawing(story: Story) -> BrowserTab {
-  tab = open_with(story)
-  tab.resize(1280, 800)
-  tab.type("Playhead", "0")
-  tab.click("Draw")
-  tab
 }

@@ -1,6 +1,5 @@
-import json
 import test_tabs { BrowserTab, css, open_tab, role }
-import ./driver { click_at, open_with, paths }
+import ./driver { click_at, go_to_drawing, open_drawing, open_with, paths, saved, store }
 import ./rules/helpers { point, story_of }
 import ./rules/pins { corners_of }
 import ./rules/story { Story }
@@ -21,8 +20,6 @@ fn replace_from(tab: BrowserTab, name: Str, text: Str) {
   tab.click("Replace from an SVG…")
   tab.type(css(".properties input[type=file]"), name)
 }
-
-fn saved(tab: BrowserTab) -> Story { json.decode<Story>(tab.stored(:unsent, "story") else "") }
 
 const home_path =
   "M200 800L200 480L80 480L480 120L880 480L760 480L760 800L560 800L560 560L400 560L400 800Z"
@@ -79,7 +76,7 @@ test "a bar that's lost behind a hole is imported as it was, and both commands s
 
   tab = open_tab("/")
   index = if each(false, true) {
-    for control in ["Draw", "Bowl at 0.00 s"] { tab.click(control) }
+    go_to_drawing(tab, "Bowl at 0.00 s")
     replace_from(tab, "bar.svg", svg(frame + more))
     0
   } else {
@@ -145,7 +142,7 @@ test "a file isn't added if another tab fills the timeline while it's being chos
   tab.add_file("home.svg", "image/svg+xml", svg(home))
   tab.click("Add icon")
   full = story_of(List.filled(8, []))
-  tab.store(:unsent, "story", json.encode(full))
+  store(tab, full)
   tab.type(css(".add-menu input[type=file]"), "home.svg")
   expect tab.is_visible("home.svg wasn't imported. There can be up to 8 icons.")
   expect saved(tab) == full
@@ -189,9 +186,8 @@ test "a replaced icon keeps its name, color and timing, and the pin that still h
 test "a refusal leaves the pen down, and one Undo takes back a replacement whatever the pen had" {
   set_time_limit(120s)
   count = each(2, 3)
-  tab = open_tab("/")
-  tab.resize(1280, 800)
-  for control in ["Draw", "Bowl at 0.00 s", "Pen"] { tab.click(control) }
+  tab = open_drawing(Story.sample())
+  tab.click("Pen")
   for (x, y) in [(200, 200), (600, 200), (400, 600)][..count] { click_at(tab, "#board", x, y) }
   replace_from(tab, "hello.svg", "hello")
   expect tab.count(css("#board .corner")) == count and tab.stored(:unsent, "story") is none

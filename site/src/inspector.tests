@@ -1,8 +1,9 @@
 import test_tabs { css, open_tab, wait }
-import ./driver { click_at, open_with }
+import ./driver { click_at, open_drawing, open_with }
 import ./rules/helpers {
   briefly_twisting_story, polygon, spinning_story, square, story_of, twisting_story,
 }
+import ./rules/story { Story }
 
 with test_tabs
 
@@ -74,9 +75,8 @@ const to_pin =
   "pin two corners beside it that belong together, or remove a pin that pulls it round."
 
 test "the advice for an outline that's drawn crossing itself is to mend it, and not to pin" {
-  tab = open_tab("/")
-  tab.resize(1280, 800)
-  for target in ["Draw", "Bowl at 0.00 s", "Pen"] { tab.click(target) }
+  tab = open_drawing(Story.sample())
+  tab.click("Pen")
   for (x, y) in [(200, 200), (600, 600), (600, 200), (200, 600)] { click_at(tab, "#board", x, y) }
   tab.click("Match")
   tab.type("Playhead", "0")

@@ -14,7 +14,6 @@ fn add_icon(tab: BrowserTab, item: Str) {
 // Holds the bowl, and moves it this many seconds along the sample's five-second track.
 fn hold_bowl(time: F64) -> BrowserTab {
   tab = open_tab("/")
-  tab.resize(1280, 800)
   tab.point_at(css(".lane"), 10.0, 30.0)
   tab.pointer_down()
   tab.point_at(css(".lane"), 10.0 + tab.bounding_box(css(".lane")).width * time / 5.0, 30.0)

@@ -100,7 +100,6 @@ test "Enter on the pen's Cancel button cancels" {
 // What the page says after a control is clicked, or has this key pressed on it.
 fn after_using(control: Str, key: Str?) -> List<Text> {
   tab = open_tab("/", browser: key else "mouse")
-  tab.resize(1280, 800)
   if not control.contains("corner") {
     for letter in ["d", "p"] { tab.press(letter) }
     for (x, y) in [(200, 200), (600, 200), (400, 600)] { click_at(tab, "#board", x, y) }

@@ -1,6 +1,6 @@
 import json
 import test_tabs { BrowserTab, becomes_true, css, open_tab, role, wait }
-import ./driver { open_with, paths }
+import ./driver { go_to_drawing, open_with, paths }
 import ./rules/export { matched_paths }
 import ./rules/film { Film }
 import ./rules/helpers { polygon, square, story_of }
@@ -114,7 +114,8 @@ fn keep_steam_apart() -> BrowserTab {
 }
 
 fn open_outline(tab: BrowserTab, icon: Str, outline: Int) {
-  for control in ["Draw", icon, "Outline {outline}"] { tab.click(control) }
+  go_to_drawing(tab, icon)
+  tab.click("Outline {outline}")
 }
 
 fn show_step(tab: BrowserTab, step: Str) {

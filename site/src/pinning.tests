@@ -1,6 +1,7 @@
 import test_tabs { BrowserTab, css, open_tab }
-import ./driver { click_at, drag_through, open_with, paths }
+import ./driver { click_at, drag_through, open_drawing, open_with, paths }
 import ./rules/helpers { square, story_of }
+import ./rules/story { Story }
 
 with test_tabs
 
@@ -82,9 +83,8 @@ test "half a pin is dropped by a second click or by Cancel, and doesn't carry in
 
 // A White box shares the corner of the Bowl's rim, and is pinned there to the Scooter's left hub.
 fn pin_box_on_rim() -> BrowserTab {
-  tab = open_tab("/")
-  tab.resize(1280, 800)
-  for target in ["Draw", "Bowl at 0.00 s", "Box"] { tab.click(target) }
+  tab = open_drawing(Story.sample())
+  tab.click("Box")
   drag_through(tab, [(100, 500), (300, 700)])
   for target in ["White", "Match"] { tab.click(target) }
   click_at(tab, "#icon-second", 220, 700)

@@ -1,5 +1,5 @@
 import test_tabs { BrowserTab, css, open_tab }
-import ./driver { click_at, drag_through, open_with, paths, peak }
+import ./driver { click_at, drag_through, open_drawing, open_with, paths, peak }
 import ./rules/helpers { flattened_story, point, twisting_story }
 
 with test_tabs
@@ -79,7 +79,6 @@ const box = "M200 100L700 100L700 400L200 400Z"
 // Goes from the untouched sample to a blank story, and draws a box in it.
 fn draw_box() -> BrowserTab {
   tab = open_tab("/")
-  tab.resize(1280, 800)
   choose(tab, "Start from blank")
   expect not is_asking(tab)
   tab.click("Box")
@@ -129,9 +128,8 @@ test "a file is only asked about if it's a project, and Undo takes back Replace"
 }
 
 fn open_pen(corners: [(Int, Int)]) -> BrowserTab {
-  tab = open_tab("/")
-  tab.resize(1280, 800)
-  for target in ["Draw", "Bowl at 0.00 s", "Snap", "Pen"] { tab.click(target) }
+  tab = open_drawing(Story.sample())
+  for target in ["Snap", "Pen"] { tab.click(target) }
   for (x, y) in corners { click_at(tab, "#board", x, y) }
   tab
 }

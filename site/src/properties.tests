@@ -1,5 +1,5 @@
 import test_tabs { BrowserTab, css, open_tab }
-import ./driver { drag_through, open_drawing, paths, points_of }
+import ./driver { drag_through, go_to_drawing, open_drawing, paths, points_of }
 import ./rules/helpers { flattened_story, point, polygon, spot, story_of }
 import ./rules/pinboard { add_pin }
 
@@ -79,8 +79,8 @@ test "any color can be chosen" {
 
 test "a Front box in a hub is painted over it, has no partner, and can't be pinned to a Solid" {
   tab = open_tab("/")
-  tab.resize(1280, 800)
-  for target in ["Draw", "Scooter at 2.00 s", "Box"] { tab.click(target) }
+  go_to_drawing(tab, "Scooter at 2.00 s")
+  tab.click("Box")
   drag_through(tab, [(200, 720), (240, 760)])
   tab.click("Front")
   expect paths(tab, "#board").last() == "M200 720L240 720L240 760L200 760Z"

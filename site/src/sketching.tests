@@ -1,6 +1,5 @@
-import json
 import test_tabs { BrowserTab, css, open_tab, role }
-import ./driver { click_at, drag_through, hold_through, open_drawing, paths }
+import ./driver { click_at, drag_through, hold_through, open_drawing, paths, store }
 import ./rules/helpers { square, story_of }
 import ./rules/story { Story }
 
@@ -103,49 +102,44 @@ fn upset(tab: BrowserTab, way: Upset, take story: Story, index: Size) {
     :replaced => story = Story.blank()
   }
 
-  tab.store(:unsent, "story", json.encode(story))
+  store(tab, story)
 }
 
 test "whatever changes the story under the pen, its corners never end up on another icon" {
   set_time_limit(120s)
-  way = each(Upset.all)
+  (way, placed) = (each(Upset.all), each(2, 3))
   var story = story_of([[], [], []])
   _ = story.move(0, 60)
 
   // An icon that's added goes in before one that's at the very end.
   index = if way == :add { story.move(2, 1800) } else { 0 }
-  for placed in [2, 3] {
-    tab = open_drawing(story)
-    if way == :redo {
-      wander_off(tab, "move this past")
-      tab.click("Undo")
-    }
-
-    for target in [css("#keyframe-{index}"), "Pen"] { tab.click(target) }
-    corners = [(200, 200), (600, 200), (400, 600)]
-    for (x, y) in corners[..placed] { click_at(tab, "#board", x, y) }
-    upset(tab, way, story, index)
-    for (x, y) in corners[placed..] { click_at(tab, "#board", x, y) }
-    tab.click("Select")
-
-    owners: List<Text> = match way {
-      :redo | :moved => ["A"]
-      :renamed => ["Renamed"]
-      :pass if placed == 3 => ["A"]
-      :add if placed == 3 => ["C"]
-      else => []
-    }
-
-    expect tab.texts(css(".keyframe:has(.fill)")) == owners
-    tab.close()
+  tab = open_drawing(story)
+  if way == :redo {
+    wander_off(tab, "move this past")
+    tab.click("Undo")
   }
+
+  for target in [css("#keyframe-{index}"), "Pen"] { tab.click(target) }
+  corners = [(200, 200), (600, 200), (400, 600)]
+  for (x, y) in corners[..placed] { click_at(tab, "#board", x, y) }
+  upset(tab, way, story, index)
+  for (x, y) in corners[placed..] { click_at(tab, "#board", x, y) }
+  tab.click("Select")
+
+  owners: List<Text> = match way {
+    :redo | :moved => ["A"]
+    :renamed => ["Renamed"]
+    :pass if placed == 3 => ["A"]
+    :add if placed == 3 => ["C"]
+    else => []
+  }
+
+  expect tab.texts(css(".keyframe:has(.fill)")) == owners
 }
 
 // The Bowl's move past the Scooter is there to redo, and the pen has three corners on the Bowl.
 fn draw_after_undo() -> BrowserTab {
-  tab = open_tab("/")
-  tab.resize(1280, 800)
-  for target in ["Draw", "Bowl at 0.00 s"] { tab.click(target) }
+  tab = open_drawing(Story.sample())
   tab.type("At (s)", "3")
   tab.press("enter")
   for target in ["Undo", "Bowl at 0.00 s", "Pen"] { tab.click(target) }

@@ -1,6 +1,5 @@
-import json
 import test_tabs { BrowserTab, css, open_blank_tab, wait }
-import ./driver { click_at }
+import ./driver { Pointer, click_at, go_to_drawing, open_drawing, open_with, saved, store }
 import ./rules/apart { Apart }
 import ./rules/helpers { spot, square, story_of, twisting_story }
 import ./rules/marking { keep_apart }
@@ -9,19 +8,6 @@ import ./rules/reshape
 import ./rules/story { Story }
 
 with test_tabs
-
-type Pointer = mouse | finger
-
-fn open_for(pointer: Pointer, story: Story = Story.sample()) -> BrowserTab {
-  tab = open_blank_tab()
-
-  // This is the only place that a test can save to before the page has loaded.
-  tab.store(:local, "story", json.encode(story))
-  if pointer == :finger { tab.add_touch_screen() }
-  tab.resize(1024, 768)
-  tab.visit("/")
-  tab
-}
 
 // Presses at the first point of the target, goes through the rest, and lets go.
 fn stroke(tab: BrowserTab, pointer: Pointer, target: Str, points: [(F64, F64)]) {
@@ -45,10 +31,6 @@ fn stroke_along(tab: BrowserTab, pointer: Pointer, part: Str, times: [F64]) {
   stroke(tab, pointer, css(part), times.map(time => (width * time / 5.0, 28.0)))
 }
 
-fn saved(tab: BrowserTab) -> Story {
-  json.try_decode<Story>(tab.stored(:unsent, "story") else "") else panic("nothing was saved")
-}
-
 // Each icon's name, its frame, and the frames that it rests for.
 fn schedule(tab: BrowserTab) -> Text {
   saved(tab).keyframes.map(it => "{it.icon.name} {it.frame}+{it.rest}").join(", ")
@@ -60,7 +42,7 @@ test "a time that's typed is kept by a click on the ruler, as one step of Undo" 
     ("At (s)", "Bowl 60+36, Scooter 120+36, House 240+36"),
   )
 
-  tab = open_for(:mouse)
+  tab = open_with(Story.sample())
   tab.type(field, "1")
   stroke_along(tab, :mouse, ".ruler", [3.0])
   expect tab.value("Playhead") == "180" and tab.is_enabled("Undo")
@@ -70,8 +52,8 @@ test "a time that's typed is kept by a click on the ruler, as one step of Undo" 
 }
 
 test "a name that's typed is kept when a finger drags its icon past another" {
-  tab = open_for(:finger)
-  for target in ["Draw", "Scooter at 2.00 s"] { tab.tap(target) }
+  tab = open_with(Story.sample(), by: :finger)
+  go_to_drawing(tab, "Scooter at 2.00 s", by: :finger)
   tab.type("Name", "Rider")
   stroke_along(tab, :finger, ".lane", [2.0, 4.5])
   expect schedule(tab) == "Bowl 0+36, House 240+36, Rider 270+36"
@@ -82,7 +64,7 @@ test "a name that's typed is kept when a finger drags its icon past another" {
 }
 
 test "a rest that's typed is kept when a finger drags another icon" {
-  tab = open_for(:finger)
+  tab = open_with(Story.sample(), by: :finger)
   tab.type("Rests (s)", "1")
   stroke_along(tab, :finger, ".lane", [2.0, 2.5])
   expect schedule(tab) == "Bowl 0+60, Scooter 150+36, House 240+36"
@@ -90,8 +72,8 @@ test "a rest that's typed is kept when a finger drags another icon" {
 }
 
 test "after a time that moves an icon past another, its rest can be typed next" {
-  tab = open_for(:mouse)
-  for target in each("Match", "Draw, Bowl at 0.00 s").split_text(", ") { tab.click(target) }
+  tab = open_with(Story.sample())
+  if each(true, false) { tab.click("Match") } else { go_to_drawing(tab, "Bowl at 0.00 s") }
   tab.type("At (s)", "3")
   if each(true, false) { tab.press("tab") } else { tab.click("Rests (s)") }
   expect tab.is_focused("Rests (s)")
@@ -107,7 +89,7 @@ test "the first drag after typing moves the icon that was pressed on" {
     ("At (s)", "3", 1.0, "Scooter 60+36, Bowl 180+36, House 240+36"),
   )
 
-  tab = open_for(:mouse)
+  tab = open_with(Story.sample())
   tab.type(field, text)
   stroke_along(tab, :mouse, ".lane", [2.0, time])
   expect schedule(tab) == expected
@@ -164,10 +146,7 @@ table Job | is_on_draw: Bool {
 }
 
 fn prepare(tab: BrowserTab, job: Job) {
-  if job.is_on_draw {
-    for target in ["Draw", "A at 0.00 s"] { tab.click(target) }
-  }
-
+  if job.is_on_draw { go_to_drawing(tab, "A at 0.00 s") }
   if job == :pin { click_at(tab, "#icon-first", 300, 100) }
   if job is :corner | :discard { tab.press("p") }
   if job == :discard {
@@ -237,7 +216,7 @@ test "whatever press leaves a field, the entry is one step of Undo, and the pres
   story = three_icons()
   (entered, done) = (with_typed(story, typed), with_typed(with_job(story, job), typed))
 
-  tab = open_for(pointer, story: story)
+  tab = open_with(story, by: pointer)
   prepare(tab, job)
   tab.type(typed.field, typed.text)
   perform(tab, pointer, job)
@@ -256,8 +235,7 @@ test "whatever press leaves a field, the entry is one step of Undo, and the pres
 
 test "whatever takes the focus from a time that passes another icon keeps it, for that icon" {
   (way, focused) = each(("enter", "At (s)"), ("Easing", "Easing"), ("Name", "Name"))
-  tab = open_for(:mouse, story: three_icons())
-  for target in ["Draw", "A at 0.00 s"] { tab.click(target) }
+  tab = open_drawing(three_icons())
   tab.type("At (s)", "3")
   match way {
     "enter" => tab.press(way)
@@ -271,8 +249,7 @@ test "whatever takes the focus from a time that passes another icon keeps it, fo
 
 test "an entry goes to its own icon, or to none, if another tab changes the order meanwhile" {
   typed = each(Typed.name, :rest, :last)
-  tab = open_for(:mouse, story: three_icons())
-  for target in ["Draw", "A at 0.00 s"] { tab.click(target) }
+  tab = open_drawing(three_icons())
   tab.type(typed.field, typed.text)
   theirs = if each(true, false) {
     with_typed(three_icons(), :later)
@@ -280,13 +257,13 @@ test "an entry goes to its own icon, or to none, if another tab changes the orde
     with_job(three_icons(), :remove)
   }
 
-  tab.store(:unsent, "story", json.encode(theirs))
+  store(tab, theirs)
   tab.press("enter")
   expect saved(tab) == with_typed(theirs, typed)
 }
 
 test "Shift+Tab from a time that passes another icon goes back into the new step" {
-  tab = open_for(:mouse)
+  tab = open_with(Story.sample())
   tab.type("At (s)", "3")
   tab.press("shift+tab")
   expect tab.is_visible("Timing of Bowl") and tab.count(css(".pairs button:focus")) == 1
@@ -296,7 +273,7 @@ test "Shift+Tab from a time that passes another icon goes back into the new step
 
 test "a blank or unreadable entry changes nothing, and the drag that leaves it still works" {
   pointer = each(Pointer.all)
-  tab = open_for(pointer, story: three_icons())
+  tab = open_with(three_icons(), by: pointer)
   tab.type("Rests (s)", "1")
   tab.press(each("backspace", "e"))
   stroke_along(tab, pointer, ".lane", [2.0, 1.0])
@@ -305,7 +282,7 @@ test "a blank or unreadable entry changes nothing, and the drag that leaves it s
 }
 
 test "during a drag the field shows its entry, and the icon can take the place that's been left" {
-  tab = open_for(:mouse, story: three_icons())
+  tab = open_with(three_icons())
   tab.type("At (s)", "3")
   tab.point_at("B at 2.00 s", 26.0, 26.0)
   tab.pointer_down()
@@ -316,8 +293,7 @@ test "during a drag the field shows its entry, and the icon can take the place t
 }
 
 test "an entry goes in after a finger's drag that does nothing" {
-  tab = open_for(:finger, story: three_icons())
-  for target in ["Draw", "A at 0.00 s"] { tab.tap(target) }
+  tab = open_drawing(three_icons(), by: :finger)
   tab.type("Name", "Z")
   stroke(tab, :finger, css("#board"), [(900.0, 900.0), (700.0, 900.0)])
   wait(1s)
@@ -325,7 +301,7 @@ test "an entry goes in after a finger's drag that does nothing" {
 }
 
 test "a twist can be gone to straight from typing a rest that moves it" {
-  tab = open_for(:mouse, story: twisting_story())
+  tab = open_with(twisting_story())
   tab.type("Rests (s)", "1.5")
   stroke(tab, :mouse, css("button.twist"), [(10.0, 10.0)])
   expect tab.attribute(css("button.twist"), "aria-current") == "true"
