@@ -109,8 +109,7 @@ test "a press picks the outline that's in front, though it was drawn first" {
 
 test "a drag that's interrupted changes nothing" {
   tab = open_square()
-  tab.finger_down(css("#board"), 400.0, 400.0)
-  tab.finger_move(css("#board"), 500.0, 400.0)
+  hold_through(tab, [(400, 400), (500, 400)], by: :finger)
   expect paths(tab, "#board") == ["M300 200L700 200L700 600L300 600Z"]
   tab.cancel_touch()
   expect paths(tab, "#board") == [untouched] and tab.is_disabled("Undo")

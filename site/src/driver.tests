@@ -37,6 +37,46 @@ pub fn click_with(tab: BrowserTab, pointer: Pointer, target: Str) {
   if pointer == :finger { tab.tap(target) } else { tab.click(target) }
 }
 
+// Presses at the first point of the target and moves through the rest, without letting go. The
+// points are in board units on a drawing, and otherwise in pixels.
+pub fn hold_through(
+  tab: BrowserTab,
+  points: [(Int, Int)],
+  target: Str = css("#board"),
+  by: Pointer = :mouse,
+) {
+  for i, (x, y) in points {
+    match by {
+      :mouse => {
+        tab.point_at(target, F64(x), F64(y))
+        if i == 0 { tab.pointer_down() }
+      }
+      :finger if i == 0 => tab.finger_down(target, F64(x), F64(y))
+      :finger => tab.finger_move(target, F64(x), F64(y))
+    }
+  }
+}
+
+pub fn drag_through(
+  tab: BrowserTab,
+  points: [(Int, Int)],
+  target: Str = css("#board"),
+  by: Pointer = :mouse,
+) {
+  hold_through(tab, points, target: target, by: by)
+  if by == :finger { tab.finger_up() } else { tab.pointer_up() }
+}
+
+pub fn click_at(tab: BrowserTab, drawing: Str, x: Int, y: Int) {
+  drag_through(tab, [(x, y)], target: css(drawing))
+}
+
+// Where these times are on the ruler or the lane of a five-second track, such as the sample's.
+pub fn at_seconds(tab: BrowserTab, times: [F64]) -> List<(Int, Int)> {
+  width = tab.bounding_box(css(".track")).width
+  times.map(time => ((width * time / 5.0).round().to_int_clamped(), 28))
+}
+
 // A page that's open hears of this as another tab's edit.
 pub fn store(tab: BrowserTab, story: Story) { tab.store(:unsent, "story", json.encode(story)) }
 
@@ -61,23 +101,4 @@ pub fn points_of(tab: BrowserTab, drawing: Str) -> List<Point> {
 pub fn peak(tab: BrowserTab, drawing: Str) -> List<Point> {
   points = points_of(tab, drawing)
   points.filter(it => points.all(other => it.y <= other.y))
-}
-
-pub fn click_at(tab: BrowserTab, board: Str, x: Int, y: Int) {
-  tab.point_at(css(board), F64(x), F64(y))
-  tab.pointer_down()
-  tab.pointer_up()
-}
-
-// Presses at the first point and moves through the rest, without letting go.
-pub fn hold_through(tab: BrowserTab, points: [(Int, Int)]) {
-  for i, (x, y) in points {
-    tab.point_at(css("#board"), F64(x), F64(y))
-    if i == 0 { tab.pointer_down() }
-  }
-}
-
-pub fn drag_through(tab: BrowserTab, points: [(Int, Int)]) {
-  hold_through(tab, points)
-  tab.pointer_up()
 }

@@ -1,5 +1,5 @@
 import test_tabs { BrowserTab, css, open_tab, role }
-import ./driver { open_with, paths }
+import ./driver { at_seconds, drag_through, hold_through, open_with, paths }
 import ./rules/helpers { twisting_story }
 
 with test_tabs
@@ -11,17 +11,9 @@ fn add_icon(tab: BrowserTab, item: Str) {
   tab.click(role(:menuitem, item))
 }
 
-// Holds the bowl, and moves it this many seconds along the sample's five-second track.
-fn hold_bowl(time: F64) -> BrowserTab {
-  tab = open_tab("/")
-  tab.point_at(css(".lane"), 10.0, 30.0)
-  tab.pointer_down()
-  tab.point_at(css(".lane"), 10.0 + tab.bounding_box(css(".lane")).width * time / 5.0, 30.0)
-  tab
-}
-
 test "an icon can be dragged past another, and the steps follow" {
-  tab = hold_bowl(3.0)
+  tab = open_tab("/")
+  hold_through(tab, at_seconds(tab, [0.0, 3.0]), target: css(".lane"))
   expect names(tab) == ["3.00 s", "Scooter", "House"]
   tab.pointer_up()
   expect tab.is_visible("Bowl at 3.00 s") and tab.is_visible("Scooter → Bowl")
@@ -32,13 +24,14 @@ test "an icon can be dragged past another, and the steps follow" {
 }
 
 test "an icon that's dropped on another lands beside it" {
-  tab = hold_bowl(1.95)
-  tab.pointer_up()
+  tab = open_tab("/")
+  drag_through(tab, at_seconds(tab, [0.0, 1.95]), target: css(".lane"))
   expect tab.is_visible("Bowl at 1.70 s")
 }
 
 test "Escape abandons a drag along the timeline" {
-  tab = hold_bowl(3.0)
+  tab = open_tab("/")
+  hold_through(tab, at_seconds(tab, [0.0, 3.0]), target: css(".lane"))
   tab.press("escape")
   tab.pointer_up()
   expect tab.is_visible("Bowl at 0.00 s") and tab.is_disabled("Undo")

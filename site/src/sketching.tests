@@ -1,5 +1,5 @@
 import test_tabs { BrowserTab, css, open_tab, role }
-import ./driver { click_at, drag_through, hold_through, open_drawing, paths, store }
+import ./driver { at_seconds, click_at, drag_through, hold_through, open_drawing, paths, store }
 import ./rules/helpers { square, story_of }
 import ./rules/story { Story }
 
@@ -40,12 +40,7 @@ test "a look at the Match screen closes the pen's outline, as a step that can be
 fn wander_off(tab: BrowserTab, way: Str) {
   match way {
     "add an icon" => for target in ["Add icon", role(:menuitem, "Blank")] { tab.click(target) }
-    "move another past" => {
-      tab.point_at("B at 2.00 s", 20.0, 20.0)
-      tab.pointer_down()
-      tab.point_at(css(".lane"), 0.0, 30.0)
-      tab.pointer_up()
-    }
+    "move another past" => drag_through(tab, at_seconds(tab, [2.0, 0.0]), target: css(".lane"))
     "move this past" => {
       tab.type("At (s)", "9")
       tab.press("enter")
@@ -217,8 +212,7 @@ test "a freehand stroke is closed when it's let go" {
 
 test "an interrupted stroke is dropped" {
   tab = open_blank("Box")
-  tab.finger_down(css("#board"), 200.0, 200.0)
-  tab.finger_move(css("#board"), 500.0, 400.0)
+  hold_through(tab, [(200, 200), (500, 400)], by: :finger)
   tab.cancel_touch()
   expect tab.count(css(".sketch")) == 0 and tab.is_disabled("Undo")
 }

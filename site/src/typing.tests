@@ -1,5 +1,8 @@
 import test_tabs { BrowserTab, css, open_blank_tab, wait }
-import ./driver { Pointer, click_at, go_to_drawing, open_drawing, open_with, saved, store }
+import ./driver {
+  Pointer, at_seconds, click_at, drag_through, go_to_drawing, hold_through, open_drawing, open_with,
+  saved, store,
+}
 import ./rules/apart { Apart }
 import ./rules/helpers { spot, square, story_of, twisting_story }
 import ./rules/marking { keep_apart }
@@ -8,28 +11,6 @@ import ./rules/reshape
 import ./rules/story { Story }
 
 with test_tabs
-
-// Presses at the first point of the target, goes through the rest, and lets go.
-fn stroke(tab: BrowserTab, pointer: Pointer, target: Str, points: [(F64, F64)]) {
-  for i, (x, y) in points {
-    match pointer {
-      :mouse => {
-        tab.point_at(target, x, y)
-        if i == 0 { tab.pointer_down() }
-      }
-      :finger if i == 0 => tab.finger_down(target, x, y)
-      :finger => tab.finger_move(target, x, y)
-    }
-  }
-
-  if pointer == :mouse { tab.pointer_up() } else { tab.finger_up() }
-}
-
-// The same along the ruler or the lane of a five-second track. Each time is in seconds.
-fn stroke_along(tab: BrowserTab, pointer: Pointer, part: Str, times: [F64]) {
-  width = tab.bounding_box(css(part)).width
-  stroke(tab, pointer, css(part), times.map(time => (width * time / 5.0, 28.0)))
-}
 
 // Each icon's name, its frame, and the frames that it rests for.
 fn schedule(tab: BrowserTab) -> Text {
@@ -44,7 +25,7 @@ test "a time that's typed is kept by a click on the ruler, as one step of Undo" 
 
   tab = open_with(Story.sample())
   tab.type(field, "1")
-  stroke_along(tab, :mouse, ".ruler", [3.0])
+  drag_through(tab, at_seconds(tab, [3.0]), target: css(".ruler"))
   expect tab.value("Playhead") == "180" and tab.is_enabled("Undo")
   expect schedule(tab) == expected
   tab.click("Undo")
@@ -55,7 +36,7 @@ test "a name that's typed is kept when a finger drags its icon past another" {
   tab = open_with(Story.sample(), by: :finger)
   go_to_drawing(tab, "Scooter at 2.00 s", by: :finger)
   tab.type("Name", "Rider")
-  stroke_along(tab, :finger, ".lane", [2.0, 4.5])
+  drag_through(tab, at_seconds(tab, [2.0, 4.5]), target: css(".lane"), by: :finger)
   expect schedule(tab) == "Bowl 0+36, House 240+36, Rider 270+36"
   tab.tap("Undo")
   expect schedule(tab) == "Bowl 0+36, Rider 120+36, House 240+36"
@@ -66,7 +47,7 @@ test "a name that's typed is kept when a finger drags its icon past another" {
 test "a rest that's typed is kept when a finger drags another icon" {
   tab = open_with(Story.sample(), by: :finger)
   tab.type("Rests (s)", "1")
-  stroke_along(tab, :finger, ".lane", [2.0, 2.5])
+  drag_through(tab, at_seconds(tab, [2.0, 2.5]), target: css(".lane"), by: :finger)
   expect schedule(tab) == "Bowl 0+60, Scooter 150+36, House 240+36"
   expect tab.is_visible("Timing of Scooter") and tab.value("Rests (s)") == "0.6"
 }
@@ -91,7 +72,7 @@ test "the first drag after typing moves the icon that was pressed on" {
 
   tab = open_with(Story.sample())
   tab.type(field, text)
-  stroke_along(tab, :mouse, ".lane", [2.0, time])
+  drag_through(tab, at_seconds(tab, [2.0, time]), target: css(".lane"))
   expect schedule(tab) == expected
 }
 
@@ -155,21 +136,24 @@ fn prepare(tab: BrowserTab, job: Job) {
 }
 
 fn perform(tab: BrowserTab, pointer: Pointer, job: Job) {
-  button = [(10.0, 10.0)]
-  match job {
-    :scrub => stroke_along(tab, pointer, ".ruler", [2.5])
-    :open => stroke_along(tab, pointer, ".lane", [2.0])
-    :drag => stroke_along(tab, pointer, ".lane", [2.0, 1.0])
-    :bar => stroke_along(tab, pointer, ".lane", [3.3])
-    :still => stroke(tab, pointer, "Go to 1.30 s", button)
-    :pick | :pin => stroke(tab, pointer, css("#icon-second"), [(800.0, 100.0)])
-    :unpin => stroke(tab, pointer, css("#icon-second"), [(600.0, 100.0)])
-    :apart => stroke(tab, pointer, css("#pair-1"), button)
-    :select | :corner => stroke(tab, pointer, css("#board"), [(200.0, 200.0)])
-    :shift => stroke(tab, pointer, css("#board"), [(200.0, 200.0), (300.0, 200.0)])
-    :discard => stroke(tab, pointer, "Cancel", button)
-    :remove => stroke(tab, pointer, "Remove this icon", button)
+  button: List<(Int, Int)> = [(10, 10)]
+  press: (Text, List<(Int, Int)>) = match job {
+    :scrub => (css(".ruler"), at_seconds(tab, [2.5]))
+    :open => (css(".lane"), at_seconds(tab, [2.0]))
+    :drag => (css(".lane"), at_seconds(tab, [2.0, 1.0]))
+    :bar => (css(".lane"), at_seconds(tab, [3.3]))
+    :still => ("Go to 1.30 s", button)
+    :pick | :pin => (css("#icon-second"), [(800, 100)])
+    :unpin => (css("#icon-second"), [(600, 100)])
+    :apart => (css("#pair-1"), button)
+    :select | :corner => (css("#board"), [(200, 200)])
+    :shift => (css("#board"), [(200, 200), (300, 200)])
+    :discard => ("Cancel", button)
+    :remove => ("Remove this icon", button)
   }
+
+  (target, points) = press
+  drag_through(tab, points, target: target, by: pointer)
 }
 
 // The story after the job alone.
@@ -276,7 +260,7 @@ test "a blank or unreadable entry changes nothing, and the drag that leaves it s
   tab = open_with(three_icons(), by: pointer)
   tab.type("Rests (s)", "1")
   tab.press(each("backspace", "e"))
-  stroke_along(tab, pointer, ".lane", [2.0, 1.0])
+  drag_through(tab, at_seconds(tab, [2.0, 1.0]), target: css(".lane"), by: pointer)
   expect saved(tab) == with_job(three_icons(), :drag)
   expect tab.is_visible("Timing of B") and tab.value("Rests (s)") == "0.6"
 }
@@ -284,9 +268,7 @@ test "a blank or unreadable entry changes nothing, and the drag that leaves it s
 test "during a drag the field shows its entry, and the icon can take the place that's been left" {
   tab = open_with(three_icons())
   tab.type("At (s)", "3")
-  tab.point_at("B at 2.00 s", 26.0, 26.0)
-  tab.pointer_down()
-  tab.point_at(css(".lane"), 0.0, 28.0)
+  hold_through(tab, at_seconds(tab, [2.0, 0.0]), target: css(".lane"))
   expect tab.value("At (s)") == "3" and tab.texts(css(".keyframe")) == ["A", "0.00 s", "C"]
   tab.pointer_up()
   expect schedule(tab) == "B 0+36, A 180+36, C 240+36"
@@ -295,7 +277,7 @@ test "during a drag the field shows its entry, and the icon can take the place t
 test "an entry goes in after a finger's drag that does nothing" {
   tab = open_drawing(three_icons(), by: :finger)
   tab.type("Name", "Z")
-  stroke(tab, :finger, css("#board"), [(900.0, 900.0), (700.0, 900.0)])
+  drag_through(tab, [(900, 900), (700, 900)], by: :finger)
   wait(1s)
   expect saved(tab) == with_typed(three_icons(), :name)
 }
@@ -303,7 +285,7 @@ test "an entry goes in after a finger's drag that does nothing" {
 test "a twist can be gone to straight from typing a rest that moves it" {
   tab = open_with(twisting_story())
   tab.type("Rests (s)", "1.5")
-  stroke(tab, :mouse, css("button.twist"), [(10.0, 10.0)])
+  drag_through(tab, [(10, 10)], target: css("button.twist"))
   expect tab.attribute(css("button.twist"), "aria-current") == "true"
   expect schedule(tab) == "A 0+90, B 120+36"
 }
