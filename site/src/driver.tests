@@ -1,6 +1,6 @@
 // The helpers that the page's tests share, for opening the page, using it and reading it back.
 import json
-import test_tabs { BrowserTab, css, open_blank_tab }
+import test_tabs { BrowserTab, css, open_blank_tab, role }
 import ./rules/geometry { Point }
 import ./rules/playback { path_numbers }
 import ./rules/story { Story }
@@ -71,10 +71,47 @@ pub fn click_at(tab: BrowserTab, drawing: Str, x: Int, y: Int) {
   drag_through(tab, [(x, y)], target: css(drawing))
 }
 
+pub const triangle: List<(Int, Int)> = [(200, 200), (600, 200), (400, 600)]
+pub const triangle_path = "M200 200L600 200L400 600Z"
+
+// The pen has to be in hand.
+pub fn place_corners(tab: BrowserTab, corners: [(Int, Int)]) {
+  for (x, y) in corners { click_at(tab, "#board", x, y) }
+}
+
 // Where these times are on the ruler or the lane of a five-second track, such as the sample's.
 pub fn at_seconds(tab: BrowserTab, times: [F64]) -> List<(Int, Int)> {
   width = tab.bounding_box(css(".track")).width
   times.map(time => ((width * time / 5.0).round().to_int_clamped(), 28))
+}
+
+// Types in a field, and presses Enter.
+pub fn enter_in(tab: BrowserTab, field: Str, text: Str) {
+  tab.type(field, text)
+  tab.press("enter")
+}
+
+// Chooses a corner on the Match screen. Outlines and corners are counted from 1, as they are there.
+pub fn press_corner(tab: BrowserTab, icon: Str, outline: Int, corner: Int) {
+  tab.press_in("{icon}, outline {outline}, corner {corner}", "enter")
+}
+
+pub fn add_icon(tab: BrowserTab, item: Str) {
+  tab.click("Add icon")
+  tab.click(role(:menuitem, item))
+}
+
+// The Draw screen has to be open.
+pub fn replace_from(tab: BrowserTab, name: Str, text: Str) {
+  tab.add_file(name, "image/svg+xml", text)
+  tab.click("Replace from an SVG…")
+  tab.type(css(".properties input[type=file]"), name)
+}
+
+pub fn open_project(tab: BrowserTab, name: Str, contents: [u8]) {
+  tab.add_file(name, "application/json", contents)
+  tab.click("Project")
+  tab.type(css(".project-menu input[type=file]"), name)
 }
 
 // A page that's open hears of this as another tab's edit.

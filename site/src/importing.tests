@@ -1,5 +1,8 @@
-import test_tabs { BrowserTab, css, open_tab, role }
-import ./driver { click_at, go_to_drawing, open_drawing, open_with, paths, saved, store }
+import test_tabs { BrowserTab, css, open_tab }
+import ./driver {
+  add_icon, go_to_drawing, open_drawing, open_with, paths, place_corners, press_corner,
+  replace_from, saved, store, triangle,
+}
 import ./rules/helpers { point, story_of }
 import ./rules/pins { corners_of }
 import ./rules/story { Story }
@@ -9,16 +12,8 @@ with test_tabs
 
 fn add_from(tab: BrowserTab, name: Str, text: Str) {
   tab.add_file(name, "image/svg+xml", text)
-  tab.click("Add icon")
-  tab.click(role(:menuitem, "From an SVG…"))
+  add_icon(tab, "From an SVG…")
   tab.type(css(".add-menu input[type=file]"), name)
-}
-
-// The Draw screen has to be open.
-fn replace_from(tab: BrowserTab, name: Str, text: Str) {
-  tab.add_file(name, "image/svg+xml", text)
-  tab.click("Replace from an SVG…")
-  tab.type(css(".properties input[type=file]"), name)
 }
 
 const home_path =
@@ -148,28 +143,22 @@ test "a file isn't added if another tab fills the timeline while it's being chos
   expect saved(tab) == full
 }
 
-// Chooses the corner of an icon that's at a place.
-fn press_corner(tab: BrowserTab, index: Size, x: Int, y: Int) {
-  icon = saved(tab).keyframes[index].icon
-  (spot, _) =
-    corners_of(icon).first_where(it => it.1 == point(x, y)) else panic("there's no corner")
-  tab.press_in("{icon.name}, outline {spot.outline + 1}, corner {spot.corner + 1}", "enter")
-}
-
-const triangle = `<path fill="red" d="M12 3L22 21H2z"/>`
+const red_triangle = `<path fill="red" d="M12 3L22 21H2z"/>`
 
 test "a replaced icon keeps its name, color and timing, and the pin that still has a corner" {
   tab = open_tab("/")
   add_from(tab, "home.svg", svg(home))
   for (index, x, y) in [(2, 480, 100), (3, 480, 120), (2, 180, 860), (3, 200, 800)] {
-    press_corner(tab, index, x, y)
+    icon = saved(tab).keyframes[index].icon
+    (spot, _) = corners_of(icon).first_where(it => it.1 == point(x, y)) else panic("no such corner")
+    press_corner(tab, icon.name, spot.outline + 1, spot.corner + 1)
   }
 
   tab.double_click("home at 6.00 s")
   tab.type("Rests (s)", "2")
   tab.click("Outline 1")
   before = saved(tab)
-  replace_from(tab, "triangle.svg", svg(triangle))
+  replace_from(tab, "triangle.svg", svg(red_triangle))
   expect paths(tab, "#board") == ["M480 120L880 840L80 840Z"] and not tab.is_visible("Mirror")
   expect tab.is_visible("That removed 1 pin, which no longer fit.")
   keyframe = saved(tab).keyframes[3]
@@ -188,11 +177,11 @@ test "a refusal leaves the pen down, and one Undo takes back a replacement whate
   count = each(2, 3)
   tab = open_drawing(Story.sample())
   tab.click("Pen")
-  for (x, y) in [(200, 200), (600, 200), (400, 600)][..count] { click_at(tab, "#board", x, y) }
+  place_corners(tab, triangle[..count])
   replace_from(tab, "hello.svg", "hello")
   expect tab.count(css("#board .corner")) == count and tab.stored(:unsent, "story") is none
 
-  replace_from(tab, "triangle.svg", svg(triangle))
+  replace_from(tab, "triangle.svg", svg(red_triangle))
   expect paths(tab, "#board") == ["M480 120L880 840L80 840Z"]
   tab.click("Undo")
   expect paths(tab, "#board").size == if count == 3 { 6 } else { 5 }

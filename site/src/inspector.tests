@@ -1,7 +1,7 @@
 import test_tabs { css, open_tab, wait }
-import ./driver { click_at, open_drawing, open_with }
+import ./driver { open_drawing, open_with, place_corners }
 import ./rules/helpers {
-  briefly_twisting_story, polygon, spinning_story, square, story_of, twisting_story,
+  bow_tie, briefly_twisting_story, spinning_story, square, story_of, twisting_story,
 }
 import ./rules/story { Story }
 
@@ -49,8 +49,7 @@ test "an outline that collapses on the way says so" {
 }
 
 test "a crossing is ringed where it is" {
-  bow_tie = polygon([(0, 0), (300, 300), (300, 100), (0, 100)])
-  tab = open_with(story_of([[bow_tie], []]))
+  tab = open_with(story_of([[bow_tie()], []]))
   tab.type("Playhead", "78")
   expect tab.texts(css(".verdict")) == ["Crosses itself at 1 spot"]
 
@@ -60,7 +59,7 @@ test "a crossing is ringed where it is" {
 }
 
 test "a crossing's ring keeps its size on the screen when zoomed in" {
-  tab = open_with(story_of([[polygon([(0, 0), (300, 300), (300, 100), (0, 100)])], []]))
+  tab = open_with(story_of([[bow_tie()], []]))
   expect tab.attribute(css(".crossing"), "r") == "46"
   tab.click("Zoom in")
   wait(1s)
@@ -77,7 +76,7 @@ const to_pin =
 test "the advice for an outline that's drawn crossing itself is to mend it, and not to pin" {
   tab = open_drawing(Story.sample())
   tab.click("Pen")
-  for (x, y) in [(200, 200), (600, 600), (600, 200), (200, 600)] { click_at(tab, "#board", x, y) }
+  place_corners(tab, [(200, 200), (600, 600), (600, 200), (200, 600)])
   tab.click("Match")
   tab.type("Playhead", "0")
   expect tab.texts(css(".advice")) == [to_mend("Bowl")]
@@ -86,7 +85,7 @@ test "the advice for an outline that's drawn crossing itself is to mend it, and 
 test "the advice names the icon that's drawn crossing itself, and not its neighbors" {
   var drawings = List.filled(3, [square(0, 0, 300)].list())
   crossed = each(0..3)
-  drawings[crossed] = [polygon([(0, 0), (300, 300), (300, 100), (0, 100)])]
+  drawings[crossed] = [bow_tie()]
   tab = open_with(story_of(drawings))
   expect tab.texts(css(".advice")) == [to_mend(["A", "B", "C"][crossed])]
 }
@@ -94,6 +93,6 @@ test "the advice names the icon that's drawn crossing itself, and not its neighb
 test "pins are still advised for a twist between two sound drawings" {
   var story = twisting_story()
   expect open_with(story).texts(css(".advice")) == ["To untangle one, {to_pin}"]
-  story.keyframes[1].icon.outlines.push(polygon([(0, 0), (300, 300), (300, 100), (0, 100)]))
+  story.keyframes[1].icon.outlines.push(bow_tie())
   expect open_with(story).texts(css(".advice")) == [to_mend("B"), "To untangle any other, {to_pin}"]
 }

@@ -1,15 +1,10 @@
-import test_tabs { BrowserTab, css, open_tab, role }
-import ./driver { at_seconds, drag_through, hold_through, open_with, paths }
+import test_tabs { BrowserTab, css, open_tab }
+import ./driver { add_icon, at_seconds, drag_through, enter_in, hold_through, open_with, paths }
 import ./rules/helpers { twisting_story }
 
 with test_tabs
 
 fn names(tab: BrowserTab) -> List<Text> { tab.texts(css(".keyframe")) }
-
-fn add_icon(tab: BrowserTab, item: Str) {
-  tab.click("Add icon")
-  tab.click(role(:menuitem, item))
-}
 
 test "an icon can be dragged past another, and the steps follow" {
   tab = open_tab("/")
@@ -41,8 +36,7 @@ test "an icon can be moved by the arrow keys, or by typing its time" {
   tab = open_tab("/")
   tab.press_in("Scooter at 2.00 s", "right")
   expect tab.is_focused("Scooter at 2.10 s")
-  tab.type("At (s)", "99")
-  tab.press("enter")
+  enter_in(tab, "At (s)", "99")
   expect names(tab) == ["Bowl", "House", "Scooter"] and tab.is_visible("Scooter at 30.00 s")
 }
 

@@ -1,5 +1,7 @@
 import test_tabs { css, open_tab }
-import ./driver { click_at, drag_through, hold_through, open_drawing, paths }
+import ./driver {
+  drag_through, hold_through, open_drawing, paths, place_corners, triangle, triangle_path,
+}
 import ./rules/helpers { square, story_of }
 
 with test_tabs
@@ -46,17 +48,17 @@ test "whatever a handle does for the pointer, the keys can do too" {
 test "the pen takes back a corner at Undo, and closes at Enter" {
   tab = open_drawing(story_of([[], []]))
   tab.press("p")
-  for (x, y) in [(200, 200), (600, 200), (400, 600), (100, 100)] { click_at(tab, "#board", x, y) }
+  place_corners(tab, triangle + [(100, 100)])
   tab.press("ctrl+z")
   tab.press("enter")
-  expect paths(tab, "#board") == ["M200 200L600 200L400 600Z"]
+  expect paths(tab, "#board") == [triangle_path]
 }
 
 test "the Undo button and its key both take back the pen's corner, and leave earlier work alone" {
   tab = open_drawing(story_of([[], []]))
   tab.click("Sky")
   tab.press("p")
-  for (x, y) in [(200, 200), (600, 200)] { click_at(tab, "#board", x, y) }
+  place_corners(tab, triangle[..2])
   if each(true, false) { tab.click("Undo") } else { tab.press("ctrl+z") }
   expect tab.count(css(".corner")) == 1 and tab.attribute("Sky", "aria-pressed") == "true"
 }
@@ -92,7 +94,7 @@ test "Space plays when nothing has the focus, and the help opens with a question
 test "Enter on the pen's Cancel button cancels" {
   tab = open_drawing(story_of([[], []]))
   tab.press("p")
-  for (x, y) in [(200, 200), (600, 200), (400, 600)] { click_at(tab, "#board", x, y) }
+  place_corners(tab, triangle)
   tab.press_in("Cancel", "enter")
   expect paths(tab, "#board") == [] and tab.count(css(".corner")) == 0
 }
@@ -102,7 +104,7 @@ fn after_using(control: Str, key: Str?) -> List<Text> {
   tab = open_tab("/", browser: key else "mouse")
   if not control.contains("corner") {
     for letter in ["d", "p"] { tab.press(letter) }
-    for (x, y) in [(200, 200), (600, 200), (400, 600)] { click_at(tab, "#board", x, y) }
+    place_corners(tab, triangle)
   }
 
   if key is some(name) { tab.press_in(control, name) } else { tab.click(control) }

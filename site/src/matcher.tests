@@ -1,6 +1,8 @@
 import json
-import test_tabs { BrowserTab, becomes_true, css, open_tab, role, wait }
-import ./driver { go_to_drawing, open_with, paths }
+import test_tabs { BrowserTab, becomes_true, css, open_tab, wait }
+import ./driver {
+  add_icon, enter_in, go_to_drawing, open_project, open_with, paths, press_corner, replace_from,
+}
 import ./rules/export { matched_paths }
 import ./rules/film { Film }
 import ./rules/helpers { polygon, square, story_of }
@@ -156,9 +158,7 @@ test "a choice is one step of Undo, and is saved in the browser and in a project
 
   for control in ["Project", "Save the project"] { tab.click(control) }
   other = open_tab("/", browser: "another")
-  other.add_file("mine.json", "application/json", tab.downloads()[0].body)
-  other.click("Project")
-  other.type(css(".project-menu input[type=file]"), "mine.json")
+  open_project(other, "mine.json", tab.downloads()[0].body)
   other.click("Bowl → Scooter")
   expect rows(other) == steam_apart_rows
 }
@@ -209,8 +209,7 @@ test "a choice goes with a new tone or a new drawing, and not with the tone that
   open_outline(tab, icon, 3)
   if change == "a file" {
     // Its third outline is Solid too.
-    tab.add_file("new.svg", "image/svg+xml", svg(squares(4)))
-    tab.type(css(".properties input[type=file]"), "new.svg")
+    replace_from(tab, "new.svg", svg(squares(4)))
   } else {
     if change != "the same tone" { tab.click("Soft") }
     tab.click("Solid")
@@ -223,8 +222,7 @@ test "a choice goes with a new tone or a new drawing, and not with the tone that
 test "a copy of an icon doesn't get its choices, which stay with the original" {
   tab = open_with(story_of([[square(0, 0, 100)], [square(200, 0, 100)]]))
   press_row(tab, 1, "Keep apart")
-  tab.click("Add icon")
-  tab.click(role(:menuitem, "Copy of the last"))
+  add_icon(tab, "Copy of the last")
   show_step(tab, "B → B copy")
   expect rows(tab) == ["Melts"]
   tab.click("A → B")
@@ -233,8 +231,7 @@ test "a copy of an icon doesn't get its choices, which stay with the original" {
 
 fn move_icon(tab: BrowserTab, icon: Str, time: Str) {
   tab.click(icon)
-  tab.type("At (s)", time)
-  tab.press("enter")
+  enter_in(tab, "At (s)", time)
 }
 
 test "a choice waits while another icon is between, and works in either order" {
@@ -255,7 +252,7 @@ test "a choice waits while another icon is between, and works in either order" {
 }
 
 fn pin_steam_to_wheel(tab: BrowserTab) {
-  for icon in ["Bowl", "Scooter"] { tab.press_in("{icon}, outline 3, corner 1", "enter") }
+  for icon in ["Bowl", "Scooter"] { press_corner(tab, icon, 3, 1) }
 }
 
 test "outlines that are pinned together aren't kept apart, and the page says why" {

@@ -1,5 +1,5 @@
-import test_tabs { BrowserTab, css, open_tab }
-import ./driver { click_at, drag_through, open_drawing, open_with, paths }
+import test_tabs { BrowserTab, css }
+import ./driver { click_at, drag_through, open_drawing, open_with, paths, press_corner }
 import ./rules/helpers { square, story_of }
 import ./rules/story { Story }
 
@@ -11,10 +11,6 @@ fn open_squares() -> BrowserTab {
   tab = open_with(story_of([[square(100, 100, 200)], second, [square(100, 500, 200)]]))
   tab.type("Playhead", "78")
   tab
-}
-
-fn press_corner(tab: BrowserTab, icon: Str, corner: Int, outline: Int = 1) {
-  tab.press_in("{icon}, outline {outline}, corner {corner}", "enter")
 }
 
 fn hint(tab: BrowserTab) -> Text { tab.texts(css(".hint p"))[0] }
@@ -38,8 +34,8 @@ test "two clicks near corners pin them, and the outline then passes through the 
 
 test "a pin can be made from either side, undone, and kept over a reload" {
   tab = open_squares()
-  press_corner(tab, "B", 2)
-  press_corner(tab, "A", 1)
+  press_corner(tab, "B", 1, 2)
+  press_corner(tab, "A", 1, 1)
   tab.click("Undo")
   expect pin_count(tab) == 0
   tab.click("Redo")
@@ -53,31 +49,31 @@ test "a pin can be made from either side, undone, and kept over a reload" {
 test "a pin that can't be kept is refused with the reason, and another corner can be tried" {
   tab = open_squares()
   for corner in [1, 3] {
-    press_corner(tab, "A", corner)
-    press_corner(tab, "B", corner)
+    press_corner(tab, "A", 1, corner)
+    press_corner(tab, "B", 1, corner)
   }
 
-  press_corner(tab, "A", 2)
+  press_corner(tab, "A", 1, 2)
   expect tab.count(css(".ruled-out")) == 5
-  press_corner(tab, "B", 4)
+  press_corner(tab, "B", 1, 4)
   expect hint(tab) == "That pin would cross the others, and turn the outline inside out."
-  press_corner(tab, "B", 1, outline: 2)
+  press_corner(tab, "B", 2, 1)
   expect hint(tab).starts_with("Those outlines have different tones.") and pin_count(tab) == 2
-  press_corner(tab, "B", 2)
+  press_corner(tab, "B", 1, 2)
   expect tab.texts(css("#icon-first .pin")) == ["1", "3", "2"]
 }
 
 test "half a pin is dropped by a second click or by Cancel, and doesn't carry into the next step" {
   tab = open_squares()
-  press_corner(tab, "A", 1)
-  press_corner(tab, "A", 1)
+  press_corner(tab, "A", 1, 1)
+  press_corner(tab, "A", 1, 1)
   expect hint(tab) == "Click a corner of A and one of B to pin them together."
-  press_corner(tab, "A", 1)
+  press_corner(tab, "A", 1, 1)
   tab.click("Cancel")
-  press_corner(tab, "B", 1)
+  press_corner(tab, "B", 1, 1)
   expect hint(tab) == "Now click the corner of A that it should meet."
   tab.type("Playhead", "200")
-  press_corner(tab, "B", 1)
+  press_corner(tab, "B", 1, 1)
   expect hint(tab) == "Now click the corner of C that it should meet." and tab.is_disabled("Undo")
 }
 

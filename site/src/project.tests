@@ -1,5 +1,8 @@
 import test_tabs { BrowserTab, css, open_tab }
-import ./driver { click_at, drag_through, open_drawing, open_with, paths, peak }
+import ./driver {
+  drag_through, enter_in, open_drawing, open_project, open_with, paths, peak, place_corners,
+  triangle, triangle_path,
+}
 import ./rules/helpers { flattened_story, point, twisting_story }
 
 with test_tabs
@@ -9,12 +12,6 @@ fn choose(tab: BrowserTab, item: Str) {
   tab.click(item)
 }
 
-fn open_named(tab: BrowserTab, name: Str, contents: [u8]) {
-  tab.add_file(name, "application/json", contents)
-  tab.click("Project")
-  tab.type(css(".project-menu input[type=file]"), name)
-}
-
 test "a saved project opens again with its pins, and starting afresh can be undone" {
   tab = open_with(twisting_story())
   choose(tab, "Save the project")
@@ -22,7 +19,7 @@ test "a saved project opens again with its pins, and starting afresh can be undo
   answer(tab, "Replace")
   expect tab.texts(css(".keyframe")) == ["Icon 1", "Icon 2"] and tab.value("Name") == "Icon 1"
   choose(tab, "Start from the sample")
-  open_named(tab, "mine.json", tab.downloads()[0].body)
+  open_project(tab, "mine.json", tab.downloads()[0].body)
   expect tab.texts(css(".keyframe")) == ["A", "B"] and tab.is_visible("Remove 4 pins")
   tab.click("Undo")
   expect tab.texts(css(".keyframe")) == ["Bowl", "Scooter", "House"]
@@ -31,7 +28,7 @@ test "a saved project opens again with its pins, and starting afresh can be undo
 test "a file that breaks the rules is refused, and nothing changes" {
   tab = open_tab("/")
   crowded = json.encode(Story.sample()).replace(`"frame":120`, `"frame":1`)
-  open_named(tab, "crowded.json", crowded)
+  open_project(tab, "crowded.json", crowded)
   expect tab.is_visible("crowded.json isn't a project that was saved from this page.")
   expect tab.is_disabled("Undo")
 }
@@ -40,7 +37,7 @@ test "a flattened arc is made shallower, and the page says so, however its story
   tab = open_tab("/")
   old_story = json.encode(flattened_story())
   match each("file", "save", "older save", "other tab") {
-    "file" => open_named(tab, "old.json", old_story)
+    "file" => open_project(tab, "old.json", old_story)
     "other tab" => tab.store(:unsent, "story", old_story)
     way => {
       tab.store(if way == "save" { :unsent } else { :local }, "story", old_story)
@@ -63,7 +60,7 @@ test "only the arcs that were off the board are counted, and not until their fil
   expect not tab.screen().contains("ran off the board")
 
   story.keyframes[1].icon.outlines = List.filled(2, flattened_story().keyframes[0].icon.outlines[0])
-  open_named(tab, "old.json", json.encode(story))
+  open_project(tab, "old.json", json.encode(story))
   expect not tab.screen().contains("ran off the board")
   answer(tab, "Replace")
   expect tab.is_visible("Changed 2 arcs that ran off the board, by making them shallower.")
@@ -109,17 +106,17 @@ test "a copy that's saved first opens again, with no question on the sample" {
   expect file.name == "order-status-project.json"
   expect tab.texts(css(".keyframe")) == ["Bowl", "Scooter", "House"] and not is_asking(tab)
   tab.reload()
-  open_named(tab, "mine.json", file.body)
+  open_project(tab, "mine.json", file.body)
   expect not is_asking(tab) and first_icon(tab) == [box]
 }
 
 test "a file is only asked about if it's a project, and Undo takes back Replace" {
   tab = draw_box()
-  open_named(tab, "hello.json", "hello")
+  open_project(tab, "hello.json", "hello")
   expect tab.is_visible("hello.json isn't a project that was saved from this page.")
   expect not is_asking(tab) and first_icon(tab) == [box]
   tab.press("escape")
-  open_named(tab, "theirs.json", json.encode(twisting_story()))
+  open_project(tab, "theirs.json", json.encode(twisting_story()))
   expect tab.has_text(css("dialog"), "theirs.json would take the place of yours")
   answer(tab, "Replace")
   expect tab.texts(css(".keyframe")) == ["A", "B"] and tab.downloads().is_empty()
@@ -130,18 +127,16 @@ test "a file is only asked about if it's a project, and Undo takes back Replace"
 fn open_pen(corners: [(Int, Int)]) -> BrowserTab {
   tab = open_drawing(Story.sample())
   for target in ["Snap", "Pen"] { tab.click(target) }
-  for (x, y) in corners { click_at(tab, "#board", x, y) }
+  place_corners(tab, corners)
   tab
 }
-
-const triangle: List<(Int, Int)> = [(200, 200), (600, 200), (400, 600)]
 
 test "the copy has the pen's outline, and is what \"Save the project\" gives" {
   tab = open_pen(triangle)
   choose(tab, "Start from blank")
   answer(tab, "Save a copy first")
   tab.click("Undo")
-  expect first_icon(tab).has("M200 200L600 200L400 600Z")
+  expect first_icon(tab).has(triangle_path)
   choose(tab, "Save the project")
   expect tab.downloads()[0].body == tab.downloads()[1].body
 }
@@ -178,8 +173,7 @@ fn begin_with(work: Work) -> BrowserTab {
   tab = open_tab("/")
   if work == :renamed_sample {
     tab.click("Draw")
-    tab.type("Name", "Soup")
-    tab.press("enter")
+    enter_in(tab, "Name", "Soup")
   } else {
     choose(tab, "Start from blank")
     tab.type("Easing", "Steady")
@@ -190,7 +184,7 @@ fn begin_with(work: Work) -> BrowserTab {
 
 fn use_menu(tab: BrowserTab, item: Str) {
   if item == "Open a project…" {
-    open_named(tab, "theirs.json", json.encode(twisting_story()))
+    open_project(tab, "theirs.json", json.encode(twisting_story()))
   } else {
     choose(tab, item)
   }

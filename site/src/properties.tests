@@ -1,5 +1,7 @@
 import test_tabs { BrowserTab, css, open_tab }
-import ./driver { drag_through, go_to_drawing, open_drawing, paths, points_of }
+import ./driver {
+  drag_through, enter_in, go_to_drawing, open_drawing, paths, points_of, press_corner,
+}
 import ./rules/helpers { flattened_story, point, polygon, spot, story_of }
 import ./rules/pinboard { add_pin }
 
@@ -17,10 +19,8 @@ fn open_triangle() -> BrowserTab {
 
 test "an icon can be renamed, but not to nothing" {
   tab = open_triangle()
-  tab.type("Name", " Cooking ")
-  tab.press("enter")
-  tab.type("Name", "  ")
-  tab.press("enter")
+  enter_in(tab, "Name", " Cooking ")
+  enter_in(tab, "Name", "  ")
   expect tab.texts(css(".keyframe")) == ["Cooking", "B"] and tab.value("Name") == "Cooking"
 }
 
@@ -91,7 +91,7 @@ test "a Front box in a hub is painted over it, has no partner, and can't be pinn
   tab.click("Bowl → Scooter")
   expect paths(tab, "#frame").last() == "M210 730L230 730L230 750L210 750Z"
 
-  tab.press_in("Scooter, outline 7, corner 1", "enter")
-  tab.press_in("Bowl, outline 2, corner 1", "enter")
+  press_corner(tab, "Scooter", 7, 1)
+  press_corner(tab, "Bowl", 2, 1)
   expect tab.has_text(css(".hint p"), "different tones") and tab.count(css(".pin")) == 0
 }

@@ -1,5 +1,8 @@
-import test_tabs { BrowserTab, css, open_tab, role }
-import ./driver { at_seconds, click_at, drag_through, hold_through, open_drawing, paths, store }
+import test_tabs { BrowserTab, css }
+import ./driver {
+  add_icon, at_seconds, click_at, drag_through, enter_in, hold_through, open_drawing, paths,
+  place_corners, store, triangle, triangle_path,
+}
 import ./rules/helpers { square, story_of }
 import ./rules/story { Story }
 
@@ -14,71 +17,69 @@ fn open_blank(tool_name: Str) -> BrowserTab {
 test "the pen closes an outline at its first corner, and a double click is only one corner" {
   tab = open_blank("Pen")
   expect tab.count(css(".blank")) == 1
-  for (x, y) in [(203, 198), (600, 200), (600, 200)] { click_at(tab, "#board", x, y) }
+  place_corners(tab, [(203, 198), (600, 200), (600, 200)])
   expect tab.is_disabled("Close outline")
-  for (x, y) in [(400, 600), (212, 210)] { click_at(tab, "#board", x, y) }
-  expect paths(tab, "#board") == ["M200 200L600 200L400 600Z"]
+  place_corners(tab, [(400, 600), (212, 210)])
+  expect paths(tab, "#board") == [triangle_path]
   expect tab.attribute("Select", "aria-pressed") == "true" and tab.count(css(".corner")) == 3
-}
-
-const triangle = "M200 200L600 200L400 600Z"
-
-fn place_three_corners(tab: BrowserTab) {
-  for (x, y) in [(200, 200), (600, 200), (400, 600)] { click_at(tab, "#board", x, y) }
 }
 
 test "a look at the Match screen closes the pen's outline, as a step that can be undone" {
   tab = open_blank("Pen")
-  place_three_corners(tab)
+  place_corners(tab, triangle)
   tab.click("Match")
-  expect paths(tab, "#icon-first") == [triangle]
+  expect paths(tab, "#icon-first") == [triangle_path]
   tab.click("Undo")
   expect paths(tab, "#icon-first") == []
 }
 
-// Each is a button to click, a key to press, or the name of a longer way to get distracted.
-fn wander_off(tab: BrowserTab, way: Str) {
+// The ways to get distracted while the pen is down.
+type Distraction =
+  | key(Text)
+  | button(Text)
+  | add_icon
+  | move_another_past
+  | move_this_past
+  | remove_and_undo
+  | restart_and_undo
+
+fn wander_off(tab: BrowserTab, way: Distraction) {
   match way {
-    "add an icon" => for target in ["Add icon", role(:menuitem, "Blank")] { tab.click(target) }
-    "move another past" => drag_through(tab, at_seconds(tab, [2.0, 0.0]), target: css(".lane"))
-    "move this past" => {
-      tab.type("At (s)", "9")
-      tab.press("enter")
-    }
-    "remove and undo" => for target in ["Remove this icon", "Undo"] { tab.click(target) }
-    "restart and undo" => for target in ["Project", "Start from the sample", "Replace", "Undo"] {
+    :key(key) => tab.press(key)
+    :button(label) => tab.click(label)
+    :add_icon => add_icon(tab, "Blank")
+    :move_another_past => drag_through(tab, at_seconds(tab, [2.0, 0.0]), target: css(".lane"))
+    :move_this_past => enter_in(tab, "At (s)", "9")
+    :remove_and_undo => for target in ["Remove this icon", "Undo"] { tab.click(target) }
+    :restart_and_undo => for target in ["Project", "Start from the sample", "Replace", "Undo"] {
       tab.click(target)
     }
-    "p" | "m" => tab.press(way)
-    else => tab.click(way)
   }
 }
 
 test "however the pen is left, its outline ends up in the icon that it was begun on" {
   set_time_limit(120s)
+  way = each(
+    Distraction.key("p"),
+    :key("m"),
+    :button("Select"),
+    :button("Circle"),
+    :button("B at 2.00 s"),
+    :button("B → C"),
+    :add_icon,
+    :move_another_past,
+    :move_this_past,
+    :remove_and_undo,
+    :restart_and_undo,
+  )
+
   var story = story_of([[], [], []])
   _ = story.move(0, 60)
   tab = open_drawing(story)
   tab.click("Pen")
-  place_three_corners(tab)
-  wander_off(
-    tab,
-    each(
-      "p",
-      "m",
-      "Select",
-      "Circle",
-      "B at 2.00 s",
-      "B → C",
-      "add an icon",
-      "move another past",
-      "move this past",
-      "remove and undo",
-      "restart and undo",
-    ),
-  )
-
-  expect paths(tab, `.keyframe[aria-label^="A at"]`) == [triangle]
+  place_corners(tab, triangle)
+  wander_off(tab, way)
+  expect paths(tab, `.keyframe[aria-label^="A at"]`) == [triangle_path]
   expect tab.count(css(".keyframe .fill")) == 1
 }
 
@@ -89,8 +90,8 @@ fn upset(tab: BrowserTab, way: Upset, take story: Story, index: Size) {
   match way {
     :redo => return tab.press("ctrl+shift+z")
     :remove => return tab.click("Remove this icon")
-    :add => return wander_off(tab, "add an icon")
-    :pass => return wander_off(tab, "move another past")
+    :add => return wander_off(tab, :add_icon)
+    :pass => return wander_off(tab, :move_another_past)
     :moved => _ = story.move(index, if index == 0 { 180 } else { 0 })
     :removed => story.remove(index)
     :renamed => story.keyframes[index].icon.name = "Renamed"
@@ -110,15 +111,14 @@ test "whatever changes the story under the pen, its corners never end up on anot
   index = if way == :add { story.move(2, 1800) } else { 0 }
   tab = open_drawing(story)
   if way == :redo {
-    wander_off(tab, "move this past")
+    wander_off(tab, :move_this_past)
     tab.click("Undo")
   }
 
   for target in [css("#keyframe-{index}"), "Pen"] { tab.click(target) }
-  corners = [(200, 200), (600, 200), (400, 600)]
-  for (x, y) in corners[..placed] { click_at(tab, "#board", x, y) }
+  place_corners(tab, triangle[..placed])
   upset(tab, way, story, index)
-  for (x, y) in corners[placed..] { click_at(tab, "#board", x, y) }
+  place_corners(tab, triangle[placed..])
   tab.click("Select")
 
   owners: List<Text> = match way {
@@ -135,10 +135,9 @@ test "whatever changes the story under the pen, its corners never end up on anot
 // The Bowl's move past the Scooter is there to redo, and the pen has three corners on the Bowl.
 fn draw_after_undo() -> BrowserTab {
   tab = open_drawing(Story.sample())
-  tab.type("At (s)", "3")
-  tab.press("enter")
+  enter_in(tab, "At (s)", "3")
   for target in ["Undo", "Bowl at 0.00 s", "Pen"] { tab.click(target) }
-  for (x, y) in [(40, 40), (200, 40), (200, 200)] { click_at(tab, "#board", x, y) }
+  place_corners(tab, triangle)
   tab
 }
 
@@ -176,7 +175,7 @@ test "the pen is refused at its first corner if there's no room for its outline"
 
 test "a half-drawn outline doesn't follow to another icon" {
   tab = open_blank("Pen")
-  place_three_corners(tab)
+  place_corners(tab, triangle)
   expect tab.is_visible("Close outline")
   tab.click("B at 2.00 s")
   expect not tab.is_visible("Close outline") and tab.count(css(".sketch")) == 0

@@ -1,21 +1,16 @@
 import json
 import test_tabs { BrowserTab, css, open_tab, wait }
-import ./driver { open_with }
+import ./driver { enter_in, open_with, press_corner }
 import ./rules/helpers { square, story_of }
 
 with test_tabs
-
-fn set_rest(tab: BrowserTab, time: Str) {
-  tab.type("Rests (s)", time)
-  tab.press("enter")
-}
 
 fn first_melt(tab: BrowserTab) -> Text { tab.texts(css(".melt"))[0] }
 
 test "a change can be undone and redone, and outlasts a reload" {
   tab = open_tab("/")
   expect tab.is_disabled("Undo") and tab.is_disabled("Redo")
-  set_rest(tab, "1.5")
+  enter_in(tab, "Rests (s)", "1.5")
   expect first_melt(tab) == "melts for 0.50 s"
   tab.click("Undo")
   expect first_melt(tab) == "melts for 1.40 s" and tab.value("Rests (s)") == "0.6"
@@ -26,9 +21,9 @@ test "a change can be undone and redone, and outlasts a reload" {
 
 test "a rest that's out of range is brought back into it" {
   tab = open_tab("/")
-  set_rest(tab, "-3")
+  enter_in(tab, "Rests (s)", "-3")
   expect tab.value("Rests (s)") == "0" and first_melt(tab) == "melts for 2.00 s"
-  set_rest(tab, "1e300")
+  enter_in(tab, "Rests (s)", "1e300")
   expect tab.value("Rests (s)") == "5" and first_melt(tab) == "melts for 0.20 s"
 }
 
@@ -68,7 +63,7 @@ test "a timing field has the same effect whether or not the story is playing" {
 
 test "two tabs take turns without erasing each other's work" {
   (first, second) = (open_tab("/"), open_tab("/"))
-  set_rest(first, "1")
+  enter_in(first, "Rests (s)", "1")
   second.type("Easing", "Steady")
   expect first_melt(second) == "melts for 1.00 s"
   expect first.value("Easing") == "steady" and first.is_disabled("Undo")
@@ -76,7 +71,7 @@ test "two tabs take turns without erasing each other's work" {
 
 test "the open story stays if its save is erased" {
   tab = open_tab("/")
-  set_rest(tab, "1")
+  enter_in(tab, "Rests (s)", "1")
   tab.store(:unsent, "story", none)
   expect first_melt(tab) == "melts for 1.00 s"
   tab.reload()
@@ -85,7 +80,7 @@ test "the open story stays if its save is erased" {
 
 test "only another story can replace the open one or its history" {
   (tab, other) = (open_tab("/"), open_tab("/"))
-  set_rest(tab, "1")
+  enter_in(tab, "Rests (s)", "1")
   tab.store(:unsent, "story", each(none, some(""), some("null"), some(`{"keyframes":[]}`)))
   expect first_melt(tab) == "melts for 1.00 s" and first_melt(other) == "melts for 1.00 s"
   tab.click("Undo")
@@ -94,7 +89,7 @@ test "only another story can replace the open one or its history" {
 
 test "a change is saved where a crash can't take it" {
   tab = open_tab("/")
-  set_rest(tab, "1")
+  enter_in(tab, "Rests (s)", "1")
   expect (tab.stored(:unsent, "story") else "").contains(`"rest":60`)
 }
 
@@ -102,7 +97,7 @@ test "work that an earlier version of the page saved is opened, and carried on w
   tab = open_tab("/")
   tab.store(:local, "story", json.encode(story_of([[], []])))
   tab.reload()
-  set_rest(tab, "1")
+  enter_in(tab, "Rests (s)", "1")
   tab.reload()
   expect tab.texts(css(".keyframe")) == ["A", "B"] and first_melt(tab) == "melts for 1.00 s"
 }
@@ -110,7 +105,7 @@ test "work that an earlier version of the page saved is opened, and carried on w
 test "work goes on if the browser won't save it" {
   tab = open_tab("/")
   tab.set_storage_full(true)
-  set_rest(tab, "1")
+  enter_in(tab, "Rests (s)", "1")
   expect first_melt(tab) == "melts for 1.00 s"
   expect tab.screen().contains("save")
 }
@@ -126,7 +121,7 @@ test "a damaged save gives the sample, and says so" {
 test "the last icon's rest sets how long the story is" {
   tab = open_tab("/")
   tab.click("House at 4.00 s")
-  set_rest(tab, "2")
+  enter_in(tab, "Rests (s)", "2")
   expect tab.attribute("Playhead", "max") == "360" and not tab.is_visible("Easing")
 }
 
@@ -136,7 +131,7 @@ test "a pin that can't be kept is dropped as a save is read, and doesn't block t
   by_hand.keyframes[0].icon.outlines[0].corners[0].pins.push(1)
   by_hand.keyframes[1].icon.outlines[1].corners[0].pins.push(1)
   tab = open_with(by_hand)
-  tab.press_in("A, outline 1, corner 1", "enter")
-  tab.press_in("B, outline 1, corner 1", "enter")
+  press_corner(tab, "A", 1, 1)
+  press_corner(tab, "B", 1, 1)
   expect tab.is_visible("Remove 1 pin")
 }

@@ -1,4 +1,5 @@
 import test_tabs { css, open_tab, wait }
+import ./driver { enter_in }
 
 with test_tabs
 
@@ -55,7 +56,6 @@ test "a rest that's cut short says how long it really is" {
   )
 
   tab.click(icon)
-  tab.type("Rests (s)", rest)
-  tab.press("enter")
+  enter_in(tab, "Rests (s)", rest)
   expect tab.texts(css(".cut-short")).join("") == note and tab.value("Rests (s)") == rest
 }

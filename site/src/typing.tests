@@ -1,7 +1,7 @@
-import test_tabs { BrowserTab, css, open_blank_tab, wait }
+import test_tabs { BrowserTab, css, wait }
 import ./driver {
   Pointer, at_seconds, click_at, drag_through, go_to_drawing, hold_through, open_drawing, open_with,
-  saved, store,
+  place_corners, saved, store, triangle,
 }
 import ./rules/apart { Apart }
 import ./rules/helpers { spot, square, story_of, twisting_story }
@@ -130,9 +130,7 @@ fn prepare(tab: BrowserTab, job: Job) {
   if job.is_on_draw { go_to_drawing(tab, "A at 0.00 s") }
   if job == :pin { click_at(tab, "#icon-first", 300, 100) }
   if job is :corner | :discard { tab.press("p") }
-  if job == :discard {
-    for (x, y) in [(40, 40), (200, 40), (200, 200)] { click_at(tab, "#board", x, y) }
-  }
+  if job == :discard { place_corners(tab, triangle) }
 }
 
 fn perform(tab: BrowserTab, pointer: Pointer, job: Job) {

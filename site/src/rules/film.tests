@@ -1,5 +1,5 @@
 import ./helpers {
-  briefly_twisting_story, polygon, spinning_story, spot, square, story_of, twisting_story,
+  bow_tie, briefly_twisting_story, polygon, spinning_story, spot, square, story_of, twisting_story,
 }
 import ./outline { Outline }
 import ./pinboard { add_pin }
@@ -14,8 +14,7 @@ test "just the frames that are inside out are reported" {
 }
 
 test "an outline that's drawn crossing itself is reported while its icon rests" {
-  bow_tie = polygon([(0, 0), (300, 300), (300, 100), (0, 100)])
-  film = Film(story_of([[], [bow_tie], []]))
+  film = Film(story_of([[], [bow_tie()], []]))
   expect film.twists.map(it => it.step) == [0, 1]
   expect film.is_twisted_at(120) and film.is_twisted_at(150)
   expect not film.is_twisted_at(0) and not film.is_twisted_at(240)
@@ -38,7 +37,7 @@ test "a twist that's over between two frames is reported at the first of them" {
 
 test "a twist in any one of the outlines is reported" {
   var outlines: List<Outline> = [square(500, 0, 100), square(700, 0, 100)]
-  outlines.insert(each(0..3), polygon([(0, 0), (300, 300), (300, 100), (0, 100)]))
+  outlines.insert(each(0..3), bow_tie())
   expect Film(story_of([outlines, outlines])).twists.map(it => (it.first, it.last)) == [(0, 156)]
 }
 

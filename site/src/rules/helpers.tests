@@ -23,6 +23,9 @@ pub fn square(x: Int, y: Int, side: Int, tone: Tone = :solid) -> Outline {
   polygon([(x, y), (x + side, y), (x + side, y + side), (x, y + side)], tone: tone)
 }
 
+// It crosses itself at (100, 100).
+pub fn bow_tie() -> Outline { polygon([(0, 0), (300, 300), (300, 100), (0, 100)]) }
+
 pub fn traces(outlines: [Outline]) -> List<Trace> { outlines.map(it => it.trace()) }
 
 // Each end is an outline's index and a corner's.
