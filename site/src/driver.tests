@@ -121,6 +121,9 @@ pub fn saved(tab: BrowserTab) -> Story {
   json.decode<Story>(tab.stored(:unsent, "story") else panic("nothing was saved"))
 }
 
+// What the timeline says of the first step, such as "melts for 1.40 s".
+pub fn first_melt(tab: BrowserTab) -> Text { tab.texts(css(".melt"))[0] }
+
 // The path of each outline in one of the page's drawings, from the back to the front.
 pub fn paths(tab: BrowserTab, drawing: Str) -> List<Text> {
   List.filled_by(tab.count(css("{drawing} .fill")), i => {

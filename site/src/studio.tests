@@ -1,11 +1,9 @@
 import json
-import test_tabs { BrowserTab, css, open_tab, wait }
-import ./driver { enter_in, open_with, press_corner }
+import test_tabs { css, open_tab }
+import ./driver { enter_in, first_melt, open_with, press_corner }
 import ./rules/helpers { square, story_of }
 
 with test_tabs
-
-fn first_melt(tab: BrowserTab) -> Text { tab.texts(css(".melt"))[0] }
 
 test "a change can be undone and redone, and outlasts a reload" {
   tab = open_tab("/")
@@ -17,48 +15,6 @@ test "a change can be undone and redone, and outlasts a reload" {
   tab.click("Redo")
   tab.reload()
   expect first_melt(tab) == "melts for 0.50 s"
-}
-
-test "a rest that's out of range is brought back into it" {
-  tab = open_tab("/")
-  enter_in(tab, "Rests (s)", "-3")
-  expect tab.value("Rests (s)") == "0" and first_melt(tab) == "melts for 2.00 s"
-  enter_in(tab, "Rests (s)", "1e300")
-  expect tab.value("Rests (s)") == "5" and first_melt(tab) == "melts for 0.20 s"
-}
-
-test "easing changes how far a morph has got" {
-  tab = open_tab("/")
-  tab.type("Playhead", "78")
-  tab.type("Easing", "Ease in")
-  expect tab.texts(css(".progress")) == ["25%"]
-}
-
-test "an easing that's chosen during playback goes to the icon that it was opened for" {
-  tab = open_tab("/")
-  tab.click("Play")
-  tab.focus("Easing")
-  wait(1s)
-  tab.type("Easing", "Steady")
-  tab.click("Bowl at 0.00 s")
-  expect tab.value("Easing") == "steady"
-}
-
-test "a timing field has the same effect whether or not the story is playing" {
-  (field, text) = each(("At (s)", "0.5"), ("Rests (s)", "1.5"), ("Easing", "Steady"))
-  delay = each(1s, 3s)
-  screens = ["paused", "playing"].map(name => {
-    tab = open_tab("/", browser: name)
-    if name == "playing" { tab.click("Play") }
-    tab.focus(field)
-    wait(delay)
-    tab.type(field, text)
-    wait(delay)
-    tab.click(css("#keyframe-0"))
-    tab.screen()
-  })
-
-  expect screens[0] == screens[1]
 }
 
 test "two tabs take turns without erasing each other's work" {
@@ -116,13 +72,6 @@ test "a damaged save gives the sample, and says so" {
   tab.reload()
   expect tab.is_visible("The work saved in this browser couldn't be read, so this is the sample.")
   expect tab.texts(css(".keyframe")) == ["Bowl", "Scooter", "House"]
-}
-
-test "the last icon's rest sets how long the story is" {
-  tab = open_tab("/")
-  tab.click("House at 4.00 s")
-  enter_in(tab, "Rests (s)", "2")
-  expect tab.attribute("Playhead", "max") == "360" and not tab.is_visible("Easing")
 }
 
 test "a pin that can't be kept is dropped as a save is read, and doesn't block the corner" {

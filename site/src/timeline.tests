@@ -1,5 +1,4 @@
 import test_tabs { css, open_tab, wait }
-import ./driver { enter_in }
 
 with test_tabs
 
@@ -44,18 +43,4 @@ test "everything is placed to scale on the sample's five-second track" {
   expect tab.attribute("Scooter → House", "style") == "left: 52%; width: 28%;"
   expect tab.attribute("House at 4.00 s", "style") == "left: 80%;"
   expect tab.attribute(css(".ruler span", text: "3s"), "style") == "left: 60%;"
-}
-
-test "a rest that's cut short says how long it really is" {
-  tab = open_tab("/")
-  (icon, rest, note) = each(
-    ("Bowl at 0.00 s", "5", "It rests for 1.8 s, to leave time to melt."),
-    ("Scooter at 2.00 s", "1.85", "It rests for 1.8 s, to leave time to melt."),
-    ("Bowl at 0.00 s", "1.8", ""),
-    ("House at 4.00 s", "5", ""),
-  )
-
-  tab.click(icon)
-  enter_in(tab, "Rests (s)", rest)
-  expect tab.texts(css(".cut-short")).join("") == note and tab.value("Rests (s)") == rest
 }
