@@ -124,6 +124,11 @@ pub fn saved(tab: BrowserTab) -> Story {
 // What the timeline says of the first step, such as "melts for 1.40 s".
 pub fn first_melt(tab: BrowserTab) -> Text { tab.texts(css(".melt"))[0] }
 
+// `chip` is an icon on the timeline.
+pub fn outline_count(tab: BrowserTab, chip: Str) -> Int {
+  tab.count(css(".keyframe[aria-label='{chip}'] .fill"))
+}
+
 // The path of each outline in one of the page's drawings, from the back to the front.
 pub fn paths(tab: BrowserTab, drawing: Str) -> List<Text> {
   List.filled_by(tab.count(css("{drawing} .fill")), i => {

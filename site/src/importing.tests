@@ -1,6 +1,6 @@
 import test_tabs { BrowserTab, css, open_tab }
 import ./driver {
-  add_icon, go_to_drawing, open_drawing, open_with, paths, place_corners, press_corner,
+  add_icon, go_to_drawing, open_drawing, open_with, paths, place_corners, points_of, press_corner,
   replace_from, saved, store, triangle,
 }
 import ./rules/helpers { point, story_of }
@@ -84,6 +84,18 @@ test "a bar that's lost behind a hole is imported as it was, and both commands s
     expect tab.is_visible("bar.svg was imported, but part of it is hidden behind white.")
   } else {
     expect not tab.screen().contains("hidden")
+  }
+}
+
+test "a shape that's cut off by a viewBox that isn't square is imported whole, with no notice" {
+  tab = open_tab("/")
+  add_from(tab, "cut.svg", svg(`<circle cx="12" cy="6" r="10"/>`).replace("0 0 24 24", "0 0 24 12"))
+  expect not tab.screen().contains("cut.svg")
+  [circle] = saved(tab).keyframes[3].icon.outlines else panic("there should be one outline")
+  corners = circle.corners.map(it => (it.x, it.y))
+  expect corners.sorted() == [(80, 480), (480, 80), (480, 880), (880, 480)]
+  for it in points_of(tab, "#keyframe-3") {
+    expect F64(it.x - 480).hypot(F64(it.y - 480)).is_near(400.0, 1.0)
   }
 }
 

@@ -169,6 +169,23 @@ test "a choice goes with a new tone or a new drawing, and not with the tone that
   expect apart_count(tab) == if change == "the same tone" { 2 } else { 0 }
 }
 
+test "a new tone ends an outline's pin and its keeping apart together, and one Undo brings back both" {
+  tab = keep_steam_apart()
+  tab.click("Scooter → House")
+  press_corner(tab, "Scooter", 3, 1)
+  press_corner(tab, "House", 2, 1)
+  open_outline(tab, "Scooter at 2.00 s", 3)
+  tab.click("Soft")
+  expect tab.is_visible("That removed 1 pin, which no longer fit.")
+  show_step(tab, "Bowl → Scooter")
+  expect apart_count(tab) == 0
+  tab.click("Undo")
+  expect rows(tab) == steam_apart_rows
+  tab.click("Scooter → House")
+  expect tab.is_visible("Scooter, outline 3, corner 1, pin 1")
+  expect tab.is_visible("House, outline 2, corner 1, pin 1")
+}
+
 test "a copy of an icon doesn't get its choices, which stay with the original" {
   tab = open_with(story_of([[square(0, 0, 100)], [square(200, 0, 100)]]))
   press_row(tab, 1, "Keep apart")

@@ -1,7 +1,7 @@
 import test_tabs { BrowserTab, css }
 import ./driver {
-  add_icon, at_seconds, click_at, drag_through, enter_in, hold_through, open_drawing, paths,
-  place_corners, store, triangle, triangle_path,
+  add_icon, at_seconds, click_at, drag_through, enter_in, hold_through, open_drawing, outline_count,
+  paths, place_corners, saved, store, triangle, triangle_path,
 }
 import ./rules/helpers { square, story_of }
 import ./rules/story { Story }
@@ -132,6 +132,17 @@ test "whatever changes the story under the pen, its corners never end up on anot
   expect tab.texts(css(".keyframe:has(.fill)")) == owners
 }
 
+test "the page says so if another tab removes the icon under the pen, and drops its corners" {
+  tab = open_drawing(Story.sample())
+  tab.click("Pen")
+  place_corners(tab, [(40, 40), (200, 40)])
+  expect tab.count(css("#board .corner")) == 2
+  open_drawing(Story.sample()).click("Remove this icon")
+  expect tab.is_visible("The icon that you were drawing on has gone, with its unfinished outline.")
+  expect tab.count(css("#board .corner")) == 0
+  expect outline_count(tab, "Scooter at 2.00 s") == 6 and outline_count(tab, "House at 4.00 s") == 3
+}
+
 // The Bowl's move past the Scooter is there to redo, and the pen has three corners on the Bowl.
 fn draw_after_undo() -> BrowserTab {
   tab = open_drawing(Story.sample())
@@ -139,10 +150,6 @@ fn draw_after_undo() -> BrowserTab {
   for target in ["Undo", "Bowl at 0.00 s", "Pen"] { tab.click(target) }
   place_corners(tab, triangle)
   tab
-}
-
-fn outline_count(tab: BrowserTab, chip: Str) -> Int {
-  tab.count(css(".keyframe[aria-label='{chip}'] .fill"))
 }
 
 test "Redo and its shortcut do nothing while the pen has corners on the board" {
@@ -171,6 +178,22 @@ test "the pen is refused at its first corner if there's no room for its outline"
   tab.click("Pen")
   click_at(tab, "#board", 200, 200)
   expect tab.count(css(".corner")) == 0 and tab.is_visible("An icon can have up to 12 outlines.")
+}
+
+test "the pen's 60th corner closes its outline, which then takes no more" {
+  set_time_limit(120s)
+  tab = open_drawing(Story.sample())
+  tab.click("Pen")
+  zigzag = List.filled_by(40, i => (80 + 20 * i, 100 + i % 2 * 60))
+  corners = zigzag + List.filled_by(20, i => (860 - 40 * i, 300))
+  place_corners(tab, corners[..59])
+  expect outline_count(tab, "Bowl at 0.00 s") == 5
+  place_corners(tab, corners[59..])
+  expect outline_count(tab, "Bowl at 0.00 s") == 6
+  expect tab.attribute("Select", "aria-pressed") == "true"
+  for key in ["]", "a"] { tab.press(key) }
+  expect tab.is_visible("An outline can have up to 60 corners.")
+  expect saved(tab).keyframes[0].icon.outlines[5].corners.size == 60
 }
 
 test "a half-drawn outline doesn't follow to another icon" {

@@ -1,7 +1,8 @@
+import json
 import test_tabs { BrowserTab, css, wait }
 import ./driver {
-  Pointer, at_seconds, click_at, drag_through, go_to_drawing, hold_through, open_drawing, open_with,
-  place_corners, saved, store, triangle,
+  Pointer, at_seconds, click_at, click_with, drag_through, go_to_drawing, hold_through,
+  open_drawing, open_with, outline_count, place_corners, saved, store, triangle,
 }
 import ./rules/apart { Apart }
 import ./rules/helpers { spot, square, story_of, twisting_story }
@@ -74,6 +75,57 @@ test "the first drag after typing moves the icon that was pressed on" {
   tab.type(field, text)
   drag_through(tab, at_seconds(tab, [2.0, time]), target: css(".lane"))
   expect schedule(tab) == expected
+}
+
+test "a time that's typed is in the export that's asked for next" {
+  tab = open_with(Story.sample())
+  tab.type("At (s)", "3")
+  for target in ["Export", "Matched paths", "Download"] { tab.click(target) }
+  file = json.parse(tab.downloads()[0].text())
+  steps = file.at("steps").items().map(it => {
+    (from, to) = (it.at("from").text(), it.at("to").text())
+    "{from} to {to}, from {it.at("start").float()} to {it.at("end").float()}"
+  })
+
+  expect steps == ["Scooter to Bowl, from 2.6 to 3", "Bowl to House, from 3.6 to 4"]
+}
+
+test "a time that's typed is what a click on Undo takes back, and Redo brings it again" {
+  tab = open_with(Story.sample())
+  tab.type("At (s)", "3")
+
+  // Undo is disabled until the press leaves the field, so the test can't name it as its target.
+  drag_through(tab, [(10, 10)], target: css("header .actions"))
+  expect saved(tab) == Story.sample() and tab.is_disabled("Undo")
+  tab.click("Redo")
+  expect schedule(tab) == "Scooter 120+36, Bowl 180+36, House 240+36"
+}
+
+fn colors(tab: BrowserTab) -> Text {
+  saved(tab).keyframes.map(it => it.icon.color.hex()).join(" ")
+}
+
+test "a color that's chosen after typing a time goes to the icon that has moved" {
+  pointer = each(Pointer.all)
+  tab = open_drawing(Story.sample(), by: pointer)
+  tab.type("At (s)", "3")
+  click_with(tab, pointer, "Sky")
+  expect tab.is_visible("Bowl at 3.00 s") and colors(tab) == "#704ce2 #1c7ee0 #0e9e7a"
+  click_with(tab, pointer, "Undo")
+  expect tab.is_visible("Bowl at 3.00 s") and colors(tab) == "#704ce2 #f06a2a #0e9e7a"
+  click_with(tab, pointer, "Undo")
+  expect saved(tab) == Story.sample()
+}
+
+test "a box that's drawn after typing a time goes to the icon that has moved" {
+  pointer = each(Pointer.all)
+  tab = open_drawing(Story.sample(), by: pointer)
+  click_with(tab, pointer, "Box")
+  tab.type("At (s)", "3")
+  drag_through(tab, [(40, 40), (200, 200)], by: pointer)
+  expect outline_count(tab, "Bowl at 3.00 s") == 6 and outline_count(tab, "Scooter at 2.00 s") == 6
+  click_with(tab, pointer, "Undo")
+  expect outline_count(tab, "Bowl at 3.00 s") == 5
 }
 
 // A, B and C are at 0, 2 and 4 s. The first corners of A and B are pinned together.
