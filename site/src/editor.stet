@@ -71,7 +71,7 @@ pub fn inspect(frame: Int) {
 
 pub fn open_icon(next: Size) {
   if next != @index {
-    sketching.leave_icon()
+    sketching.finish_or_cancel()
     select(none)
   }
 

@@ -34,10 +34,7 @@ action replace_from_file(file: File) {
   (index, icon) = (editor.index, editor.icon)
   drawing = await read_drawing(file) catch refusal { return refuse(file, refusal) }
   if studio.story.keyframes.get(index)?.icon != icon { return refuse(file, :icon_changed) }
-  sketching.put_down()
-
-  // Undo would take back any corners that the pen still has, and not bring back the drawing.
-  sketching.cancel()
+  sketching.finish_or_cancel()
   studio.change(story => {
     story.keyframes[index].icon = redrawn(story.keyframes[index].icon, drawing.icon)
   })

@@ -24,7 +24,7 @@ pub fn move(index: Size, frame: Int) -> Size {
 
 pub fn remove_open_icon() {
   typing.enter()
-  sketching.leave_icon()
+  sketching.finish_or_cancel()
   index = editor.index
   studio.change(story => story.remove(index))
   editor.select(none)
@@ -33,7 +33,7 @@ pub fn remove_open_icon() {
 
 // An icon that's ready is shown arriving, and one that needs work is opened for drawing.
 pub fn add(icon: drawn.Icon, needs_drawing: Bool) {
-  sketching.leave_icon()
+  sketching.finish_or_cancel()
   index = studio.change(story => story.add(icon))
   if needs_drawing { editor.show(:draw) }
   editor.open_icon(index)

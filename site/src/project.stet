@@ -29,10 +29,7 @@ fn start_over(story: Story, name: Str, screen: editor.Screen) {
 
 fn begin(start: Start) {
   @awaiting_answer = none
-  sketching.put_down()
-
-  // Undo would take back any corners that the pen still has, and not bring back the story.
-  sketching.cancel()
+  sketching.finish_or_cancel()
   studio.change(story => story = start.story)
   editor.select(none)
   editor.open_icon(0)

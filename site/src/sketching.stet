@@ -66,15 +66,15 @@ pub fn put_down() {
   if @can_close { finish() }
 }
 
-// Call this before another icon is opened. Corners that are too few to keep don't follow to it.
-pub fn leave_icon() {
+// Leaves no corners on the board: the pen's outline is kept if it can be closed, and anything else
+// is dropped. Corners that stayed would follow to another icon or tool, or be what Undo took back.
+pub fn finish_or_cancel() {
   put_down()
   cancel()
 }
 
 pub fn choose_tool(next: Tool) {
-  put_down()
-  cancel()
+  finish_or_cancel()
   @tool = next
   if next != :select { editor.select(none) }
 }
