@@ -3,11 +3,11 @@
 import storage
 import extra/undo
 import widgets/toasts
-import ./rules/arcs { arcs_fit, count_off_board, fit_arcs }
+import ./rules/arcs { arcs_fit, count_off_board }
 import ./rules/film { Film }
-import ./rules/marking { remove_broken_marks }
-import ./rules/pinboard { pins_fit, remove_broken_pins }
+import ./rules/pinboard { pins_fit }
 import ./rules/story { Story }
+import ./rules/tidying { tidy }
 import ./typing
 
 // A story that's been shown, so that going back to it needn't check its pins and arcs again.
@@ -39,9 +39,7 @@ pub fn change<R: Owned, E>(make_change: fn(edit Story) -> R fails E) -> R fails 
   var changed = copy @story
   answer = make_change(edit changed)
   report_arcs(changed)
-  remove_broken_marks(edit changed)
-  fit_arcs(edit changed)
-  broken = remove_broken_pins(edit changed)
+  broken = tidy(edit changed)
   if broken > 0 {
     toasts.show("That removed {broken.with_noun("pin", "pins")}, which no longer fit.")
   }
@@ -88,9 +86,7 @@ fn follow_other_tab() {
 fn tidied(take loaded: Story) -> Story {
   claim pins_fit(result) and arcs_fit(result)
 
-  remove_broken_marks(edit loaded)
-  fit_arcs(edit loaded)
-  _ = remove_broken_pins(edit loaded)
+  _ = tidy(edit loaded)
   loaded
 }
 

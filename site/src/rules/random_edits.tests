@@ -3,12 +3,13 @@ import ./apart { Apart, kept_apart }
 import ./film { Film }
 import ./helpers { point, polygon, spot, square, story_of }
 import ./icon { Icon, blank, max_outlines }
-import ./marking { keep_apart, let_melt, remove_broken_marks }
+import ./marking { keep_apart, let_melt }
 import ./outline { Coordinate, Outline, PinNumber, Tone, max_corners }
-import ./pinboard { add_pin, remove_broken_pins, remove_pins }
+import ./pinboard { add_pin, remove_pins }
 import ./pins { Spot, between }
 import ./reshape
 import ./story { Story }
+import ./tidying { tidy }
 
 type Few = Int where 0 <= it <= 7
 
@@ -285,8 +286,7 @@ test "after any edits, the pins are those that a plain list keeps, and the film 
   var model = Model()
   for change in edits {
     model.apply(change)
-    remove_broken_marks(edit model.story)
-    expect remove_broken_pins(edit model.story) == model.tidy()
+    expect tidy(edit model.story) == model.tidy()
     expect pin_numbers(model.story).size == 2 * model.pins.size
     for step in 0..model.story.step_count() {
       pins = between(model.story.keyframes[step].icon, model.story.keyframes[step + 1].icon)
@@ -315,8 +315,7 @@ test "after any edits, the choices are those that a plain list keeps, and their 
   expect model.choices.size == 3
   for change in edits {
     model.apply(change)
-    remove_broken_marks(edit model.story)
-    expect remove_broken_pins(edit model.story) == model.tidy()
+    expect tidy(edit model.story) == model.tidy()
     outlines = model.story.keyframes.flat_map(it => it.icon.outlines)
     expect outlines.sum(it => it.marks().size) == 2 * model.choices.size
     for step in 0..model.story.step_count() {
