@@ -2,7 +2,7 @@ import test_tabs { css, open_tab, wait }
 import ./driver { open_drawing, open_with }
 import ./rules/apart { Apart }
 import ./rules/helpers { largest_story }
-import ./rules/marking { keep_apart }
+import ./rules/keeping_apart { keep_apart }
 
 with test_tabs
 

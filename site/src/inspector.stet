@@ -14,8 +14,8 @@ var shows_points = true
 var shows_travel = false
 var zoom = Zoom()
 
-// Marks keep their size on the screen, so that zooming in uncovers what's beneath them.
-live mark_scale = 1.0 / @zoom.scale
+// What's drawn over the frame keeps its size on the screen, so that zooming in uncovers the frame.
+live overlay_scale = 1.0 / @zoom.scale
 
 live morph = studio.film.morphs[player.phase.step]
 live strands = @morph.strands
@@ -52,12 +52,12 @@ pub view Inspector() {
         if @shows_travel {
           <path
             class="travel"
-            stroke-width={2.0 * @mark_scale}
+            stroke-width={2.0 * @overlay_scale}
             d={@strands.map(travel_lines).join("")}
           />
         }
         if @shows_points { <Points/> }
-        <TwistMarks/>
+        <TwistOverlay/>
         <TravelingPins/>
       </svg>
     </Zoomable>
@@ -76,7 +76,7 @@ view Points() {
 
   <path
     class="points"
-    stroke-width={9.0 * @mark_scale}
+    stroke-width={9.0 * @overlay_scale}
     d={points.map(point => "M{pair(point)}h0").join("")}
   />
 }
@@ -88,11 +88,11 @@ fn verdict() -> Text {
   "Crosses itself at {@spots.size.with_noun("spot", "spots")}"
 }
 
-view TwistMarks() {
+view TwistOverlay() {
   for i, points in @twisted key i {
     <path
       class="twisted"
-      stroke-width={7.0 * @mark_scale}
+      stroke-width={7.0 * @overlay_scale}
       d={path_of(points, scale: magnification)}
     />
   }
@@ -101,8 +101,8 @@ view TwistMarks() {
       class="crossing"
       cx={on_paper(spot.x, magnification)}
       cy={on_paper(spot.y, magnification)}
-      r={46.0 * @mark_scale}
-      stroke-width={7.0 * @mark_scale}
+      r={46.0 * @overlay_scale}
+      stroke-width={7.0 * @overlay_scale}
     />
   }
 }
@@ -113,7 +113,7 @@ view TravelingPins() {
     at = blend(start, end, player.phase.progress, complete)
     <PinBadge
       index={index}
-      scale={@mark_scale}
+      scale={@overlay_scale}
       x={on_paper(at.x, complete)}
       y={on_paper(at.y, complete)}
     />

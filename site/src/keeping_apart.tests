@@ -97,7 +97,7 @@ test "a window that's kept apart from one hub doesn't take the other, and the st
   expect rows(tab) == sample_rows and is_circle(ends_of(tab, 5).1, 220.0, 740.0, 40.0)
 }
 
-test "a choice is one step of Undo, and is saved in the browser and in a project" {
+test "keeping apart is one step of Undo, and is saved in the browser and in a project" {
   tab = keep_steam_apart()
   tab.click("Undo")
   expect rows(tab) == sample_rows and tab.is_disabled("Undo")
@@ -126,7 +126,7 @@ test "either row lets them melt, in one step of Undo, and the keyboard keeps its
   expect tab.downloads()[0].text() == matched_paths(Film(Story.sample()))
 }
 
-test "a choice stays with its two outlines through edits, until one is deleted" {
+test "an apart pair lasts through edits, until one of its outlines is deleted" {
   tab = keep_steam_apart()
   open_outline(tab, "Scooter at 2.00 s", 3)
   tab.press("right")
@@ -152,7 +152,7 @@ test "a choice stays with its two outlines through edits, until one is deleted" 
   expect rows(tab) == with_duplicate
 }
 
-test "a choice goes with a new tone or a new drawing, and not with the tone that it has" {
+test "an apart pair goes with a new tone or a new drawing, and not with the tone that it has" {
   icon = each("Bowl at 0.00 s", "Scooter at 2.00 s")
   change = each("the same tone", "another tone and back", "a file")
   tab = keep_steam_apart()
@@ -169,7 +169,7 @@ test "a choice goes with a new tone or a new drawing, and not with the tone that
   expect apart_count(tab) == if change == "the same tone" { 2 } else { 0 }
 }
 
-test "a new tone ends an outline's pin and its keeping apart together, and one Undo brings back both" {
+test "a new tone ends both a pin and an apart pair, and one Undo brings them back" {
   tab = keep_steam_apart()
   tab.click("Scooter → House")
   press_corner(tab, "Scooter", 3, 1)
@@ -186,7 +186,7 @@ test "a new tone ends an outline's pin and its keeping apart together, and one U
   expect tab.is_visible("House, outline 2, corner 1, pin 1")
 }
 
-test "a copy of an icon doesn't get its choices, which stay with the original" {
+test "a copy of an icon doesn't get its apart pairs, which stay with the original" {
   tab = open_with(story_of([[square(0, 0, 100)], [square(200, 0, 100)]]))
   press_row(tab, 1, "Keep apart")
   add_icon(tab, "Copy of the last")
@@ -201,7 +201,7 @@ fn move_icon(tab: BrowserTab, icon: Str, time: Str) {
   enter_in(tab, "At (s)", time)
 }
 
-test "a choice waits while another icon is between, and works in either order" {
+test "an apart pair waits while another icon is between, and works in either order" {
   tab = keep_steam_apart()
   move_icon(tab, "House at 4.00 s", "1")
   for step in ["Bowl → House", "House → Scooter"] {
@@ -241,7 +241,7 @@ test "outlines that are kept apart aren't pinned, and the page says why" {
   expect tab.count(css("#icon-second .corner:not(.ruled-out)")) == 0
 }
 
-test "a choice pauses playback, and reaches another tab" {
+test "keeping apart pauses playback, and reaches another tab" {
   (tab, other) = (open_tab("/"), open_tab("/"))
   tab.click("Play")
   press_row(tab, 3, "Keep apart")

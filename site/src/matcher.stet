@@ -7,7 +7,7 @@ import ./pin_board { PinBoard }
 import ./pinning
 import ./player
 import ./rules/apart { Apart }
-import ./rules/marking { keep_apart, let_melt }
+import ./rules/keeping_apart { keep_apart, let_melt }
 import ./rules/matching { complete }
 import ./rules/morph { Strand }
 import ./rules/picture { Fill, path_at }

@@ -6,7 +6,7 @@ import ./driver {
 }
 import ./rules/apart { Apart }
 import ./rules/helpers { spot, square, story_of, twisting_story }
-import ./rules/marking { keep_apart }
+import ./rules/keeping_apart { keep_apart }
 import ./rules/pinboard { add_pin, remove_pins }
 import ./rules/reshape
 import ./rules/story { Story }

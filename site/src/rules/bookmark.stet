@@ -16,7 +16,7 @@ pub fn Bookmark.find_in(self, later: Story) -> Size? {
   })
 }
 
-// Pins and marks don't count, since an edit to another icon can remove them.
+// Pins and apart pairs don't count, since an edit to another icon can remove them.
 fn changes_between(a: Keyframe, b: Keyframe) -> Size {
   [
     a.frame != b.frame,

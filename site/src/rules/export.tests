@@ -4,7 +4,7 @@ import sha256
 import ./apart { Apart }
 import ./helpers { polygon, square, story_of }
 import ./library { Starter }
-import ./marking { keep_apart }
+import ./keeping_apart { keep_apart }
 import ./matching { complete }
 import ./picture { of_frame, of_phase }
 import ./playback { Playback, Seen, color_numbers, eased, path_numbers, still_of, view_box_of }

@@ -42,7 +42,7 @@ spec fn has_twist(morph: Morph, progress: Progress) -> Bool {
   any strand in morph.strands { is_twisted_at(strand.matching, progress) }
 }
 
-// The morph has both icons' outlines, and exactly the pins and the choices that they share.
+// The morph has both icons' outlines, and exactly the pins and the apart pairs that they share.
 spec fn is_made_from(morph: Morph, from: Icon, to: Icon) -> Bool {
   morph.from == from.traces()
     and morph.to == to.traces()

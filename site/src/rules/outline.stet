@@ -36,11 +36,11 @@ pub table Tone | label: Str {
 
 Tone is Json
 
-// Outlines of two icons are kept apart by having a mark in common, much as corners are pinned.
-pub type Marks = List<Int> where it.size > 0
+// Outlines of two icons are kept apart by having a number in common, just as corners are pinned.
+pub type ApartNumbers = List<Int> where it.size > 0
 
-// `apart` is left out of a save if there are no marks.
-pub data Outline is Json { corners: List<Corner>, tone: Tone = :solid, apart: Marks? = none }
+// `apart` is none in place of an empty list, so that it's left out of a save.
+pub data Outline is Json { corners: List<Corner>, tone: Tone = :solid, apart: ApartNumbers? = none }
   where 3 <= corners.size <= max_corners
 
 // An outline with its arcs cut into straight pieces. `corners` says which of the ring's points each
@@ -52,16 +52,16 @@ pub fn Corner.point(self) -> Point { Point { x: @x, y: @y } }
 
 pub fn Outline.after(self, index: Int) -> Corner { @corners[(index + 1) % @corners.size] }
 
-pub fn Outline.marks(self) -> List<Int> { @apart else [] }
+pub fn Outline.apart_numbers(self) -> List<Int> { @apart else [] }
 
 pub fn Outline.unpinned(self) -> Outline {
   Outline { ..self, corners: @corners.map(it => Corner { ..it, pins: [] }) }
 }
 
-// The drawing alone. A copy starts from this, since it can't share its original's pins or marks.
+// The drawing alone. A copy starts from this, since it gets no pins and isn't kept apart.
 pub fn Outline.bare(self) -> Outline { Outline { ..@unpinned(), apart: none } }
 
-// Tracing never sees the pins or the marks, so adding or removing one can't change a shape.
+// Tracing only sees the drawing, so pinning or keeping apart can't change a shape.
 pub fn Outline.trace(self) -> Trace {
   claim result.tone == @tone and result.corners.size == @corners.size
   claim every i, corner in @corners { result.ring.points[result.corners[i]] == corner.point() }

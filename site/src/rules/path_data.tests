@@ -8,7 +8,7 @@ test "numbers are rounded to two decimals, and have no zeros after the last that
     == "M1.05 1.5L1.25 1.26L0 10Z"
 }
 
-test "a path goes through the marks that are drawn over it" (x: u32, y: u32) {
+test "a path goes through the dots that are drawn over it" (x: u32, y: u32) {
   at = point(Int(x) % (960 * magnification), Int(y) % (960 * magnification))
   expect path_of([at], scale: magnification)
     == "M{on_paper(at.x, magnification)} {on_paper(at.y, magnification)}Z"

@@ -198,7 +198,7 @@ spec fn part_way(start: Int, end: Int, progress: Progress) -> Int {
   (start * (complete - progress) + end * progress + complete / 2) / complete
 }
 
-// A magnified coordinate, for a mark that's drawn over a picture.
+// A magnified coordinate, for something that's drawn over a picture.
 pub fn on_paper(coordinate: Int, scale: Int) -> F64 {
   (F64(coordinate) * 100.0 / F64(scale)).round() / 100.0
 }

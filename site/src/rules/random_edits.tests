@@ -1,9 +1,9 @@
-// Pins, and outlines that are kept apart, against a plain model of both under random edits.
+// Pins and apart pairs, against a plain model of both under random edits.
 import ./apart { Apart, kept_apart }
 import ./film { Film }
 import ./helpers { point, polygon, spot, square, story_of }
 import ./icon { Icon, blank, max_outlines }
-import ./marking { keep_apart, let_melt }
+import ./keeping_apart { keep_apart, let_melt }
 import ./outline { Coordinate, Outline, PinNumber, Tone, max_corners }
 import ./pinboard { add_pin, remove_pins }
 import ./pins { Spot, between }
@@ -34,12 +34,12 @@ type Edit =
   | reorder(Few, Few)
 
 // The plain way to keep pins: every corner has a name, and a pin is two names. The oldest is first.
-// A choice to keep two outlines apart has the name of any corner of each.
+// An apart pair has the name of any corner of each of its outlines.
 type Model {
   story: Story,
   names: List<List<List<Int>>> = [],
   pins: List<(Int, Int)> = [],
-  choices: List<(Int, Int)> = [],
+  apart: List<(Int, Int)> = [],
   last_name: Int = 0,
 }
 
@@ -93,14 +93,14 @@ fn Model.pins_at(self, step: Size) -> List<(Spot, Spot)> {
 }
 
 fn Model.apart_at(self, step: Size) -> List<Apart> {
-  @choices
+  @apart
     .filter_map(it => @ends_of(it, step))
     .map(((from, to)) => Apart { from: from.outline, to: to.outline })
     .sorted_by(it => it.from)
 }
 
-fn Model.forget_choices(edit self, names: [Int]) {
-  @choices.retain(it => not (names.has(it.0) or names.has(it.1)))
+fn Model.forget_apart(edit self, names: [Int]) {
+  @apart.retain(it => not (names.has(it.0) or names.has(it.1)))
 }
 
 // Going round the first outline has to go round the second, so its corners wrap round at most once.
@@ -190,18 +190,18 @@ fn Model.keep_apart(edit self, place: Place, to_outline: Few) {
     expect keep_apart(edit @story, step, Apart { from, to }) fails _
   } else {
     expect keep_apart(edit @story, step, Apart { from, to }) succeeds
-    @choices.push((@names[step][from][0], @names[step + 1][to][0]))
+    @apart.push((@names[step][from][0], @names[step + 1][to][0]))
   }
 }
 
 fn Model.let_melt(edit self, icon: Few, index: Few) {
   step = icon % @story.step_count()
-  here = @choices.filter(it => @ends_of(it, step) is not none)
+  here = @apart.filter(it => @ends_of(it, step) is not none)
   if here.is_empty() { return }
-  choice = here[index % here.size]
-  (from, to) = @ends_of(choice, step) else panic("it's in this step")
+  pair = here[index % here.size]
+  (from, to) = @ends_of(pair, step) else panic("it's in this step")
   let_melt(edit @story, step, Apart { from: from.outline, to: to.outline })
-  @choices.retain(it => it != choice)
+  @apart.retain(it => it != pair)
 }
 
 fn Model.redraw(edit self, place: Place, change: fn(Outline, Size) -> Outline) {
@@ -213,7 +213,7 @@ fn Model.redraw(edit self, place: Place, change: fn(Outline, Size) -> Outline) {
 fn Model.set_tone(edit self, place: Place, tone: Tone) {
   (icon, outline, _) = @find(place) else return
   if tone != @story.keyframes[icon].icon.outlines[outline].tone {
-    @forget_choices(@names[icon][outline])
+    @forget_apart(@names[icon][outline])
   }
 
   @redraw(place, (it, _) => Outline { ..it, tone })
@@ -232,9 +232,9 @@ fn Model.delete_corner(edit self, place: Place) {
   if @names[icon][outline].size == 3 { return }
   @redraw(place, (it, _) => reshape.remove_corner(it, corner) else panic("there's one to spare"))
   gone = @names[icon][outline].remove(corner)
-  for edit choice in @choices {
-    if choice.0 == gone { choice.0 = @names[icon][outline][0] }
-    if choice.1 == gone { choice.1 = @names[icon][outline][0] }
+  for edit pair in @apart {
+    if pair.0 == gone { pair.0 = @names[icon][outline][0] }
+    if pair.1 == gone { pair.1 = @names[icon][outline][0] }
   }
 }
 
@@ -250,7 +250,7 @@ fn Model.copy_outline(edit self, place: Place) {
 fn Model.delete_outline(edit self, place: Place) {
   (icon, outline, _) = @find(place) else return
   _ = @story.keyframes[icon].icon.outlines.remove(outline)
-  @forget_choices(@names[icon].remove(outline))
+  @forget_apart(@names[icon].remove(outline))
 }
 
 fn Model.add_icon(edit self) {
@@ -263,7 +263,7 @@ fn Model.add_icon(edit self) {
 fn Model.delete_icon(edit self, index: Few) {
   if not @story.can_remove() { return }
   @story.remove(index % @names.size)
-  @forget_choices(@names.remove(index % @names.size).flat_map(it => it))
+  @forget_apart(@names.remove(index % @names.size).flat_map(it => it))
 }
 
 fn Model.reorder(edit self, index: Few, slot: Few) {
@@ -299,7 +299,7 @@ test "after any edits, the pins are those that a plain list keeps, and the film 
   }
 }
 
-test "after any edits, the choices are those that a plain list keeps, and their outlines don't melt" (
+test "after any edits, the apart pairs are those that a plain list keeps, and they don't melt" (
   edits: List<Edit>,
 ) {
   // Each icon gets two outlines that have no pins, and most of those are kept apart.
@@ -312,12 +312,12 @@ test "after any edits, the choices are those that a plain list keeps, and their 
     model.keep_apart(Place { icon, outline, corner: 0 }, other)
   }
 
-  expect model.choices.size == 3
+  expect model.apart.size == 3
   for change in edits {
     model.apply(change)
     expect tidy(edit model.story) == model.tidy()
     outlines = model.story.keyframes.flat_map(it => it.icon.outlines)
-    expect outlines.sum(it => it.marks().size) == 2 * model.choices.size
+    expect outlines.sum(it => it.apart_numbers().size) == 2 * model.apart.size
     for step in 0..model.story.step_count() {
       expect kept_apart(model.story.keyframes[step].icon, model.story.keyframes[step + 1].icon)
         == model.apart_at(step)

@@ -13,12 +13,12 @@ const sharp_turn = 0.55
 // ring turns through there, if it's a corner. It's negative for a dent.
 pub data Stop { place: Int, laps: F64, x: F64, y: F64, sharpness: F64 }
 
-// `marks` has the distance to each of the ring's points. It and `stops` go on for two laps.
-pub type Survey { marks: List<F64>, pub readonly stops: List<Stop> = [] }
+// `distances` has the distance to each of the ring's points. It and `stops` go on for two laps.
+pub type Survey { distances: List<F64>, pub readonly stops: List<Stop> = [] }
 
 // There's always a stop at each of the points that are `pinned`.
 pub fn Survey.new(ring: Ring, pinned: [Int]) -> Survey {
-  var survey = Survey { marks: marks_round(ring) }
+  var survey = Survey { distances: distances_round(ring) }
   first_lap = centered(survey.choose_places(ring, pinned).map(place => survey.stop_at(ring, place)))
   second_lap = first_lap.map(it => Stop { ..it, place: it.place + ring.lap(), laps: it.laps + 1.0 })
   survey.stops = first_lap + second_lap
@@ -31,40 +31,41 @@ pub fn Survey.stop_index(self, place: Int) -> Int { @stops.partition_point(it =>
 
 pub fn Survey.laps_at(self, place: Int) -> F64 {
   edge = place / grain
-  @marks[edge] + (@marks[edge + 1] - @marks[edge]) * F64(place % grain) / F64(grain)
+  @distances[edge] + (@distances[edge + 1] - @distances[edge]) * F64(place % grain) / F64(grain)
 }
 
 pub fn Survey.place_at(self, laps: F64) -> Int {
-  edge = (@marks.partition_point(mark => mark <= laps) - 1).clamp(0, @marks.size - 2)
-  part = (laps - @marks[edge]) / (@marks[edge + 1] - @marks[edge])
+  edge = (@distances.partition_point(it => it <= laps) - 1).clamp(0, @distances.size - 2)
+  part = (laps - @distances[edge]) / (@distances[edge + 1] - @distances[edge])
   edge * grain + (part * F64(grain)).round().to_int_clamped(0, grain)
 }
 
-fn marks_round(ring: Ring) -> List<F64> {
-  var marks: List<F64> = [0.0]
+fn distances_round(ring: Ring) -> List<F64> {
+  var distances: List<F64> = [0.0]
   for i in 0..2 * ring.points.size {
-    // Even an edge between two points that coincide gets some length, so that marks never repeat.
-    marks.push(marks[i] + max(distance(ring.point(i), ring.point(i + 1)), 0.1))
+    // Even an edge between two points that coincide gets some length, so no distance repeats.
+    distances.push(distances[i] + max(distance(ring.point(i), ring.point(i + 1)), 0.1))
   }
 
-  perimeter = marks[ring.points.size]
-  marks.map(mark => mark / perimeter)
+  perimeter = distances[ring.points.size]
+  distances.map(it => it / perimeter)
 }
 
 // A long edge gets several stops, and a curve's many short edges share a few.
 fn Survey.choose_places(self, ring: Ring, pinned: [Int]) -> List<Int> {
   spacing = 1.0 / F64(stops_per_lap)
-  var places = List<Int>(), last_mark = -1.0
+  var places = List<Int>(), last_laps = -1.0
 
   // Beginning at the top gives the same stops, whichever corner was drawn first.
   top = ring.top_index()
   for i in top..top + ring.points.size {
-    pieces = ((@marks[i + 1] - @marks[i]) / spacing).round().to_int_clamped(1, stops_per_lap)
-    is_due = pieces > 1 or @marks[i] - last_mark >= spacing * 0.7
+    pieces =
+      ((@distances[i + 1] - @distances[i]) / spacing).round().to_int_clamped(1, stops_per_lap)
+    is_due = pieces > 1 or @distances[i] - last_laps >= spacing * 0.7
     index = i % ring.points.size
     if is_due or pinned.has(index) or sharpness_at(ring, index) != 0.0 {
       for piece in 0..pieces { places.push(i * grain + piece * grain / pieces) }
-      last_mark = @laps_at(places[places.size - 1])
+      last_laps = @laps_at(places[places.size - 1])
     }
   }
 

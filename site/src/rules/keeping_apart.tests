@@ -13,7 +13,7 @@ fn apart_at(story: Story, step: Size) -> List<Apart> {
   kept_apart(story.keyframes[step].icon, story.keyframes[step + 1].icon)
 }
 
-test "an outline has a choice for each step, and taking both back leaves the story as it was" {
+test "an outline has an apart pair in each step, and taking both back leaves the story as it was" {
   var story = three_icons()
   for step in 0..2 { keep_apart(edit story, step, firsts) }
   let_melt(edit story, 0, firsts)
@@ -40,13 +40,13 @@ test "an outline that's kept apart can't be pinned to any other, except in anoth
   expect add_pin(edit story, 1, spot(from, 0), spot(to, 0)) succeeds
 }
 
-test "a choice that's waiting goes if a tone changes, and doesn't come back with the tone" {
+test "an apart pair that's waiting goes if a tone changes, and doesn't come back with the tone" {
   var story = three_icons()
   keep_apart(edit story, 0, firsts)
   _ = story.move(2, 60)
-  remove_broken_marks(edit story)
-  expect marks_in(story).size == 2
+  remove_broken_apart_pairs(edit story)
+  expect apart_numbers_in(story).size == 2
   story.keyframes[each(0, 2)].icon.outlines[0].tone = :soft
-  remove_broken_marks(edit story)
-  expect marks_in(story) == []
+  remove_broken_apart_pairs(edit story)
+  expect apart_numbers_in(story) == []
 }
