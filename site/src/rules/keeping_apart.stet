@@ -1,6 +1,7 @@
 // Putting apart pairs in a story, and taking them out, as pinboard.stet does for pins.
 import ./apart { Apart }
 import ./icon { Icon }
+import ./numbering { lowest_unused, tally }
 import ./outline { ApartNumbers, Outline, Tone }
 import ./pins { Pin, between }
 import ./story { Keyframe, Story }
@@ -20,7 +21,7 @@ pub fn keep_apart(edit story: Story, step: Size, pair: Apart) {
 
   pins = between(story.keyframes[step].icon, story.keyframes[step + 1].icon)
   if pins.any(pin => pair.clashes_with(pin)) { fail Pinned {} }
-  number = unused_number(story)
+  number = lowest_unused(Set.of(apart_numbers_in(story).map(it => it.0)))
   add_number(edit story.keyframes[step].icon.outlines[pair.from], number)
   add_number(edit story.keyframes[step + 1].icon.outlines[pair.to], number)
 }
@@ -85,24 +86,4 @@ fn apart_numbers_in(story: Story) -> List<(Int, Tone)> {
   story.keyframes
     .flat_map(keyframe => keyframe.icon.outlines)
     .flat_map(outline => outline.apart_numbers().map(number => (number, outline.tone)))
-}
-
-fn tally(numbers: [(Int, Tone)]) -> Map<(Int, Tone), Int> {
-  claim every it: (Int, Tone) { (result.get(it) else 0) == numbers.count_of(it) }
-
-  var counts = Map<(Int, Tone), Int>()
-  for at, number in numbers {
-    invariant every it: (Int, Tone) { (counts.get(it) else 0) == numbers[..at].count_of(it) }
-
-    counts.get_or_insert(number, 0) += 1
-  }
-
-  counts
-}
-
-fn unused_number(story: Story) -> Int {
-  used = Set.of(apart_numbers_in(story).map(it => it.0))
-  var number = 1
-  while used.has(number) { number += 1 }
-  number
 }

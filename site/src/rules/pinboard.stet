@@ -1,6 +1,7 @@
 // Putting pins in a story, and taking them out.
 import ./apart { Apart, kept_apart }
 import ./icon { Icon }
+import ./numbering { lowest_unused, tally }
 import ./outline { Corner, Outline, PinNumber }
 import ./pins {
   Conflict, Pin, Spot, all_fit, between, can_keep_pins, conflict, fewer_fit, fitting, is_pinned,
@@ -148,14 +149,7 @@ spec fn clashes(first: Icon, second: Icon, number: PinNumber) -> Bool {
 fn loose_numbers(story: Story) -> Set<PinNumber> {
   claim every number in result { numbers_in(story).count_of(number) != 2 }
 
-  numbers = numbers_in(story)
-  var ends = Map<PinNumber, Int>()
-  for at, number in numbers {
-    invariant every it: PinNumber { (ends.get(it) else 0) == numbers[..at].count_of(it) }
-
-    ends.get_or_insert(number, 0) += 1
-  }
-
+  ends = tally(numbers_in(story))
   Set.of(ends.keys().filter(number => ends.get(number) != 2))
 }
 
@@ -202,9 +196,6 @@ fn numbers_in(story: Story) -> List<PinNumber> {
 
 // A new pin is numbered last if it can be, so that the labels on the others don't change.
 fn unused_number(story: Story) -> PinNumber {
-  used = Set.of(numbers_in(story))
-  if PinNumber.of((used.keys().max() else 0) + 1) is some(next) { return next }
-  var number = 1
-  while used.has(number) { number += 1 }
-  number
+  used = numbers_in(story).map(it => Int(it))
+  PinNumber.of((used.max() else 0) + 1) else lowest_unused(Set.of(used))
 }
