@@ -144,9 +144,8 @@ fn names_of(pair: Apart) -> Text {
 fn choose(pair: Apart, is_apart: Bool) {
   player.pause()
   if is_apart {
-    typing.change_step(story => keep_apart(edit story, @step, pair)) catch _ {
-      notice = "Those outlines are pinned together. Remove their pins to keep them apart."
-      toasts.show(notice, kind: :warning)
+    typing.change_step(story => keep_apart(edit story, @step, pair)) catch conflict {
+      toasts.show(conflict.message, kind: :warning)
     }
   } else {
     typing.change_step(story => let_melt(edit story, @step, pair))

@@ -3,10 +3,8 @@ import ./apart { Apart }
 import ./icon { Icon }
 import ./numbering { lowest_unused, tally }
 import ./outline { ApartNumbers, Outline, Tone }
-import ./pins { Pin, between }
+import ./pins { Conflict, Pin, between }
 import ./story { Keyframe, Story }
-
-pub data Pinned {}
 
 // Pinned corners always meet, so this fails if either outline has a pin in the step.
 // allow(slow-guard): There are at most eight keyframes.
@@ -20,7 +18,7 @@ pub fn keep_apart(edit story: Story, step: Size, pair: Apart) {
   }
 
   pins = between(story.keyframes[step].icon, story.keyframes[step + 1].icon)
-  if pins.any(pin => pair.clashes_with(pin)) { fail Pinned {} }
+  if pins.any(pin => pair.clashes_with(pin)) { fail Conflict.pinned_together }
   number = lowest_unused(Set.of(apart_numbers_in(story).map(it => it.0)))
   add_number(edit story.keyframes[step].icon.outlines[pair.from], number)
   add_number(edit story.keyframes[step + 1].icon.outlines[pair.to], number)

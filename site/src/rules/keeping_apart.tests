@@ -1,7 +1,6 @@
 import ./apart { kept_apart }
 import ./helpers { spot, square, story_of }
 import ./pinboard { add_pin }
-import ./pins { Conflict }
 
 fn two_squares() -> List<Outline> { [square(100, 100, 300), square(500, 500, 300)] }
 
@@ -26,7 +25,7 @@ test "pinned outlines can't be kept apart, except in another step" {
   var story = three_icons()
   add_pin(edit story, 0, spot(0, 0), spot(0, 0))
   pinned = copy story
-  expect keep_apart(edit story, 0, firsts) fails Pinned {}
+  expect keep_apart(edit story, 0, firsts) fails Conflict.pinned_together
   expect story == pinned
   expect keep_apart(edit story, 1, firsts) succeeds
 }

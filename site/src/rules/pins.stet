@@ -9,12 +9,14 @@ pub data Spot { outline: Size, corner: Size }
 
 pub data Pin { number: PinNumber, from: Spot, to: Spot }
 
+// Why a pin or an apart pair is refused.
 pub table Conflict | message: Str {
   other_tone       | "Those outlines have different tones. An outline only melts into one of its own tone."
   corner_taken     | "That corner is already pinned. Remove its pin first."
   outline_taken    | "Another pin already pairs one of those outlines with a different one."
   kept_apart       | "One of those outlines is kept apart. Let them melt first."
   out_of_order     | "That pin would cross the others, and turn the outline inside out."
+  pinned_together  | "Those outlines are pinned together. Remove their pins to keep them apart."
 }
 
 // Whether the icon has such a corner, and it carries this number.
