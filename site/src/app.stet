@@ -4,6 +4,7 @@ import site
 import widgets/tabs
 import widgets/toasts
 import widgets/tooltips
+import ./commands
 import ./drawer { Drawer }
 import ./editor { Screen }
 import ./exporter { ExportDialog }
@@ -74,8 +75,8 @@ view Header() {
         class="ghost icon"
         aria-label="Undo"
         data-tip="Undo"
-        disabled={not editor.can_undo}
-        on.click={editor.undo()}
+        disabled={not commands.can_undo}
+        on.click={commands.undo()}
       >
         <Icon name={icons.undo_2}/>
       </button>
@@ -83,8 +84,8 @@ view Header() {
         class="ghost icon"
         aria-label="Redo"
         data-tip="Redo"
-        disabled={not editor.can_redo}
-        on.click={editor.redo()}
+        disabled={not commands.can_redo}
+        on.click={commands.redo()}
       >
         <Icon name={icons.redo_2}/>
       </button>

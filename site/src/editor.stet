@@ -1,5 +1,6 @@
-// Which icon is open for drawing, what's selected in it, and the commands that change those.
+// Which icon is open for drawing, what's selected in it, and the edits to those.
 import widgets/toasts
+import ./commands
 import ./player
 import ./rules/bookmark { Bookmark }
 import ./rules/geometry { Point }
@@ -9,7 +10,6 @@ import ./rules/outline { Outline, max_corners }
 import ./rules/reshape
 import ./sketching
 import ./studio
-import ./typing
 
 // How much one press of a key bends an edge.
 const bend_step = 50
@@ -46,10 +46,6 @@ pub live corner: Size? = if @wanted_corner is some(i) and i < (@outline?.corners
 }
 
 pub live spacing = if @is_snapping { grid } else { 1 }
-pub live can_undo = studio.can_undo or not sketching.points.is_empty()
-
-// Redo could put another icon under the pen's corners.
-pub live can_redo = studio.can_redo and sketching.points.is_empty()
 
 // Draw opens on the icon that's showing, and Match opens where there's something to see.
 pub fn show(next: Screen) {
@@ -82,17 +78,6 @@ pub fn open_icon(next: Size) {
 // The open icon has a new index. It's the same icon, so its selection and its sketch stay.
 pub fn follow(moved: Size) { @wanted_icon = moved }
 
-// While the pen has corners on the board, they're the latest thing to undo.
-pub fn undo() {
-  typing.enter()
-  if sketching.points.is_empty() { studio.undo_change() } else { sketching.take_back_corner() }
-}
-
-pub fn redo() {
-  typing.enter()
-  if @can_redo { studio.redo_change() }
-}
-
 pub fn toggle_snapping() { @is_snapping = not @is_snapping }
 
 pub fn select(outline_index: Size?, corner_index: Size? = none) {
@@ -106,12 +91,7 @@ pub fn step_corner(by: Int) {
 }
 
 pub fn change_icon(make_change: fn(edit Icon)) {
-  studio.change(story => make_change(edit story.keyframes[@index].icon))
-}
-
-// An icon needs a name for the page to call it by, so a blank one is ignored.
-pub fn rename(name: Str) {
-  if not name.is_blank() { typing.submit(@index, :name(name.trim())) }
+  commands.change(story => make_change(edit story.keyframes[@index].icon))
 }
 
 pub fn recolor(color: Color) { change_icon(it => it.color = color) }

@@ -3,6 +3,7 @@ import icons { Icon }
 import uploads
 import widgets/menus
 import widgets/toasts
+import ./commands
 import ./editor
 import ./keyframes
 import ./rules/redrawing { redrawn }
@@ -35,7 +36,7 @@ action replace_from_file(file: File) {
   drawing = await read_drawing(file) catch refusal { return refuse(file, refusal) }
   if studio.story.keyframes.get(index)?.icon != icon { return refuse(file, :icon_changed) }
   sketching.finish_or_cancel()
-  studio.change(story => {
+  commands.change(story => {
     story.keyframes[index].icon = redrawn(story.keyframes[index].icon, drawing.icon)
   })
 

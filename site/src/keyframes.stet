@@ -1,40 +1,22 @@
-// Adding, removing and moving the icons on the timeline.
+// Adding icons to the timeline.
 import icons { Icon }
 import widgets/floating
 import widgets/menus
 import ./art { Thumbnail }
+import ./commands
 import ./editor
 import ./importing
 import ./rules/icon as drawn
 import ./rules/library { Starter }
 import ./rules/picture
-import ./rules/story { Reorder, max_keyframes }
+import ./rules/story { max_keyframes }
 import ./sketching
 import ./studio
-import ./typing
-
-// Returns the keyframe's new index, which differs if it has passed another.
-pub fn move(index: Size, frame: Int) -> Size {
-  sketching.put_down()
-  moved = studio.change(story => story.move(index, frame))
-  editor.follow(Reorder { from: index, to: moved }.place_of(editor.index))
-  editor.open_icon(moved)
-  moved
-}
-
-pub fn remove_open_icon() {
-  typing.enter()
-  sketching.finish_or_cancel()
-  index = editor.index
-  studio.change(story => story.remove(index))
-  editor.select(none)
-  editor.open_icon(max(index - 1, 0))
-}
 
 // An icon that's ready is shown arriving, and one that needs work is opened for drawing.
 pub fn add(icon: drawn.Icon, needs_drawing: Bool) {
   sketching.finish_or_cancel()
-  index = studio.change(story => story.add(icon))
+  index = commands.change(story => story.add(icon))
   if needs_drawing { editor.show(:draw) }
   editor.open_icon(index)
   if editor.screen == :morph { editor.inspect(studio.story.middle_of(max(index - 1, 0))) }

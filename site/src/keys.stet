@@ -1,6 +1,7 @@
 // Keyboard shortcuts, and the help that lists them.
 import widgets/dialog
 import widgets/shortcuts
+import ./commands
 import ./dragging
 import ./editor
 import ./pinning
@@ -60,7 +61,7 @@ live while_drawing: List<shortcuts.Command<Action>> = [
   command(:delete, "Delete what's selected", "backspace"),
 ]
 
-live commands: List<shortcuts.Command<Action>> = {
+live available: List<shortcuts.Command<Action>> = {
   var all = @everywhere
   if editor.screen == :draw {
     all.extend(@while_drawing + [command(:delete, "Delete", "delete")])
@@ -78,13 +79,13 @@ pub fn press(event: KeyEvent) {
 
   if event.key == "Enter" and event.target_is_self { return sketching.put_down() }
 
-  chosen = @listener.press(event, @commands) else return
+  chosen = @listener.press(event, @available) else return
   match chosen {
     :play => player.toggle()
     :step(frames) => player.seek(player.frame + frames)
     :show(screen) => editor.show(screen)
-    :undo => editor.undo()
-    :redo => editor.redo()
+    :undo => commands.undo()
+    :redo => commands.redo()
     :cancel => back_out()
     :help => open_help()
     :tool(tool) => sketching.choose_tool(tool)

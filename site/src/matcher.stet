@@ -2,6 +2,7 @@
 import icons { Icon }
 import widgets/toasts
 import ./art { Thumbnail }
+import ./commands
 import ./inspector { Inspector }
 import ./pin_board { PinBoard }
 import ./pinning
@@ -14,7 +15,6 @@ import ./rules/picture { Fill, path_at }
 import ./rules/story { Phase }
 import ./rules/timing { clock_time }
 import ./studio
-import ./typing
 
 const strip_length = 11
 
@@ -72,18 +72,13 @@ fn frame_in_strip(step: Size, place: Size) -> Int {
 }
 
 view Still(place: Size) {
-  fn show() {
-    pressed = @step
-    player.seek(frame_in_strip(typing.enter().step_of(pressed), place))
-  }
-
   frame = frame_in_strip(@step, place)
 
   <button
     class="plain"
     class.twisted={studio.film.is_twisted_at(frame)}
     aria-label="Go to {clock_time(frame)}"
-    on.click={show()}
+    on.click={commands.go_to_step(@step, it => frame_in_strip(it, place))}
   >
     <Thumbnail fills={picture.of_frame(studio.film, frame)}/>
   </button>
@@ -144,11 +139,11 @@ fn names_of(pair: Apart) -> Text {
 fn choose(pair: Apart, is_apart: Bool) {
   player.pause()
   if is_apart {
-    typing.change_step(story => keep_apart(edit story, @step, pair)) catch conflict {
+    commands.change_step(story => keep_apart(edit story, @step, pair)) catch conflict {
       toasts.show(conflict.message, kind: :warning)
     }
   } else {
-    typing.change_step(story => let_melt(edit story, @step, pair))
+    commands.change_step(story => let_melt(edit story, @step, pair))
 
     // The second outline's row goes, and the first's stays in its place.
     Window.focus("pair-{pair.from}")

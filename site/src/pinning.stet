@@ -1,11 +1,11 @@
 // Pinning takes two clicks, one on each of a step's icons. This is what's known between them.
+import ./commands
 import ./player
 import ./rules/icon { Icon }
 import ./rules/outline { PinNumber }
 import ./rules/pinboard { add_pin, remove_pins }
 import ./rules/pins { Conflict, Pin, Spot, conflict }
 import ./studio
-import ./typing
 
 pub type Side = first | second
 
@@ -75,24 +75,19 @@ pub fn choose(side: Side, spot: Spot) {
   } else if pin_on(side, spot) is some(index) {
     unpin([@morph.pins[index].number])
   } else {
-    pick_corner(index_on(side), spot)
+    pick_corner(side, spot)
   }
 }
 
-// If a time that's been typed changes the icons' order, this goes to a step that has the corner.
-fn pick_corner(pressed_icon: Size, spot: Spot) {
-  pressed_step = @step
-  order = typing.enter()
-  index = order.place_of(pressed_icon)
-  shown = max(order.step_of(pressed_step), index - 1)
-  if shown != @step { player.seek(studio.story.middle_of(shown)) }
-  side = if index == shown { Side.first } else { Side.second }
-  @last_pick = Pick { step: shown, side, spot, icon: icon_on(side) }
+fn pick_corner(shown_side: Side, spot: Spot) {
+  index = commands.stay_on_icon(index_on(shown_side))
+  side = if index == @step { Side.first } else { Side.second }
+  @last_pick = Pick { step: @step, side, spot, icon: icon_on(side) }
 }
 
 // After a refusal the first corner stays picked, so that another partner can be tried.
 fn finish(from: Spot, to: Spot) {
-  typing.change_step(story => add_pin(edit story, @step, from, to)) catch reason {
+  commands.change_step(story => add_pin(edit story, @step, from, to)) catch reason {
     if edit @last_pick is some(last) { last.refusal = reason }
     return
   }
@@ -103,6 +98,6 @@ fn finish(from: Spot, to: Spot) {
 pub fn cancel() { @last_pick = none }
 
 pub fn unpin(numbers: [PinNumber]) {
-  studio.change(story => remove_pins(edit story, Set.of(numbers)))
+  commands.change(story => remove_pins(edit story, Set.of(numbers)))
   cancel()
 }

@@ -5,6 +5,7 @@ import uploads
 import widgets/dialog
 import widgets/menus
 import widgets/toasts
+import ./commands
 import ./editor
 import ./rules/story { Story }
 import ./sketching
@@ -30,7 +31,7 @@ fn start_over(story: Story, name: Str, screen: editor.Screen) {
 fn begin(start: Start) {
   @awaiting_answer = none
   sketching.finish_or_cancel()
-  studio.change(story => story = start.story)
+  commands.change(story => story = start.story)
   editor.select(none)
   editor.open_icon(0)
   editor.show(start.screen)

@@ -1,9 +1,9 @@
 // The panel beside the drawing board, for the open icon and its selected outline.
 import icons { Icon }
 import ./art { Thumbnail }
+import ./commands
 import ./editor
 import ./importing
-import ./keyframes
 import ./rules/icon { Color, Swatch }
 import ./rules/outline { Outline, Tone }
 import ./rules/path_data { path_of }
@@ -20,7 +20,7 @@ pub view Properties() {
     if editor.outline is some(outline) { <OutlineFields outline={outline}/> }
     <importing.ReplaceButton/>
     if studio.story.can_remove() {
-      <button class="ghost small danger remove" on.click={keyframes.remove_open_icon()}>
+      <button class="ghost small danger remove" on.click={commands.remove_open_icon()}>
         <Icon name={icons.trash_2}/>"Remove this icon"
       </button>
     }
@@ -32,7 +32,7 @@ view IconFields() {
 
   <section>
     <typing.Field label="Name" index={editor.index}>
-      <input maxlength="40" value={name} on.change={editor.rename(value)}/>
+      <input maxlength="40" value={name} on.change={rename(value)}/>
     </typing.Field>
     <div class="swatches" role="group" aria-label="Color">
       for swatch in Swatch.all {
@@ -54,6 +54,11 @@ view IconFields() {
       />
     </div>
   </section>
+}
+
+// An icon needs a name for the page to call it by, so a blank one is ignored.
+fn rename(name: Str) {
+  if not name.is_blank() { typing.submit(editor.index, :name(name.trim())) }
 }
 
 // This reaches an outline that's hidden behind another, and works from the keyboard.

@@ -1,6 +1,7 @@
 // The column beside the boards.
 import icons { Icon }
 import ./art { Fills }
+import ./commands
 import ./editor
 import ./player
 import ./rules/film { Twist }
@@ -138,7 +139,7 @@ pub view Timing(index: Size) {
           "Easing"
           <select
             value={keyframe.easing}
-            on.change={studio.change(story => story.keyframes[index].easing = value)}
+            on.change={commands.change(story => story.keyframes[index].easing = value)}
           >
             for easing in Easing.all { <option value={easing.name}>{easing.label}</option> }
           </select>

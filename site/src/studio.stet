@@ -8,7 +8,6 @@ import ./rules/film { Film }
 import ./rules/pinboard { pins_fit }
 import ./rules/story { Story }
 import ./rules/tidying { tidy }
-import ./typing
 
 // A story that's been shown, so that going back to it needn't check its pins and arcs again.
 type Snapshot { story: Story }
@@ -32,10 +31,9 @@ pub live is_save_unreadable =
 
 task report_on_opening { report_arcs(@saved.value) }
 
-// Makes a change as one step of the history, after anything that's been typed. If it fails, it
-// changes nothing.
-pub fn change<R: Owned, E>(make_change: fn(edit Story) -> R fails E) -> R fails E {
-  typing.enter()
+// Makes a change as one step of the history. If it fails, it changes nothing. Only `commands` calls
+// this, so a control calls `commands.change`.
+pub fn commit<R: Owned, E>(make_change: fn(edit Story) -> R fails E) -> R fails E {
   var changed = copy @story
   answer = make_change(edit changed)
   report_arcs(changed)

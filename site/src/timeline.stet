@@ -1,6 +1,7 @@
 // The timeline along the bottom of the page.
 import icons { Icon }
 import ./art { Thumbnail }
+import ./commands
 import ./editor
 import ./keyframes { AddMenu }
 import ./player
@@ -45,16 +46,7 @@ fn pull(event: PointerEvent) {
 fn let_go() {
   held = @drag
   @last_drag = none
-  if held is some(moved) and moved.frame is some(frame) {
-    _ = keyframes.move(typing.enter().place_of(moved.index), frame)
-  }
-}
-
-// A time that's been typed would take the playhead to its icon.
-fn end_scrub() {
-  frame = player.frame
-  typing.enter()
-  if player.frame != frame { player.seek(frame) }
+  if held is some(moved) and moved.frame is some(frame) { commands.move_icon(moved.index, frame) }
 }
 
 pub fn cancel_drag() { @last_drag = none }
@@ -122,16 +114,11 @@ view Ruler() {
         value={player.frame}
         on.input={player.seek(value)}
         on.pointerdown={typing.leave_for("playhead", event)}
-        on.pointerup={end_scrub()}
+        on.pointerup={commands.stay_on_frame()}
         on.keydown.space.prevent={player.toggle()}
       />
     </div>
   </div>
-}
-
-fn show_step(pressed: Size) {
-  step = typing.enter().step_of(pressed)
-  editor.inspect(studio.story.middle_of(step))
 }
 
 // The stretch of time in which one icon melts into the next.
@@ -145,7 +132,7 @@ view MeltBar(step: Size) {
     aria-current={player.phase.step == step}
     style.left="{percent(start)}%"
     style.width="{percent(end - start)}%"
-    on.click={show_step(step)}
+    on.click={commands.go_to_step(step, it => studio.story.middle_of(it))}
   >
     <span class="wide-only">"melts for "</span>{clock_time(end - start)}
   </button>
@@ -156,14 +143,13 @@ view KeyframeChip(index: Size) {
   var was_dragged = false
 
   fn nudge(frames: Int) {
-    moved = keyframes.move(index, studio.story.keyframes[index].frame + frames)
-    Window.focus("keyframe-{moved}")
+    commands.move_icon(index, studio.story.keyframes[index].frame + frames)
+    Window.focus("keyframe-{editor.index}")
   }
 
   fn open() {
-    opened = typing.enter().place_of(index)
-    editor.open_icon(opened)
-    if opened != index { Window.focus("keyframe-{opened}") }
+    commands.open_icon(index)
+    if editor.index != index { Window.focus("keyframe-{editor.index}") }
   }
 
   keyframe = studio.story.keyframes.get(index) else return

@@ -1,18 +1,14 @@
-// What's typed in a name or a time, from its first key until it's in the story.
-//
-// An entry can move or change whatever is under the pointer. So if a press leaves the field, the
-// entry waits until that press has landed, and then goes in ahead of any change that it makes.
-import ./editor
-import ./keyframes
+// What's typed in a name or a time, from its first key until it can go into the story. The top of
+// commands.stet says why it may have to wait, and what happens then.
+import ./commands
 import ./rules/bookmark { Bookmark }
-import ./rules/story { Keyframe, Reorder, Rest, Story }
+import ./rules/entry { Entry }
+import ./rules/story { Keyframe, Reorder, Story }
 import ./rules/timing { Frame }
 import ./studio
 
 // A finger's click comes just after it's lifted, and none comes after its drag.
 const wait_for_click = 400ms
-
-pub type Entry = name(Text) | frame(Int) | rest(Rest)
 
 // The icon whose field is being typed in, which the page may since have moved on from.
 var typed_for: Bookmark? = none
@@ -31,7 +27,11 @@ live due: (Size, Entry)? = if @waiting is some((icon, entry)) {
 }
 
 // The story as it will be once that entry is in it.
-live preview = with_entry(studio.story)
+live preview: (Story, Reorder?) = {
+  var story = copy studio.story
+  order = apply_entry(edit story)
+  (story, order)
+}
 
 // The field inside keeps its text and the focus when `index` changes.
 pub view Field(label: Str, index: Size, children: view()) {
@@ -48,16 +48,16 @@ pub view Field(label: Str, index: Size, children: view()) {
 
 fn begin(index: Size) {
   @typed_for = Bookmark { story: studio.story, index }
-  enter()
+  commands.enter()
 }
 
 // A field's `on.change` calls this, with the index of the icon that it's showing.
 pub fn submit(index: Size, entry: Entry) {
   @waiting = (@typed_for else Bookmark { story: studio.story, index }, entry)
-  if not await_press.running { enter() }
+  if not await_press.running { commands.enter() }
 }
 
-// Call this as a press begins on something that an entry could move or change.
+// The screens and the timeline's track call this for every press that begins inside them.
 pub fn hold() {
   if @has_begun { await_press() }
 }
@@ -81,54 +81,29 @@ action await_press() {
 
   await Window.wait_for(["pointerup", "pointercancel", "contextmenu"])
   await race(() => await Window.wait_for(["click"]), () => await sleep(wait_for_click))
-  enter()
+  commands.enter()
 }
 
-// Puts any entry that's waiting in the story, as one step of Undo. That may change the icons'
-// order, so a caller that has an index takes it through the result.
-pub fn enter() -> ignorable Reorder {
+// Ends the wait, and hands over the entry with its icon's index.
+pub fn take_entry() -> (Size, Entry)? {
   await_press.stop()
   next = @due
   @waiting = none
-  (index, entry) = next else return Reorder {}
-  if entry is :frame(frame) {
-    return Reorder { from: index, to: keyframes.move(index, frame) }
-  }
-
-  studio.change(story => apply(edit story, index, entry))
+  next
 }
 
-fn apply(edit story: Story, index: Size, entry: Entry) -> Reorder {
-  match entry {
-    :name(name) => story.keyframes[index].icon.name = name
-    :rest(rest) => story.keyframes[index].rest = rest
-    :frame(frame) => return Reorder { from: index, to: story.move(index, frame) }
-  }
-
-  Reorder {}
-}
-
-fn with_entry(take story: Story) -> (Story, Reorder) {
-  order = if @due is some((index, entry)) { apply(edit story, index, entry) } else { Reorder {} }
-  (story, order)
+// Puts the entry in a copy of the story, and leaves it waiting.
+pub fn apply_entry(edit story: Story) -> Reorder? {
+  (index, entry) = try @due
+  entry.apply(edit story, index)
 }
 
 // A keyframe as its fields should show it.
-pub fn keyframe_at(index: Size) -> Keyframe? {
-  (story, order) = @preview
-  story.keyframes.get(order.place_of(index))
-}
+pub fn keyframe_at(shown: Size) -> Keyframe? { @preview.0.keyframes.get(place_in_preview(shown)) }
 
 // Where a keyframe that's dragged to a frame will land.
-pub fn landing(index: Size, wanted: Int) -> Frame {
-  (story, order) = @preview
-  story.landing(order.place_of(index), wanted)
+pub fn landing(shown: Size, wanted: Int) -> Frame {
+  @preview.0.landing(place_in_preview(shown), wanted)
 }
 
-// Changes the step that's showing, whose icons the entry that's waiting may be about to part.
-pub fn change_step<E>(make_change: fn(edit Story) fails E) fails E {
-  var changed = copy studio.story
-  make_change(edit changed)
-  (both, _) = with_entry(changed)
-  studio.change(story => story = both)
-}
+fn place_in_preview(shown: Size) -> Size { @preview.1?.place_of(shown) else shown }

@@ -324,6 +324,14 @@ test "during a drag the field shows its entry, and the icon can take the place t
   expect schedule(tab) == "B 0+36, A 180+36, C 240+36"
 }
 
+test "an arrow key moves the icon that's held, though the entry is about to pass it" {
+  tab = open_with(three_icons())
+  tab.type("At (s)", "3")
+  hold_through(tab, at_seconds(tab, [2.0]), target: css(".lane"))
+  tab.press("right")
+  expect schedule(tab) == "B 126+36, A 180+36, C 240+36"
+}
+
 test "an entry goes in after a finger's drag that does nothing" {
   tab = open_drawing(three_icons(), by: :finger)
   tab.type("Name", "Z")

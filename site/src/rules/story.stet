@@ -34,7 +34,7 @@ fn are_spaced(keyframes: [Keyframe]) -> Bool {
 pub data Phase { step: Size, progress: Progress }
 
 // A keyframe has gone from one index to another, past any that were between.
-pub data Reorder { from: Size = 0, to: Size = 0 }
+pub data Reorder { from: Size, to: Size }
 
 // The new index of the keyframe that had this one.
 pub fn Reorder.place_of(self, index: Size) -> Size {
