@@ -24,7 +24,7 @@ var is_exporting = false
 // Timing is shown for the icon that's open, or else for the last one that the playhead has reached.
 live timed_icon: Size = match editor.screen {
   :draw => editor.index
-  :morph => studio.story.keyframes.find_last_where(it => it.frame <= player.frame) else 0
+  :match => studio.story.keyframes.find_last_where(it => it.frame <= player.frame) else 0
 }
 
 view Page() {
@@ -40,7 +40,7 @@ view Page() {
         <tabs.Panel id="screens">
           match editor.screen {
             :draw => <Drawer/>
-            :morph => <Matcher/>
+            :match => <Matcher/>
           }
         </tabs.Panel>
       </main>

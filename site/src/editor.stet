@@ -16,10 +16,10 @@ const bend_step = 50
 
 pub table Screen | label: Str {
   draw           | "Draw"
-  morph          | "Match"
+  match          | "Match"
 }
 
-pub var screen = Screen.morph
+pub var screen = Screen.match
 pub var is_snapping = true
 
 // Undo or another tab may take away what these refer to, so they're only read by the lives below.
@@ -54,14 +54,14 @@ pub fn show(next: Screen) {
   @screen = next
   match next {
     :draw => open_icon(studio.story.nearest_icon(player.frame))
-    :morph => player.seek(studio.story.middle_of(min(@index, studio.story.step_count() - 1)))
+    :match => player.seek(studio.story.middle_of(min(@index, studio.story.step_count() - 1)))
   }
 }
 
 // Shows a frame on the Match screen.
 pub fn inspect(frame: Int) {
   sketching.put_down()
-  @screen = :morph
+  @screen = :match
   player.seek(frame)
 }
 

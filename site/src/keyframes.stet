@@ -19,7 +19,7 @@ pub fn add(icon: drawn.Icon, needs_drawing: Bool) {
   index = commands.change(story => story.add(icon))
   if needs_drawing { editor.show(:draw) }
   editor.open_icon(index)
-  if editor.screen == :morph { editor.inspect(studio.story.middle_of(max(index - 1, 0))) }
+  if editor.screen == :match { editor.inspect(studio.story.middle_of(max(index - 1, 0))) }
 }
 
 fn add_blank() {

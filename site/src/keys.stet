@@ -37,7 +37,7 @@ live everywhere: List<shortcuts.Command<Action>> = [
   command(:step(-1), "Previous frame", ","),
   command(:step(1), "Next frame", "."),
   command(:show(:draw), "Go to Draw", "d"),
-  command(:show(:morph), "Go to Match", "m"),
+  command(:show(:match), "Go to Match", "m"),
   command(:undo, "Undo", "mod+z"),
   command(:redo, "Redo", "mod+shift+z"),
   command(:cancel, "Cancel, or deselect", "escape"),

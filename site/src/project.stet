@@ -43,7 +43,7 @@ action open_file(file: File) {
 
   text = if Files.size(file) <= largest_file { await Files.read_text(file) else "" } else { "" }
   if json.try_decode<Story>(text) is some(story) {
-    start_over(story, Files.name(file), :morph)
+    start_over(story, Files.name(file), :match)
   } else {
     toasts.show("{Files.name(file)} isn't a project that was saved from this page.", kind: :error)
   }
@@ -76,7 +76,7 @@ pub view ProjectMenu() {
     <button class="ghost" on.click={start_over(Story.blank(), "a blank story", :draw)}>
       <Icon name={icons.file_plus}/>"Start from blank"
     </button>
-    <button class="ghost" on.click={start_over(Story.sample(), "the sample", :morph)}>
+    <button class="ghost" on.click={start_over(Story.sample(), "the sample", :match)}>
       <Icon name={icons.soup}/>"Start from the sample"
     </button>
     <uploads.FileButton

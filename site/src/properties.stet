@@ -41,7 +41,7 @@ view IconFields() {
           class="plain"
           aria-label={swatch.label}
           aria-pressed={editor.icon.color == color}
-          style.background-color="rgb({color.red} {color.green} {color.blue})"
+          style.background-color="{color.for_style()}"
           on.click={editor.recolor(color)}
         ></button>
       }

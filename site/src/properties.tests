@@ -33,6 +33,13 @@ test "an outline is painted in its icon's color and its own tone" {
   expect tab.is_visible("That removed 3 pins, which no longer fit.")
 }
 
+test "a swatch is its own color, and the preview takes the icon's" {
+  tab = open_triangle()
+  tab.click("Sky")
+  expect tab.attribute("Mint", "style") == "background-color: rgb(14, 158, 122);"
+  expect tab.attribute(css(".preview"), "style") == "color: rgb(28, 126, 224);"
+}
+
 test "mirroring removes the pin that would turn an outline inside out, and Undo brings it back" {
   tab = open_triangle()
   tab.click("Mirror")

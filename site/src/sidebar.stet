@@ -19,11 +19,7 @@ pub view Preview() {
   color = studio.film.color_at(phase)
   index = studio.story.nearest_icon(player.frame)
 
-  <section
-    class="preview"
-    aria-label="Preview in an app"
-    style.color="rgb({color.red} {color.green} {color.blue})"
-  >
+  <section class="preview" aria-label="Preview in an app" style.color="{color.for_style()}">
     <svg viewBox="0 0 {board_size} {board_size}" aria-hidden="true">
       <Fills fills={picture.of_frame(studio.film, player.frame)}/>
     </svg>

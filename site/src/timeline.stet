@@ -155,6 +155,8 @@ view KeyframeChip(index: Size) {
   keyframe = studio.story.keyframes.get(index) else return
   dragged_to = if @drag is some(held) and held.index == index { held.frame } else { none }
 
+  // An element only keeps the pointer through a drag if it has an `on.pointermove`, even an empty
+  // one. The moves themselves bubble up to the lane.
   <button
     id="keyframe-{index}"
     class="keyframe plain"

@@ -5,7 +5,7 @@ import ./apart { Apart }
 import ./film { Film }
 import ./geometry { board_size }
 import ./icon { Icon }
-import ./likeness { carries, shows, vanishes }
+import ./depiction { carries, shows, vanishes }
 import ./path_data { points_in }
 import ./picture { Fill, journeys }
 import ./pins { Pin, drawn_at }

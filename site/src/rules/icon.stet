@@ -1,5 +1,6 @@
 // An icon is a few outlines in one color.
 import codec
+import colors
 import json { Json }
 import ./outline { Outline, Tone, Trace }
 
@@ -49,6 +50,9 @@ pub fn Color.in_tone(self, tone: Tone) -> Color {
 }
 
 pub fn Color.hex(self) -> Text { "#{@red.hex(2)}{@green.hex(2)}{@blue.hex(2)}" }
+
+// A view's style takes this, and not text.
+pub fn Color.for_style(self) -> colors.Color { colors.rgb(@red, @green, @blue) }
 
 // Reads six hex digits after a #.
 pub fn Color.from_hex(text: Str) -> Color? {

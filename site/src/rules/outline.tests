@@ -1,6 +1,6 @@
-import ./arcs { fitted_bend }
+import ./arcs { fitted, fitted_bend }
 import ./circles { Edge }
-import ./helpers { path, point, polygon, square }
+import ./helpers { flattened_story, path, point, polygon, square }
 
 test "straight edges are traced with no extra points" {
   traced = square(100, 100, 200).trace()
@@ -32,7 +32,16 @@ test "four quarter bends make a circle" {
   expect points.all(it => distance(it, point(480, 480)).is_near(300.0, 1.0))
 }
 
-test "an arc stops at the edge of the board" (outline: Outline) {
+test "an arc stops at the edge of the board, and isn't flattened against it" {
+  dome = fitted(flattened_story().keyframes[0].icon.outlines[0])
+  top = dome.trace().ring.points.filter(it => it.y <= 100)
+  expect top.filter(it => it.y == 0) == [point(450, 0)]
+
+  // The circle through that point and the arc's two ends has its center at (450, 362.5).
+  expect top.all(it => F64(it.x - 450).hypot(F64(it.y) - 362.5).is_near(362.5, 1.0))
+}
+
+test "a trace is on the board, even if its arcs haven't been fitted" (outline: Outline) {
   expect outline.trace().ring.points.all(it => 0 <= it.x <= 960 and 0 <= it.y <= 960)
 }
 

@@ -3,7 +3,7 @@ import ./apart { Apart }
 import ./film { Film, keeps_apart, keeps_pin }
 import ./geometry { Point }
 import ./icon { Color, Icon }
-import ./likeness {
+import ./depiction {
   carries, draws, draws_through, is_a_point, is_outline, shows, shows_from, vanishes,
 }
 import ./matching { Matching, Progress, complete, magnification }

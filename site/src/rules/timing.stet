@@ -1,4 +1,5 @@
-// Time is counted in frames, so the frames that are checked for twists are the ones that are shown.
+// Time is counted in whole frames, and an easing says which of a morph's stages each one shows. All
+// of the stages are checked for twists, shown or not.
 import json { Json }
 import ./matching { Progress, complete }
 
