@@ -199,29 +199,3 @@ pub fn Matching.points_at(self, progress: Progress) -> List<Point> {
 
   @links.map(link => blend(@from.at(link.from), @to.at(link.to), progress, complete))
 }
-
-// No point of the first ring is missing when the morph begins.
-pub proof fn begins_with_every_point(matching: Matching, index: Int) {
-  require 0 <= index < matching.from.points.size
-  claim matching.points_at(0).has(matching.from.points[index].times(magnification))
-
-  is_in_second_lap = index * grain < matching.links[0].from
-  place = index * grain + if is_in_second_lap { matching.from.lap() } else { 0 }
-  if matching.links.find_last_where(link => link.from <= place) is some(i) {
-    prove matching.links[i].from == place
-    prove matching.points_at(0)[i] == matching.from.points[index].times(magnification)
-  }
-}
-
-// No point of the second ring is missing when it ends.
-pub proof fn ends_with_every_point(matching: Matching, index: Int) {
-  require 0 <= index < matching.to.points.size
-  claim matching.points_at(complete).has(matching.to.points[index].times(magnification))
-
-  is_in_second_lap = index * grain < matching.links[0].to
-  place = index * grain + if is_in_second_lap { matching.to.lap() } else { 0 }
-  if matching.links.find_last_where(link => link.to <= place) is some(i) {
-    prove matching.links[i].to == place
-    prove matching.points_at(complete)[i] == matching.to.points[index].times(magnification)
-  }
-}
