@@ -27,10 +27,12 @@ live due: (Size, Entry)? = if @waiting is some((icon, entry)) {
 }
 
 // The story as it will be once that entry is in it.
-live preview: (Story, Reorder?) = {
+data Preview { story: Story, order: Reorder? }
+
+live preview: Preview = {
   var story = copy studio.story
   order = apply_entry(edit story)
-  (story, order)
+  Preview { story, order }
 }
 
 // The field inside keeps its text and the focus when `index` changes.
@@ -99,11 +101,13 @@ pub fn apply_entry(edit story: Story) -> Reorder? {
 }
 
 // A keyframe as its fields should show it.
-pub fn keyframe_at(shown: Size) -> Keyframe? { @preview.0.keyframes.get(place_in_preview(shown)) }
+pub fn keyframe_at(shown: Size) -> Keyframe? {
+  @preview.story.keyframes.get(place_in_preview(shown))
+}
 
 // Where a keyframe that's dragged to a frame will land.
 pub fn landing(shown: Size, wanted: Int) -> Frame {
-  @preview.0.landing(place_in_preview(shown), wanted)
+  @preview.story.landing(place_in_preview(shown), wanted)
 }
 
-fn place_in_preview(shown: Size) -> Size { @preview.1?.place_of(shown) else shown }
+fn place_in_preview(shown: Size) -> Size { @preview.order?.place_of(shown) else shown }
