@@ -99,6 +99,13 @@ test "a shape that's cut off by a viewBox that isn't square is imported whole, w
   }
 }
 
+test "a tint inside a hole is imported in the full color" {
+  tab = open_tab("/")
+  add_from(tab, "tint.svg", svg(frame + `<rect x="9" y="9" width="6" height="6" opacity=".3"/>`))
+  expect saved(tab).keyframes[3].icon.outlines.map(it => it.tone) == [:solid, :white, :front]
+  expect tab.attribute(css("#keyframe-3 .fill:last-of-type"), "fill") == "rgb(0 0 0)"
+}
+
 test "a refused file is named with its reason, by both commands, and changes nothing" {
   set_time_limit(120s)
   (text, reason) = each(
